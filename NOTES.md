@@ -1,0 +1,19 @@
+# Notes
+
+## Open questions about the spec
+- The spec doesn't say what makes an act guilty. Here it's a slip: on one occasion a routine stores
+  a result that has one bit wrong. The bytecode itself is innocent, so reading it spoils nothing.
+- "Builds its household of bytecode routines by calls" is taken to mean that the routines are put
+  together by calls to a builder, and not parsed from text. They also call one another.
+
+## Rules that must always hold
+1. No witness lies. The write that's blamed for a value is the one that a slow backward scan of the
+   trace would find, and the branch that's blamed for an instruction is the one that governed it.
+2. A question takes me exactly one step back through the victim's slice.
+3. I get all the questions that I was promised and no more, and never pay for one that tells me
+   nothing new.
+4. Every case can be won. The culprit's act is in the victim's slice, and a detective who knows only
+   what I could know reaches it within the questions allowed.
+5. The culprit really did it. Without that act the victim would have lived, whatever the others got
+   up to.
+6. I don't wait. A few million instructions are recorded and sliced in seconds, at a few words each.
