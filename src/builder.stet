@@ -1,0 +1,77 @@
+// Builds programs by calls. Their branches and loops nest properly, and a routine can only call
+// one that was finished before it. The machine relies on both to find each instruction's governor.
+import ./bytecode { Address, Cell, Instruction, Test }
+
+pub type Program { pub readonly code: List<Instruction>, pub readonly entry: Address }
+
+// A finished routine, which runs from `start` up to but not including `end`.
+pub type Routine { pub readonly start: Address, pub readonly end: Address }
+
+pub type Builder { code: List<Instruction> }
+
+pub fn Builder.new() -> Builder { Builder { code: [] } }
+
+fn Builder.next_address(self) -> Address { Address(@code.size) }
+
+// Keeps a place for a branch or a jump whose destination isn't known yet.
+fn Builder.reserve(edit self) -> Address {
+  address = @next_address()
+  @code.push(:leave)
+  address
+}
+
+// Adds an instruction that writes a cell. The other kinds have methods of their own.
+pub fn Builder.write(edit self, instruction: Instruction) {
+  require instruction is :unary(..) | :binary(..) | :fetch(..) | :store(..)
+
+  @code.push(instruction)
+}
+
+pub fn Builder.call(edit self, routine: Routine) { @code.push(:call(routine.start)) }
+
+pub fn Builder.when(edit self, cell: Cell, test: Test, body: fn(edit Builder)) {
+  branch = @reserve()
+  body(edit self)
+  join = @next_address()
+  @code[branch] = :branch(test, cell, join, join)
+}
+
+pub fn Builder.choose(
+  edit self,
+  cell: Cell,
+  test: Test,
+  if_so: fn(edit Builder),
+  if_not: fn(edit Builder),
+) {
+  branch = @reserve()
+  if_so(edit self)
+  skip = @reserve()
+  otherwise = @next_address()
+  if_not(edit self)
+  join = @next_address()
+  @code[branch] = :branch(test, cell, otherwise, join)
+  @code[skip] = :jump(join)
+}
+
+// The body has to leave the counter alone.
+pub fn Builder.repeat(edit self, counter: Cell, times: u8, body: fn(edit Builder)) {
+  @write(:unary(counter, :keep, :constant(0)))
+  top = @next_address()
+  @when(counter, :below(times), (edit code) => {
+    body(edit code)
+    code.write(:binary(counter, :add, counter, :constant(1)))
+    code.code.push(:jump(top))
+  })
+}
+
+// Routines follow one another, so the body mustn't start another.
+pub fn Builder.routine(edit self, body: fn(edit Builder)) -> Routine {
+  start = @next_address()
+  body(edit self)
+  @code.push(:leave)
+  Routine { start, end: @next_address() }
+}
+
+pub fn Builder.finish(take self, main: Routine) -> Program {
+  Program { code: @code, entry: main.start }
+}
