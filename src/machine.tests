@@ -1,0 +1,54 @@
+import ./builder { Builder }
+
+const blank: Memory = [0; cell_count]
+
+// Runs a program that has just one routine.
+fn run_routine(slips: [Slip], body: fn(edit Builder)) -> Trace {
+  var code = Builder()
+  main = code.routine(body)
+  run(code.finish(main), blank, slips)
+}
+
+test "a read is linked to the latest write, even one that changed nothing" {
+  recording = run_routine([], (edit code) => {
+    code.write(:unary(1, :keep, :constant(7)))
+    code.write(:unary(1, :keep, :constant(7)))
+    code.write(:binary(1, :add, 1, :cell(2)))
+  })
+
+  expect recording.events[2].first_source == 1 and recording.events[2].second_source is none
+  expect recording.last_write(1) == 2 and recording.last_write(2) is none
+}
+
+test "an indexed store is blamed for the cell that it hit, past the end of memory too" {
+  recording = run_routine([], (edit code) => {
+    code.write(:unary(9, :keep, :constant(3)))
+    code.write(:store(254, 9, 9))
+    code.write(:fetch(20, 254, 9))
+  })
+
+  expect recording.last_write(1) == 1 and recording.events[2].second_source == 1
+  expect recording.final_value(20) == 3
+}
+
+test "a loop's test governs its body and its next test, but not what follows" {
+  recording = run_routine([], (edit code) => code.repeat(0, 2, (edit _) => {}))
+  expect recording.events.map(event => event.step.governor) == [none, none, 1, 1, 1, 4, 4, 4, none]
+}
+
+test "a call governs the routine that it calls" {
+  var code = Builder()
+  helper = code.routine((edit body) => body.write(:unary(1, :keep, :constant(7))))
+  main = code.routine((edit body) => body.when(0, :below(1), (edit arm) => arm.call(helper)))
+  recording = run(code.finish(main), blank, [])
+  expect recording.events.map(event => event.step.governor) == [none, 0, 1, 1, none]
+}
+
+test "a slip flips one bit on one occasion" {
+  recording = run_routine([Slip { address: 2, occasion: 1, bit: 4 }], (edit code) => {
+    code.repeat(0, 3, (edit body) => body.write(:unary(1, :keep, :constant(1))))
+  })
+
+  stored = recording.events.filter(event => event.step.target == 1).map(event => event.step.value)
+  expect stored == [1, 17, 1]
+}
