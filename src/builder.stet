@@ -36,18 +36,13 @@ pub fn Builder.when(edit self, cell: Cell, test: Test, body: fn(edit Builder)) {
   @code[branch] = :branch(test, cell, join, join)
 }
 
-pub fn Builder.choose(
-  edit self,
-  cell: Cell,
-  test: Test,
-  if_so: fn(edit Builder),
-  if_not: fn(edit Builder),
-) {
+// Calls `arm` twice, to build the way that's taken if the test holds, and then the other.
+pub fn Builder.choose(edit self, cell: Cell, test: Test, arm: fn(edit Builder, Bool)) {
   branch = @reserve()
-  if_so(edit self)
+  arm(edit self, true)
   skip = @reserve()
   otherwise = @next_address()
-  if_not(edit self)
+  arm(edit self, false)
   join = @next_address()
   @code[branch] = :branch(test, cell, otherwise, join)
   @code[skip] = :jump(join)

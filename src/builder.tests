@@ -1,13 +1,13 @@
 const clear: Instruction = :unary(9, :keep, :constant(0))
+const fill: Instruction = :unary(9, :keep, :constant(255))
 
 test "a choice jumps over the way that it doesn't take" {
   var builder = Builder()
   main = builder.routine((edit code) => {
-    code.choose(1, :has_bit(2), (edit arm) => arm.write(clear), (edit arm) => arm.write(clear))
+    code.choose(1, :has_bit(2), (edit arm, holds) => arm.write(if holds { clear } else { fill }))
   })
 
-  expect builder.finish(main).code
-    == [:branch(:has_bit(2), 1, 3, 4), clear, :jump(4), clear, :leave]
+  expect builder.finish(main).code == [:branch(:has_bit(2), 1, 3, 4), clear, :jump(4), fill, :leave]
 }
 
 test "a loop tests its counter before each pass" {

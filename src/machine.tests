@@ -1,4 +1,6 @@
 import ./builder { Builder }
+import ./model
+import ./samples
 
 const blank: Memory = [0; cell_count]
 
@@ -51,4 +53,27 @@ test "a slip flips one bit on one occasion" {
 
   stored = recording.events.filter(event => event.step.target == 1).map(event => event.step.value)
   expect stored == [1, 17, 1]
+}
+
+test "any program's trace is the one that slow backward scans give" (seed: u64) {
+  samples.Sample { program, memory, slips } = samples.sample(seed)
+  recording = run(program, memory, slips)
+  moments = model.run(program.code, program.entry, memory, slips)
+  expect recording.events.size == moments.size
+  for now, event in recording.events {
+    step = event.step
+    var reads = List<(Int, Int)>()
+    for (read, source) in [
+      (step.first_cell, event.first_source),
+      (step.second_cell, event.second_source),
+    ] {
+      cell = read else continue
+      reads.push((cell, recording.value_from(cell, source)))
+      expect source.map(time => Int(time)) == model.blamed_write(moments, now, cell)
+    }
+
+    expect step.address == moments[now].address and reads == moments[now].reads
+    expect step.target.map(cell => (Int(cell), Int(step.value))) == moments[now].write
+    expect step.governor.map(time => Int(time)) == model.governor(program.code, moments, now)
+  }
 }
