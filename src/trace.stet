@@ -22,6 +22,17 @@ pub data Step {
 // This takes 24 bytes.
 pub data Event { step: Step, first_source: Time?, second_source: Time? }
 
+// The ways back from an event: to the write behind each read, and to its governor.
+pub type Lead = first | second | why
+
+pub inline fn Event.link(self, lead: Lead) -> Time? {
+  match lead {
+    :first => @first_source
+    :second => @second_source
+    :why => @step.governor
+  }
+}
+
 pub type Trace {
   pub readonly initial_memory: [u8; cell_count],
   pub readonly events: List<Event>,
@@ -31,6 +42,9 @@ pub type Trace {
   claim every now in 0..@events.size {
     is_blamed(@events, now, @events[now].step.first_cell, @events[now].first_source)
       and is_blamed(@events, now, @events[now].step.second_cell, @events[now].second_source)
+  }
+  claim every now, event in @events {
+    if event.step.governor is some(time) { time < now }
   }
   claim every cell in 0..cell_count {
     is_last_write(@events, @events.size, cell, @last_writes[cell])
@@ -62,6 +76,7 @@ pub fn Trace.new(initial_memory: [u8; cell_count]) -> Trace {
 pub fn Trace.now(self) -> Time { Time(@events.size) }
 
 pub inline fn Trace.record(edit self, step: Step) {
+  require if step.governor is some(time) { time < @events.size }
   claim @events.size == old @events.size + 1
   claim @events[..@events.size - 1] == old @events and @events[@events.size - 1].step == step
 

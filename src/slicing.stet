@@ -1,0 +1,57 @@
+// Dynamic backward slices.
+import ./trace { Event, Time, Trace }
+
+// Returns a flag for each event up to `origin`, which is true if `origin` depends on it, directly
+// or through others. Links only point backwards, so one sweep finds them all.
+pub fn backward_slice(recording: Trace, origin: Time) -> List<Bool> {
+  require origin < recording.events.size
+  claim result.size == Int(origin) + 1 and result[origin]
+
+  // Nothing is missing.
+  claim every later in 0..=Int(origin) {
+    every time in 0..later {
+      if result[later] and depends_on(recording.events[later], time) { result[time] }
+    }
+  }
+
+  // Nothing is there without a reason.
+  claim every time in 0..Int(origin) {
+    if result[time] { is_needed(recording.events, result, time, time + 1) }
+  }
+
+  var marks = List.filled(Int(origin) + 1, false)
+  marks[origin] = true
+  for now in reverse 0..marks.size {
+    invariant marks.size == Int(origin) + 1 and marks[origin]
+    invariant every later in now..marks.size {
+      every time in 0..later {
+        if marks[later] and depends_on(recording.events[later], time) { marks[time] }
+      }
+    }
+
+    invariant every time in 0..Int(origin) {
+      if marks[time] { is_needed(recording.events, marks, time, max(now, time + 1)) }
+    }
+
+    if not marks[now] { continue }
+    event = recording.events[now]
+    if event.first_source is some(time) { marks[time] = true }
+    if event.second_source is some(time) { marks[time] = true }
+    if event.step.governor is some(time) { marks[time] = true }
+  }
+
+  marks
+}
+
+pub spec fn depends_on(event: Event, time: Int) -> Bool {
+  (event.first_source is some(first) and first == time)
+    or (event.second_source is some(second) and second == time)
+    or (event.step.governor is some(governor) and governor == time)
+}
+
+// Whether a marked event, at `start` or after it, depends on the one at `time`.
+spec fn is_needed(events: [Event], marks: [Bool], time: Int, start: Int) -> Bool {
+  any later in max(start, 0)..min(marks.size, events.size) {
+    marks[later] and depends_on(events[later], time)
+  }
+}
