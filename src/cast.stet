@@ -1,0 +1,76 @@
+// Who lives at Heapstead Hall, and what's kept where in its memory.
+import ./bytecode { Cell }
+
+pub table Suspect | full_name: Str  | pastime: Str {
+  butler          | "Jumpworth"     | "polishing the spoons"
+  cook            | "Mrs Carry"     | "shelling peas"
+  maid            | "Polly Nomial"  | "folding napkins"
+  colonel         | "Colonel Panic" | "refighting old campaigns"
+  vicar           | "Reverend Void" | "renumbering the hymns"
+  doctor          | "Dr Checksum"   | "counting pills"
+  governess       | "Miss Parity"   | "marking sums"
+  gardener        | "Old Stackpole" | "pruning binary trees"
+}
+
+pub fn Suspect.title(self) -> Text { "{@full_name}, the {@name}" }
+
+// The library has a shelf, and just past its end, a row of armchairs with a guest dozing in each.
+pub const shelf: Cell = 0x10
+pub const shelf_size = 4
+pub const first_armchair: Cell = shelf + shelf_size
+pub const guests: List<Str> = ["Lord Octet", "Lady Nibble", "Sir Little Endian", "Great-Aunt Ascii"]
+pub const shelf_mark: Cell = 0x18
+pub const clock_hand: Cell = 0x19
+
+// The things that the household passes around.
+const first_thing: Cell = 0x20
+
+const thing_names: List<Str> = [
+  "sherry", "trifle", "soup", "kettle", "decanter", "ledger", "candle", "teapot",
+  "gravy", "custard", "inkwell", "letter", "snuffbox", "telegram", "cocoa", "brandy",
+  "marmalade", "pudding", "tonic", "menu", "lantern", "doorbell", "parcel", "claret",
+  "mustard", "diary", "vase", "hatbox", "crumpet", "sugar", "port", "will",
+]
+
+pub fn things() -> List<Cell> { List.filled_by(thing_names.size, i => first_thing + Cell(i)) }
+
+// Each suspect has a room, with a tray of odds and ends and then the cells of a pastime.
+const first_room: Cell = 0x40
+const room_size = 16
+pub const tray_size = 8
+
+pub type Belonging = tally | finger | trinket | laps | strokes
+
+pub fn Suspect.tray(self) -> Cell { first_room + Cell(Int(self) * room_size) }
+
+pub fn Suspect.own(self, belonging: Belonging) -> Cell {
+  @tray() + Cell(tray_size + Int(belonging))
+}
+
+pub fn guest_at(cell: Cell) -> Str? { guests.get(Int(cell) - first_armchair) }
+
+// What a witness calls a cell.
+pub fn cell_name(cell: Cell) -> Text {
+  if guest_at(cell) is some(guest) { return guest }
+  if shelf <= cell < first_armchair { return "book {cell - shelf}" }
+  if cell == shelf_mark { return "the shelf mark" }
+  if cell == clock_hand { return "the clock hand" }
+  if thing_names.get(Int(cell) - first_thing) is some(name) { return "the {name}" }
+  for suspect in Suspect.all {
+    offset = Int(cell) - suspect.tray()
+    if 0 <= offset < tray_size { return "the {suspect.name}'s tray[{offset}]" }
+    if Belonging.all.get(offset - tray_size) is some(belonging) {
+      return "the {suspect.name}'s {belonging.name}"
+    }
+  }
+
+  "cell 0x{cell.hex(2)}"
+}
+
+// Finds a suspect by role or by any one word of their name, in any case.
+pub fn find_suspect(word: Str) -> Suspect? {
+  Suspect.all.first_where(suspect => {
+    word.equals_no_case_ascii(suspect.name)
+      or suspect.full_name.words().any(part => word.equals_no_case_ascii(part))
+  })
+}

@@ -1,0 +1,40 @@
+import ./trace { Trace }
+
+fn run(household: Household) -> Trace { machine.run(household.program(), household.memory, []) }
+
+test "everyone is busy, every thing is used, and nobody disturbs the library" (seed: u64) {
+  var rng = random.new(seed)
+  household = Household(edit rng, 2_000)
+  recording = run(household)
+  owners = Set.of(recording.events.filter_map(event => household.owner_of(event.step.address)))
+  expect owners.size == Suspect.all.size
+  expect cast.things().all(thing => recording.last_write(thing) is not none)
+  for cell in cast.shelf..cast.shelf_mark { expect recording.last_write(Cell(cell)) is none }
+}
+
+test "an evening is about as long as was asked" {
+  var rng = random.new(1)
+  size = run(Household(edit rng, 300_000)).events.size
+  expect 294_000 <= size <= 306_000
+}
+
+test "the longest evening's counters fit in a byte" {
+  var rng = random.new(1)
+  expect Household(edit rng, 49_000_000)
+    .program().code
+    .has(:unary(cast.clock_hand, :keep, :constant(0)))
+}
+
+test "a last errand comes after the rest of the evening" {
+  var rng = random.new(1)
+  var household = Household(edit rng, 2_000)
+  before = run(household)
+  household.add_last_errand(
+    :maid,
+    (edit code) => code.write(:unary(cast.shelf, :keep, :cell(0x20))),
+  )
+  after = run(household)
+  expect after.final_value(cast.shelf) == before.final_value(0x20)
+  expect after.last_write(cast.shelf) is some(time)
+    and household.owner_of(after.events[time].step.address) == :maid
+}
