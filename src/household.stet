@@ -157,7 +157,7 @@ pub fn Household.add_last_errand(edit self, owner: Suspect, body: fn(edit Builde
   @jobs.extend([Job { routine: errand, owner }, Job { routine: @main, owner: none }])
 }
 
-pub fn Household.program(self) -> Program { @code.finish(@main) }
+pub fn Household.program(self) -> Program { (copy @code).finish(@main) }
 
 // Returns none for the hall clock.
 pub fn Household.owner_of(self, address: Address) -> Suspect? {

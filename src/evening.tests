@@ -1,0 +1,22 @@
+import random
+import ./model
+
+test "a household's testimony agrees with the slow model" (seed: u64) {
+  var rng = random.new(seed)
+  household = Household(edit rng, 2_000)
+  evening = Evening(household, [])
+  code = evening.program.code
+  moments = model.run(code, evening.program.entry, household.memory, [])
+  for _ in 0..20 {
+    now = rng.below(moments.size)
+    told = evening.testimony(Time(now))
+    readings = [told.first, told.second].filter_map(read => read)
+    expect told.instruction == code[moments[now].address]
+    expect readings.map(read => (Int(read.cell), Int(read.value))) == moments[now].reads
+    expect told.target.map(cell => (Int(cell), Int(told.value))) == moments[now].write
+    expect told.governor.map(time => Int(time)) == model.governor(code, moments, now)
+    for read in readings {
+      expect read.source.map(time => Int(time)) == model.blamed_write(moments, now, read.cell)
+    }
+  }
+}

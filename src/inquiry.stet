@@ -1,0 +1,74 @@
+// The questioning: what has been heard so far, and how many questions are left.
+import ./evening { Evening, Testimony }
+import ./trace { Lead, Time }
+
+pub type Inquiry {
+  pub readonly heard: List<Testimony>,  // The first is free.
+  pub readonly allowed: Size,
+  pub readonly hints: Size,
+}
+  claim @heard.size >= 1 and @heard.size - 1 + @hints <= @allowed
+
+  // Nobody pays to hear the same thing twice.
+  claim every i in 0..@heard.size {
+    every j in 0..i { @heard[j].time != @heard[i].time }
+  }
+
+// A position is an index into `heard`.
+pub type Answer =
+  | told(position: Size)
+  | told_before(position: Size)
+  | no_such_lead
+  | out_of_questions
+
+pub fn Inquiry.new(evening: Evening, start: Time, allowed: Size) -> Inquiry {
+  require start < evening.recording.events.size
+  claim result.heard == [evening.testimony(start)] and result.questions_left() == allowed
+
+  Inquiry { heard: [evening.testimony(start)], allowed, hints: 0 }
+}
+
+pub fn Inquiry.questions_left(self) -> Int { @allowed - (@heard.size - 1) - @hints }
+
+// Follows one lead of a testimony that has already been heard.
+pub fn Inquiry.ask(edit self, evening: Evening, position: Size, lead: Lead) -> Answer {
+  require position < @heard.size
+  spec link = (old @heard)[position].link(lead)
+
+  // A question reveals the one step that was asked about.
+  claim if result is :told(at) {
+    link is some(time)
+      and @heard == old @heard + [evening.testimony(time)]
+      and at == old @heard.size
+  }
+
+  claim if result is :told_before(at) { at < @heard.size and link == @heard[at].time }
+  claim (result is :no_such_lead) == (link is none)
+
+  // Only news costs a question, and it's only refused when they're all gone.
+  claim if result is :told(_) {
+    @questions_left() == (old self).questions_left() - 1
+  } else {
+    self == old self
+  }
+
+  claim if result is :out_of_questions {
+    @questions_left() == 0 and not @heard.any(told => link == told.time)
+  }
+
+  time = @heard[position].link(lead) else return :no_such_lead
+  if @heard.find_where(told => told.time == time) is some(at) { return :told_before(at) }
+  if @questions_left() == 0 { return :out_of_questions }
+  @heard.push(evening.testimony(time))
+  :told(@heard.size - 1)
+}
+
+// A hint costs a question. Returns false if there's none left.
+pub fn Inquiry.pay_for_hint(edit self) -> Bool {
+  claim result == ((old self).questions_left() > 0)
+  claim @heard == old @heard and @questions_left() == (old self).questions_left() - Int(result)
+
+  if @questions_left() == 0 { return false }
+  @hints += 1
+  true
+}
