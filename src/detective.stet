@@ -1,0 +1,141 @@
+// Hercule Pointer, the built-in detective. He follows the fatal bit from witness to witness, until
+// he meets a result that doesn't follow from its inputs. He's given only what the player has: the
+// coroner's finding and the testimony that has been heard.
+import ./bytecode { Bit, Operand, has_bit, mask }
+import ./cast
+import ./evening { Evening, Reading, Testimony }
+import ./inquiry { Inquiry }
+import ./trace { Lead }
+
+// The coroner's finding.
+pub type Cause =
+  | poisoned(Bit)  // The victim was due to be refreshed, and this bit of the value was wrong.
+  | misplaced      // A book was stored past the end of the shelf.
+  | misinformed    // Nothing should have been stored at all.
+
+// The bit that takes a shelf mark past the end of the shelf.
+pub const overrun_bit = Bit(cast.shelf_size.trailing_zeros())
+
+// A bit of one of the values that a witness read.
+pub data Carrier { lead: Lead, bit: Bit }
+
+pub type Finding =
+  | guilty            // The bit doesn't follow from what the witness read.
+  | carried(Carrier)  // It hangs on one bit that the witness read.
+  | ordered           // It hangs on nothing that they read, so on whatever made them act.
+  | unclear           // It hangs on several bits.
+
+// What he makes of one testimony. `bit` is the fatal bit of its result, if the result matters, and
+// `stray_bits` are any others that are wrong.
+pub data Remark { position: Size, bit: Bit?, finding: Finding, stray_bits: u8 = 0 }
+
+// The result that the witness should have had. A branch's is its bit 0.
+pub fn honest_value(told: Testimony) -> u8 {
+  match told.instruction {
+    :unary(_, operation, a) => operation.apply(operand_value(a, told.first))
+    :binary(_, operation, _, b) =>
+      operation.apply(value_read(told.first), operand_value(b, told.second))
+    :fetch(..) | :store(..) => value_read(told.second)
+    :branch(test, _, _, _) => u8(test.holds(value_read(told.first)))
+    :jump(_) | :call(_) | :leave => 0
+  }
+}
+
+fn value_read(reading: Reading?) -> u8 {
+  reading?.value else panic("the instruction reads this cell")
+}
+
+fn operand_value(operand: Operand, reading: Reading?) -> u8 {
+  if operand is :constant(value) { value } else { value_read(reading) }
+}
+
+// The testimony as it would be if the witness had read the opposite of this bit.
+pub fn with_flipped(take told: Testimony, carrier: Carrier) -> Testimony {
+  edit reading = if carrier.lead is :first { told.first } else { told.second }
+  if edit reading is some(read) { read.value ^= mask(carrier.bit) }
+  told
+}
+
+// The bits that were read, any one of which would have changed this bit of the result.
+pub fn carriers(told: Testimony, bit: Bit) -> List<Carrier> {
+  var found = List<Carrier>()
+  for lead in [Lead.first, :second] {
+    for input_bit in 0..8 {
+      carrier = Carrier { lead, bit: Bit(input_bit) }
+      change = honest_value(told) ^ honest_value(with_flipped(told, carrier))
+      if has_bit(change, bit) { found.push(carrier) }
+    }
+  }
+
+  found
+}
+
+fn examine(heard: [Testimony], position: Size, bit: Bit) -> Remark {
+  told = heard[position]
+  wrong_bits = told.value ^ honest_value(told)
+  finding: Finding = if has_bit(wrong_bits, bit) {
+    :guilty
+  } else {
+    match carriers(told, bit) {
+      [] => :ordered
+      [carrier] => :carried(carrier)
+      else => :unclear
+    }
+  }
+
+  Remark {
+    position,
+    bit: if told.target is none { none } else { bit },
+    finding,
+    stray_bits: wrong_bits & ~mask(bit),
+  }
+}
+
+fn opening_remark(heard: [Testimony], cause: Cause) -> Remark {
+  match cause {
+    :poisoned(bit) => examine(heard, 0, bit)
+    :misplaced => Remark {
+      position: 0,
+      bit: none,
+      finding: :carried(Carrier { lead: :first, bit: overrun_bit }),
+    }
+    :misinformed => Remark { position: 0, bit: none, finding: :ordered }
+  }
+}
+
+// The lead to follow next, and the bit to watch there.
+pub fn Remark.next_lead(self) -> Carrier? {
+  match @finding {
+    :carried(carrier) => carrier
+    :ordered => Carrier { lead: :why, bit: 0 }
+    :guilty | :unclear => none
+  }
+}
+
+// Follows the trail from the fatal write as far as it has been heard, with a remark for each step.
+pub fn review(heard: [Testimony], cause: Cause) -> List<Remark> {
+  var remarks: List<Remark> = [opening_remark(heard, cause)]
+  loop {
+    last = remarks[remarks.size - 1]
+    next = last.next_lead() else return remarks
+    time = heard[last.position].link(next.lead) else return remarks
+    position = heard.find_where(told => told.time == time) else return remarks
+    remarks.push(examine(heard, position, next.bit))
+  }
+}
+
+// Asks questions by the player's rules until he has the culprit or can't go on.
+pub fn investigate(edit inquiry: Inquiry, evening: Evening, cause: Cause) -> List<Remark> {
+  loop {
+    remarks = review(inquiry.heard, cause)
+    last = remarks[remarks.size - 1]
+    next = last.next_lead() else return remarks
+    if inquiry.ask(evening, last.position, next.lead) is not :told(_) { return remarks }
+  }
+}
+
+// The testimony in which the remarks find the guilty act.
+pub fn guilty_position(remarks: [Remark]) -> Size? {
+  last = try remarks.last()
+  if last.finding is :guilty { last.position } else { none }
+}
