@@ -1,0 +1,182 @@
+// Deals a case: builds a household, plants the culprit, and keeps the result only if it's fair.
+import random { Rng }
+import ./bytecode { Bit, Cell, has_bit, mask }
+import ./cast { Suspect }
+import ./detective { Cause }
+import ./evening { Evening, Testimony }
+import ./household { Household, Length }
+import ./inquiry { Inquiry }
+import ./machine { Slip }
+import ./slicing
+import ./trace { Time }
+import ./trails { Trail }
+
+// The culprit is from `nearest` to `farthest` questions away.
+pub table Level | questions: Size | nearest: Size | farthest: Size {
+  easy          | 12              | 4             | 6
+  normal        | 14              | 8             | 11
+  hard          | 19              | 14            | 18
+}
+
+pub data Mystery {
+  evening: Evening,
+  questions: Size,
+  cause: Cause,
+  victim: Cell,
+  murder: Time,  // the fatal write
+  act: Time,     // the culprit's slip
+  culprit: Suspect,
+  slice_size: Size,
+}
+
+// How the murder is to be done. The plot's last errand acts on one bit of one thing.
+type Method = poison | overrun | false_order
+
+// A household that's ready for the murder, and the slip that should bring it about.
+data Plot { household: Household, cause: Cause, act: Slip }
+
+// Each household has several trails worth trying, and most households have one that works.
+const plots_per_household = 4
+const max_households = 1_000
+
+fn is_usable(method: Method, bit: Bit, innocent_value: u8) -> Bool {
+  match method {
+    :poison => true
+    :overrun => bit == detective.overrun_bit and not has_bit(innocent_value, bit)
+    :false_order => not has_bit(innocent_value, bit)
+  }
+}
+
+// Adds a last errand that's harmless unless the bit at the trail's end has been flipped.
+fn make_plot(edit rng: Rng, rehearsal: Evening, method: Method, trail: Trail) -> Plot {
+  var household = rehearsal.household
+  hand = Suspect.all[rng.below(Suspect.all.size)]
+  armchair = cast.first_armchair + Cell(rng.below(cast.guests.size))
+  other_things = cast.things().filter(thing => thing != trail.thing)
+  other = other_things[rng.below(other_things.size)]
+  household.add_last_errand(hand, (edit code) => match method {
+    :poison => code.write(:unary(armchair, :keep, :cell(trail.thing)))
+    :overrun => {
+      code.write(:binary(cast.shelf_mark, :both, trail.thing, :constant(2 * cast.shelf_size - 1)))
+      code.write(:store(cast.shelf, cast.shelf_mark, other))
+    }
+    :false_order => code.when(
+      trail.thing,
+      :has_bit(trail.bit),
+      (edit arm) => arm.write(:unary(armchair, :keep, :cell(other))),
+    )
+  })
+
+  if method is :poison {
+    household.memory[armchair] = rehearsal.recording.final_value(trail.thing)
+  }
+
+  cause: Cause = match method {
+    :poison => :poisoned(trail.bit)
+    :overrun => :misplaced
+    :false_order => :misinformed
+  }
+
+  Plot { household, cause, act: trails.slip_at(rehearsal, trail.act, trail.act_bit) }
+}
+
+// Rehearses a new household, and returns its most interesting plots in which the culprit should be
+// `distance` questions away.
+fn draft_plots(edit rng: Rng, length: Length, method: Method, distance: Int) -> List<Plot> {
+  rehearsal = Evening(Household(edit rng, length), [])
+
+  // Unless it's a plain copy, the last errand takes up a question of its own.
+  steps = if method is :poison { distance } else { distance - 1 }
+  var found = List<Trail>()
+  for thing in cast.things() {
+    for bit in 0..8 {
+      if is_usable(method, Bit(bit), rehearsal.recording.final_value(thing)) {
+        found.append(trails.leading_to(rehearsal, thing, Bit(bit), steps))
+      }
+    }
+  }
+
+  rng.shuffle(edit found)
+  found.sort_by(trail => -trail.interest)
+  found.first_items(plots_per_household).map(trail => make_plot(edit rng, rehearsal, method, trail))
+}
+
+// The guests who aren't what they were at six o'clock.
+fn casualties(evening: Evening) -> List<Cell> {
+  List
+    .filled_by(cast.guests.size, i => cast.first_armchair + Cell(i))
+    .filter(cell => evening.recording.final_value(cell) != evening.recording.initial_memory[cell])
+}
+
+// Whether the detective, starting from the fatal write, names the culprit's act in time.
+pub fn is_solvable(mystery: Mystery) -> Bool {
+  var inquiry = Inquiry(mystery.evening, mystery.murder, mystery.questions)
+  remarks = detective.investigate(edit inquiry, mystery.evening, mystery.cause)
+  position = detective.guilty_position(remarks) else return false
+  inquiry.heard[position].time == mystery.act and inquiry.heard[position].witness == mystery.culprit
+}
+
+// When the slip happened, if it did.
+fn time_of(evening: Evening, slip: Slip) -> Time? {
+  var seen = 0
+  for time, event in evening.recording.events {
+    if event.step.address != slip.address { continue }
+    if seen == slip.occasion { return Time(time) }
+    seen += 1
+  }
+
+  none
+}
+
+// Runs the plot, and returns the case if there's one victim and the detective can solve it.
+fn stage(plot: Plot, level: Level) -> Mystery? {
+  claim if result is some(mystery) { is_fair(mystery) and mystery.questions == level.questions }
+
+  evening = Evening(plot.household, [plot.act])
+  [victim] = casualties(evening) else return none
+  damage = evening.recording.final_value(victim) ^ evening.recording.initial_memory[victim]
+  if plot.cause is :poisoned(bit) and damage != mask(bit) { return none }
+
+  murder = try evening.recording.last_write(victim)
+  act = try time_of(evening, plot.act)
+  culprit = try plot.household.owner_of(plot.act.address)
+  slice = slicing.backward_slice(evening.recording, murder)
+  if act > murder or not slice[act] { return none }
+
+  slice_size = slice.count(is_in => is_in)
+  mystery = Mystery {
+    evening,
+    questions: level.questions,
+    cause: plot.cause,
+    victim,
+    murder,
+    act,
+    culprit,
+    slice_size,
+  }
+
+  if is_solvable(mystery) { mystery } else { none }
+}
+
+spec fn is_fair(mystery: Mystery) -> Bool {
+  mystery.evening.recording.last_write(mystery.victim) == mystery.murder
+    and mystery.act <= mystery.murder
+    and slicing.backward_slice(mystery.evening.recording, mystery.murder)[mystery.act]
+    and is_solvable(mystery)
+}
+
+// The same arguments always give the same case.
+pub fn deal(number: u64, level: Level, length: Length) -> Mystery {
+  claim is_fair(result) and result.questions == level.questions
+
+  var rng = random.stream(number, Int(level))
+  method = Method.all[rng.below(Method.all.size)]
+  distance = rng.between(level.nearest, level.farthest)
+  for _ in 0..max_households {
+    for plot in draft_plots(edit rng, length, method, distance) {
+      if stage(plot, level) is some(mystery) { return mystery }
+    }
+  }
+
+  panic("no household had a fair case")
+}
