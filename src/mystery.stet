@@ -2,7 +2,7 @@
 import random { Rng }
 import ./bytecode { Bit, Cell, has_bit, mask }
 import ./cast { Suspect }
-import ./detective { Cause }
+import ./detective { Cause, Remark }
 import ./evening { Evening, Testimony }
 import ./household { Household, Length }
 import ./inquiry { Inquiry }
@@ -12,10 +12,10 @@ import ./trace { Time }
 import ./trails { Trail }
 
 // The culprit is from `nearest` to `farthest` questions away.
-pub table Level | questions: Size | nearest: Size | farthest: Size {
-  easy          | 12              | 4             | 6
-  normal        | 14              | 8             | 11
-  hard          | 19              | 14            | 18
+pub table Level | questions: Size | nearest: Size | farthest: Size | herrings: Size {
+  easy          | 12              | 4             | 6              | 0
+  normal        | 14              | 8             | 11             | 1
+  hard          | 19              | 14            | 18             | 3
 }
 
 pub data Mystery {
@@ -26,6 +26,7 @@ pub data Mystery {
   murder: Time,  // the fatal write
   act: Time,     // the culprit's slip
   culprit: Suspect,
+  herrings: List<Slip>,  // harmless slips, by other witnesses on the trail
   slice_size: Size,
 }
 
@@ -108,12 +109,22 @@ fn casualties(evening: Evening) -> List<Cell> {
     .filter(cell => evening.recording.final_value(cell) != evening.recording.initial_memory[cell])
 }
 
+// What the detective heard, and what he made of it.
+pub data Solution { inquiry: Inquiry, remarks: List<Remark> }
+
+pub fn Mystery.open_inquiry(self) -> Inquiry { Inquiry(@evening, @murder, @questions) }
+
+pub fn Mystery.solve(self) -> Solution {
+  var inquiry = @open_inquiry()
+  remarks = detective.investigate(edit inquiry, @evening, @cause)
+  Solution { inquiry, remarks }
+}
+
 // Whether the detective, starting from the fatal write, names the culprit's act in time.
-pub fn is_solvable(mystery: Mystery) -> Bool {
-  var inquiry = Inquiry(mystery.evening, mystery.murder, mystery.questions)
-  remarks = detective.investigate(edit inquiry, mystery.evening, mystery.cause)
-  position = detective.guilty_position(remarks) else return false
-  inquiry.heard[position].time == mystery.act and inquiry.heard[position].witness == mystery.culprit
+fn is_solvable(mystery: Mystery) -> Bool {
+  Solution { inquiry, remarks } = mystery.solve()
+  told = inquiry.heard[detective.guilty_position(remarks) else return false]
+  told.time == mystery.act and told.witness == mystery.culprit
 }
 
 // When the slip happened, if it did.
@@ -129,10 +140,13 @@ fn time_of(evening: Evening, slip: Slip) -> Time? {
 }
 
 // Runs the plot, and returns the case if there's one victim and the detective can solve it.
-fn stage(plot: Plot, level: Level) -> Mystery? {
+fn stage(plot: Plot, herrings: [Slip], level: Level) -> Mystery? {
   claim if result is some(mystery) { is_fair(mystery) and mystery.questions == level.questions }
+  claim if result is some(mystery) {
+    mystery.herrings == herrings and mystery.evening.household == plot.household
+  }
 
-  evening = Evening(plot.household, [plot.act])
+  evening = Evening(plot.household, herrings + [plot.act])
   [victim] = casualties(evening) else return none
   damage = evening.recording.final_value(victim) ^ evening.recording.initial_memory[victim]
   if plot.cause is :poisoned(bit) and damage != mask(bit) { return none }
@@ -152,10 +166,55 @@ fn stage(plot: Plot, level: Level) -> Mystery? {
     murder,
     act,
     culprit,
+    herrings,
     slice_size,
   }
 
   if is_solvable(mystery) { mystery } else { none }
+}
+
+// Picks slips for innocent witnesses on the trail, one each, in bits other than the fatal one.
+fn pick_herrings(edit rng: Rng, mystery: Mystery, count: Size) -> List<Slip>? {
+  Solution { inquiry, remarks } = mystery.solve()
+  var herrings = List<Slip>(), slipped = Set.of([mystery.culprit])
+  for remark in rng.sample(remarks[1..], remarks.size) {
+    if herrings.size == count { break }
+    told = inquiry.heard[remark.position]
+    (some(fatal_bit), some(witness)) = (remark.bit, told.witness) else continue
+    if slipped.has(witness) { continue }
+    slipped.add(witness)
+    herrings.push(
+      trails.slip_at(mystery.evening, told.time, Bit((fatal_bit + rng.between(1, 7)) % 8))
+    )
+  }
+
+  if herrings.size == count { herrings } else { none }
+}
+
+// Whether every guest survives an evening with only these slips.
+fn is_harmless(household: Household, slips: [Slip]) -> Bool {
+  casualties(Evening(household, slips)).is_empty()
+}
+
+// Stages the plot alone and then with red herrings, which mustn't change who dies or harm anyone.
+fn stage_with_herrings(edit rng: Rng, plot: Plot, level: Level) -> Mystery? {
+  claim if result is some(mystery) { is_fair(mystery) and mystery.questions == level.questions }
+  claim if result is some(mystery) { is_harmless(mystery.evening.household, mystery.herrings) }
+
+  // The block frees the first run's trace before the next is recorded.
+  (victim, herrings) = {
+    alone = try stage(plot, [], level)
+    (alone.victim, try pick_herrings(edit rng, alone, level.herrings))
+  }
+
+  if not is_harmless(plot.household, herrings) { return none }
+
+  mystery = try stage(plot, herrings, level)
+  remarks = mystery.solve().remarks
+  is_as_planned = mystery.victim == victim
+    and level.nearest <= remarks.size - 1 <= level.farthest
+    and remarks.count(remark => remark.stray_bits != 0) == level.herrings
+  if is_as_planned { mystery } else { none }
 }
 
 spec fn is_fair(mystery: Mystery) -> Bool {
@@ -168,13 +227,14 @@ spec fn is_fair(mystery: Mystery) -> Bool {
 // The same arguments always give the same case.
 pub fn deal(number: u64, level: Level, length: Length) -> Mystery {
   claim is_fair(result) and result.questions == level.questions
+  claim is_harmless(result.evening.household, result.herrings)
 
   var rng = random.stream(number, Int(level))
   method = Method.all[rng.below(Method.all.size)]
   distance = rng.between(level.nearest, level.farthest)
   for _ in 0..max_households {
     for plot in draft_plots(edit rng, length, method, distance) {
-      if stage(plot, level) is some(mystery) { return mystery }
+      if stage_with_herrings(edit rng, plot, level) is some(mystery) { return mystery }
     }
   }
 

@@ -13,3 +13,49 @@ test "every case has one victim, and the detective finds the planted act" (
     and inquiry.heard[position].time == mystery.act
   expect level.nearest <= inquiry.heard.size - 1 <= level.farthest
 }
+
+// Runs the case's program on the slow model, and returns the cells of the guests that it changes.
+fn model_casualties(mystery: Mystery, slips: [Slip]) -> List<Int> {
+  (program, memory) = (mystery.evening.program, mystery.evening.household.memory)
+  moments = model.run(program.code, program.entry, memory, slips)
+  [0x14, 0x15, 0x16, 0x17].filter(cell => {
+    model.blamed_write(moments, moments.size, cell) is some(time)
+      and moments[time].write != (cell, Int(memory[cell]))
+  })
+}
+
+test "without the culprit's slip, the victim lives" (number: u64, level: Level) {
+  mystery = deal(number, level, 2_000)
+  Solution { inquiry, remarks } = mystery.solve()
+  bit = remarks[remarks.size - 1].bit else panic("the act is a write")
+  act = trails.slip_at(mystery.evening, mystery.act, bit)
+  expect model_casualties(mystery, mystery.herrings).is_empty()
+  expect model_casualties(mystery, mystery.herrings + [act]) == [Int(mystery.victim)]
+
+  // Each red herring is met on the trail, and is a different person's.
+  slipped = remarks
+    .filter(remark => remark.stray_bits != 0)
+    .filter_map(remark => inquiry.heard[remark.position].witness)
+  expect Set.of(slipped + [mystery.culprit]).size == level.herrings + 1
+}
+
+test "a case with the wrong culprit, or too few questions, isn't solvable" {
+  mystery = deal(1, :normal, 2_000)
+  needed = mystery.solve().remarks.size - 1
+  other = if mystery.culprit is :cook { Suspect.maid } else { :cook }
+  expect is_solvable(Mystery { ..mystery, questions: needed })
+  expect not is_solvable(Mystery { ..mystery, questions: needed - 1 })
+  expect not is_solvable(Mystery { ..mystery, culprit: other })
+  expect not is_solvable(Mystery { ..mystery, act: mystery.murder })
+}
+
+test "anyone may be the culprit, and anyone the victim" {
+  var culprits = Set<Suspect>(), victims = Set<Cell>()
+  for number in 0..40 {
+    mystery = deal(u64(number), :easy, 2_000)
+    culprits.add(mystery.culprit)
+    victims.add(mystery.victim)
+  }
+
+  expect culprits.size == 8 and victims.size == 4
+}
