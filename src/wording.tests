@@ -1,0 +1,90 @@
+import random
+import ./builder { Builder }
+import ./bytecode { Instruction }
+import ./household { Household }
+import ./machine { Slip }
+
+// An evening that the cook ends with this instruction. The sherry is 1100 1010, and was written.
+// The trifle is 1010 0110, and was written. Cell 1 is 0000 0001, and has never been written.
+fn ending_with(slip_bit: u8?, ending: fn(edit Builder)) -> (Evening, Testimony) {
+  var rng = random.new(1)
+  var household = Household(edit rng, 2_000)
+  household.memory[1] = 1
+  address = u16(household.program().code.size + 2)
+  household.add_last_errand(:cook, (edit code) => {
+    code.write(:unary(0x20, :keep, :constant(0b1100_1010)))
+    code.write(:unary(0x21, :keep, :constant(0b1010_0110)))
+    ending(edit code)
+  })
+
+  evening = Evening(
+    household,
+    if slip_bit is some(bit) { [Slip { address, occasion: 0, bit }] } else { [] },
+  )
+  time = evening.recording.events.find_where(event => event.step.address == address)
+    else panic("it runs")
+  (evening, evening.testimony(Time(time)))
+}
+
+fn page_for(instruction: Instruction, slip_bit: u8? = none) -> Text {
+  (evening, told) = ending_with(slip_bit, (edit code) => code.write(instruction))
+  testimony(evening, told, 2)
+}
+
+test "a testimony shows the task, what was read, and what was left" {
+  expect page_for(:binary(0x22, :blend(0xf0), 0x20, :cell(0x21))) == """
+    [3] Mrs Carry, the cook, at 11:59 pm (instruction 2,945)
+        "Well, I never! I was to BLEND the sherry, where my stencil has a 1,
+        with the trifle, where it has a 0. I left the result in the soup."
+
+                                 bit  7654 3210
+        a    the sherry               1100 1010
+        b    the trifle               1010 0110
+             the stencil              1111 0000
+        =    the soup                 1100 0110
+        why  ask what made them do it
+
+    """
+}
+
+test "a slip changes nothing in a testimony but the result" {
+  instruction: Instruction = :binary(0x22, :both, 0x20, :constant(0x0f))
+  expect page_for(instruction).contains("the fixed value          0000 1111\n")
+  expect page_for(instruction, slip_bit: 7)
+    == page_for(instruction).replace("0000 1010", "1000 1010")
+}
+
+test "a value that nobody wrote offers no lead" {
+  expect page_for(:store(0x10, 1, 0x20))
+    .contains("         cell 0x01                0000 0001   untouched since six o'clock\n")
+}
+
+test "each instruction's account" {
+  cases: List<(Instruction, Str)> = [
+    (:unary(0x22, :keep, :cell(0x20)), "copy the sherry"),
+    (:unary(0x22, :mirror, :cell(0x20)), "MIRROR the sherry, end for end"),
+    (:unary(0x22, :rotate(3), :cell(0x20)), "ROTATE the sherry left by 3"),
+    (:binary(0x22, :both, 0x20, :cell(0x21)), "AND the sherry with the trifle"),
+    (:binary(0x22, :either, 0x20, :cell(0x21)), "OR the sherry with the trifle"),
+    (:binary(0x22, :toggle, 0x20, :constant(1)), "XOR the sherry with a fixed value"),
+    (:binary(0x22, :add, 0x20, :cell(0x21)), "ADD the sherry to the trifle"),
+    (
+      :binary(0x22, :splice(2), 0x20, :cell(0x21)),
+      "SHIFT the sherry left by 2, and fill the gap from the top of the trifle",
+    ),
+    (:fetch(0x22, 0x10, 1), "fetch whatever cell 0x01 pointed at"),
+    (:store(0x21, 1, 0x20), "put the sherry wherever cell 0x01 pointed"),
+  ]
+
+  for (instruction, task) in cases {
+    (evening, told) = ending_with(none, (edit code) => code.write(instruction))
+    expect account(evening, told) == "I was to {task}. I left the result in the soup."
+  }
+}
+
+test "a branch says which way it went" {
+  (bit, outcome) = each((u8(1), "It was"), (u8(2), "It wasn't"))
+  (evening, told) = ending_with(none, (edit code) => code.when(0x20, :has_bit(bit), (edit _) => {}))
+  expect account(evening, told)
+    .starts_with("I looked to see if bit {bit} of the sherry was set. {outcome}, and")
+}
