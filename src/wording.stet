@@ -102,7 +102,7 @@ fn account(evening: Evening, told: Testimony) -> Text {
   }
 
   target = cell_name(told.target else panic("these instructions all write"))
-  "I was to {task}. I left the result in {target}."
+  "I was to {task}. Here is how I left {target}."
 }
 
 fn row(key: Str, label: Str, value: Str) -> Text {

@@ -35,7 +35,7 @@ test "a testimony shows the task, what was read, and what was left" {
   expect page_for(:binary(0x22, :blend(0xf0), 0x20, :cell(0x21))) == """
     [3] Mrs Carry, the cook, at 11:59 pm (instruction 2,945)
         "Well, I never! I was to BLEND the sherry, where my stencil has a 1,
-        with the trifle, where it has a 0. I left the result in the soup."
+        with the trifle, where it has a 0. Here is how I left the soup."
 
                                  bit  7654 3210
         a    the sherry               1100 1010
@@ -78,7 +78,7 @@ test "each instruction's account" {
 
   for (instruction, task) in cases {
     (evening, told) = ending_with(none, (edit code) => code.write(instruction))
-    expect account(evening, told) == "I was to {task}. I left the result in the soup."
+    expect account(evening, told) == "I was to {task}. Here is how I left the soup."
   }
 }
 

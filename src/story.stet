@@ -1,0 +1,145 @@
+// The story around the testimony: the body's discovery, the detective's remarks and the denouement.
+import ./bytecode { has_bit }
+import ./cast { Suspect, cell_name }
+import ./detective { Remark }
+import ./evening { Testimony }
+import ./mystery { Mystery, Solution }
+import ./wording { bits, paragraph }
+
+const banner = """
+   .------------------------------------------.
+   |     M U R D E R   O F   A   B Y T E      |
+   |   [0] [1] [1] [0]   [1] [X] [0] [1]      |
+   '------------------------------------------'
+  """
+
+table motive(culprit: Suspect) -> Str {
+  :butler    => "Thirty years of service, and never once a return value."
+  :cook      => "I carried and I carried, and they called it overflow."
+  :maid      => "They found out about me and the remainder."
+  :colonel   => "One word about that core dump, and I'd have lost my pension."
+  :vicar     => "I was promised a living, and I was left pointing at nothing."
+  :doctor    => "They knew that my diploma didn't add up."
+  :governess => "They called me odd. Well, now we are even."
+  :gardener  => "They was going to sell my heap to the garbage collector."
+}
+
+table petty_secret(suspect: Suspect) -> Str {
+  :butler    => "He had been sampling the cellar."
+  :cook      => "She sells the spare ones at the back door."
+  :maid      => "She was busy reading someone else's love letters."
+  :colonel   => "He is too vain to wear his spectacles."
+  :vicar     => "His mind was on the 3:30 at Ascot."
+  :doctor    => "He can't read his own handwriting."
+  :governess => "She is secretly writing a novel."
+  :gardener  => "He was hiding a stolen marrow."
+}
+
+fn coroners_finding(mystery: Mystery) -> Text {
+  victim = cell_name(mystery.victim)
+  match mystery.cause {
+    :poisoned(bit) => "Poison. {victim} is refreshed every midnight, with what should be the very same value. Tonight bit {bit} of it was wrong. Find out where that bit came from."
+    :misplaced => "A blow from a stray store. The shelf has places 0 to {cast.shelf_size - 1}, and the armchairs lie just past its end. Tonight bit {detective.overrun_bit} of the shelf mark was set. Find out where that bit came from."
+    :misinformed => "Crushed. Somebody took the armchair for empty, and put something down on it. Never mind what it was. Find out why they did it, and which bit misled them."
+  }
+}
+
+pub fn opening(mystery: Mystery, case_name: Str) -> Text {
+  recording = mystery.evening.recording
+  (before, after) =
+    (recording.initial_memory[mystery.victim], recording.final_value(mystery.victim))
+  discovery = "Midnight at Heapstead Hall. {cell_name(mystery.victim)} lies overwritten in the library, at 0x{mystery.victim.hex(2)}."
+  records = "The household ran {recording.events.size.with_commas()} instructions this evening, and the death depends on {mystery.slice_size.with_commas()} of them. One of those is the murder: somebody flipped the fatal bit, and the rest passed it on. You have {mystery.questions} questions."
+  [
+    "{banner}\n   {case_name}\n",
+    paragraph(discovery),
+    "    in life    {bits(before)}\n    in death   {bits(after)}\n",
+    paragraph("The coroner: \"{coroners_finding(mystery)}\""),
+    paragraph(records),
+  ].join("\n")
+}
+
+fn reasoning(told: Testimony, remark: Remark) -> Text {
+  result = if (remark.bit, told.target) is (some(bit), some(target)) {
+    "bit {bit} of {cell_name(target)}"
+  } else {
+    ""
+  }
+
+  match remark.finding {
+    :guilty => {
+      left = Int(has_bit(told.value, remark.bit else panic("only a write is guilty")))
+      "By this very account, {result} should be {1 - left}. Yet it is {left}!"
+    }
+    :carried(carrier) => {
+      reading = (if carrier.lead is :first { told.first } else { told.second })
+        else panic("a carrier was read")
+      source = "bit {carrier.bit} of {cell_name(reading.cell)}"
+      if result.is_empty() {
+        "It all turned on {source}."
+      } else {
+        "We want {result}, and that came from {source}."
+      }
+    }
+    :ordered if result.is_empty() => "This one only did as they were told. But by whom?"
+    :ordered => "We want {result}, and the fixed value forced that. So who chose this task?"
+    :unclear => "I confess that {result} could have come from anywhere."
+  }
+}
+
+// What the detective says about one step of the trail.
+pub fn remark_text(heard: [Testimony], remark: Remark) -> Text {
+  text = reasoning(heard[remark.position], remark)
+  if remark.stray_bits == 0 { return text }
+  "{text} Bit {remark.stray_bits.trailing_zeros()} is wrong, but it is not our bit. A red herring!"
+}
+
+pub fn detective_says(words: Str) -> Text { paragraph("Hercule Pointer: \"{words}\"") }
+
+// Clears the red herrings, and names the culprit.
+pub fn denouement(mystery: Mystery, solution: Solution) -> Text {
+  var parts = List<Text>()
+  for remark in solution.remarks {
+    if remark.stray_bits == 0 { continue }
+    suspect = solution.inquiry.heard[remark.position].witness else panic("the clock never slips")
+    parts.push(
+      paragraph(
+        "{suspect.full_name} got a bit wrong, but it harmed nobody. {petty_secret(suspect)}"
+      )
+    )
+  }
+
+  act = mystery.evening.testimony(mystery.act)
+  bit = solution.remarks.last()?.bit else panic("the trail ends at a write")
+  target = cell_name(act.target else panic("the act is a write"))
+  when = wording.clock_time(mystery.evening, mystery.act)
+  distance = (solution.remarks.size - 1).with_noun("question", "questions")
+  parts.push(
+    paragraph(
+      "The murderer is {mystery.culprit.title()}, who flipped bit {bit} of {target} at {when}, {distance} away from the body."
+    )
+  )
+  parts.push(paragraph("\"{motive(mystery.culprit)}\"", indent: 4))
+  parts.join("\n")
+}
+
+// The whole case, as the detective solves it.
+pub fn demonstration(mystery: Mystery) -> Text {
+  solution = mystery.solve()
+  heard = solution.inquiry.heard
+  var parts = List<Text>()
+  for remark in solution.remarks {
+    parts.push(wording.testimony(mystery.evening, heard[remark.position], remark.position))
+    parts.push(detective_says(remark_text(heard, remark)))
+    move = if remark.next_lead() is some(next) {
+      wording.lead_key(next.lead)
+    } else {
+      "accuse {mystery.culprit.name}"
+    }
+
+    parts.push("({mystery.questions - remark.position} left) > {move}\n")
+  }
+
+  parts.push(denouement(mystery, solution))
+  parts.join("\n")
+}
