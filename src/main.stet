@@ -1,23 +1,44 @@
 // Murder of a Byte: reads the command line, deals a case, and talks to the terminal.
 import cli
+import io
+import ./game { Game }
 import ./household { Length }
 import ./mystery { Level }
 import ./story
 
 // Murder of a Byte, a whodunnit for people who enjoy debugging.
 data Options {
-  number: u64?,  // which case to open, or else one at random
-  level: Level = :normal,
+  number: u64?,                      // which case to open, or else one at random
+  level: Level = :normal,            // how long the trail is
   instructions: Length = 3_000_000,  // about how long the evening is
+  watch: Bool,                       // watch the detective solve the case
 }
 
 Options is cli.Cli { number as "--case N", level as "--level" }
 
-fn main() -> u8 {
-  options = cli.read<Options>("murder") catch e { return cli.report(e) }
+// The end of the input is as good as "quit".
+fn play(take current: Game) {
+  var input = io.stdin()
+  io.write_stdout("\n{current.introduction()}")
+  while not current.is_over {
+    io.write_stdout("\n{current.prompt()}")
+    line = input.read_line().map(bytes => bytes.utf8_lossy()) else "quit"
+    io.write_stdout("\n{current.respond(line)}")
+  }
+}
+
+fn run(options: Options) {
   number = options.number else u64(Random.below(1_000_000))
   case = mystery.deal(number, options.level, options.instructions)
-  Console.print(story.opening(case, "Case {number}, {options.level.name}"))
-  Console.print(story.demonstration(case))
+  io.write_stdout(story.opening(case, "Case {number}, {options.level.name}"))
+  if options.watch { io.write_stdout("\n{story.demonstration(case)}") } else { play(Game(case)) }
+}
+
+fn main() -> u8 {
+  options = cli.read<Options>("murder") catch e { return cli.report(e) }
+  run(options) catch e {
+    return if e.reason is :closed { 141 } else { io.report(1, "murder: {e}") }
+  }
+
   0
 }

@@ -1,12 +1,12 @@
 // These tests run the real main on a simulated machine.
-import server/scenarios { run_command }
+import server/scenarios { becomes_true, run_command, start_command }
 
 fn with_tool(scene: fn()) { scenarios.run(main, autostart: false, scene) }
 
 test "the detective demonstrates any case" (number: u64, level: Level) with scenarios {
   culprit = mystery.deal(number, level, 2_000).culprit
   with_tool(() => {
-    result = run_command("--case {number} --level {level.name} --instructions 2000")
+    result = run_command("--watch --case {number} --level {level.name} --instructions 2000")
     expect result.exit_code == 0 and result.stdout.contains("> accuse {culprit.name}\n")
     expect result.stdout.contains("The murderer is {culprit.title()},")
     expect result.stdout.count("got a bit wrong") == level.herrings
@@ -19,5 +19,43 @@ test "a bad option is refused" with scenarios {
   with_tool(() => {
     result = run_command(options)
     expect result.exit_code == 2 and result.stdout == ""
+  })
+}
+
+const small_case = "--case 5 --instructions 2000"
+
+test "typing the detective's moves wins the game" with scenarios {
+  with_tool(() => {
+    shown = run_command("--watch {small_case}").stdout
+    moves = shown.lines().filter_map(line => line.cut_text(" left) > ").1)
+    result = run_command(small_case, input: moves.join("\n"))
+    expect result.exit_code == 0 and result.stdout.contains("YOU WIN.")
+  })
+}
+
+test "the end of the input leaves the case open, and spoils nothing" with scenarios {
+  with_tool(() => {
+    result = run_command(small_case, input: "why\n3 b\n")
+    expect result.exit_code == 0 and result.stdout.contains("The case stays open.")
+    expect not result.stdout.contains("The murderer is")
+  })
+}
+
+test "on a terminal, the prompt shows before anything is typed" with scenarios {
+  with_tool(() => {
+    process = start_command(small_case, has_terminal: true)
+    expect becomes_true(1s, () => process.terminal_output().ends_with("(14 left) > "))
+    process.type_text("why\n")
+    expect becomes_true(1s, () => process.terminal_output().ends_with("(13 left) > "))
+    process.type_text("quit\n")
+    expect process.wait_for_exit(1s) == 0
+  })
+}
+
+test "a reader that goes away ends the game with 141" with scenarios {
+  with_tool(() => {
+    process = start_command(small_case)
+    process.close_output()
+    expect process.wait_for_exit(1m) == 141
   })
 }

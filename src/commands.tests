@@ -1,0 +1,18 @@
+test parse {
+  "a"                     => :ask(none, :first)
+  " B "                   => :ask(none, :second)
+  "12why"                 => :ask(12, :why)
+  "3 a"                   => :ask(3, :first)
+  "3"                     => :reread(3)
+  "accuse the Cook"       => :accuse(:cook)
+  "accuse Mrs Carry"      => :accuse(:cook)
+  "accuse"                => :accuse(none)
+  "accuse the"            => :accuse(none)
+  "accuse cook butler"    => :accuse(none)
+  "accuse not the cook"   => :accuse(none)
+  ""                      => none
+  "c"                     => none
+  "3é"                    => none
+  "-1a"                   => none
+  "99999999999999999999a" => none
+}

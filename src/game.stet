@@ -1,0 +1,108 @@
+// A game in progress. It takes the player's lines and returns the replies, and uses no ports.
+import ./cast { Suspect }
+import ./commands
+import ./inquiry { Inquiry }
+import ./mystery { Mystery }
+import ./story
+import ./trace { Lead }
+import ./wording { paragraph }
+
+const help = """
+  Each witness is one executed instruction, and tells the truth. Keep track of
+  the fatal bit as it moves, and ask about the value that brought it. If no
+  value did, ask why. The murderer's fatal bit doesn't follow from what they
+  read. Someone who got a different bit wrong is only a red herring.
+
+  These cost a question, unless you've heard the answer already:
+    a, b          who wrote that value?
+    why           which branch or call made you do it?
+    3a, 3why      the same, of testimony 3
+
+  These are free:
+    3             read testimony 3 again
+    cast          list the suspects
+    accuse NAME   end the case, rightly or wrongly
+    quit
+
+  """
+
+pub type Game {
+  mystery: Mystery,
+  pub readonly inquiry: Inquiry,
+  shown: Size = 0,  // the position of the testimony that was shown last
+  pub readonly is_over: Bool = false,
+}
+
+pub fn Game.new(take mystery: Mystery) -> Game {
+  inquiry = mystery.open_inquiry()
+  Game { mystery, inquiry }
+}
+
+pub fn Game.introduction(edit self) -> Text {
+  "{@show(0)}\nType a letter from the left, or why, to follow a lead. Type help for more.\n"
+}
+
+pub fn Game.prompt(self) -> Text { "({@inquiry.questions_left()} left) > " }
+
+fn Game.show(edit self, position: Size) -> Text {
+  @shown = position
+  wording.testimony(@mystery.evening, @inquiry.heard[position], position)
+}
+
+fn Game.position_of(self, number: Int) -> Size? {
+  if 1 <= number <= @inquiry.heard.size { number - 1 } else { none }
+}
+
+fn not_heard(number: Int) -> Text { "There's no testimony {number} in your notebook.\n" }
+
+const time_to_accuse = "You have no questions left. Read your notes, and then accuse someone.\n"
+
+fn Game.ask(edit self, position: Size, lead: Lead) -> Text {
+  match @inquiry.ask(@mystery.evening, position, lead) {
+    :told(at) if @inquiry.questions_left() == 0 => "{@show(at)}\n{time_to_accuse}"
+    :told(at) => @show(at)
+    :told_before(at) => "You've heard this already, so it's free.\n\n{@show(at)}"
+    :no_such_lead => "Testimony {position + 1} has no lead \"{wording.lead_key(lead)}\".\n"
+    :out_of_questions => time_to_accuse
+  }
+}
+
+fn Game.accuse(edit self, accused: Suspect) -> Text {
+  @is_over = true
+  verdict = if accused != @mystery.culprit {
+    "{accused.full_name} is led away, and is innocent. YOU LOSE."
+  } else if @inquiry.heard.any(told => told.time == @mystery.act) {
+    "You read the testimony aloud, and {accused.full_name} turns pale. YOU WIN."
+  } else {
+    "You have no proof, but {accused.full_name} bolts for the door. YOU WIN, by a lucky guess."
+  }
+
+  "{paragraph(verdict)}\n{story.denouement(@mystery, @mystery.solve())}"
+}
+
+fn cast_list() -> Text {
+  Suspect.all
+    .map(
+      suspect => "  {suspect.name.pad_end(11)}{suspect.full_name.pad_end(15)}fond of {suspect.pastime}\n"
+    )
+    .join("")
+}
+
+pub fn Game.respond(edit self, line: Str) -> Text {
+  require not @is_over
+
+  command = commands.parse(line) else return "I don't follow, Inspector. Type help for a list.\n"
+  match command {
+    :ask(none, lead) => @ask(@shown, lead)
+    :ask(some(number), lead) => @ask(@position_of(number) else return not_heard(number), lead)
+    :reread(number) => @show(@position_of(number) else return not_heard(number))
+    :accuse(some(suspect)) => @accuse(suspect)
+    :accuse(none) => "Name one of these, as in \"accuse butler\".\n{cast_list()}"
+    :cast => cast_list()
+    :help => help
+    :quit => {
+      @is_over = true
+      "The case stays open.\n"
+    }
+  }
+}

@@ -1,0 +1,57 @@
+import ./mystery { Level }
+
+fn new_game(number: u64, level: Level) -> Game { Game(mystery.deal(number, level, 2_000)) }
+
+// Types the detective's questions, and returns the last reply.
+fn Game.follow_trail(edit self) -> Text {
+  var reply = ""
+  for remark in @mystery.solve().remarks {
+    if remark.next_lead() is some(next) { reply = @respond(wording.lead_key(next.lead)) }
+  }
+
+  reply
+}
+
+test "accusing the culprit wins, and accusing anyone else loses" (number: u64, accused: Suspect) {
+  var game = new_game(number, :normal)
+  culprit = game.mystery.culprit
+  expect game.follow_trail().contains("] {culprit.title()}, at")
+  reply = game.respond("accuse {accused.name}").replace("\n", " ")
+  expect reply.contains("YOU WIN.") == (accused == culprit)
+  expect reply.contains("YOU LOSE.") == (accused != culprit)
+  expect game.is_over and reply.contains("The murderer is {culprit.title()}")
+}
+
+test "a right accusation without the testimony is a lucky guess" {
+  var game = new_game(1, :easy)
+  expect game.respond("accuse {game.mystery.culprit.name}")
+    .replace("\n", " ")
+    .contains("by a lucky guess")
+}
+
+test "mistakes and rereading cost nothing" {
+  var game = new_game(1, :easy)
+  for line in ["", "dance", "0", "2", "7a", "1", "accuse", "accuse nobody", "cast", "help"] {
+    expect not game.respond(line).is_empty()
+    expect game.prompt() == "(12 left) > " and not game.is_over
+  }
+}
+
+test "a question is about the testimony that was shown last, unless it has a number" {
+  var game = new_game(1, :easy)
+  first_answer = game.respond("why")
+  expect first_answer.starts_with("[2]") and game.respond("1a").starts_with("[3]")
+  expect game.respond("1").starts_with("[1]") and game.respond("why").ends_with(first_answer)
+  expect game.prompt() == "(10 left) > "
+}
+
+test "when the questions run out, the player can still accuse" {
+  var game = new_game(1, :easy)
+  var replies = List<Text>()
+  for number in 1..=13 {
+    for key in ["a", "b", "why"] { replies.push(game.respond("{number}{key}")) }
+  }
+
+  expect replies.count(reply => reply.starts_with("[")) == 12 and replies.has(time_to_accuse)
+  expect game.respond("accuse cook").contains("The murderer is")
+}
