@@ -8,6 +8,9 @@ pub type Command =
   | ask(number: Int?, lead: Lead)
   | reread(number: Int)
   | accuse(Suspect?)
+  | notes
+  | hint
+  | give_up
   | cast
   | help
   | quit
@@ -35,6 +38,9 @@ pub fn parse(line: Str) -> Command? {
   words = text.words().list()
   match words {
     ["accuse", ..] => :accuse(parse_suspect(words[1..]))
+    ["notes"] => :notes
+    ["hint"] => :hint
+    ["give", "up"] => :give_up
     ["cast"] => :cast
     ["help"] | ["?"] => :help
     ["quit"] | ["exit"] => :quit

@@ -4,6 +4,7 @@ test parse {
   "12why"                 => :ask(12, :why)
   "3 a"                   => :ask(3, :first)
   "3"                     => :reread(3)
+  "give  up"              => :give_up
   "accuse the Cook"       => :accuse(:cook)
   "accuse Mrs Carry"      => :accuse(:cook)
   "accuse"                => :accuse(none)

@@ -1,6 +1,7 @@
 // A game in progress. It takes the player's lines and returns the replies, and uses no ports.
 import ./cast { Suspect }
 import ./commands
+import ./detective
 import ./inquiry { Inquiry }
 import ./mystery { Mystery }
 import ./story
@@ -17,11 +18,14 @@ const help = """
     a, b          who wrote that value?
     why           which branch or call made you do it?
     3a, 3why      the same, of testimony 3
+    hint          ask Hercule Pointer where the trail leads
 
   These are free:
     3             read testimony 3 again
+    notes         list what you've heard, and the leads still open
     cast          list the suspects
     accuse NAME   end the case, rightly or wrongly
+    give up       have Hercule Pointer solve it
     quit
 
   """
@@ -29,7 +33,8 @@ const help = """
 pub type Game {
   mystery: Mystery,
   pub readonly inquiry: Inquiry,
-  shown: Size = 0,  // the position of the testimony that was shown last
+  shown: Size = 0,       // the position of the testimony that was shown last
+  hinted: Size? = none,  // the position of the testimony that the last hint was about
   pub readonly is_over: Bool = false,
 }
 
@@ -67,6 +72,25 @@ fn Game.ask(edit self, position: Size, lead: Lead) -> Text {
   }
 }
 
+// The detective reads the player's notes, and remarks on the last step of the trail that's in them.
+fn Game.hint(edit self) -> Text {
+  remarks = detective.review(@inquiry.heard, @mystery.cause)
+  last = remarks[remarks.size - 1]
+  if @hinted != last.position and not @inquiry.pay_for_hint() { return time_to_accuse }
+  @hinted = last.position
+
+  number = last.position + 1
+  advice = if last.next_lead() is some(next) {
+    "Ask {number}{wording.lead_key(next.lead)}."
+  } else {
+    "I think that you know whom to accuse."
+  }
+
+  story.detective_says(
+    "Look at testimony {number}. {story.remark_text(@inquiry.heard, last)} {advice}"
+  )
+}
+
 fn Game.accuse(edit self, accused: Suspect) -> Text {
   @is_over = true
   verdict = if accused != @mystery.culprit {
@@ -98,6 +122,12 @@ pub fn Game.respond(edit self, line: Str) -> Text {
     :reread(number) => @show(@position_of(number) else return not_heard(number))
     :accuse(some(suspect)) => @accuse(suspect)
     :accuse(none) => "Name one of these, as in \"accuse butler\".\n{cast_list()}"
+    :notes => wording.notebook(@mystery.evening, @inquiry.heard)
+    :hint => @hint()
+    :give_up => {
+      @is_over = true
+      story.demonstration(@mystery)
+    }
     :cast => cast_list()
     :help => help
     :quit => {

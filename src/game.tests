@@ -31,9 +31,11 @@ test "a right accusation without the testimony is a lucky guess" {
 
 test "mistakes and rereading cost nothing" {
   var game = new_game(1, :easy)
-  for line in ["", "dance", "0", "2", "7a", "1", "accuse", "accuse nobody", "cast", "help"] {
+  for line in [
+    "", "dance", "0", "2", "7a", "1", "accuse", "accuse nobody", "notes", "cast", "help",
+  ] {
     expect not game.respond(line).is_empty()
-    expect game.prompt() == "(12 left) > " and not game.is_over
+    expect game.prompt() == "(13 left) > " and not game.is_over
   }
 }
 
@@ -42,16 +44,46 @@ test "a question is about the testimony that was shown last, unless it has a num
   first_answer = game.respond("why")
   expect first_answer.starts_with("[2]") and game.respond("1a").starts_with("[3]")
   expect game.respond("1").starts_with("[1]") and game.respond("why").ends_with(first_answer)
-  expect game.prompt() == "(10 left) > "
+  expect game.prompt() == "(11 left) > "
 }
 
 test "when the questions run out, the player can still accuse" {
   var game = new_game(1, :easy)
   var replies = List<Text>()
-  for number in 1..=13 {
+  for number in 1..=14 {
     for key in ["a", "b", "why"] { replies.push(game.respond("{number}{key}")) }
   }
 
-  expect replies.count(reply => reply.starts_with("[")) == 12 and replies.has(time_to_accuse)
+  expect replies.count(reply => reply.starts_with("[")) == 13 and replies.has(time_to_accuse)
+  expect game.respond("hint") == time_to_accuse
   expect game.respond("accuse cook").contains("The murderer is")
+}
+
+test "the notes show where each lead went" {
+  var game = new_game(1, :easy)
+  _ = game.respond("why")
+  lines = game.respond("notes").lines().map(line => Text(line))
+  expect lines.size == 2
+    and lines[0].starts_with("[1]  11:59 pm")
+    and lines[0].ends_with(":? why:2")
+}
+
+test "an easy case can be won by hints alone, and a repeated hint is free" (number: u64) {
+  var game = new_game(number, :easy)
+  loop {
+    left = game.inquiry.questions_left()
+    hint = game.respond("hint")
+    expect game.respond("hint") == hint and game.inquiry.questions_left() == left - 1
+
+    words = hint.words().list()
+    if words[words.size - 2] != "Ask" { break }
+    expect game.respond(words[words.size - 1].trim_suffix(".\"")).starts_with("[")
+  }
+
+  expect game.inquiry.heard.last()?.time == game.mystery.act
+}
+
+test "giving up ends the game with the solution" {
+  var game = new_game(1, :easy)
+  expect game.respond("give up").contains("The murderer is") and game.is_over
 }

@@ -11,9 +11,10 @@ import ./slicing
 import ./trace { Time }
 import ./trails { Trail }
 
-// The culprit is from `nearest` to `farthest` questions away.
+// The culprit is from `nearest` to `farthest` questions away. An easy case has enough questions to
+// take a hint at every step.
 pub table Level | questions: Size | nearest: Size | farthest: Size | herrings: Size {
-  easy          | 12              | 4             | 6              | 0
+  easy          | 13              | 4             | 6              | 0
   normal        | 14              | 8             | 11             | 1
   hard          | 19              | 14            | 18             | 3
 }

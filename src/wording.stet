@@ -152,3 +152,28 @@ pub fn testimony(evening: Evening, told: Testimony, position: Size) -> Text {
   speech = paragraph("\"{opening} {account(evening, told)}\"", indent: 4)
   "[{position + 1}] {name}, at {when}\n{speech}\n{exhibits(told)}"
 }
+
+fn summary(told: Testimony) -> Text {
+  if told.target is some(target) { return "wrote {cell_name(target)}" }
+  if told.first is some(reading) { return "tested {cell_name(reading.cell)}" }
+  "made a call"
+}
+
+// A line for each testimony. Each lead shows the testimony that answers it, or ? if it's still
+// open.
+pub fn notebook(evening: Evening, heard: [Testimony]) -> Text {
+  var page = ""
+  for position, told in heard {
+    page += "[{position + 1}]".pad_end(5) + clock_time(evening, told.time).pad_start(8)
+    page += "  {witness_name(told.witness).pad_end(15)}{summary(told).pad_end(28)}"
+    for lead in Lead.all {
+      time = told.link(lead) else continue
+      answer = heard.find_where(other => other.time == time).map(at => "{at + 1}") else "?"
+      page += " {lead_key(lead)}:{answer}"
+    }
+
+    page += "\n"
+  }
+
+  page
+}
