@@ -8,6 +8,7 @@ pub type Command =
   | ask(number: Int?, lead: Lead)
   | reread(number: Int)
   | accuse(Suspect?)
+  | code(Suspect?)
   | notes
   | hint
   | give_up
@@ -38,6 +39,7 @@ pub fn parse(line: Str) -> Command? {
   words = text.words().list()
   match words {
     ["accuse", ..] => :accuse(parse_suspect(words[1..]))
+    ["code", ..] => :code(parse_suspect(words[1..]))
     ["notes"] => :notes
     ["hint"] => :hint
     ["give", "up"] => :give_up

@@ -5,6 +5,7 @@ test parse {
   "3 a"                   => :ask(3, :first)
   "3"                     => :reread(3)
   "give  up"              => :give_up
+  "code vicar"            => :code(:vicar)
   "accuse the Cook"       => :accuse(:cook)
   "accuse Mrs Carry"      => :accuse(:cook)
   "accuse"                => :accuse(none)

@@ -3,6 +3,7 @@ import ./cast { Suspect }
 import ./commands
 import ./detective
 import ./inquiry { Inquiry }
+import ./listing
 import ./mystery { Mystery }
 import ./story
 import ./trace { Lead }
@@ -24,6 +25,7 @@ const help = """
     3             read testimony 3 again
     notes         list what you've heard, and the leads still open
     cast          list the suspects
+    code NAME     read a suspect's bytecode
     accuse NAME   end the case, rightly or wrongly
     give up       have Hercule Pointer solve it
     quit
@@ -122,6 +124,8 @@ pub fn Game.respond(edit self, line: Str) -> Text {
     :reread(number) => @show(@position_of(number) else return not_heard(number))
     :accuse(some(suspect)) => @accuse(suspect)
     :accuse(none) => "Name one of these, as in \"accuse butler\".\n{cast_list()}"
+    :code(some(suspect)) => listing.duties(@mystery.evening, suspect)
+    :code(none) => "Name one of these, as in \"code butler\".\n{cast_list()}"
     :notes => wording.notebook(@mystery.evening, @inquiry.heard)
     :hint => @hint()
     :give_up => {

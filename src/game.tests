@@ -32,7 +32,8 @@ test "a right accusation without the testimony is a lucky guess" {
 test "mistakes and rereading cost nothing" {
   var game = new_game(1, :easy)
   for line in [
-    "", "dance", "0", "2", "7a", "1", "accuse", "accuse nobody", "notes", "cast", "help",
+    "", "dance", "0", "2", "7a", "1", "accuse", "accuse nobody", "code", "code maid", "notes",
+    "cast", "help",
   ] {
     expect not game.respond(line).is_empty()
     expect game.prompt() == "(13 left) > " and not game.is_over
