@@ -12,7 +12,10 @@ pub table Suspect | full_name: Str  | pastime: Str {
   gardener        | "Old Stackpole" | "pruning binary trees"
 }
 
-pub fn Suspect.title(self) -> Text { "{@full_name}, the {@name}" }
+// The colonel's name already says what he is.
+pub fn Suspect.title(self) -> Text {
+  if self is :colonel { @full_name } else { "{@full_name}, the {@name}" }
+}
 
 // The library has a shelf, and just past its end, a row of armchairs with a guest dozing in each.
 pub const shelf: Cell = 0x10

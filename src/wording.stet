@@ -66,7 +66,7 @@ fn binary_task(operation: Binary, a: Str, b: Str) -> Text {
     :both => "AND {a} with {b}"
     :either => "OR {a} with {b}"
     :toggle => "XOR {a} with {b}"
-    :add => "ADD {a} to {b}"
+    :add => "ADD {a} and {b}"
     :blend(_) => "BLEND {a}, where my stencil has a 1, with {b}, where it has a 0"
     :splice(places) => "SHIFT {a} left by {places}, and fill the gap from the top of {b}"
   }

@@ -67,7 +67,7 @@ test "each instruction's account" {
     (:binary(0x22, :both, 0x20, :cell(0x21)), "AND the sherry with the trifle"),
     (:binary(0x22, :either, 0x20, :cell(0x21)), "OR the sherry with the trifle"),
     (:binary(0x22, :toggle, 0x20, :constant(1)), "XOR the sherry with a fixed value"),
-    (:binary(0x22, :add, 0x20, :cell(0x21)), "ADD the sherry to the trifle"),
+    (:binary(0x22, :add, 0x20, :cell(0x21)), "ADD the sherry and the trifle"),
     (
       :binary(0x22, :splice(2), 0x20, :cell(0x21)),
       "SHIFT the sherry left by 2, and fill the gap from the top of the trifle",
