@@ -16,23 +16,12 @@ pub fn backward_slice(recording: Trace, origin: Time) -> List<Bool> {
 
   // Nothing is there without a reason.
   claim every time in 0..Int(origin) {
-    if result[time] { is_needed(recording.events, result, time, time + 1) }
+    if result[time] { is_needed(recording.events, result, time) }
   }
 
   var marks = List.filled(Int(origin) + 1, false)
   marks[origin] = true
   for now in reverse 0..marks.size {
-    invariant marks.size == Int(origin) + 1 and marks[origin]
-    invariant every later in now..marks.size {
-      every time in 0..later {
-        if marks[later] and depends_on(recording.events[later], time) { marks[time] }
-      }
-    }
-
-    invariant every time in 0..Int(origin) {
-      if marks[time] { is_needed(recording.events, marks, time, max(now, time + 1)) }
-    }
-
     if not marks[now] { continue }
     event = recording.events[now]
     if event.first_source is some(time) { marks[time] = true }
@@ -49,9 +38,9 @@ pub spec fn depends_on(event: Event, time: Int) -> Bool {
     or (event.step.governor is some(governor) and governor == time)
 }
 
-// Whether a marked event, at `start` or after it, depends on the one at `time`.
-spec fn is_needed(events: [Event], marks: [Bool], time: Int, start: Int) -> Bool {
-  any later in max(start, 0)..min(marks.size, events.size) {
+// Whether a later event that's marked depends on the one at `time`.
+spec fn is_needed(events: [Event], marks: [Bool], time: Int) -> Bool {
+  any later in max(time + 1, 0)..min(marks.size, events.size) {
     marks[later] and depends_on(events[later], time)
   }
 }
