@@ -59,3 +59,15 @@ test "anyone may be the culprit, and anyone the victim" {
 
   expect culprits.size == 8 and victims.size == 4
 }
+
+test "in a whole evening, only the culprit and the red herrings get anything wrong" {
+  level = each(Level.all)
+  mystery = deal(1, level, 2_000)
+  var wrong = List<Time>()
+  for time in 0..mystery.evening.recording.events.size {
+    told = mystery.evening.testimony(Time(time))
+    if told.value != detective.honest_value(told) { wrong.push(told.time) }
+  }
+
+  expect wrong.size == level.herrings + 1 and wrong[0] == mystery.act
+}

@@ -88,3 +88,17 @@ test "a branch says which way it went" {
   expect account(evening, told)
     .starts_with("I looked to see if bit {bit} of the sherry was set. {outcome}, and")
 }
+
+test "the hall clock testifies to its calls and its loop" {
+  (evening, _) = ending_with(none, (edit _) => {})
+  heard = [Time(0), 1, 2, 3].map(time => evening.testimony(time))
+  expect account(evening, heard[0]) == "I began the evening."
+  expect account(evening, heard[2])
+    .starts_with("I looked to see if the clock hand was below 12. It was,")
+  expect account(evening, heard[3]) == "I sent for {witness_name(evening.testimony(4).witness)}."
+  expect notebook(evening, heard[2..]) == """
+    [1]   6:00 pm  The hall clock tested the clock hand        a:? why:?
+    [2]   6:00 pm  The hall clock made a call                  why:1
+
+    """
+}
