@@ -17,3 +17,18 @@
 5. The culprit really did it. Without that act the victim would have lived, whatever the others got
    up to.
 6. I don't wait. A few million instructions are recorded and sliced in seconds, at a few words each.
+
+## Other rules
+- The fatal write's testimony is free, and so is rereading anything.
+- A hint costs a question, unless it would repeat the last one. An easy case has enough questions
+  for a hint at every step.
+- Easy, normal and hard cases allow 13, 14 and 19 questions. The culprit is 4 to 6, 8 to 11 or 14 to
+  18 questions away, and there are 0, 1 or 3 red herrings.
+- Each red herring is on the trail, and belongs to a different innocent suspect.
+- Following the trail never takes a guess: at each step the fatal bit hangs on one bit that was
+  read, or else on the governing branch or call.
+- Naming the culprit wins even if their testimony wasn't heard, but it's called a lucky guess.
+- An accusation that doesn't name exactly one suspect is asked for again.
+- `quit`, or the end of the input, doesn't reveal the solution.
+- The exit code is 0 whether the player wins or loses, 2 for a bad option, 1 if reading or writing
+  fails, and 141 if the output is closed.
