@@ -2,13 +2,13 @@
 
 A terminal whodunnit for people who enjoy debugging. Eight bytecode routines keep house for an
 evening of three million instructions, and at midnight a byte lies overwritten in the library. One
-of them flipped a single bit, hours ago, and the rest only passed it on. Each of your questions
+of them flipped a single bit along the way, and the rest only passed it on. Each of your questions
 follows one dependency backwards through the trace.
 
     stet build
     tmp/main                                  # play a new case
-    tmp/main --case 3 --level easy            # a good one to start with
-    tmp/main --case 3 --level easy --watch    # watch the detective solve it
+    tmp/main --case 2 --level easy            # a good one to start with
+    tmp/main --case 2 --level easy --watch    # watch the detective solve it
 
 `--level` is easy, normal or hard. `--instructions` sets about how long the evening is, from 2,000
 to 49 million, which is as far as the routines' one-byte loop counters reach. The same number, level
