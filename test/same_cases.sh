@@ -1,0 +1,35 @@
+#!/bin/sh
+# The same number, level and length always give the same case. These checksums are of what the
+# program printed before it was tuned, when it ran and stored every instruction one at a time.
+set -eu
+
+# Usage: watch LAST_CASE INSTRUCTIONS LEVEL...
+watch() {
+  last=$1 instructions=$2
+  shift 2
+  for level; do
+    for number in $(seq "$last"); do
+      "$PROGRAM" --watch --case "$number" --level "$level" --instructions "$instructions"
+    done
+  done
+}
+
+# Asks whatever comes to hand, which often leads into a pastime.
+wander() {
+  for number in $(seq "$1"); do
+    printf '%s\n' a b a b a a b b a b a why a b why b a a b why a why b a b a hint notes 'code cook' \
+      'accuse maid' | "$PROGRAM" --case "$number" --level hard --instructions "$2"
+  done
+}
+
+expect() {
+  wanted=$1
+  shift
+  found=$("$@" | cksum)
+  [ "$found" = "$wanted" ] || { echo "$*: the checksum is $found, and not $wanted"; exit 1; }
+}
+
+expect '2230416319 3878029' watch 200 2000 easy normal hard
+expect '528755329 778664' watch 40 200000 easy normal hard
+expect '431018371 1071698' wander 100 2000
+expect '2201000616 661606' wander 60 200000
