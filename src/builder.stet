@@ -1,15 +1,21 @@
 // Builds programs by calls. Their branches and loops nest properly, and a routine can only call
 // one that was finished before it. The machine relies on both to find each instruction's governor.
 import ./bytecode { Address, Cell, Instruction, Test }
+import ./pastime { Pastime, Room, cell_of }
+import ./stirring { LapSize, tray_size }
 
-pub type Program { pub readonly code: List<Instruction>, pub readonly entry: Address }
+pub type Program {
+  pub readonly code: List<Instruction>,
+  pub readonly entry: Address,
+  pub readonly pastimes: List<Pastime>,  // the loops in `code` that are known to be pastimes
+}
 
 // A finished routine, which runs from `start` up to but not including `end`.
 pub type Routine { pub readonly start: Address, pub readonly end: Address }
 
-pub type Builder { code: List<Instruction> }
+pub type Builder { code: List<Instruction>, pastimes: List<Pastime> }
 
-pub fn Builder.new() -> Builder { Builder { code: [] } }
+pub fn Builder.new() -> Builder { Builder { code: [], pastimes: [] } }
 
 fn Builder.next_address(self) -> Address { Address(@code.size) }
 
@@ -59,6 +65,22 @@ pub fn Builder.repeat(edit self, counter: Cell, times: u8, body: fn(edit Builder
   })
 }
 
+// Stirs the room's tray into its tally. `pastime.Line` names these instructions, and has to agree.
+pub fn Builder.pastime(edit self, room: Room, laps: u8, lap_size: LapSize) {
+  (tally, strokes) = (cell_of(room, :tally), cell_of(room, :strokes))
+  (finger, trinket) = (cell_of(room, :finger), cell_of(room, :trinket))
+  @pastimes.push(Pastime { top: @next_address() + 1, room, laps, lap_size })
+  @repeat(cell_of(room, :laps), laps, (edit lap) => {
+    lap.repeat(strokes, lap_size, (edit stroke) => {
+      stroke.write(:binary(finger, :both, tally, :constant(tray_size - 1)))
+      stroke.write(:fetch(trinket, room, finger))
+      stroke.write(:store(room, finger, tally))
+      stroke.write(:binary(tally, :add, trinket, :cell(strokes)))
+      stroke.write(:unary(tally, :rotate(3), :cell(tally)))
+    })
+  })
+}
+
 // Routines follow one another, so the body mustn't start another.
 pub fn Builder.routine(edit self, body: fn(edit Builder)) -> Routine {
   start = @next_address()
@@ -68,5 +90,5 @@ pub fn Builder.routine(edit self, body: fn(edit Builder)) -> Routine {
 }
 
 pub fn Builder.finish(take self, main: Routine) -> Program {
-  Program { code: @code, entry: main.start }
+  Program { code: @code, entry: main.start, pastimes: @pastimes }
 }

@@ -1,5 +1,7 @@
 // Who lives at Heapstead Hall, and what's kept where in its memory.
 import ./bytecode { Cell }
+import ./pastime { Belonging, Room }
+import ./stirring { tray_size }
 
 pub table Suspect | full_name: Str  | pastime: Str {
   butler          | "Jumpworth"     | "polishing the spoons"
@@ -40,15 +42,10 @@ pub fn things() -> List<Cell> { List.filled_by(thing_names.size, i => first_thin
 // Each suspect has a room, with a tray of odds and ends and then the cells of a pastime.
 const first_room: Cell = 0x40
 const room_size = 16
-pub const tray_size = 8
 
-pub type Belonging = tally | finger | trinket | laps | strokes
+pub fn Suspect.tray(self) -> Room { Room(first_room + Int(self) * room_size) }
 
-pub fn Suspect.tray(self) -> Cell { first_room + Cell(Int(self) * room_size) }
-
-pub fn Suspect.own(self, belonging: Belonging) -> Cell {
-  @tray() + Cell(tray_size + Int(belonging))
-}
+pub fn Suspect.own(self, belonging: Belonging) -> Cell { pastime.cell_of(@tray(), belonging) }
 
 pub fn guest_at(cell: Cell) -> Str? { guests.get(Int(cell) - first_armchair) }
 

@@ -5,9 +5,10 @@ import ./builder { Builder, Program, Routine }
 import ./bytecode { Address, Binary, Bit, Cell, Instruction, Operand, cell_count }
 import ./cast { Suspect }
 import ./machine { Memory }
+import ./pastime
+import ./stirring { LapSize }
 
 const rounds = 12
-const instructions_per_stroke = 8
 
 // About how many instructions an evening has. The chores alone take some 1,500, and a pastime's two
 // one-byte counters run out at just under 50 million.
@@ -103,34 +104,21 @@ fn add_chore(edit code: Builder, chore: Chore) {
   }
 }
 
-// Stirs the suspect's tray into a tally, which the chores sometimes use.
-fn add_pastime(edit code: Builder, owner: Suspect, stroke_count: Int) {
-  (tally, finger, trinket) = (owner.own(:tally), owner.own(:finger), owner.own(:trinket))
-  laps = stroke_count.ceil_div(255)
-  code.repeat(owner.own(:laps), u8(laps), (edit lap) => {
-    lap.repeat(owner.own(:strokes), u8(stroke_count / laps), (edit stroke) => {
-      stroke.write(:binary(finger, :both, tally, :constant(cast.tray_size - 1)))
-      stroke.write(:fetch(trinket, owner.tray(), finger))
-      stroke.write(:store(owner.tray(), finger, tally))
-      stroke.write(:binary(tally, :add, trinket, :cell(owner.own(:strokes))))
-      stroke.write(:unary(tally, :rotate(3), :cell(tally)))
-    })
-  })
-}
-
 pub fn Household.new(edit rng: Rng, length: Length) -> Household {
   var draft = Draft { code: Builder(), jobs: [] }, visits = List<Routine>()
   var suspects = Suspect.all.map(suspect => suspect), things = cast.things()
   rng.shuffle(edit suspects)
   rng.shuffle(edit things)
-  stroke_count = length / (rounds * suspects.size * instructions_per_stroke)
+  stroke_count = length / (rounds * suspects.size * pastime.stroke_length)
+  laps = stroke_count.ceil_div(255)
+  lap_size = LapSize(stroke_count / laps)
   share = things.size / suspects.size
   for i, owner in suspects {
     chores =
       things[i * share..(i + 1) * share].map(thing => draft.invent_chore(edit rng, owner, thing))
     visits.push(draft.hire(owner, (edit code) => {
       for chore in chores { add_chore(edit code, chore) }
-      add_pastime(edit code, owner, stroke_count)
+      code.pastime(owner.tray(), u8(laps), lap_size)
     }))
   }
 

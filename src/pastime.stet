@@ -1,0 +1,187 @@
+// A pastime is two nested loops that stir one room's tray, and nearly all of an evening is spent in
+// them. Every lap runs the same lines in the same order, so what any one instruction did can be
+// worked out from its time.
+import ./bytecode { Address, Cell, cell_count }
+import ./stirring { Checkpoints, Course, LapSize, Slot, Stir, tray_size }
+import ./trace { Step, Time }
+
+// A room has a tray, and then these.
+pub type Belonging = tally | finger | trinket | laps | strokes
+
+pub const room_cells = tray_size + Belonging.all.size
+
+// A room's first cell.
+pub type Room = Cell where it <= cell_count - room_cells
+
+pub fn cell_of(room: Room, belonging: Belonging) -> Cell { room + tray_size + Cell(Int(belonging)) }
+
+// The code that `Builder.pastime` makes, in order. A fetch also reads a slot of the tray, and a
+// store writes one.
+pub table Line | first: Belonging? | second: Belonging? | target: Belonging? {
+  test_lap     | :laps             | none               | none
+  reset        | none              | none               | :strokes
+  test_stroke  | :strokes          | none               | none
+  point        | :tally            | none               | :finger
+  fetch        | :finger           | none               | :trinket
+  store        | :finger           | :tally             | none
+  add          | :trinket          | :strokes           | :tally
+  rotate       | :tally            | none               | :tally
+  count_stroke | :strokes          | none               | :strokes
+  next_stroke  | none              | none               | none
+  count_lap    | :laps             | none               | :laps
+  next_lap     | none              | none               | none
+}
+
+// A stroke runs from `test_stroke` to `next_stroke`.
+pub const stroke_length = 8
+
+// `top` is the address of `test_lap`.
+pub data Pastime { top: Address, room: Room, laps: u8, lap_size: LapSize }
+
+// Besides its strokes, a lap has two lines before them, the test that ends them, and two after.
+pub fn Pastime.lap_length(self) -> Int { stroke_length * Int(@lap_size) + 5 }
+
+pub fn Pastime.runs_per_lap(self, address: Address) -> Int {
+  match Line.all.get(Int(address) - @top) else return 0 {
+    :test_lap | :reset | :count_lap | :next_lap => 1
+    :test_stroke => Int(@lap_size) + 1
+    else => @lap_size
+  }
+}
+
+// The slot of the tray that this cell is, if it's one.
+pub fn Pastime.slot_at(self, cell: Cell) -> Slot? { Slot.of(Int(cell) - @room) }
+
+// Whole laps of a pastime, with no slip in them. It begins with a `test_lap`, and ends with a
+// `next_lap`.
+pub data Session {
+  pastime: Pastime,
+  start: Time,
+  first_lap: u8,
+  laps: u8,
+  course: Course,
+  strokes_before: Size,  // how far along the course it begins
+}
+
+// A place in a session. Laps count from the session's start, and strokes from the lap's.
+data Place { lap: Int, stroke: Int, line: Line }
+
+// The time just after its last instruction.
+pub fn Session.end(self) -> Time { @lap_start(@laps) }
+
+pub fn Session.strokes(self) -> Int { Int(@laps) * @pastime.lap_size }
+
+pub fn Session.lap_start(self, lap: Int) -> Time { Time(@start + lap * @pastime.lap_length()) }
+
+fn Session.time_at(self, lap: Int, stroke: Int, line: Line) -> Time {
+  Time(@lap_start(lap) + stroke * stroke_length + Int(line))
+}
+
+fn Session.place(self, time: Time) -> Place {
+  require @start <= time < @end()
+
+  (offset, length) = (Int(time - @start), @pastime.lap_length())
+  (lap, within) = (offset / length, offset % length)
+  if within < Int(Line.test_stroke) { return Place { lap, stroke: 0, line: Line.all[within] } }
+  if within >= length - 2 {
+    return Place { lap, stroke: @pastime.lap_size, line: Line.all[Line.all.size - length + within] }
+  }
+
+  stroke = (within - Int(Line.test_stroke)) / stroke_length
+  Place { lap, stroke, line: Line.all[within - stroke * stroke_length] }
+}
+
+pub fn Session.address(self, time: Time) -> Address {
+  @pastime.top + Address(Int(@place(time).line))
+}
+
+// How often the instruction at this address ran in the session before this time.
+pub fn Session.runs_before(self, address: Address, time: Time) -> Int {
+  each_lap = @pastime.runs_per_lap(address)
+  if time >= @end() { return each_lap * @laps }
+
+  lap = @place(time).lap
+  var runs = each_lap * lap
+  for earlier in @lap_start(lap)..time { runs += Int(@address(earlier) == address) }
+  runs
+}
+
+// How things stood before this many of the session's strokes had been done.
+fn Session.stir_after(self, strokes: Int, checkpoints: Checkpoints) -> Stir {
+  checkpoints.stir_after(@course, @strokes_before + strokes)
+}
+
+// The test that governed an instruction. The session's first is governed from outside.
+fn Session.governor(self, place: Place) -> Time? {
+  Place { lap, stroke, line } = place
+  match line {
+    :test_lap => if lap == 0 { none } else { @lap_start(lap - 1) }
+    :reset | :count_lap | :next_lap => @lap_start(lap)
+    :test_stroke if stroke == 0 => @lap_start(lap)
+    :test_stroke => @time_at(lap, stroke - 1, :test_stroke)
+    else => @time_at(lap, stroke, :test_stroke)
+  }
+}
+
+// What the machine would have seen at this time.
+pub fn Session.step(self, time: Time, checkpoints: Checkpoints) -> Step {
+  place = @place(time)
+  Place { lap, stroke, line } = place
+  room = @pastime.room
+  var step = Step {
+    address: @address(time),
+    first_cell: line.first.map(belonging => cell_of(room, belonging)),
+    second_cell: line.second.map(belonging => cell_of(room, belonging)),
+    target: line.target.map(belonging => cell_of(room, belonging)),
+    governor: @governor(place),
+  }
+
+  match line {
+    :reset | :next_stroke | :next_lap => {}
+    :test_lap => step.value = 1
+    :test_stroke => step.value = u8(stroke < @pastime.lap_size)
+    :count_stroke => step.value = u8(stroke + 1)
+    :count_lap => step.value = u8(@first_lap + lap + 1)
+    :point | :fetch | :store | :add | :rotate => {
+      stir = @stir_after(lap * @pastime.lap_size + stroke, checkpoints)
+      if line is :fetch { step.second_cell = room + stir.finger() }
+      if line is :store { step.target = room + stir.finger() }
+      step.value = match line {
+        :point => stir.finger()
+        :fetch => stir.trinket()
+        :store => stir.tally
+        :add => stir.trinket() +% u8(stroke)
+        else => stir.after_stroke(u8(stroke)).tally
+      }
+    }
+  }
+
+  step
+}
+
+// The session's last write to a cell before `now`, which may be its end.
+pub fn Session.write_before(self, cell: Cell, now: Time, checkpoints: Checkpoints) -> Time? {
+  if @pastime.slot_at(cell) is some(slot) { return @store_before(slot, now, checkpoints) }
+
+  belonging = try Belonging.all.get(Int(cell) - cell_of(@pastime.room, :tally))
+  for time in reverse @start..now {
+    if @place(time).line.target == belonging { return time }
+  }
+
+  none
+}
+
+// Only a replay can tell which slots the stores hit.
+fn Session.store_before(self, slot: Slot, now: Time, checkpoints: Checkpoints) -> Time? {
+  var stir = @stir_after(0, checkpoints), found: Time? = none
+  for lap in 0..@laps {
+    for stroke in 0..@pastime.lap_size {
+      time = @time_at(lap, stroke, :store)
+      if time >= now { return found }
+      if stir.finger() == slot { found = time }
+      stir = stir.after_stroke(stroke)
+    }
+  }
+
+  found
+}
