@@ -3,6 +3,8 @@ import random { Rng }
 import ./builder { Builder, Program, Routine }
 import ./bytecode { Binary, Bit, Cell, Operand, Test, Unary, cell_count }
 import ./machine { Memory, Slip }
+import ./pastime { Room, cell_of, room_cells }
+import ./stirring { LapSize }
 
 pub data Sample { program: Program, memory: Memory, slips: List<Slip> }
 
@@ -80,6 +82,48 @@ pub fn sample(seed: u64) -> Sample {
     if instruction is :unary(target, _, _) and target < shared_cells and dice.rng.below(2) == 0 {
       slips.push(Slip { address: u16(address), occasion: dice.rng.below(3), bit: dice.bit() })
     }
+  }
+
+  Sample { program, memory, slips }
+}
+
+// Two of these rooms overlap.
+const rooms: List<Room> = [0x40, 0x50, 0x55]
+
+// Mostly a tally, as in a household, and otherwise any cell of a room.
+fn Dice.room_cell(edit self) -> Cell {
+  room = rooms[@rng.below(rooms.size)]
+  if @rng.below(2) == 0 { cell_of(room, :tally) } else { room + Cell(@rng.below(room_cells)) }
+}
+
+// A program whose pastimes get none of the peace that a household's do. They share rooms, other
+// code reads and writes their cells, and any of their instructions may slip.
+pub fn sample_with_pastimes(seed: u64) -> Sample {
+  var dice = Dice { rng: random.new(seed) }, code = Builder()
+  main = code.routine((edit body) => body.repeat(first_counter, 3, (edit round) => {
+    for _ in 0..2 + dice.rng.below(6) {
+      match dice.rng.below(8) {
+        0..=2 => round.pastime(
+          rooms[dice.rng.below(rooms.size)],
+          u8(dice.rng.below(4)),
+          LapSize(dice.rng.between(1, 4)),
+        )
+        3 | 4 => round.write(:binary(dice.cell(), dice.binary(), dice.room_cell(), dice.operand()))
+        5 => round.write(:unary(dice.room_cell(), dice.unary(), dice.operand()))
+        6 => round.write(:fetch(dice.cell(), dice.room_cell(), dice.cell()))
+        else => round.when(dice.room_cell(), dice.test(), (edit arm) => arm.pastime(rooms[0], 2, 2))
+      }
+    }
+  }))
+
+  program = code.finish(main)
+  var memory: Memory = [0; cell_count], slips = List<Slip>()
+  for edit byte in memory { byte = dice.byte() }
+
+  // A slip only happens once, so even one in a counter lets the program end.
+  for _ in 0..dice.rng.below(5) {
+    address = u16(dice.rng.below(program.code.size))
+    slips.push(Slip { address, occasion: dice.rng.below(8), bit: dice.bit() })
   }
 
   Sample { program, memory, slips }

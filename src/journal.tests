@@ -1,0 +1,56 @@
+import random
+import ./household { Household }
+import ./samples { Sample }
+
+fn record(sample: Sample) -> Journal {
+  Journal(sample.program, sample.memory, sample.slips, Checkpoints())
+}
+
+fn expect_plain_trace(sample: Sample) {
+  journal = record(sample)
+  plain = machine.run(sample.program, sample.memory, sample.slips)
+  expect journal.size == plain.events.size
+  for time, event in plain.events {
+    expect journal.event(Time(time)) == event
+    if event.step.target is some(cell) {
+      expect journal.value_from(cell, Time(time)) == event.step.value
+    }
+  }
+
+  for cell in 0..cell_count {
+    expect journal.last_write(Cell(cell)) == plain.last_write(Cell(cell))
+    expect journal.final_value(Cell(cell)) == plain.final_value(Cell(cell))
+  }
+}
+
+test "any program's journal has the plain machine's events" (seed: u64) {
+  expect_plain_trace(samples.sample(seed))
+}
+
+test "so does one whose pastimes are disturbed" (seed: u64) {
+  expect_plain_trace(samples.sample_with_pastimes(seed))
+}
+
+fn household_sample(seed: u64, length: household.Length) -> Sample {
+  var rng = random.new(seed)
+  house = Household(edit rng, length)
+  Sample { program: house.program(), memory: house.memory, slips: [] }
+}
+
+test "so does a household's" (seed: u64) { expect_plain_trace(household_sample(seed, 2_000)) }
+
+test "a long evening takes no more entries than a short one" {
+  (short, long) = (record(household_sample(1, 2_000)), record(household_sample(1, 400_000)))
+  expect long.size > 400_000 and long.sessions.size == 96 and short.sessions.size == 96
+  expect long.entries.size < 1_300 and short.entries.size < 1_300
+}
+
+test "a slip unfolds just its own lap" {
+  var code = builder.Builder()
+  main = code.routine((edit body) => body.pastime(0x40, 9, 100))
+  program = code.finish(main)
+  slip = Slip { address: program.pastimes[0].top + Address(Int(Line.add)), occasion: 450, bit: 1 }
+  journal = record(Sample { program, memory: [7; cell_count], slips: [slip] })
+  expect journal.sessions.map(session => (session.first_lap, session.laps)) == [(0, 4), (5, 4)]
+  expect journal.final_value(0x48) == journal.unfolded().final_value(0x48)
+}
