@@ -185,3 +185,18 @@ fn Session.store_before(self, slot: Slot, now: Time, checkpoints: Checkpoints) -
 
   found
 }
+
+// The slots of the tray that the session's strokes pick. A few dozen strokes usually pick them all.
+pub fn Session.slots_picked(self, checkpoints: Checkpoints) -> [Bool; tray_size] {
+  var stir = @stir_after(0, checkpoints), picked = [false; tray_size], count = 0
+  for _ in 0..@laps {
+    for stroke in 0..@pastime.lap_size {
+      count += Int(not picked[stir.finger()])
+      picked[stir.finger()] = true
+      if count == tray_size { return picked }
+      stir = stir.after_stroke(stroke)
+    }
+  }
+
+  picked
+}
