@@ -1,16 +1,13 @@
 // A recorded evening, and what each of its instructions can testify to.
-import ./builder { Program }
 import ./bytecode { Cell, Instruction }
 import ./cast { Suspect }
 import ./household { Household }
+import ./journal { Journal }
 import ./machine { Slip }
-import ./trace { Lead, Time, Trace }
+import ./stirring { Checkpoints }
+import ./trace { Lead, Time }
 
-pub type Evening {
-  pub readonly household: Household,
-  pub readonly program: Program,
-  pub readonly recording: Trace,
-}
+pub type Evening { pub readonly household: Household, pub readonly recording: Journal }
 
 // A value that a witness read, and the write that's blamed for it.
 pub data Reading { cell: Cell, value: u8, source: Time? }
@@ -36,28 +33,27 @@ pub fn Testimony.link(self, lead: Lead) -> Time? {
 }
 
 pub fn Evening.new(household: Household, slips: [Slip]) -> Evening {
-  program = household.program()
-  recording = machine.run(program, household.memory, slips)
-  Evening { household, program, recording }
+  recording = Journal(household.program(), household.memory, slips, Checkpoints())
+  Evening { household, recording }
 }
 
-fn reading(recording: Trace, read: Cell?, source: Time?) -> Reading? {
+fn reading(recording: Journal, read: Cell?, source: Time?) -> Reading? {
   cell = try read
   Reading { cell, value: recording.value_from(cell, source), source }
 }
 
 pub fn Evening.testimony(self, time: Time) -> Testimony {
-  require time < @recording.events.size
+  require time < @recording.size
   claim result.time == time
-  claim every lead: Lead { result.link(lead) == @recording.events[time].link(lead) }
-  claim is_true(result.first, @recording, time, @recording.events[time].step.first_cell)
-  claim is_true(result.second, @recording, time, @recording.events[time].step.second_cell)
+  claim every lead: Lead { result.link(lead) == @recording.event(time).link(lead) }
+  claim is_as_recorded(result.first, @recording, @recording.event(time).step.first_cell)
+  claim is_as_recorded(result.second, @recording, @recording.event(time).step.second_cell)
 
-  event = @recording.events[time]
+  event = @recording.event(time)
   Testimony {
     time,
     witness: @household.owner_of(event.step.address),
-    instruction: @program.code[event.step.address],
+    instruction: @recording.program.code[event.step.address],
     first: reading(@recording, event.step.first_cell, event.first_source),
     second: reading(@recording, event.step.second_cell, event.second_source),
     target: event.step.target,
@@ -66,16 +62,8 @@ pub fn Evening.testimony(self, time: Time) -> Testimony {
   }
 }
 
-// The witness names the cell that was read, blames the write that a backward scan finds, and quotes
-// the value that it left.
-spec fn is_true(told: Reading?, recording: Trace, now: Int, read: Cell?) -> Bool {
+// The witness names the cell that was read, and quotes the value that the blamed write left there.
+spec fn is_as_recorded(told: Reading?, recording: Journal, read: Cell?) -> Bool {
   Reading { cell, value, source } = told else return read is none
-  read == cell
-    and trace.is_last_write(recording.events, now, cell, source)
-    and value
-      == if source is some(time) {
-        recording.events[time].step.value
-      } else {
-        recording.initial_memory[cell]
-      }
+  read == cell and value == recording.value_from(cell, source)
 }

@@ -5,8 +5,8 @@ test "a household's testimony agrees with the slow model" (seed: u64) {
   var rng = random.new(seed)
   household = Household(edit rng, 2_000)
   evening = Evening(household, [])
-  code = evening.program.code
-  moments = model.run(code, evening.program.entry, household.memory, [])
+  code = evening.recording.program.code
+  moments = model.run(code, evening.recording.program.entry, household.memory, [])
   for _ in 0..20 {
     now = rng.below(moments.size)
     told = evening.testimony(Time(now))
@@ -17,6 +17,24 @@ test "a household's testimony agrees with the slow model" (seed: u64) {
     expect told.governor.map(time => Int(time)) == model.governor(code, moments, now)
     for read in readings {
       expect read.source.map(time => Int(time)) == model.blamed_write(moments, now, read.cell)
+    }
+  }
+}
+
+test "every witness blames the write that the plain trace does, and quotes what it left" (
+  seed: u64,
+) {
+  var rng = random.new(seed)
+  evening = Evening(Household(edit rng, 2_000), [])
+  plain = evening.recording.unfolded()
+  for now, event in plain.events {
+    told = evening.testimony(Time(now))
+    for (reading, read, source) in [
+      (told.first, event.step.first_cell, event.first_source),
+      (told.second, event.step.second_cell, event.second_source),
+    ] {
+      expect reading
+        == read.map(cell => Reading { cell, value: plain.value_from(cell, source), source })
     }
   }
 }

@@ -22,7 +22,7 @@ pub type Answer =
   | out_of_questions
 
 pub fn Inquiry.new(evening: Evening, start: Time, allowed: Size) -> Inquiry {
-  require start < evening.recording.events.size
+  require start < evening.recording.size
   claim result.heard == [evening.testimony(start)] and result.questions_left() == allowed
 
   Inquiry { heard: [evening.testimony(start)], allowed, hints: 0 }

@@ -89,10 +89,10 @@ fn Journal.scan_back(self, cell: Cell, end: Int) -> Time? {
 }
 
 // The write that a link leads to. A session may have left some slots of its tray as they were.
-fn Journal.write_at(self, cell: Cell?, link: Position?) -> Time? {
-  position = try link
+fn Journal.write_at(self, read: Cell?, link: Position?) -> Time? {
+  (cell, position) = (try read, try link)
   entry = @entries[position]
-  if entry.session is none { entry.time } else { @scan_back(try cell, Int(position) + 1) }
+  if entry.session is none { entry.time } else { @scan_back(cell, Int(position) + 1) }
 }
 
 fn Journal.governor_at(self, link: Position?) -> Time? {
@@ -149,4 +149,36 @@ pub fn Journal.value_from(self, cell: Cell, source: Time?) -> u8 {
 
 pub fn Journal.final_value(self, cell: Cell) -> u8 {
   @memory[cell] else @value_from(cell, @last_write(cell))
+}
+
+// Which occasion this was for the instruction that ran at this time. The first is 0.
+pub fn Journal.occasion_at(self, time: Time) -> Size {
+  address = @event(time).step.address
+  var occasion = 0
+  for entry in @entries[..=@position_at(time)] {
+    if entry.session is some(index) {
+      occasion += @sessions[index].runs_before(address, time)
+    } else {
+      occasion += Int(entry.address == address and entry.time != time)
+    }
+  }
+
+  occasion
+}
+
+// When the slip's occasion came, if it did.
+pub fn Journal.time_of(self, slip: Slip) -> Time? {
+  var seen = 0
+  for entry in @entries {
+    if entry.session is some(index) {
+      session = @sessions[index]
+      if session.time_of(slip.address, slip.occasion - seen) is some(time) { return time }
+      seen += session.runs_before(slip.address, session.end())
+    } else if entry.address == slip.address {
+      if seen == slip.occasion { return entry.time }
+      seen += 1
+    }
+  }
+
+  none
 }

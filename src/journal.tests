@@ -54,3 +54,17 @@ test "a slip unfolds just its own lap" {
   expect journal.sessions.map(session => (session.first_lap, session.laps)) == [(0, 4), (5, 4)]
   expect journal.final_value(0x48) == journal.unfolded().final_value(0x48)
 }
+
+test "occasions are counted through sessions" (seed: u64) {
+  sample = samples.sample_with_pastimes(seed)
+  journal = record(sample)
+  var times = sample.program.code.map(_ => List<Time>())
+  for time, event in journal.unfolded().events {
+    expect journal.occasion_at(Time(time)) == times[event.step.address].size
+    times[event.step.address].push(Time(time))
+  }
+
+  for slip in sample.slips {
+    expect journal.time_of(slip) == times[slip.address].get(slip.occasion)
+  }
+}

@@ -4,10 +4,10 @@ import ./bytecode { Bit, Cell, has_bit, mask }
 import ./cast { Suspect }
 import ./detective { Cause, Remark }
 import ./evening { Evening, Testimony }
+import ./extent
 import ./household { Household, Length }
 import ./inquiry { Inquiry }
 import ./machine { Slip }
-import ./slicing
 import ./trace { Time }
 import ./trails { Trail }
 
@@ -128,18 +128,6 @@ fn is_solvable(mystery: Mystery) -> Bool {
   told.time == mystery.act and told.witness == mystery.culprit
 }
 
-// When the slip happened, if it did.
-fn time_of(evening: Evening, slip: Slip) -> Time? {
-  var seen = 0
-  for time, event in evening.recording.events {
-    if event.step.address != slip.address { continue }
-    if seen == slip.occasion { return Time(time) }
-    seen += 1
-  }
-
-  none
-}
-
 // Runs the plot, and returns the case if there's one victim and the detective can solve it.
 fn stage(plot: Plot, herrings: [Slip], level: Level) -> Mystery? {
   claim if result is some(mystery) { is_fair(mystery) and mystery.questions == level.questions }
@@ -153,12 +141,13 @@ fn stage(plot: Plot, herrings: [Slip], level: Level) -> Mystery? {
   if plot.cause is :poisoned(bit) and damage != mask(bit) { return none }
 
   murder = try evening.recording.last_write(victim)
-  act = try time_of(evening, plot.act)
+  act = try evening.recording.time_of(plot.act)
   culprit = try plot.household.owner_of(plot.act.address)
-  slice = slicing.backward_slice(evening.recording, murder)
-  if act > murder or not slice[act] { return none }
+  if act > murder { return none }
 
-  slice_size = slice.count(is_in => is_in)
+  slice = extent.measure(evening.recording, murder, act)
+  if not slice.has_act { return none }
+
   mystery = Mystery {
     evening,
     questions: level.questions,
@@ -168,7 +157,7 @@ fn stage(plot: Plot, herrings: [Slip], level: Level) -> Mystery? {
     act,
     culprit,
     herrings,
-    slice_size,
+    slice_size: slice.size,
   }
 
   if is_solvable(mystery) { mystery } else { none }
@@ -221,7 +210,7 @@ fn stage_with_herrings(edit rng: Rng, plot: Plot, level: Level) -> Mystery? {
 spec fn is_fair(mystery: Mystery) -> Bool {
   mystery.evening.recording.last_write(mystery.victim) == mystery.murder
     and mystery.act <= mystery.murder
-    and slicing.backward_slice(mystery.evening.recording, mystery.murder)[mystery.act]
+    and extent.measure(mystery.evening.recording, mystery.murder, mystery.act).has_act
     and is_solvable(mystery)
 }
 

@@ -16,7 +16,7 @@ test "every case has one victim, and the detective finds the planted act" (
 
 // Runs the case's program on the slow model, and returns the cells of the guests that it changes.
 fn model_casualties(mystery: Mystery, slips: [Slip]) -> List<Int> {
-  (program, memory) = (mystery.evening.program, mystery.evening.household.memory)
+  (program, memory) = (mystery.evening.recording.program, mystery.evening.household.memory)
   moments = model.run(program.code, program.entry, memory, slips)
   [0x14, 0x15, 0x16, 0x17].filter(cell => {
     model.blamed_write(moments, moments.size, cell) is some(time)
@@ -64,7 +64,7 @@ test "in a whole evening, only the culprit and the red herrings get anything wro
   level = each(Level.all)
   mystery = deal(1, level, 2_000)
   var wrong = List<Time>()
-  for time in 0..mystery.evening.recording.events.size {
+  for time in 0..mystery.evening.recording.size {
     told = mystery.evening.testimony(Time(time))
     if told.value != detective.honest_value(told) { wrong.push(told.time) }
   }

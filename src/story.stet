@@ -49,7 +49,7 @@ pub fn opening(mystery: Mystery, case_name: Str) -> Text {
   (before, after) =
     (recording.initial_memory[mystery.victim], recording.final_value(mystery.victim))
   discovery = "Midnight at Heapstead Hall. {cell_name(mystery.victim)} lies overwritten in the library, at 0x{mystery.victim.hex(2)}."
-  records = "The household ran {recording.events.size.with_commas()} instructions this evening, and the death depends on {mystery.slice_size.with_commas()} of them. One of those is the murder: somebody flipped the fatal bit, and the rest passed it on. You have {mystery.questions} questions."
+  records = "The household ran {recording.size.with_commas()} instructions this evening, and the death depends on {mystery.slice_size.with_commas()} of them. One of those is the murder: somebody flipped the fatal bit, and the rest passed it on. You have {mystery.questions} questions."
   [
     "{banner}\n   {case_name}\n",
     paragraph(discovery),

@@ -73,7 +73,6 @@ pub fn leading_to(rehearsal: Evening, thing: Cell, bit: Bit, length: Int) -> Lis
 
 // The slip that flips a bit of what was written at this time.
 pub fn slip_at(evening: Evening, time: Time, bit: Bit) -> Slip {
-  address = evening.recording.events[time].step.address
-  occasion = evening.recording.events[..time].count(event => event.step.address == address)
-  Slip { address, occasion, bit }
+  recording = evening.recording
+  Slip { address: recording.event(time).step.address, occasion: recording.occasion_at(time), bit }
 }

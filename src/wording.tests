@@ -21,7 +21,7 @@ fn ending_with(slip_bit: u8?, ending: fn(edit Builder)) -> (Evening, Testimony) 
     household,
     if slip_bit is some(bit) { [Slip { address, occasion: 0, bit }] } else { [] },
   )
-  time = evening.recording.events.find_where(event => event.step.address == address)
+  time = evening.recording.unfolded().events.find_where(event => event.step.address == address)
     else panic("it runs")
   (evening, evening.testimony(Time(time)))
 }
