@@ -4,7 +4,6 @@ import ./cast { Suspect }
 import ./household { Household }
 import ./journal { Journal }
 import ./machine { Slip }
-import ./stirring { Checkpoints }
 import ./trace { Lead, Time }
 
 pub type Evening { pub readonly household: Household, pub readonly recording: Journal }
@@ -33,7 +32,7 @@ pub fn Testimony.link(self, lead: Lead) -> Time? {
 }
 
 pub fn Evening.new(household: Household, slips: [Slip]) -> Evening {
-  recording = Journal(household.program(), household.memory, slips, Checkpoints())
+  recording = Journal(household.program(), household.memory, slips, household.checkpoints)
   Evening { household, recording }
 }
 

@@ -6,7 +6,7 @@ import ./bytecode { Address, Binary, Bit, Cell, Instruction, Operand, cell_count
 import ./cast { Suspect }
 import ./machine { Memory }
 import ./pastime
-import ./stirring { LapSize }
+import ./stirring { Checkpoints, LapSize, Stir }
 
 const rounds = 12
 
@@ -21,7 +21,8 @@ pub type Household {
   code: Builder,
   main: Routine,
   pub readonly jobs: List<Job>,
-  pub memory: Memory,  // as it is at six o'clock
+  pub memory: Memory,                     // as it is at six o'clock
+  pub readonly checkpoints: Checkpoints,  // for the pastimes whose tallies the chores use
 }
 
 // A household that's still being built.
@@ -104,8 +105,13 @@ fn add_chore(edit code: Builder, chore: Chore) {
   }
 }
 
+fn uses_tally(chore: Chore, owner: Suspect) -> Bool {
+  chore is :plain(:binary(_, _, _, :cell(cell))) and cell == owner.own(:tally)
+}
+
 pub fn Household.new(edit rng: Rng, length: Length) -> Household {
   var draft = Draft { code: Builder(), jobs: [] }, visits = List<Routine>()
+  var tally_users = List<Suspect>()
   var suspects = Suspect.all.map(suspect => suspect), things = cast.things()
   rng.shuffle(edit suspects)
   rng.shuffle(edit things)
@@ -116,6 +122,7 @@ pub fn Household.new(edit rng: Rng, length: Length) -> Household {
   for i, owner in suspects {
     chores =
       things[i * share..(i + 1) * share].map(thing => draft.invent_chore(edit rng, owner, thing))
+    if chores.any(chore => uses_tally(chore, owner)) { tally_users.push(owner) }
     visits.push(draft.hire(owner, (edit code) => {
       for chore in chores { add_chore(edit code, chore) }
       code.pastime(owner.tray(), u8(laps), lap_size)
@@ -130,7 +137,17 @@ pub fn Household.new(edit rng: Rng, length: Length) -> Household {
 
   var memory: Memory = [0; cell_count]
   for edit byte in memory { byte = u8(rng.below(256)) }
-  Household { code: draft.code, main, jobs: draft.jobs, memory }
+
+  // Every run of this household will want these. The last round's pastimes come after all the
+  // chores.
+  var checkpoints = Checkpoints()
+  checkpoints.reach_all(
+    tally_users.map(owner => Stir.of(memory[owner.tray()..])),
+    lap_size,
+    List.filled_by(rounds - 1, round => Size((round + 1) * laps * lap_size - 1)),
+  )
+
+  Household { code: draft.code, main, jobs: draft.jobs, memory, checkpoints }
 }
 
 // Gives a suspect one more thing to do, after everything else. Existing code keeps its addresses.

@@ -68,3 +68,11 @@ test "occasions are counted through sessions" (seed: u64) {
     expect journal.time_of(slip) == times[slip.address].get(slip.occasion)
   }
 }
+
+test "a household's checkpoints are all that its evening needs" (seed: u64) {
+  var rng = random.new(seed)
+  house = Household(edit rng, 5_000)
+  journal = Journal(house.program(), house.memory, [], house.checkpoints)
+  expect journal.checkpoints == house.checkpoints
+  expect journal.entries == Journal(house.program(), house.memory, [], Checkpoints()).entries
+}

@@ -11,6 +11,9 @@ pub type LapSize = u8 where it >= 1
 // All that one stroke passes on to the next. Slot 0 is the tray's lowest byte.
 pub data Stir { tray: u64, tally: u8 }
 
+// Takes a tray's cells, and the tally's just after them.
+pub fn Stir.of(cells: [u8]) -> Stir { Stir { tray: cells.load_le64(0), tally: cells[tray_size] } }
+
 pub fn Stir.slot(self, slot: Slot) -> u8 { u8.wrap(@tray >> (slot * 8)) }
 
 // The slot that the next stroke will pick.
@@ -45,6 +48,38 @@ simd fn advance(stir: Stir, lap_size: LapSize, from: Size, to: Size) -> Stir {
   }
 
   Stir { tray, tally: u8.wrap(sum).rotate_left(3) }
+}
+
+const lanes = 4
+
+// The same for several trays side by side, which takes little longer than one.
+simd fn advance_lanes(edit stirs: [Stir; lanes], lap_size: LapSize, from: Size, to: Size) {
+  var trays = [u64(0); lanes], sums = [u64(0); lanes], done = from
+  for k in 0..lanes {
+    (trays[k], sums[k]) = (stirs[k].tray, stirs[k].tally.rotate_right(3))
+  }
+
+  while done < to {
+    first = done % lap_size
+    end = min(Int(lap_size), first + to - done)
+    var numbers = [u64(first); lanes]
+    for _ in first..end {
+      for k in 0..lanes {
+        shift = (sums[k] >> 2) & 0b111_000
+        tally = (sums[k] <<% 3) | (shift >> 3)
+        trinket = trays[k] >> shift
+        sums[k] = trinket +% numbers[k]
+        trays[k] ^= ((trinket ^ tally) & 0xff) <<% shift
+        numbers[k] = numbers[k] +% 1
+      }
+    }
+
+    done += end - first
+  }
+
+  for k in 0..lanes {
+    stirs[k] = Stir { tray: trays[k], tally: u8.wrap(sums[k]).rotate_left(3) }
+  }
 }
 
 // A pastime that's left alone goes the same way from the same start, whatever else is going on.
@@ -84,4 +119,27 @@ pub fn Checkpoints.reach(edit self, course: Course, strokes: Size) -> Stir {
   stir = advance(from.stir, course.lap_size, from.strokes, strokes)
   @known.push(Checkpoint { course, strokes, stir })
   stir
+}
+
+// Adds a checkpoint at each of these stops, for a course from each of these starts.
+pub fn Checkpoints.reach_all(edit self, starts: [Stir], lap_size: LapSize, stops: [Size]) {
+  require stops.is_sorted()
+
+  for group in starts.chunks(lanes) {
+    var stirs = [group[0]; lanes], done: Size = 0
+    stirs[..group.size].copy_from(group)
+    for strokes in stops {
+      if group.size == 1 {
+        stirs[0] = advance(stirs[0], lap_size, done, strokes)
+      } else {
+        advance_lanes(edit stirs, lap_size, done, strokes)
+      }
+
+      for k, start in group {
+        @known.push(Checkpoint { course: Course { start, lap_size }, strokes, stir: stirs[k] })
+      }
+
+      done = strokes
+    }
+  }
 }

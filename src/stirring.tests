@@ -43,3 +43,17 @@ test "a checkpoint for laps of another size is no use" {
   other = Course { start, lap_size: 254 }
   expect checkpoints.stir_after(other, 700) == plain_stir(other, 700)
 }
+
+test "courses that are stirred side by side go as they would alone" (
+  starts: [Stir; 9],
+  count: u8,
+  lap_size: LapSize,
+  stops: [Strokes; 3],
+) {
+  var checkpoints = Checkpoints()
+  checkpoints.reach_all(starts[..count % 10], lap_size, stops.map(stop => Size(stop)).sorted())
+  expect checkpoints.known.size == 3 * (count % 10)
+  for Checkpoint { course, strokes, stir } in checkpoints.known {
+    expect stir == plain_stir(course, strokes)
+  }
+}
