@@ -8,7 +8,7 @@ import ./bytecode { Address, Cell, Instruction, Operand, cell_count }
 import ./machine { Memory, Slip }
 import ./pastime { Belonging, Line, Pastime, Session, cell_of, room_cells }
 import ./stirring { Checkpoints, Course, Stir, tray_size }
-import ./trace { Event, Step, Time, Trace, max_events }
+import ./trace { Event, Lead, Step, Time, Trace, max_events }
 
 // An entry's place in the journal.
 pub type Position = u32 where it < max_events
@@ -26,6 +26,14 @@ pub data Entry {
   second_source: Position? = none,
   governor: Position? = none,
   session: Position? = none,  // an index into `sessions`
+}
+
+pub inline fn Entry.link(self, lead: Lead) -> Position? {
+  match lead {
+    :first => @first_source
+    :second => @second_source
+    :why => @governor
+  }
 }
 
 pub type Journal {
@@ -145,6 +153,25 @@ pub fn Journal.value_from(self, cell: Cell, source: Time?) -> u8 {
   entry = @entries[@position_at(time)]
   session = @sessions[entry.session else return entry.value]
   session.step(time, @checkpoints).value
+}
+
+// An instruction's entry. One that's in a session gets an entry made for it, whose links all just
+// point at that session.
+pub fn Journal.entry_at(self, time: Time) -> Entry {
+  position = @position_at(time)
+  session = @entries[position].session else return @entries[position]
+  Event { step, first_source, second_source } = @event(time)
+  Entry {
+    time,
+    address: step.address,
+    first_value: step.first_cell.map(cell => @value_from(cell, first_source)) else 0,
+    second_value: step.second_cell.map(cell => @value_from(cell, second_source)) else 0,
+    value: step.value,
+    first_source: position,
+    second_source: position,
+    governor: position,
+    session,
+  }
 }
 
 pub fn Journal.final_value(self, cell: Cell) -> u8 {

@@ -41,11 +41,12 @@ data Plot { household: Household, cause: Cause, act: Slip }
 const plots_per_household = 4
 const max_households = 1_000
 
-fn is_usable(method: Method, bit: Bit, innocent_value: u8) -> Bool {
+// The bits of a thing that the method could act on.
+fn usable_bits(method: Method, innocent_value: u8) -> u8 {
   match method {
-    :poison => true
-    :overrun => bit == detective.overrun_bit and not has_bit(innocent_value, bit)
-    :false_order => not has_bit(innocent_value, bit)
+    :poison => 0xff
+    :overrun => mask(detective.overrun_bit) & ~innocent_value
+    :false_order => ~innocent_value
   }
 }
 
@@ -89,13 +90,10 @@ fn draft_plots(edit rng: Rng, length: Length, method: Method, distance: Int) -> 
 
   // Unless it's a plain copy, the last errand takes up a question of its own.
   steps = if method is :poison { distance } else { distance - 1 }
-  var found = List<Trail>()
+  var search = trails.Search(rehearsal), found = List<Trail>()
   for thing in cast.things() {
-    for bit in 0..8 {
-      if is_usable(method, Bit(bit), rehearsal.recording.final_value(thing)) {
-        found.append(trails.leading_to(rehearsal, thing, Bit(bit), steps))
-      }
-    }
+    bits = usable_bits(method, rehearsal.recording.final_value(thing))
+    search.add_trails(edit found, thing, bits, steps)
   }
 
   rng.shuffle(edit found)
