@@ -1,7 +1,7 @@
 // Hercule Pointer, the built-in detective. He follows the fatal bit from witness to witness, until
 // he meets a result that doesn't follow from its inputs. He's given only what the player has: the
 // coroner's finding and the testimony that has been heard.
-import ./bytecode { Bit, Operand, has_bit, mask }
+import ./bytecode { Bit, Instruction, Operand, has_bit, mask }
 import ./cast
 import ./evening { Evening, Reading, Testimony }
 import ./inquiry { Inquiry }
@@ -31,12 +31,26 @@ pub data Remark { position: Size, bit: Bit?, finding: Finding, stray_bits: u8 = 
 
 // The result that the witness should have had. A branch's is its bit 0.
 pub fn honest_value(told: Testimony) -> u8 {
+  (a, b) = inputs(told)
+  result_of(told.instruction, a, b)
+}
+
+// What the witness read, with 0 for a read that the instruction doesn't make.
+fn inputs(told: Testimony) -> (u8, u8) {
   match told.instruction {
-    :unary(_, operation, a) => operation.apply(operand_value(a, told.first))
-    :binary(_, operation, _, b) =>
-      operation.apply(value_read(told.first), operand_value(b, told.second))
-    :fetch(..) | :store(..) => value_read(told.second)
-    :branch(test, _, _, _) => u8(test.holds(value_read(told.first)))
+    :binary(_, _, _, :cell(_)) | :fetch(..) | :store(..) =>
+      (value_read(told.first), value_read(told.second))
+    :unary(_, _, :cell(_)) | :binary(..) | :branch(..) => (value_read(told.first), 0)
+    :unary(..) | :jump(_) | :call(_) | :leave => (0, 0)
+  }
+}
+
+inline fn result_of(instruction: Instruction, first: u8, second: u8) -> u8 {
+  match instruction {
+    :unary(_, operation, a) => operation.apply(operand_value(a, first))
+    :binary(_, operation, _, b) => operation.apply(first, operand_value(b, second))
+    :fetch(..) | :store(..) => second
+    :branch(test, _, _, _) => u8(test.holds(first))
     :jump(_) | :call(_) | :leave => 0
   }
 }
@@ -45,42 +59,34 @@ fn value_read(reading: Reading?) -> u8 {
   reading?.value else panic("the instruction reads this cell")
 }
 
-fn operand_value(operand: Operand, reading: Reading?) -> u8 {
-  if operand is :constant(value) { value } else { value_read(reading) }
-}
-
-// The testimony as it would be if the witness had read the opposite of this bit.
-pub fn with_flipped(take told: Testimony, carrier: Carrier) -> Testimony {
-  edit reading = if carrier.lead is :first { told.first } else { told.second }
-  if edit reading is some(read) { read.value ^= mask(carrier.bit) }
-  told
-}
-
-// The bits that were read, any one of which would have changed this bit of the result.
-pub fn carriers(told: Testimony, bit: Bit) -> List<Carrier> {
-  var found = List<Carrier>()
-  for lead in [Lead.first, :second] {
-    for input_bit in 0..8 {
-      carrier = Carrier { lead, bit: Bit(input_bit) }
-      change = honest_value(told) ^ honest_value(with_flipped(told, carrier))
-      if has_bit(change, bit) { found.push(carrier) }
-    }
-  }
-
-  found
+fn operand_value(operand: Operand, read: u8) -> u8 {
+  if operand is :constant(value) { value } else { read }
 }
 
 fn examine(heard: [Testimony], position: Size, bit: Bit) -> Remark {
   told = heard[position]
-  wrong_bits = told.value ^ honest_value(told)
+  (a, b) = inputs(told)
+  honest = result_of(told.instruction, a, b)
+  wrong_bits = told.value ^ honest
+
+  // The bits that were read, any one of which would have changed this bit of the result. Those of
+  // the second value are in the high byte.
+  var carriers: u16 = 0
+  for input_bit in 0..16 {
+    flip = u16(1) << input_bit
+    other = result_of(told.instruction, a ^ u8.wrap(flip), b ^ u8(flip >> 8))
+    carriers |= u16(has_bit(honest ^ other, bit)) << input_bit
+  }
+
   finding: Finding = if has_bit(wrong_bits, bit) {
     :guilty
+  } else if carriers == 0 {
+    :ordered
+  } else if carriers.is_power_of_two() {
+    lead: Lead = if carriers < 256 { :first } else { :second }
+    :carried(Carrier { lead, bit: Bit(carriers.trailing_zeros() % 8) })
   } else {
-    match carriers(told, bit) {
-      [] => :ordered
-      [carrier] => :carried(carrier)
-      else => :unclear
-    }
+    :unclear
   }
 
   Remark {
@@ -115,22 +121,29 @@ pub fn Remark.next_lead(self) -> Carrier? {
 // Follows the trail from the fatal write as far as it has been heard, with a remark for each step.
 pub fn review(heard: [Testimony], cause: Cause) -> List<Remark> {
   var remarks: List<Remark> = [opening_remark(heard, cause)]
+  read_on(edit remarks, heard)
+  remarks
+}
+
+// Adds a remark for each further step of the trail that has been heard.
+fn read_on(edit remarks: List<Remark>, heard: [Testimony]) {
   loop {
     last = remarks[remarks.size - 1]
-    next = last.next_lead() else return remarks
-    time = heard[last.position].link(next.lead) else return remarks
-    position = heard.find_where(told => told.time == time) else return remarks
+    next = last.next_lead() else return
+    time = heard[last.position].link(next.lead) else return
+    position = heard.find_where(told => told.time == time) else return
     remarks.push(examine(heard, position, next.bit))
   }
 }
 
 // Asks questions by the player's rules until he has the culprit or can't go on.
 pub fn investigate(edit inquiry: Inquiry, evening: Evening, cause: Cause) -> List<Remark> {
+  var remarks = review(inquiry.heard, cause)
   loop {
-    remarks = review(inquiry.heard, cause)
     last = remarks[remarks.size - 1]
     next = last.next_lead() else return remarks
     if inquiry.ask(evening, last.position, next.lead) is not :told(_) { return remarks }
+    read_on(edit remarks, inquiry.heard)
   }
 }
 

@@ -2,6 +2,7 @@ import random
 import ./bytecode { Binary }
 import ./household { Household }
 import ./machine { Slip }
+import ./plain_trails
 
 fn mixing(operation: Binary, a: u8, b: u8, value: u8) -> Testimony {
   Testimony {
@@ -25,6 +26,23 @@ test "a bit is traced to the one input that it hangs on" {
   expect finding(mixing(:splice(3), 0, 0x80, 0b100), 2)
     == :carried(Carrier { lead: :second, bit: 7 })
   expect finding(mixing(:toggle, 0b01, 0b10, 0b11), 1) == :unclear
+}
+
+test "any honest result is traced as a plain list of its carriers says" (
+  instruction: Instruction,
+  a: u8,
+  b: u8,
+  bit: Bit,
+) {
+  read = Testimony { ..mixing(:both, a, b, 0), instruction }
+  told = Testimony { ..read, value: honest_value(read) }
+  expected: Finding = match plain_trails.carriers_of(told, bit) {
+    [] => :ordered
+    [carrier] => :carried(carrier)
+    else => :unclear
+  }
+
+  expect finding(told, bit) == expected
 }
 
 test "only a slip in the fatal bit is guilt" {

@@ -1,19 +1,40 @@
-// The plain search for trails. It follows one bit at a time, and asks the detective at each step.
-import ./bytecode { Bit, Cell }
-import ./detective { Carrier }
+// The plain search for trails. It follows one bit at a time, and tries flipping each bit that was
+// read.
+import ./bytecode { Bit, Cell, has_bit, mask }
+import ./detective { Carrier, honest_value }
 import ./evening { Evening, Testimony }
+import ./trace { Lead }
 import ./trails { Trail }
+
+// The testimony as it would be if the witness had read the opposite of this bit.
+fn with_flipped(take told: Testimony, carrier: Carrier) -> Testimony {
+  edit reading = if carrier.lead is :first { told.first } else { told.second }
+  if edit reading is some(read) { read.value ^= mask(carrier.bit) }
+  told
+}
+
+// The bits that were read, any one of which would have changed this bit of the result.
+pub fn carriers_of(told: Testimony, bit: Bit) -> List<Carrier> {
+  var found = List<Carrier>()
+  for lead in [Lead.first, :second] {
+    for input_bit in 0..8 {
+      carrier = Carrier { lead, bit: Bit(input_bit) }
+      change = honest_value(told) ^ honest_value(with_flipped(told, carrier))
+      if has_bit(change, bit) { found.push(carrier) }
+    }
+  }
+
+  found
+}
 
 // The ways that a poisoned bit could reach this one, and be traced back without a guess.
 pub fn ways_back(told: Testimony, bit: Bit) -> List<Carrier> {
   // A slip in a loop's counter could keep the evening from ending.
   if told.instruction is :branch(:below(_), _, _, _) { return [] }
 
-  carriers = detective.carriers(told, bit)
+  carriers = carriers_of(told, bit)
   if carriers.is_empty() { return [Carrier { lead: :why, bit: 0 }] }
-  carriers.filter(
-    carrier => detective.carriers(detective.with_flipped(told, carrier), bit) == [carrier]
-  )
+  carriers.filter(carrier => carriers_of(with_flipped(told, carrier), bit) == [carrier])
 }
 
 // A good trail has many witnesses, many forks, an order that was obeyed, and few repeats.
