@@ -97,8 +97,22 @@ fn draft_plots(edit rng: Rng, length: Length, method: Method, distance: Int) -> 
   }
 
   rng.shuffle(edit found)
-  found.sort_by(trail => -trail.interest)
-  found.first_items(plots_per_household).map(trail => make_plot(edit rng, rehearsal, method, trail))
+  most_interesting(found).map(trail => make_plot(edit rng, rehearsal, method, trail))
+}
+
+// The best few, in order. Of two that are as good, the earlier wins.
+fn most_interesting(found: [Trail]) -> List<Trail> {
+  var best = List<Trail>()
+  for trail in found {
+    if best.size == plots_per_household {
+      if trail.interest <= best[best.size - 1].interest { continue }
+      best.pop()
+    }
+
+    best.insert(best.count(other => other.interest >= trail.interest), trail)
+  }
+
+  best
 }
 
 // The guests who aren't what they were at six o'clock.
@@ -113,25 +127,31 @@ pub data Solution { inquiry: Inquiry, remarks: List<Remark> }
 
 pub fn Mystery.open_inquiry(self) -> Inquiry { Inquiry(@evening, @murder, @questions) }
 
-pub fn Mystery.solve(self) -> Solution {
-  var inquiry = @open_inquiry()
-  remarks = detective.investigate(edit inquiry, @evening, @cause)
+pub fn Mystery.solve(self) -> Solution { solve(@evening, @murder, @questions, @cause) }
+
+fn solve(evening: Evening, murder: Time, questions: Size, cause: Cause) -> Solution {
+  var inquiry = Inquiry(evening, murder, questions)
+  remarks = detective.investigate(edit inquiry, evening, cause)
   Solution { inquiry, remarks }
 }
 
-// Whether the detective, starting from the fatal write, names the culprit's act in time.
-fn is_solvable(mystery: Mystery) -> Bool {
-  Solution { inquiry, remarks } = mystery.solve()
-  told = inquiry.heard[detective.guilty_position(remarks) else return false]
-  told.time == mystery.act and told.witness == mystery.culprit
+fn Solution.names(self, act: Time, culprit: Suspect) -> Bool {
+  told = @inquiry.heard[detective.guilty_position(@remarks) else return false]
+  told.time == act and told.witness == culprit
 }
 
-// Runs the plot, and returns the case if there's one victim and the detective can solve it.
-fn stage(plot: Plot, herrings: [Slip], level: Level) -> Mystery? {
-  claim if result is some(mystery) { is_fair(mystery) and mystery.questions == level.questions }
-  claim if result is some(mystery) {
-    mystery.herrings == herrings and mystery.evening.household == plot.household
-  }
+// A run of a plot that had one victim, and that the detective solved.
+data Staging {
+  evening: Evening,
+  victim: Cell,
+  murder: Time,
+  act: Time,
+  culprit: Suspect,
+  solution: Solution,
+}
+
+fn stage(plot: Plot, herrings: [Slip], level: Level) -> Staging? {
+  claim if result is some(staging) { is_staged(staging, plot, level) }
 
   evening = Evening(plot.household, herrings + [plot.act])
   [victim] = casualties(evening) else return none
@@ -141,38 +161,33 @@ fn stage(plot: Plot, herrings: [Slip], level: Level) -> Mystery? {
   murder = try evening.recording.last_write(victim)
   act = try evening.recording.time_of(plot.act)
   culprit = try plot.household.owner_of(plot.act.address)
-  if act > murder { return none }
+  solution = solve(evening, murder, level.questions, plot.cause)
+  if act > murder or not solution.names(act, culprit) { return none }
 
-  slice = extent.measure(evening.recording, murder, act)
-  if not slice.has_act { return none }
+  Staging { evening, victim, murder, act, culprit, solution }
+}
 
-  mystery = Mystery {
-    evening,
-    questions: level.questions,
-    cause: plot.cause,
-    victim,
-    murder,
-    act,
-    culprit,
-    herrings,
-    slice_size: slice.size,
-  }
-
-  if is_solvable(mystery) { mystery } else { none }
+spec fn is_staged(staging: Staging, plot: Plot, level: Level) -> Bool {
+  Staging { evening, victim, murder, act, culprit, .. } = staging
+  evening.household == plot.household
+    and evening.recording.last_write(victim) == murder
+    and act <= murder
+    and solve(evening, murder, level.questions, plot.cause).names(act, culprit)
 }
 
 // Picks slips for innocent witnesses on the trail, one each, in bits other than the fatal one.
-fn pick_herrings(edit rng: Rng, mystery: Mystery, count: Size) -> List<Slip>? {
-  Solution { inquiry, remarks } = mystery.solve()
-  var herrings = List<Slip>(), slipped = Set.of([mystery.culprit])
+fn pick_herrings(edit rng: Rng, staging: Staging, count: Size) -> List<Slip>? {
+  Solution { inquiry, remarks } = staging.solution
+  var herrings = List<Slip>(), has_slipped = [false; Suspect.all.size]
+  has_slipped[Int(staging.culprit)] = true
   for remark in rng.sample(remarks[1..], remarks.size) {
     if herrings.size == count { break }
     told = inquiry.heard[remark.position]
     (some(fatal_bit), some(witness)) = (remark.bit, told.witness) else continue
-    if slipped.has(witness) { continue }
-    slipped.add(witness)
+    if has_slipped[Int(witness)] { continue }
+    has_slipped[Int(witness)] = true
     herrings.push(
-      trails.slip_at(mystery.evening, told.time, Bit((fatal_bit + rng.between(1, 7)) % 8))
+      trails.slip_at(staging.evening, told.time, Bit((fatal_bit + rng.between(1, 7)) % 8))
     )
   }
 
@@ -189,21 +204,50 @@ fn stage_with_herrings(edit rng: Rng, plot: Plot, level: Level) -> Mystery? {
   claim if result is some(mystery) { is_fair(mystery) and mystery.questions == level.questions }
   claim if result is some(mystery) { is_harmless(mystery.evening.household, mystery.herrings) }
 
-  // The block frees the first run's trace before the next is recorded.
+  // The block frees the first run's journal before the next is recorded.
   (victim, herrings) = {
     alone = try stage(plot, [], level)
-    (alone.victim, try pick_herrings(edit rng, alone, level.herrings))
+    picked = try pick_herrings(edit rng, alone, level.herrings)
+    if picked.is_empty() { return approve(alone, plot, picked, level) }
+    (alone.victim, picked)
   }
 
-  if not is_harmless(plot.household, herrings) { return none }
-
-  mystery = try stage(plot, herrings, level)
-  remarks = mystery.solve().remarks
-  is_as_planned = mystery.victim == victim
-    and level.nearest <= remarks.size - 1 <= level.farthest
-    and remarks.count(remark => remark.stray_bits != 0) == level.herrings
-  if is_as_planned { mystery } else { none }
+  staging = try stage(plot, herrings, level)
+  if staging.victim == victim { approve(staging, plot, herrings, level) } else { none }
 }
+
+// Makes the last checks, of which the dearest come last.
+fn approve(take staging: Staging, plot: Plot, herrings: [Slip], level: Level) -> Mystery? {
+  claim if result is some(mystery) and is_staged(staging, plot, level) {
+    is_fair(mystery)
+      and mystery.questions == level.questions
+      and is_harmless(mystery.evening.household, mystery.herrings)
+  }
+
+  Staging { evening, victim, murder, act, culprit, solution } = take staging
+  remarks = solution.remarks
+  is_as_planned = level.nearest <= remarks.size - 1 <= level.farthest
+    and remarks.count(remark => remark.stray_bits != 0) == level.herrings
+  if not is_as_planned or not is_harmless(evening.household, herrings) { return none }
+
+  slice = extent.measure(evening.recording, murder, act)
+  if not slice.has_act { return none }
+
+  Mystery {
+    evening,
+    questions: level.questions,
+    cause: plot.cause,
+    victim,
+    murder,
+    act,
+    culprit,
+    herrings,
+    slice_size: slice.size,
+  }
+}
+
+// Whether the detective, starting from the fatal write, names the culprit's act in time.
+fn is_solvable(mystery: Mystery) -> Bool { mystery.solve().names(mystery.act, mystery.culprit) }
 
 spec fn is_fair(mystery: Mystery) -> Bool {
   mystery.evening.recording.last_write(mystery.victim) == mystery.murder

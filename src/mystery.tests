@@ -71,3 +71,15 @@ test "in a whole evening, only the culprit and the red herrings get anything wro
 
   expect wrong.size == level.herrings + 1 and wrong[0] == mystery.act
 }
+
+test "the most interesting trails are the first of a stable sort" (interests: List<u8>) {
+  found = List.filled_by(interests.size, i => Trail {
+    thing: 0,
+    bit: 0,
+    act: Time(i),
+    act_bit: 0,
+    interest: interests[i] % 4,
+  })
+
+  expect most_interesting(found) == found.sorted_by(trail => -trail.interest).first_items(4)
+}
