@@ -24,6 +24,7 @@ pub const shelf: Cell = 0x10
 pub const shelf_size = 4
 pub const first_armchair: Cell = shelf + shelf_size
 pub const guests: List<Str> = ["Lord Octet", "Lady Nibble", "Sir Little Endian", "Great-Aunt Ascii"]
+pub const armchairs = List.filled_by(guests.size, i => first_armchair + Cell(i))
 pub const shelf_mark: Cell = 0x18
 pub const clock_hand: Cell = 0x19
 

@@ -28,15 +28,14 @@ fn plain_measure(journal: Journal, origin: Time, act: Time) -> Extent {
 // its tally. A murder's slice does neither.
 fn sweep(journal: Journal, origin: Time, act: Time) -> Extent? {
   (last, act_position) = (journal.position_at(origin), journal.position_at(act))
-  if journal.entries[last].session is not none { return none }
-  if journal.entries[act_position].session is not none { return none }
+  if journal.entries[last].is_session { return none }
+  if journal.entries[act_position].is_session { return none }
 
   var marks = List.filled(Int(last) + 1, false), wanted: Wanted = [false; cell_count], size = 0
   marks[last] = true
   for position in reverse 0..marks.size {
     entry = journal.entries[position]
-    if entry.session is some(index) {
-      session = journal.sessions[index]
+    if journal.session_of(entry) is some(session) {
       room = session.pastime.room
       if not wanted[cell_of(room, :tally)] {
         if marks[position] or wanted[room..][..room_cells].has(true) { return none }
@@ -57,7 +56,7 @@ fn sweep(journal: Journal, origin: Time, act: Time) -> Extent? {
       if cells.second is some(cell) { wanted[cell] = true }
     }
 
-    if entry.governor is some(governor) { marks[governor] = true }
+    if entry.link(:why) is some(governor) { marks[governor] = true }
   }
 
   Extent { size, has_act: marks[act_position] }

@@ -3,15 +3,22 @@
 // has the same events, is in src/trace.stet.
 part recording
 
+import arrays
+import hint
 import ./builder { Program }
 import ./bytecode { Address, Cell, Instruction, Operand, cell_count }
 import ./machine { Memory, Slip }
-import ./pastime { Belonging, Line, Pastime, Session, cell_of, room_cells }
+import ./pastime { Belonging, Line, Pastime, Room, Session, cell_of, room_cells }
 import ./stirring { Checkpoints, Course, Stir, tray_size }
 import ./trace { Event, Lead, Step, Time, Trace, max_events }
 
 // An entry's place in the journal.
 pub type Position = u32 where it < max_events
+
+// A Position, or `no_link`. It takes a byte less than a `Position?`.
+pub type Link = u32
+
+const no_link: Link = max_events
 
 // An executed instruction, linked to the entries that it depended on. If it's the test that begins
 // a session, it stands for the whole session. A link to it is then to the session's last lap test,
@@ -22,36 +29,44 @@ pub data Entry {
   first_value: u8 = 0,  // the values in the cells that it read
   second_value: u8 = 0,
   value: u8 = 0,
-  first_source: Position? = none,
-  second_source: Position? = none,
-  governor: Position? = none,
-  session: Position? = none,  // an index into `sessions`
+  first_source: Link = no_link,
+  second_source: Link = no_link,
+  governor: Link,
+  is_session: Bool = false,
 }
 
 pub inline fn Entry.link(self, lead: Lead) -> Position? {
-  match lead {
+  Position.of(match lead {
     :first => @first_source
     :second => @second_source
     :why => @governor
-  }
+  })
 }
 
 pub type Journal {
   pub readonly program: Program,
   pub readonly initial_memory: Memory,
-  slips: List<Slip>,
-  pub readonly entries: List<Entry> = [],
-  pub readonly sessions: List<Session> = [],
+  pub readonly entries: List<Entry>,
+  pub readonly sessions: List<Session>,
   pub readonly checkpoints: Checkpoints,
-  pub readonly size: Size = 0,  // how many instructions ran
-  last_writes: [Position?; cell_count] = [none; cell_count],
+  pub readonly size: Size,  // how many instructions ran
 
-  // A cell is none if a session has stirred it, and nothing has needed its value since.
+  // These are as the machine left them.
+  misdeeds: List<Misdeed>,
+  last_writes: [Link; cell_count],
   memory: [u8?; cell_count],
 }
 
 // The same run, made again by the plain machine. That takes 24 bytes for every instruction.
-pub fn Journal.unfolded(self) -> Trace { machine.run(@program, @initial_memory, @slips) }
+pub fn Journal.unfolded(self) -> Trace {
+  machine.run(@program, @initial_memory, @misdeeds.map(misdeed => misdeed.slip))
+}
+
+// The session that an entry stands for, or is in.
+pub inline fn Journal.session_of(self, entry: Entry) -> Session? {
+  if not entry.is_session { return none }
+  @sessions[@sessions.partition_point(session => session.start <= entry.time) - 1]
+}
 
 // The entry that has this time in it.
 pub fn Journal.position_at(self, time: Time) -> Position {
@@ -85,8 +100,7 @@ pub fn Journal.cells(self, entry: Entry) -> Cells {
 // The last write to a cell in the entries before `end`.
 fn Journal.scan_back(self, cell: Cell, end: Int) -> Time? {
   for entry in reverse @entries[..end] {
-    if entry.session is some(index) {
-      session = @sessions[index]
+    if @session_of(entry) is some(session) {
       if session.write_before(cell, session.end(), @checkpoints) is some(time) { return time }
     } else if @cells(entry).target == cell {
       return entry.time
@@ -97,15 +111,15 @@ fn Journal.scan_back(self, cell: Cell, end: Int) -> Time? {
 }
 
 // The write that a link leads to. A session may have left some slots of its tray as they were.
-fn Journal.write_at(self, read: Cell?, link: Position?) -> Time? {
-  (cell, position) = (try read, try link)
+fn Journal.write_at(self, read: Cell?, link: Link) -> Time? {
+  (cell, position) = (try read, try Position.of(link))
   entry = @entries[position]
-  if entry.session is none { entry.time } else { @scan_back(cell, Int(position) + 1) }
+  if entry.is_session { @scan_back(cell, Int(position) + 1) } else { entry.time }
 }
 
-fn Journal.governor_at(self, link: Position?) -> Time? {
-  entry = @entries[try link]
-  session = @sessions[entry.session else return entry.time]
+fn Journal.governor_at(self, link: Link) -> Time? {
+  entry = @entries[try Position.of(link)]
+  session = @session_of(entry) else return entry.time
   session.lap_start(session.laps - 1)
 }
 
@@ -120,8 +134,7 @@ pub fn Journal.event(self, time: Time) -> Event {
 
   position = @position_at(time)
   entry = @entries[position]
-  if entry.session is some(index) {
-    session = @sessions[index]
+  if @session_of(entry) is some(session) {
     step = session.step(time, @checkpoints)
     return Event {
       step: Step { ..step, governor: step.governor else @governor_at(entry.governor) },
@@ -151,7 +164,7 @@ pub fn Journal.last_write(self, cell: Cell) -> Time? { @write_at(cell, @last_wri
 pub fn Journal.value_from(self, cell: Cell, source: Time?) -> u8 {
   time = source else return @initial_memory[cell]
   entry = @entries[@position_at(time)]
-  session = @sessions[entry.session else return entry.value]
+  session = @session_of(entry) else return entry.value
   session.step(time, @checkpoints).value
 }
 
@@ -159,7 +172,8 @@ pub fn Journal.value_from(self, cell: Cell, source: Time?) -> u8 {
 // point at that session.
 pub fn Journal.entry_at(self, time: Time) -> Entry {
   position = @position_at(time)
-  session = @entries[position].session else return @entries[position]
+  if not @entries[position].is_session { return @entries[position] }
+
   Event { step, first_source, second_source } = @event(time)
   Entry {
     time,
@@ -170,7 +184,7 @@ pub fn Journal.entry_at(self, time: Time) -> Entry {
     first_source: position,
     second_source: position,
     governor: position,
-    session,
+    is_session: true,
   }
 }
 
@@ -180,32 +194,23 @@ pub fn Journal.final_value(self, cell: Cell) -> u8 {
 
 // Which occasion this was for the instruction that ran at this time. The first is 0.
 pub fn Journal.occasion_at(self, time: Time) -> Size {
-  address = @event(time).step.address
+  position = @position_at(time)
+  address = @entry_at(time).address
   var occasion = 0
-  for entry in @entries[..=@position_at(time)] {
-    if entry.session is some(index) {
-      occasion += @sessions[index].runs_before(address, time)
-    } else {
-      occasion += Int(entry.address == address and entry.time != time)
-    }
+  for entry in @entries[..position] {
+    occasion += Int((entry.address == address) & (not entry.is_session))
+  }
+
+  if @program.pastimes.all(pastime => pastime.runs_per_lap(address) == 0) { return occasion }
+
+  for session in @sessions {
+    if session.start < time { occasion += session.runs_before(address, time) }
   }
 
   occasion
 }
 
-// When the slip's occasion came, if it did.
+// When one of the run's slips happened, if it did. That's never inside a session.
 pub fn Journal.time_of(self, slip: Slip) -> Time? {
-  var seen = 0
-  for entry in @entries {
-    if entry.session is some(index) {
-      session = @sessions[index]
-      if session.time_of(slip.address, slip.occasion - seen) is some(time) { return time }
-      seen += session.runs_before(slip.address, session.end())
-    } else if entry.address == slip.address {
-      if seen == slip.occasion { return entry.time }
-      seen += 1
-    }
-  }
-
-  none
+  (try @misdeeds.first_where(misdeed => misdeed.slip == slip)).time
 }

@@ -64,8 +64,12 @@ test "occasions are counted through sessions" (seed: u64) {
     times[event.step.address].push(Time(time))
   }
 
+  // Only a write can slip.
   for slip in sample.slips {
-    expect journal.time_of(slip) == times[slip.address].get(slip.occasion)
+    is_write =
+      sample.program.code[slip.address] is :unary(..) | :binary(..) | :fetch(..) | :store(..)
+    expect journal.time_of(slip)
+      == if is_write { times[slip.address].get(slip.occasion) } else { none }
   }
 }
 
@@ -75,4 +79,13 @@ test "a household's checkpoints are all that its evening needs" (seed: u64) {
   journal = Journal(house.program(), house.memory, [], house.checkpoints)
   expect journal.checkpoints == house.checkpoints
   expect journal.entries == Journal(house.program(), house.memory, [], Checkpoints()).entries
+}
+
+test "a run that isn't recorded ends as the plain one does" (seed: u64) {
+  Sample { program, memory, slips } = samples.sample_with_pastimes(seed)
+  plain = machine.run(program, memory, slips)
+  for cell in 0..0x68 {
+    expect ends_unchanged(program, memory, slips, Checkpoints(), [0xff, Cell(cell)])
+      == [0xff, Cell(cell)].all(each_cell => plain.final_value(each_cell) == memory[each_cell])
+  }
 }

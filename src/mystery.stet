@@ -7,6 +7,7 @@ import ./evening { Evening, Testimony }
 import ./extent
 import ./household { Household, Length }
 import ./inquiry { Inquiry }
+import ./journal
 import ./machine { Slip }
 import ./trace { Time }
 import ./trails { Trail }
@@ -117,9 +118,9 @@ fn most_interesting(found: [Trail]) -> List<Trail> {
 
 // The guests who aren't what they were at six o'clock.
 fn casualties(evening: Evening) -> List<Cell> {
-  List
-    .filled_by(cast.guests.size, i => cast.first_armchair + Cell(i))
-    .filter(cell => evening.recording.final_value(cell) != evening.recording.initial_memory[cell])
+  cast.armchairs.filter(
+    cell => evening.recording.final_value(cell) != evening.recording.initial_memory[cell]
+  )
 }
 
 // What the detective heard, and what he made of it.
@@ -196,7 +197,13 @@ fn pick_herrings(edit rng: Rng, staging: Staging, count: Size) -> List<Slip>? {
 
 // Whether every guest survives an evening with only these slips.
 fn is_harmless(household: Household, slips: [Slip]) -> Bool {
-  casualties(Evening(household, slips)).is_empty()
+  journal.ends_unchanged(
+    household.program(),
+    household.memory,
+    slips,
+    household.checkpoints,
+    cast.armchairs,
+  )
 }
 
 // Stages the plot alone and then with red herrings, which mustn't change who dies or harm anyone.

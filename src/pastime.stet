@@ -106,19 +106,6 @@ pub fn Session.runs_before(self, address: Address, time: Time) -> Int {
   runs
 }
 
-// When the instruction at this address ran for this occasion, counting from 0 in the session.
-pub fn Session.time_of(self, address: Address, occasion: Size) -> Time? {
-  each_lap = @pastime.runs_per_lap(address)
-  if occasion >= each_lap * @laps { return none }
-
-  lap = occasion / each_lap
-  match Line.all[address - @pastime.top] {
-    :count_lap => @lap_start(lap + 1) - 2
-    :next_lap => @lap_start(lap + 1) - 1
-    line => @time_at(lap, occasion % each_lap, line)
-  }
-}
-
 // How things stood before this many of the session's strokes had been done.
 fn Session.stir_after(self, strokes: Int, checkpoints: Checkpoints) -> Stir {
   checkpoints.stir_after(@course, @strokes_before + strokes)

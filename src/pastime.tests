@@ -30,7 +30,6 @@ fn expect_same(recording: Trace, session: Session, now: Time) {
   expect session.step(now, Checkpoints()) == event.step
   expect session.runs_before(address, now)
     == recording.events[..now].count(earlier => earlier.step.address == address)
-  expect session.time_of(address, session.runs_before(address, now)) == now
   for (read, source) in [
     (event.step.first_cell, event.first_source),
     (event.step.second_cell, event.second_source),

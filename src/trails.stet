@@ -147,7 +147,7 @@ inline fn Search.follow(
   if watched == 0 { return }
 
   source = @recording.entries[entry.link(lead) else return]
-  if source.session is none {
+  if not source.is_session {
     @walk(source, watched, left, sights)
   } else if not is_dead_end(@recording, entry, lead, source, left) {
     time = @recording.event(entry.time).link(lead) else return
@@ -158,13 +158,10 @@ inline fn Search.follow(
 // A session's last tally leads to its rotation, and then to a sum of two cells, which has no way
 // back.
 fn is_dead_end(recording: Journal, reader: Entry, lead: Lead, source: Entry, left: Size) -> Bool {
-  room = recording.sessions[source.session else return false].pastime.room
+  room = (recording.session_of(source) else return false).pastime.room
   cells = recording.cells(reader)
   read = if lead is :first { cells.first } else { cells.second }
-  left >= 2
-    and reader.session is none
-    and lead is not :why
-    and read == pastime.cell_of(room, :tally)
+  left >= 2 and not reader.is_session and lead is not :why and read == pastime.cell_of(room, :tally)
 }
 
 // Adds the trails to these bits of a thing, lowest bit first. Each has `length` steps, counting the
