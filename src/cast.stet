@@ -1,5 +1,5 @@
 // Who lives at Heapstead Hall, and what's kept where in its memory.
-import ./bytecode { Cell }
+import ./bytecode { Cell, cell_count }
 import ./pastime { Belonging, Room }
 import ./stirring { tray_size }
 
@@ -51,7 +51,26 @@ pub fn Suspect.own(self, belonging: Belonging) -> Cell { pastime.cell_of(@tray()
 pub fn guest_at(cell: Cell) -> Str? { guests.get(Int(cell) - first_armchair) }
 
 // What a witness calls a cell.
-pub fn cell_name(cell: Cell) -> Text {
+pub fn cell_name(cell: Cell) -> Str {
+  cell_names.text[cell_names.starts[cell]..cell_names.starts[Int(cell) + 1]]
+}
+
+// The names end to end. A list of texts would have to be set up each time that the program starts.
+data Names { text: Text, starts: [u16; cell_count + 1] }
+
+const cell_names = list_names()
+
+fn list_names() -> Names {
+  var names = Names { text: "", starts: [0; cell_count + 1] }
+  for cell in 0..cell_count {
+    names.text += spell_name(Cell(cell))
+    names.starts[cell + 1] = u16(names.text.size)
+  }
+
+  names
+}
+
+fn spell_name(cell: Cell) -> Text {
   if guest_at(cell) is some(guest) { return guest }
   if shelf <= cell < first_armchair { return "book {cell - shelf}" }
   if cell == shelf_mark { return "the shelf mark" }

@@ -88,9 +88,12 @@ fn Game.hint(edit self) -> Text {
     "I think that you know whom to accuse."
   }
 
-  story.detective_says(
-    "Look at testimony {number}. {story.remark_text(@inquiry.heard, last)} {advice}"
+  var page = ""
+  story.add_detectives_words(
+    edit page,
+    "Look at testimony {number}. {story.remark_text(@inquiry.heard, last)} {advice}",
   )
+  page
 }
 
 fn Game.accuse(edit self, accused: Suspect) -> Text {
@@ -103,7 +106,9 @@ fn Game.accuse(edit self, accused: Suspect) -> Text {
     "You have no proof, but {accused.full_name} bolts for the door. YOU WIN, by a lucky guess."
   }
 
-  "{paragraph(verdict)}\n{story.denouement(@mystery, @mystery.solve())}"
+  var page = "{paragraph(verdict)}\n"
+  story.add_denouement(edit page, @mystery, @mystery.solve())
+  page
 }
 
 fn cast_list() -> Text {
@@ -130,7 +135,9 @@ pub fn Game.respond(edit self, line: Str) -> Text {
     :hint => @hint()
     :give_up => {
       @is_over = true
-      story.demonstration(@mystery)
+      var page = ""
+      story.add_demonstration(edit page, @mystery)
+      page
     }
     :cast => cast_list()
     :help => help

@@ -27,11 +27,22 @@ fn play(take current: Game) {
   }
 }
 
+// Enough for a hard case's demonstration.
+const usual_page_size = 12_000
+
 fn run(options: Options) {
   number = options.number else u64(Random.below(1_000_000))
   case = mystery.deal(number, options.level, options.instructions)
-  io.write_stdout(story.opening(case, "Case {number}, {options.level.name}"))
-  if options.watch { io.write_stdout("\n{story.demonstration(case)}") } else { play(Game(case)) }
+  var page = ""
+  page.reserve(usual_page_size)
+  story.add_opening(edit page, case, "Case {number}, {options.level.name}")
+  if options.watch {
+    page.add("\n")
+    story.add_demonstration(edit page, case)
+  }
+
+  io.write_stdout(page)
+  if not options.watch { play(Game(case)) }
 }
 
 fn main() -> u8 {

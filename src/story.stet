@@ -4,7 +4,7 @@ import ./cast { Suspect, cell_name }
 import ./detective { Remark }
 import ./evening { Testimony }
 import ./mystery { Mystery, Solution }
-import ./wording { bits, paragraph }
+import ./wording { add_paragraph, bits }
 
 const banner = """
    .------------------------------------------.
@@ -44,19 +44,18 @@ fn coroners_finding(mystery: Mystery) -> Text {
   }
 }
 
-pub fn opening(mystery: Mystery, case_name: Str) -> Text {
+pub fn add_opening(edit page: Text, mystery: Mystery, case_name: Str) {
   recording = mystery.evening.recording
   (before, after) =
     (recording.initial_memory[mystery.victim], recording.final_value(mystery.victim))
   discovery = "Midnight at Heapstead Hall. {cell_name(mystery.victim)} lies overwritten in the library, at 0x{mystery.victim.hex(2)}."
   records = "The household ran {recording.size.with_commas()} instructions this evening, and the death depends on {mystery.slice_size.with_commas()} of them. One of those is the murder: somebody flipped the fatal bit, and the rest passed it on. You have {mystery.questions} questions."
-  [
-    "{banner}\n   {case_name}\n",
-    paragraph(discovery),
-    "    in life    {bits(before)}\n    in death   {bits(after)}\n",
-    paragraph("The coroner: \"{coroners_finding(mystery)}\""),
-    paragraph(records),
-  ].join("\n")
+  page.add("{banner}\n   {case_name}\n\n")
+  add_paragraph(edit page, discovery)
+  page.add("\n    in life    {bits(before)}\n    in death   {bits(after)}\n\n")
+  add_paragraph(edit page, "The coroner: \"{coroners_finding(mystery)}\"")
+  page.add("\n")
+  add_paragraph(edit page, records)
 }
 
 fn reasoning(told: Testimony, remark: Remark) -> Text {
@@ -94,19 +93,20 @@ pub fn remark_text(heard: [Testimony], remark: Remark) -> Text {
   "{text} Bit {remark.stray_bits.trailing_zeros()} is wrong, but it is not our bit. A red herring!"
 }
 
-pub fn detective_says(words: Str) -> Text { paragraph("Hercule Pointer: \"{words}\"") }
+pub fn add_detectives_words(edit page: Text, words: Str) {
+  add_paragraph(edit page, "Hercule Pointer: \"{words}\"")
+}
 
 // Clears the red herrings, and names the culprit.
-pub fn denouement(mystery: Mystery, solution: Solution) -> Text {
-  var parts = List<Text>()
+pub fn add_denouement(edit page: Text, mystery: Mystery, solution: Solution) {
   for remark in solution.remarks {
     if remark.stray_bits == 0 { continue }
     suspect = solution.inquiry.heard[remark.position].witness else panic("the clock never slips")
-    parts.push(
-      paragraph(
-        "{suspect.full_name} got a bit wrong, but it harmed nobody. {petty_secret(suspect)}"
-      )
+    add_paragraph(
+      edit page,
+      "{suspect.full_name} got a bit wrong, but it harmed nobody. {petty_secret(suspect)}",
     )
+    page.add("\n")
   }
 
   act = mystery.evening.testimony(mystery.act)
@@ -114,32 +114,29 @@ pub fn denouement(mystery: Mystery, solution: Solution) -> Text {
   target = cell_name(act.target else panic("the act is a write"))
   when = wording.clock_time(mystery.evening, mystery.act)
   distance = (solution.remarks.size - 1).with_noun("question", "questions")
-  parts.push(
-    paragraph(
-      "The murderer is {mystery.culprit.title()}, who flipped bit {bit} of {target} at {when}, {distance} away from the body."
-    )
+  add_paragraph(
+    edit page,
+    "The murderer is {mystery.culprit.title()}, who flipped bit {bit} of {target} at {when}, {distance} away from the body.",
   )
-  parts.push(paragraph("\"{motive(mystery.culprit)}\"", indent: 4))
-  parts.join("\n")
+  page.add("\n")
+  add_paragraph(edit page, "\"{motive(mystery.culprit)}\"", indent: 4)
 }
 
 // The whole case, as the detective solves it.
-pub fn demonstration(mystery: Mystery) -> Text {
+pub fn add_demonstration(edit page: Text, mystery: Mystery) {
   solution = mystery.solve()
   heard = solution.inquiry.heard
-  var parts = List<Text>()
   for remark in solution.remarks {
-    parts.push(wording.testimony(mystery.evening, heard[remark.position], remark.position))
-    parts.push(detective_says(remark_text(heard, remark)))
-    move = if remark.next_lead() is some(next) {
-      wording.lead_key(next.lead)
+    wording.add_testimony(edit page, mystery.evening, heard[remark.position], remark.position)
+    page.add("\n")
+    add_detectives_words(edit page, remark_text(heard, remark))
+    page.add("\n({mystery.questions - remark.position} left) > ")
+    if remark.next_lead() is some(next) {
+      page.add("{wording.lead_key(next.lead)}\n\n")
     } else {
-      "accuse {mystery.culprit.name}"
+      page.add("accuse {mystery.culprit.name}\n\n")
     }
-
-    parts.push("({mystery.questions - remark.position} left) > {move}\n")
   }
 
-  parts.push(denouement(mystery, solution))
-  parts.join("\n")
+  add_denouement(edit page, mystery, solution)
 }

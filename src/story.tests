@@ -35,7 +35,9 @@ test "the coroner names the bit that's wrong in the body" (number: u64) {
   case = mystery.deal(number, :easy, 2_000)
   recording = case.evening.recording
   (before, after) = (recording.initial_memory[case.victim], recording.final_value(case.victim))
-  expect opening(case, "").contains("in life    {bits(before)}\n    in death   {bits(after)}\n")
+  var page = ""
+  add_opening(edit page, case, "")
+  expect page.contains("in life    {bits(before)}\n    in death   {bits(after)}\n")
   if case.cause is :poisoned(_) {
     expect coroners_finding(case).contains("bit {(before ^ after).trailing_zeros()} of it")
   }

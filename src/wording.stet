@@ -1,6 +1,5 @@
 // Words a testimony. The guilty and the innocent say the same things: what they were meant to do,
 // what they read, and what they really left behind.
-import unicode/wrapping
 import ./bytecode { Binary, Cell, Operand, Test, Unary }
 import ./cast { Suspect, cell_name }
 import ./evening { Evening, Reading, Testimony }
@@ -8,15 +7,33 @@ import ./trace { Lead, Time }
 
 const page_width = 76
 
-// Wraps the text, and ends each line with a newline.
-pub fn paragraph(text: Str, indent: Size = 0) -> Text {
-  lines = wrapping.at_spaces(text, F64(page_width - indent), word => F64(word.size))
-  lines.map(line => "{" ".repeat(indent)}{line}\n").join("")
+const spaces = " ".repeat(page_width)
+
+// Wraps the text, and ends each line with a newline. Its words have one space between them.
+pub fn add_paragraph(edit page: Text, text: Str, indent: Size = 0) {
+  width = page_width - indent
+  var rest = text
+  while rest.size > width {
+    // A word that's too long for a line has one to itself.
+    end = rest.bytes[..=width].find_last(' ') else rest.find(' ') else break
+    page.add("{spaces[..indent]}{rest[..end]}\n")
+    rest = rest[end + 1..]
+  }
+
+  page.add("{spaces[..indent]}{rest}\n")
 }
 
-pub fn bits(value: u8) -> Text {
-  "{(value >> 4).to_radix(2, 4)} {(value & 15).to_radix(2, 4)}"
+pub fn paragraph(text: Str) -> Text {
+  var page = ""
+  add_paragraph(edit page, text)
+  page
 }
+
+const nibbles = List.filled_by(16, value => value.to_radix(2, 4)).join("")
+
+fn nibble(value: u8) -> Str { nibbles[4 * Int(value)..][..4] }
+
+pub fn bits(value: u8) -> Text { "{nibble(value >> 4)} {nibble(value & 15)}" }
 
 // What the player types to follow a lead.
 pub table lead_key(lead: Lead) -> Str {
@@ -31,7 +48,7 @@ pub fn clock_time(evening: Evening, time: Time) -> Text {
   "{6 + minutes / 60}:{(minutes % 60).zero_pad(2)} pm"
 }
 
-pub fn witness_name(witness: Suspect?) -> Text {
+pub fn witness_name(witness: Suspect?) -> Str {
   if witness is some(suspect) { suspect.full_name } else { "The hall clock" }
 }
 
@@ -46,7 +63,7 @@ table mannerisms(witness: Suspect) -> [Str; 3] {
   :gardener  => ["Arr.", "Forty years I've been here.", "Don't mind the boots."]
 }
 
-fn operand_name(operand: Operand) -> Text {
+fn operand_name(operand: Operand) -> Str {
   match operand {
     :cell(cell) => cell_name(cell)
     :constant(_) => "a fixed value"
@@ -105,52 +122,64 @@ fn account(evening: Evening, told: Testimony) -> Text {
   "I was to {task}. Here is how I left {target}."
 }
 
-fn row(key: Str, label: Str, value: Str) -> Text {
-  "    {key.pad_end(5)}{label.pad_end(25)}{value}\n"
+fn padding(text: Str, width: Size) -> Str { spaces[..max(width - text.size, 0)] }
+
+fn add_row(edit page: Text, key: Str, label: Str, value: u8, note: Str = "") {
+  page.add("    {key}{padding(key, 5)}{label}{padding(label, 25)}")
+  page.add("{nibble(value >> 4)} {nibble(value & 15)}{note}\n")
 }
 
-fn reading_row(lead: Lead, reading: Reading) -> Text {
-  (name, value) = (cell_name(reading.cell), bits(reading.value))
-  if reading.source is none {
-    return row("", name, "{value}   untouched since six o'clock")
+fn add_reading(edit page: Text, lead: Lead, reading: Reading) {
+  Reading { cell, value, source } = reading
+  if source is none {
+    add_row(edit page, "", cell_name(cell), value, note: "   untouched since six o'clock")
+  } else {
+    add_row(edit page, lead_key(lead), cell_name(cell), value)
   }
-
-  row(lead_key(lead), name, value)
 }
 
 // The values, one above another, with the key for each lead beside it.
-fn exhibits(told: Testimony) -> Text {
-  var rows = ""
-  if told.first is some(reading) { rows += reading_row(:first, reading) }
-  if told.second is some(reading) { rows += reading_row(:second, reading) }
+fn add_exhibits(edit page: Text, told: Testimony) {
+  if told.instruction is not :jump(_) | :call(_) | :leave {
+    page.add("{spaces[..29]}bit  7654 3210\n")
+  }
+
+  if told.first is some(reading) { add_reading(edit page, :first, reading) }
+  if told.second is some(reading) { add_reading(edit page, :second, reading) }
   match told.instruction {
     :unary(_, _, :constant(value)) | :binary(_, _, _, :constant(value)) =>
-      rows += row("", "the fixed value", bits(value))
+      add_row(edit page, "", "the fixed value", value)
     else => {}
   }
 
   if told.instruction is :binary(_, :blend(stencil), _, _) {
-    rows += row("", "the stencil", bits(stencil))
+    add_row(edit page, "", "the stencil", stencil)
   }
 
-  if told.target is some(target) { rows += row("=", cell_name(target), bits(told.value)) }
-  if not rows.is_empty() { rows = row("", "bit".pad_start(23), "7654 3210") + rows }
-  if told.governor is not none { rows += "    why  ask what made them do it\n" }
-  rows
+  if told.target is some(target) { add_row(edit page, "=", cell_name(target), told.value) }
+  if told.governor is not none { page.add("    why  ask what made them do it\n") }
 }
 
 // Testimonies are numbered from 1, in the order that they were heard.
-pub fn testimony(evening: Evening, told: Testimony, position: Size) -> Text {
-  name = if told.witness is some(suspect) { suspect.title() } else { witness_name(none) }
+pub fn add_testimony(edit page: Text, evening: Evening, told: Testimony, position: Size) {
+  name: Text = if told.witness is some(suspect) { suspect.title() } else { witness_name(none) }
   opening = if told.witness is some(suspect) {
     mannerisms(suspect)[told.time % 3]
   } else {
     "Tick, tock."
   }
 
-  when = "{clock_time(evening, told.time)} (instruction {Int(told.time).with_commas()})"
-  speech = paragraph("\"{opening} {account(evening, told)}\"", indent: 4)
-  "[{position + 1}] {name}, at {when}\n{speech}\n{exhibits(told)}"
+  page.add("[{position + 1}] {name}, at {clock_time(evening, told.time)}")
+  page.add(" (instruction {Int(told.time).with_commas()})\n")
+  add_paragraph(edit page, "\"{opening} {account(evening, told)}\"", indent: 4)
+  page.add("\n")
+  add_exhibits(edit page, told)
+}
+
+pub fn testimony(evening: Evening, told: Testimony, position: Size) -> Text {
+  var page = ""
+  add_testimony(edit page, evening, told, position)
+  page
 }
 
 fn summary(told: Testimony) -> Text {

@@ -1,4 +1,5 @@
 import random
+import unicode/wrapping
 import ./builder { Builder }
 import ./bytecode { Instruction }
 import ./household { Household }
@@ -101,4 +102,24 @@ test "the hall clock testifies to its calls and its loop" {
     [2]   6:00 pm  The hall clock made a call                  why:1
 
     """
+}
+
+test "a paragraph is wrapped as the library would wrap it" (
+  first: u8,
+  rest: List<u8>,
+  is_indented: Bool,
+) {
+  // A few of the words are longer than a line.
+  sizes = ([first] + rest).map(size => if size >= 240 { Int(size) - 170 } else { 1 + size % 20 })
+  text = sizes.map(size => "x".repeat(size)).join(" ")
+  indent = 4 * Int(is_indented)
+  lines = wrapping.at_spaces(text, F64(page_width - indent), word => F64(word.size))
+  var page = ""
+  add_paragraph(edit page, text, indent)
+  expect page == lines.map(line => "{" ".repeat(indent)}{line}\n").join("")
+}
+
+test "bits are shown in two groups of four" (value: u8) {
+  digits = value.to_radix(2, 8)
+  expect bits(value) == "{digits[..4]} {digits[4..]}"
 }
