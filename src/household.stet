@@ -21,8 +21,8 @@ pub type Household {
   code: Builder,
   main: Routine,
   pub readonly jobs: List<Job>,
-  pub memory: Memory,                     // as it is at six o'clock
-  pub readonly checkpoints: Checkpoints,  // for the pastimes whose tallies the chores use
+  pub memory: Memory,            // as it is at six o'clock
+  pub checkpoints: Checkpoints,  // at first, for the pastimes whose tallies the chores use
 }
 
 // A household that's still being built.

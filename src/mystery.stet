@@ -207,7 +207,7 @@ fn is_harmless(household: Household, slips: [Slip]) -> Bool {
 }
 
 // Stages the plot alone and then with red herrings, which mustn't change who dies or harm anyone.
-fn stage_with_herrings(edit rng: Rng, plot: Plot, level: Level) -> Mystery? {
+fn stage_with_herrings(edit rng: Rng, take plot: Plot, level: Level) -> Mystery? {
   claim if result is some(mystery) { is_fair(mystery) and mystery.questions == level.questions }
   claim if result is some(mystery) { is_harmless(mystery.evening.household, mystery.herrings) }
 
@@ -216,6 +216,9 @@ fn stage_with_herrings(edit rng: Rng, plot: Plot, level: Level) -> Mystery? {
     alone = try stage(plot, [], level)
     picked = try pick_herrings(edit rng, alone, level.herrings)
     if picked.is_empty() { return approve(alone, plot, picked, level) }
+
+    // If the act is in a pastime, the next run will want the same arithmetic.
+    plot.household.checkpoints = alone.evening.recording.checkpoints
     (alone.victim, picked)
   }
 
@@ -272,7 +275,7 @@ pub fn deal(number: u64, level: Level, length: Length) -> Mystery {
   method = Method.all[rng.below(Method.all.size)]
   distance = rng.between(level.nearest, level.farthest)
   for _ in 0..max_households {
-    for plot in draft_plots(edit rng, length, method, distance) {
+    for plot in take draft_plots(edit rng, length, method, distance) {
       if stage_with_herrings(edit rng, plot, level) is some(mystery) { return mystery }
     }
   }

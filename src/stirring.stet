@@ -29,19 +29,32 @@ pub fn Stir.after_stroke(self, number: u8) -> Stir {
   }
 }
 
+// A slot only ever gets a tally that picks it. So once every slot has been picked, which takes a
+// few dozen strokes, the low three bits of each are its own number, and only the rest can change.
+fn Stir.is_settled(self) -> Bool { @tray & 0x0707_0707_0707_0707 == 0x0706_0504_0302_0100 }
+
+const changing_bits: u64 = 0b1111_1000
+
 // Does strokes `from` up to `to`, which are counted across laps. Each stroke has to wait for the
 // one before, so this keeps the sum before it's rotated, and takes the next slot straight from its
 // top three bits. The wait is then just a shift, an add, a shift and a mask.
-simd fn advance(stir: Stir, lap_size: LapSize, from: Size, to: Size) -> Stir {
-  var tray = stir.tray, sum = u64(stir.tally.rotate_right(3)), done = from
+simd fn advance(start: Stir, lap_size: LapSize, from: Size, to: Size) -> Stir {
+  var stir = start, done = from
+  while done < to and not stir.is_settled() {
+    stir = stir.after_stroke(u8(done % lap_size))
+    done += 1
+  }
+
+  // Only the sum's lowest byte matters.
+  var tray = stir.tray, sum = u64(stir.tally.rotate_right(3))
   while done < to {
     first = done % lap_size
     end = min(Int(lap_size), first + to - done)
     for number in first..end {
       shift = (sum >> 2) & 0b111_000
-      tally = u64(u8.wrap(sum).rotate_left(3))
-      sum = (tray >> shift) +% u64(number)  // Only the lowest byte matters.
-      tray = (tray & ~(u64(0xff) << shift)) | (tally << shift)
+      tally = (sum <<% 3) & changing_bits
+      sum = (tray >> shift) +% u64(number)
+      tray = (tray & ~(changing_bits << shift)) | (tally << shift)
     }
 
     done += end - first
@@ -52,9 +65,18 @@ simd fn advance(stir: Stir, lap_size: LapSize, from: Size, to: Size) -> Stir {
 
 const lanes = 4
 
+// Loading a stroke's number into every lane leaves the adders free.
+const numbers = List.filled_by(256, number => u64(number))
+
 // The same for several trays side by side, which takes little longer than one.
 simd fn advance_lanes(edit stirs: [Stir; lanes], lap_size: LapSize, from: Size, to: Size) {
-  var trays = [u64(0); lanes], sums = [u64(0); lanes], done = from
+  var done = from
+  while done < to and not stirs.all(stir => stir.is_settled()) {
+    for edit stir in stirs { stir = stir.after_stroke(u8(done % lap_size)) }
+    done += 1
+  }
+
+  var trays = [u64(0); lanes], sums = [u64(0); lanes]
   for k in 0..lanes {
     (trays[k], sums[k]) = (stirs[k].tray, stirs[k].tally.rotate_right(3))
   }
@@ -62,15 +84,13 @@ simd fn advance_lanes(edit stirs: [Stir; lanes], lap_size: LapSize, from: Size, 
   while done < to {
     first = done % lap_size
     end = min(Int(lap_size), first + to - done)
-    var numbers = [u64(first); lanes]
-    for _ in first..end {
+    for number in numbers[first..end] {
       for k in 0..lanes {
         shift = (sums[k] >> 2) & 0b111_000
-        tally = (sums[k] <<% 3) | (shift >> 3)
+        tally = sums[k] <<% 3
         trinket = trays[k] >> shift
-        sums[k] = trinket +% numbers[k]
-        trays[k] ^= ((trinket ^ tally) & 0xff) <<% shift
-        numbers[k] = numbers[k] +% 1
+        sums[k] = trinket +% number
+        trays[k] ^= ((trinket ^ tally) & changing_bits) <<% shift
       }
     }
 

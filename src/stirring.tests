@@ -1,3 +1,5 @@
+import random
+
 // Stirs a tray of bytes, as the bytecode does.
 fn plain_stir(course: Course, strokes: Int) -> Stir {
   var tray = course.start.tray.le_bytes(), tally = course.start.tally
@@ -53,6 +55,19 @@ test "courses that are stirred side by side go as they would alone" (
   var checkpoints = Checkpoints()
   checkpoints.reach_all(starts[..count % 10], lap_size, stops.map(stop => Size(stop)).sorted())
   expect checkpoints.known.size == 3 * (count % 10)
+  for Checkpoint { course, strokes, stir } in checkpoints.known {
+    expect stir == plain_stir(course, strokes)
+  }
+}
+
+test "long courses agree too, whether or not their trays ever settle" (seed: u64) {
+  var rng = random.new(seed), checkpoints = Checkpoints()
+  starts = List.filled_by(5, _ => Stir { tray: rng.next(), tally: u8.wrap(rng.next()) })
+  checkpoints.reach_all(starts, LapSize(rng.between(100, 255)), [700, 2_000])
+  expect checkpoints.known.all(checkpoint => checkpoint.stir.is_settled())
+
+  // With laps of one stroke, an empty tray stays empty.
+  checkpoints.reach_all([Stir { tray: 0, tally: 0 }, starts[0]], 1, [500])
   for Checkpoint { course, strokes, stir } in checkpoints.known {
     expect stir == plain_stir(course, strokes)
   }
