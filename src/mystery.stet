@@ -33,10 +33,10 @@ pub data Mystery {
 }
 
 // How the murder is to be done. The plot's last errand acts on one bit of one thing.
-type Method = poison | overrun | false_order
+pub type Method = poison | overrun | false_order
 
 // A household that's ready for the murder, and the slip that should bring it about.
-data Plot { household: Household, cause: Cause, act: Slip }
+pub data Plot { household: Household, cause: Cause, act: Slip }
 
 // Each household has several trails worth trying, and most households have one that works.
 const plots_per_household = 4
@@ -52,7 +52,7 @@ fn usable_bits(method: Method, innocent_value: u8) -> u8 {
 }
 
 // Adds a last errand that's harmless unless the bit at the trail's end has been flipped.
-fn make_plot(edit rng: Rng, rehearsal: Evening, method: Method, trail: Trail) -> Plot {
+pub fn make_plot(edit rng: Rng, rehearsal: Evening, method: Method, trail: Trail) -> Plot {
   var household = rehearsal.household
   hand = Suspect.all[rng.below(Suspect.all.size)]
   armchair = cast.first_armchair + Cell(rng.below(cast.guests.size))

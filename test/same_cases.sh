@@ -33,3 +33,5 @@ expect '2230416319 3878029' watch 200 2000 easy normal hard
 expect '528755329 778664' watch 40 200000 easy normal hard
 expect '431018371 1071698' wander 100 2000
 expect '2201000616 661606' wander 60 200000
+expect '212678517 780665' watch 40 3000000 easy normal hard
+expect '569107832 37425' watch 4 49000000 hard
