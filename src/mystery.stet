@@ -152,7 +152,7 @@ data Staging {
 }
 
 fn stage(plot: Plot, herrings: [Slip], level: Level) -> Staging? {
-  claim if result is some(staging) { is_staged(staging, plot, level) }
+  claim if result is some(staging) { staging.evening.household == plot.household }
 
   evening = Evening(plot.household, herrings + [plot.act])
   [victim] = casualties(evening) else return none
@@ -166,14 +166,6 @@ fn stage(plot: Plot, herrings: [Slip], level: Level) -> Staging? {
   if act > murder or not solution.names(act, culprit) { return none }
 
   Staging { evening, victim, murder, act, culprit, solution }
-}
-
-spec fn is_staged(staging: Staging, plot: Plot, level: Level) -> Bool {
-  Staging { evening, victim, murder, act, culprit, .. } = staging
-  evening.household == plot.household
-    and evening.recording.last_write(victim) == murder
-    and act <= murder
-    and solve(evening, murder, level.questions, plot.cause).names(act, culprit)
 }
 
 // Picks slips for innocent witnesses on the trail, one each, in bits other than the fatal one.
@@ -226,9 +218,10 @@ fn stage_with_herrings(edit rng: Rng, take plot: Plot, level: Level) -> Mystery?
   if staging.victim == victim { approve(staging, plot, herrings, level) } else { none }
 }
 
-// Makes the last checks, of which the dearest come last.
+// Makes a case of a staging, if it passes the checks that every case must.
 fn approve(take staging: Staging, plot: Plot, herrings: [Slip], level: Level) -> Mystery? {
-  claim if result is some(mystery) and is_staged(staging, plot, level) {
+  require staging.evening.recording.last_write(staging.victim) == staging.murder
+  claim if result is some(mystery) {
     is_fair(mystery)
       and mystery.questions == level.questions
       and is_harmless(mystery.evening.household, mystery.herrings)
@@ -243,7 +236,7 @@ fn approve(take staging: Staging, plot: Plot, herrings: [Slip], level: Level) ->
   slice = extent.measure(evening.recording, murder, act)
   if not slice.has_act { return none }
 
-  Mystery {
+  mystery = Mystery {
     evening,
     questions: level.questions,
     cause: plot.cause,
@@ -254,6 +247,8 @@ fn approve(take staging: Staging, plot: Plot, herrings: [Slip], level: Level) ->
     herrings,
     slice_size: slice.size,
   }
+
+  if is_solvable(mystery) { mystery } else { none }
 }
 
 // Whether the detective, starting from the fatal write, names the culprit's act in time.
