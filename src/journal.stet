@@ -3,8 +3,6 @@
 // has the same events, is in src/trace.stet.
 part recording
 
-import arrays
-import hint
 import ./builder { Program }
 import ./bytecode { Address, Cell, Instruction, Operand, cell_count }
 import ./machine { Memory, Slip }

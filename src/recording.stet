@@ -34,8 +34,11 @@ fn Machine.new(
   slips: [Slip],
   take checkpoints: Checkpoints,
 ) -> Machine {
+  var memory: [u8?; cell_count] = [none; cell_count]
+  for cell in 0..cell_count { memory[cell] = initial[cell] }
+
   Machine {
-    memory: arrays.map(initial, value => some(value)),
+    memory,
     misdeeds: slips.map(slip => Misdeed { slip, wait: slip.occasion }),
     latest: List.filled(program.pastimes.size, none),
     checkpoints,
@@ -44,7 +47,6 @@ fn Machine.new(
 
 // Returns the bits that the instruction at this address flips this time.
 fn Machine.flips(edit self, address: Address, now: Time) -> u8 {
-  hint.no_inline()
   var flips: u8 = 0
   for edit misdeed in @misdeeds {
     if misdeed.slip.address != address { continue }
@@ -61,7 +63,6 @@ fn Machine.flips(edit self, address: Address, now: Time) -> u8 {
 
 // Passes over as many of these laps as come before any slip, and returns how many that is.
 fn Machine.laps_before_slip(edit self, pastime: Pastime, most: u8) -> u8 {
-  hint.no_inline()
   var laps = most
   for misdeed in @misdeeds {
     runs = pastime.runs_per_lap(misdeed.slip.address)
@@ -80,7 +81,6 @@ inline fn Machine.read(edit self, cell: Cell) -> u8 { @memory[cell] else @catch_
 // Works out what a session left in one of its room's cells. The checkpoint is before the last
 // stroke and not after it, since that's the stroke that a trail may lead into.
 fn Machine.catch_up(edit self, cell: Cell) -> u8 {
-  hint.no_inline()
   session = @sessions.last_where(session => 0 <= Int(cell) - session.pastime.room < room_cells)
     else panic("only a session leaves a value out")
   pastime = session.pastime
@@ -99,7 +99,6 @@ inline fn Machine.is_undisturbed(self, room: Room, position: Position) -> Bool {
 }
 
 fn Machine.new_course(edit self, pastime: Pastime) -> Course {
-  hint.no_inline()
   var cells = [u8(0); tray_size + 1]
   for i in 0..cells.size { cells[i] = @read(pastime.room + Cell(i)) }
   Course { start: Stir.of(cells), lap_size: pastime.lap_size }
@@ -158,12 +157,7 @@ fn notes_on(program: Program, slips: [Slip]) -> List<Note> {
 }
 
 // Runs the program, and returns its entries if they're wanted.
-simd fn Machine.run(
-  edit self,
-  program: Program,
-  slips: [Slip],
-  keeps_entries: Bool,
-) -> List<Entry> {
+fn Machine.run(edit self, program: Program, slips: [Slip], keeps_entries: Bool) -> List<Entry> {
   code = program.code[..]
   notes = notes_on(program, slips)
   var entries = List<Entry>(), scopes = List<Scope>(), scope = outermost
