@@ -5,6 +5,9 @@
   a result that has one bit wrong. The bytecode itself is innocent, so reading it spoils nothing.
 - "Builds its household of bytecode routines by calls" is taken to mean that the routines are put
   together by calls to a builder, and not parsed from text. They also call one another.
+- "The trace links each executed instruction to the writes it read and the branch that governed it"
+  is taken to mean that every instruction has those links when it's asked, and not that they're all
+  stored. Inside a pastime's loops they're worked out on demand.
 
 ## Rules that must always hold
 1. No witness lies. The write that's blamed for a value is the one that a slow backward scan of the
@@ -16,7 +19,8 @@
    what I could know reaches it within the questions allowed.
 5. The culprit really did it. Without that act the victim would have lived, whatever the others got
    up to.
-6. I don't wait. A few million instructions are recorded and sliced in seconds, at a few words each.
+6. I don't wait. A few million instructions are recorded and sliced in seconds, at a few words each
+   or less.
 
 ## Other rules
 - The fatal write's testimony is free, and so is rereading anything.

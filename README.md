@@ -40,34 +40,49 @@ as in `accuse butler`. `help` lists the rest: notes, hints, and each suspect's b
 ## How it works
 | Files in src/ | What they do |
 |-|-|
-| bytecode, builder, machine | A machine with 256 bytes and no registers, and its programs |
-| trace, slicing | The record, at 24 bytes an instruction, and its backward slices |
+| bytecode, builder | A machine with 256 bytes and no registers, and its programs |
+| machine, trace, slicing | The plain way to run, record and slice, at 24 bytes an instruction |
+| journal, recording, extent | The fast way, which the game uses, and which gives the same answers |
+| pastime, stirring | What any instruction of a pastime did, and its arithmetic |
 | cast, household | The suspects, and their randomly built routines |
 | evening, inquiry, detective | Testimony, the limit on questions, and Hercule Pointer |
 | trails, mystery | Rehearse an innocent evening, plant the slips, and keep the case if it's fair |
 | wording, story, listing, commands, game, main | The words and the terminal |
 
-Dealing a case records the evening at least four times. At three million instructions that typically
-takes 0.3 s and 76 MB, and the slowest of 300 cases took 2.7 s. One of 49 million took 4 s and 1.2 GB.
+Nearly all of an evening is spent in the suspects' pastimes, which are loops whose laps all have the
+same shape. The journal has an entry for every other instruction, but just one for each session of a
+pastime, so it has about 1,100 however long the evening is. When a question leads into a session,
+that instruction's values and links are worked out then. A lap that has a slip in it is run and
+recorded one instruction at a time. Only the pastimes whose tallies are used get their arithmetic
+done, four side by side and once for each household.
+
+Dealing and watching a case of three million instructions typically takes 0.5 ms, and the slowest of
+3,000 took 3 ms. At 49 million those times are 2 ms and 19 ms. Either takes about 0.5 MB.
 
 ## What's proved, checked and tested
 **Proved**
-- In a trace, and in the testimony that's taken from it, the write that's blamed for a value is the
-  one that a backward scan finds, and the value that's quoted is the one that it recorded.
-- A slice has every instruction that its origin depends on by the trace's links, and no others.
+- In the plain trace, the write that's blamed for a value is the one that a backward scan finds.
+- A plain slice has every instruction that its origin depends on by the trace's links, and no more.
+- A testimony's links, the cells that it read and the values that it quotes for them are the
+  journal's. That the journal agrees with the plain trace is only tested.
 - A question reveals just the step that the chosen lead points to. Only a new answer costs a
   question, one is only refused when none are left, and questions and paid hints together never
   pass the limit.
 
 **Checked on every deal.** A case that fails is thrown away, and it's proved that none skips this.
+The checks use the fast machine and its slices.
 - The culprit's act is in the victim's slice.
 - The detective finds that act within the questions allowed. His reasoning is given only the
   coroner's finding and the testimony that he has paid for.
 - When the evening is run again without that act, every guest survives.
 
 **Only tested**
-- That the machine computes the right values, and records the right cells and governing branches.
-  It's compared on random programs with a slow model, which works out control dependence from the
-  control-flow graph.
+- That the journal has the plain trace's event for every instruction, so that a witness blames the
+  write that a backward scan finds, and that its slices measure the same as plain ones. They're
+  compared on households, and on random programs that disturb their pastimes.
+- That the search for trails and the deal give what the plain ones in the tests do.
+- That the plain machine computes the right values, and records the right cells and governing
+  branches. It's compared on random programs with a slow model, which works out control dependence
+  from the control-flow graph.
 - That a fair case is always found. The program panics if 1,000 households in a row have none.
 - The detective's reasoning, the wording, the commands and the verdict.
