@@ -1,6 +1,7 @@
 // Runs a program, and records what each instruction did and what governed it.
 import ./builder { Program }
 import ./bytecode { Address, Bit, Cell, Operand, cell_count }
+import ./semantics { Run }
 import ./trace { Step, Time, Trace }
 
 pub type Memory = [u8; cell_count]
@@ -13,22 +14,18 @@ pub data Slip { address: Address, occasion: Size, bit: Bit }
 // the return address, so the stack of scopes is also the call stack.
 data Scope { opener: Time, end: Address }
 
-// The slips that haven't happened yet count down their occasions here.
-type Mischief { pending: List<Slip> }
+// The bits that the instruction at this address flips on this occasion.
+fn flips(slips: [Slip], address: Address, occasion: Int) -> u8 {
+  claim result == semantics.flips(slips, address, occasion)
 
-// Returns the bits that the instruction at this address flips this time.
-inline fn Mischief.flips(edit self, address: Address) -> u8 {
-  var flips: u8 = 0
-  for i in reverse 0..@pending.size {
-    if @pending[i].address != address { continue }
-    if @pending[i].occasion == 0 {
-      flips ^= bytecode.mask(@pending.swap_remove(i).bit)
-    } else {
-      @pending[i].occasion -= 1
-    }
+  var bits: u8 = 0
+  for done, slip in slips {
+    invariant bits == semantics.flips(slips[..done], address, occasion)
+
+    if slip.address == address and slip.occasion == occasion { bits ^= bytecode.mask(slip.bit) }
   }
 
-  flips
+  bits
 }
 
 inline fn cell_of(operand: Operand) -> Cell? {
@@ -43,12 +40,35 @@ inline fn value_of(operand: Operand, memory: Memory) -> u8 {
 }
 
 pub fn run(program: Program, initial_memory: Memory, slips: [Slip]) -> Trace {
+  spec truth = Run.of(program, initial_memory, slips)
+  claim truth.lasts(result.events.size) and result.initial_memory == initial_memory
+  claim every now, event in result.events { truth.has_event(now, event) }
+
   var memory = initial_memory, recording = Trace(initial_memory)
-  var mischief = Mischief { pending: slips }, scopes = List<Scope>(), next = program.entry
+  var occasions = List.filled(program.code.size, 0), scopes = List<Scope>(), next = program.entry
   loop {
+    spec now = recording.events.size
+
+    invariant next == truth.address(now)
+    invariant every cell: Cell { memory[cell] == truth.held(cell, now) }
+    invariant every cell: Cell { recording.last_write(cell) == truth.last_write(cell, now) }
+    invariant occasions.size == program.code.size
+    invariant every at, count in occasions { count == truth.occasions(at, now) }
+    invariant are_nested(truth, scopes)
+      and truth.in_charge(innermost(scopes), next) == truth.governor(now)
+    invariant every time, event in recording.events { truth.has_event(time, event) }
+    invariant every time in 0..now { not truth.is_last(time) }
+
     address = next
     next += 1
-    while scopes.last() is some(scope) and scope.end == address { scopes.pop() }
+    while scopes.last() is some(scope) and scope.end == address {
+      invariant are_nested(truth, scopes)
+        and truth.in_charge(innermost(scopes), address) == truth.governor(now)
+
+      scopes.pop()
+    }
+
+    prove innermost(scopes) == truth.governor(now)
 
     var step = Step { address, governor: scopes.last()?.opener }
     match program.code[address] {
@@ -97,10 +117,24 @@ pub fn run(program: Program, initial_memory: Memory, slips: [Slip]) -> Trace {
     }
 
     if step.target is some(target) {
-      step.value ^= mischief.flips(address)
+      step.value ^= flips(slips, address, occasions[address])
       memory[target] = step.value
     }
 
+    prove truth.has_step(now, step)
+    occasions[address] += 1
     recording.record(step)
+  }
+}
+
+spec fn innermost(scopes: [Scope]) -> Int? {
+  if scopes.size == 0 { none } else { Int(scopes[scopes.size - 1].opener) }
+}
+
+// Each scope has its opener's end, and was opened under the one before.
+spec fn are_nested(truth: Run, scopes: [Scope]) -> Bool {
+  every i, scope in scopes {
+    truth.end(scope.opener) == Int(scope.end)
+      and truth.governor(scope.opener) == innermost(scopes[..i])
   }
 }
