@@ -29,38 +29,85 @@ pub fn Stir.after_stroke(self, number: u8) -> Stir {
   }
 }
 
+// Does strokes `from` up to `to` one at a time. They're counted across laps.
+spec fn stirred(start: Stir, lap_size: LapSize, from: Int, to: Int) -> Stir {
+  decreases to
+
+  if to <= max(from, 0) { return start }
+  stirred(start, lap_size, from, to - 1).after_stroke(u8((to - 1) % lap_size))
+}
+
 // A slot only ever gets a tally that picks it. So once every slot has been picked, which takes a
 // few dozen strokes, the low three bits of each are its own number, and only the rest can change.
 fn Stir.is_settled(self) -> Bool { @tray & 0x0707_0707_0707_0707 == 0x0706_0504_0302_0100 }
 
 const changing_bits: u64 = 0b1111_1000
 
+// The fast loops keep the sum before it's rotated. Only its lowest byte matters.
+inline fn Stir.of_sum(tray: u64, sum: u64) -> Stir {
+  Stir { tray, tally: u8.wrap(sum).rotate_left(3) }
+}
+
+// A stroke of a settled tray, which leaves it settled.
+inline fn quick_stroke(tray: u64, sum: u64, number: u64) -> (u64, u64) {
+  proved require Stir.of_sum(tray, sum).is_settled()
+  claim Stir.of_sum(result.0, result.1)
+    == Stir.of_sum(tray, sum).after_stroke(u8.wrap(number)) by bits
+  claim Stir.of_sum(result.0, result.1).is_settled() by bits
+
+  shift = (sum >> 2) & 0b111_000
+  tally = (sum <<% 3) & changing_bits
+  ((tray & ~(changing_bits << shift)) | (tally << shift), (tray >> shift) +% number)
+}
+
+// The same, in the form that suits vector instructions.
+inline fn lane_stroke(tray: u64, sum: u64, number: u64) -> (u64, u64) {
+  proved require Stir.of_sum(tray, sum).is_settled()
+  claim Stir.of_sum(result.0, result.1)
+    == Stir.of_sum(tray, sum).after_stroke(u8.wrap(number)) by bits
+  claim Stir.of_sum(result.0, result.1).is_settled() by bits
+
+  shift = (sum >> 2) & 0b111_000
+  tally = sum <<% 3
+  trinket = tray >> shift
+  (tray ^ (((trinket ^ tally) & changing_bits) <<% shift), trinket +% number)
+}
+
 // Does strokes `from` up to `to`, which are counted across laps. Each stroke has to wait for the
 // one before, so this keeps the sum before it's rotated, and takes the next slot straight from its
 // top three bits. The wait is then just a shift, an add, a shift and a mask.
 simd fn advance(start: Stir, lap_size: LapSize, from: Size, to: Size) -> Stir {
+  proved require from <= to
+  claim result == stirred(start, lap_size, from, to)
+
   var stir = start, done = from
   while done < to and not stir.is_settled() {
+    invariant from <= done <= to and stir == stirred(start, lap_size, from, done)
+
     stir = stir.after_stroke(u8(done % lap_size))
     done += 1
   }
 
-  // Only the sum's lowest byte matters.
   var tray = stir.tray, sum = u64(stir.tally.rotate_right(3))
+  prove Stir.of_sum(tray, sum) == stir
   while done < to {
+    invariant from <= done <= to and Stir.of_sum(tray, sum) == stirred(start, lap_size, from, done)
+    invariant done == to or Stir.of_sum(tray, sum).is_settled()
+
     first = done % lap_size
     end = min(Int(lap_size), first + to - done)
     for number in first..end {
-      shift = (sum >> 2) & 0b111_000
-      tally = (sum <<% 3) & changing_bits
-      sum = (tray >> shift) +% u64(number)
-      tray = (tray & ~(changing_bits << shift)) | (tally << shift)
+      invariant Stir.of_sum(tray, sum) == stirred(start, lap_size, from, done + number - first)
+      invariant Stir.of_sum(tray, sum).is_settled()
+
+      prove (done + number - first) % lap_size == number
+      (tray, sum) = quick_stroke(tray, sum, u64(number))
     }
 
     done += end - first
   }
 
-  Stir { tray, tally: u8.wrap(sum).rotate_left(3) }
+  Stir.of_sum(tray, sum)
 }
 
 const lanes = 4
@@ -70,8 +117,15 @@ const numbers = List.filled_by(256, number => u64(number))
 
 // The same for several trays side by side, which takes little longer than one.
 simd fn advance_lanes(edit stirs: [Stir; lanes], lap_size: LapSize, from: Size, to: Size) {
+  spec starts = old stirs
+  proved require from <= to
+  claim every k in 0..lanes { stirs[k] == stirred(starts[k], lap_size, from, to) }
+
   var done = from
   while done < to and not stirs.all(stir => stir.is_settled()) {
+    invariant from <= done <= to
+    invariant every k in 0..lanes { stirs[k] == stirred(starts[k], lap_size, from, done) }
+
     for edit stir in stirs { stir = stir.after_stroke(u8(done % lap_size)) }
     done += 1
   }
@@ -82,39 +136,67 @@ simd fn advance_lanes(edit stirs: [Stir; lanes], lap_size: LapSize, from: Size, 
   }
 
   while done < to {
+    invariant from <= done <= to
+    invariant every k in 0..lanes {
+      Stir.of_sum(trays[k], sums[k]) == stirred(starts[k], lap_size, from, done)
+        and (done == to or Stir.of_sum(trays[k], sums[k]).is_settled())
+    }
+
     first = done % lap_size
     end = min(Int(lap_size), first + to - done)
-    for number in numbers[first..end] {
+    for i, number in numbers[first..end] {
+      invariant every k in 0..lanes {
+        Stir.of_sum(trays[k], sums[k]) == stirred(starts[k], lap_size, from, done + i)
+          and Stir.of_sum(trays[k], sums[k]).is_settled()
+      }
+
+      prove (done + i) % lap_size == first + i and number == first + i
       for k in 0..lanes {
-        shift = (sums[k] >> 2) & 0b111_000
-        tally = sums[k] <<% 3
-        trinket = trays[k] >> shift
-        sums[k] = trinket +% number
-        trays[k] ^= ((trinket ^ tally) & changing_bits) <<% shift
+        invariant every lane in 0..lanes {
+          Stir.of_sum(trays[lane], sums[lane])
+              == stirred(starts[lane], lap_size, from, done + i + Int(lane < k))
+            and Stir.of_sum(trays[lane], sums[lane]).is_settled()
+        }
+
+        (trays[k], sums[k]) = lane_stroke(trays[k], sums[k], number)
       }
     }
 
     done += end - first
   }
 
-  for k in 0..lanes {
-    stirs[k] = Stir { tray: trays[k], tally: u8.wrap(sums[k]).rotate_left(3) }
-  }
+  for k in 0..lanes { stirs[k] = Stir.of_sum(trays[k], sums[k]) }
 }
 
 // A pastime that's left alone goes the same way from the same start, whatever else is going on.
 pub data Course { start: Stir, lap_size: LapSize }
 
+// Where it has got to after this many strokes.
+pub spec fn Course.after(self, strokes: Int) -> Stir { stirred(@start, @lap_size, 0, strokes) }
+
+proof fn goes_on(course: Course, from: Int, to: Int) {
+  require 0 <= from <= to
+  claim stirred(course.after(from), course.lap_size, from, to) == course.after(to)
+  decreases to
+
+  if to > from { goes_on(course, from, to - 1) }
+}
+
 data Checkpoint { course: Course, strokes: Size, stir: Stir }
+
+spec fn Checkpoint.is_right(self) -> Bool { @stir == @course.after(@strokes) }
 
 // Places along some courses that have been worked out already. They save time, and change no
 // answer.
 pub type Checkpoints { known: List<Checkpoint> }
+  claim every checkpoint in @known { checkpoint.is_right() }
 
 pub fn Checkpoints.new() -> Checkpoints { Checkpoints { known: [] } }
 
 // The last checkpoint that isn't past this many strokes.
 fn Checkpoints.nearest(self, course: Course, strokes: Size) -> Checkpoint {
+  claim result.course == course and result.strokes <= strokes and result.is_right()
+
   var best = Checkpoint { course, strokes: 0, stir: course.start }
   for checkpoint in @known {
     if checkpoint.course == course and best.strokes < checkpoint.strokes <= strokes {
@@ -127,13 +209,19 @@ fn Checkpoints.nearest(self, course: Course, strokes: Size) -> Checkpoint {
 
 // Where a course has got to after this many strokes.
 pub fn Checkpoints.stir_after(self, course: Course, strokes: Size) -> Stir {
+  claim result == course.after(strokes)
+
   from = @nearest(course, strokes)
+  proof goes_on(course, from.strokes, strokes)
   advance(from.stir, course.lap_size, from.strokes, strokes)
 }
 
 // The same, and keeps the answer as a checkpoint.
 pub fn Checkpoints.reach(edit self, course: Course, strokes: Size) -> Stir {
+  claim result == course.after(strokes)
+
   from = @nearest(course, strokes)
+  proof goes_on(course, from.strokes, strokes)
   if from.strokes == strokes { return from.stir }
 
   stir = advance(from.stir, course.lap_size, from.strokes, strokes)
@@ -148,7 +236,18 @@ pub fn Checkpoints.reach_all(edit self, starts: [Stir], lap_size: LapSize, stops
   for group in starts.chunks(lanes) {
     var stirs = [group[0]; lanes], done: Size = 0
     stirs[..group.size].copy_from(group)
-    for strokes in stops {
+    for i, strokes in stops {
+      invariant done == if i == 0 { 0 } else { stops[i - 1] }
+      invariant every k, start in group { stirs[k] == Course { start, lap_size }.after(done) }
+
+      prove done <= strokes
+      prove every start in group {
+        stirred(Course { start, lap_size }.after(done), lap_size, done, strokes)
+          == Course { start, lap_size }.after(strokes)
+      } by {
+        goes_on(Course { start, lap_size }, done, strokes)
+      }
+
       if group.size == 1 {
         stirs[0] = advance(stirs[0], lap_size, done, strokes)
       } else {
