@@ -9,11 +9,13 @@ pub type Program {
   pub readonly entry: Address,
   pub readonly pastimes: List<Pastime>,  // the loops in `code` that are known to be pastimes
 }
+  claim every pastime in @pastimes { pastime.is_in(@code) }
 
 // A finished routine, which runs from `start` up to but not including `end`.
 pub type Routine { pub readonly start: Address, pub readonly end: Address }
 
 pub type Builder { code: List<Instruction>, pastimes: List<Pastime> }
+  claim every pastime in @pastimes { pastime.is_in(@code) }
 
 pub fn Builder.new() -> Builder { Builder { code: [], pastimes: [] } }
 
@@ -24,6 +26,13 @@ fn Builder.reserve(edit self) -> Address {
   address = @next_address()
   @code.push(:leave)
   address
+}
+
+// Fills a place that was kept.
+fn Builder.fill(edit self, address: Address, instruction: Instruction) {
+  require @code[address] is :leave
+
+  @code[address] = instruction
 }
 
 // Adds an instruction that writes a cell. The other kinds have methods of their own.
@@ -39,7 +48,7 @@ pub fn Builder.when(edit self, cell: Cell, test: Test, body: fn(edit Builder)) {
   branch = @reserve()
   body(edit self)
   join = @next_address()
-  @code[branch] = :branch(test, cell, join, join)
+  @fill(branch, :branch(test, cell, join, join))
 }
 
 // Calls `arm` twice, to build the way that's taken if the test holds, and then the other.
@@ -50,8 +59,8 @@ pub fn Builder.choose(edit self, cell: Cell, test: Test, arm: fn(edit Builder, B
   otherwise = @next_address()
   arm(edit self, false)
   join = @next_address()
-  @code[branch] = :branch(test, cell, otherwise, join)
-  @code[skip] = :jump(join)
+  @fill(branch, :branch(test, cell, otherwise, join))
+  @fill(skip, :jump(join))
 }
 
 // The body has to leave the counter alone.
@@ -65,11 +74,11 @@ pub fn Builder.repeat(edit self, counter: Cell, times: u8, body: fn(edit Builder
   })
 }
 
-// Stirs the room's tray into its tally. `pastime.Line` names these instructions, and has to agree.
+// Stirs the room's tray into its tally. `pastime.Line` names these instructions.
 pub fn Builder.pastime(edit self, room: Room, laps: u8, lap_size: LapSize) {
   (tally, strokes) = (cell_of(room, :tally), cell_of(room, :strokes))
   (finger, trinket) = (cell_of(room, :finger), cell_of(room, :trinket))
-  @pastimes.push(Pastime { top: @next_address() + 1, room, laps, lap_size })
+  top = @next_address() + 1
   @repeat(cell_of(room, :laps), laps, (edit lap) => {
     lap.repeat(strokes, lap_size, (edit stroke) => {
       stroke.write(:binary(finger, :both, tally, :constant(tray_size - 1)))
@@ -79,6 +88,8 @@ pub fn Builder.pastime(edit self, room: Room, laps: u8, lap_size: LapSize) {
       stroke.write(:unary(tally, :rotate(3), :cell(tally)))
     })
   })
+
+  @pastimes.push(Pastime { top, room, laps, lap_size })
 }
 
 // Routines follow one another, so the body mustn't start another.

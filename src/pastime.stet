@@ -1,7 +1,7 @@
 // A pastime is two nested loops that stir one room's tray, and nearly all of an evening is spent in
 // them. Every lap runs the same lines in the same order, so what any one instruction did can be
 // worked out from its time.
-import ./bytecode { Address, Cell, cell_count }
+import ./bytecode { Address, Cell, Instruction, cell_count }
 import ./stirring { Checkpoints, Course, LapSize, Slot, Stir, tray_size }
 import ./trace { Step, Time }
 
@@ -37,6 +37,29 @@ pub const stroke_length = 8
 
 // `top` is the address of `test_lap`.
 pub data Pastime { top: Address, room: Room, laps: u8, lap_size: LapSize }
+
+// Whether the code has this pastime's lines at its address.
+pub spec fn Pastime.is_in(self, code: [Instruction]) -> Bool {
+  opaque
+
+  (top, room) = (Int(@top), @room)
+  (tally, finger, trinket) =
+    (cell_of(room, :tally), cell_of(room, :finger), cell_of(room, :trinket))
+  (laps, strokes) = (cell_of(room, :laps), cell_of(room, :strokes))
+  top + 12 <= min(code.size, 0xffff)
+    and code[top] == :branch(:below(@laps), laps, Address(top + 12), Address(top + 12))
+    and code[top + 1] == :unary(strokes, :keep, :constant(0))
+    and code[top + 2] == :branch(:below(@lap_size), strokes, Address(top + 10), Address(top + 10))
+    and code[top + 3] == :binary(finger, :both, tally, :constant(7))
+    and code[top + 4] == :fetch(trinket, room, finger)
+    and code[top + 5] == :store(room, finger, tally)
+    and code[top + 6] == :binary(tally, :add, trinket, :cell(strokes))
+    and code[top + 7] == :unary(tally, :rotate(3), :cell(tally))
+    and code[top + 8] == :binary(strokes, :add, strokes, :constant(1))
+    and code[top + 9] == :jump(Address(top + 2))
+    and code[top + 10] == :binary(laps, :add, laps, :constant(1))
+    and code[top + 11] == :jump(@top)
+}
 
 // Besides its strokes, a lap has two lines before them, the test that ends them, and two after.
 pub fn Pastime.lap_length(self) -> Int { stroke_length * Int(@lap_size) + 5 }
