@@ -121,7 +121,7 @@ pub fn run(program: Program, initial_memory: Memory, slips: [Slip]) -> Trace {
       memory[target] = step.value
     }
 
-    prove truth.has_step(now, step)
+    prove truth.has_deed(now, step)
     occasions[address] += 1
     recording.record(step)
   }

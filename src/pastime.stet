@@ -1,7 +1,11 @@
 // A pastime is two nested loops that stir one room's tray, and nearly all of an evening is spent in
 // them. Every lap runs the same lines in the same order, so what any one instruction did can be
 // worked out from its time.
+part proofs/pastime
+
 import ./bytecode { Address, Cell, Instruction, cell_count }
+import ./machine { Slip }
+import ./semantics { Run }
 import ./stirring { Checkpoints, Course, LapSize, Slot, Stir, tray_size }
 import ./trace { Step, Time }
 
@@ -72,6 +76,9 @@ pub fn Pastime.runs_per_lap(self, address: Address) -> Int {
   }
 }
 
+// Whether this cell is in its room.
+pub inline fn Pastime.has_cell(self, cell: Cell) -> Bool { 0 <= Int(cell) - @room < room_cells }
+
 // The slot of the tray that this cell is, if it's one.
 pub fn Pastime.slot_at(self, cell: Cell) -> Slot? { Slot.of(Int(cell) - @room) }
 
@@ -84,6 +91,54 @@ pub data Session {
   laps: u8,
   course: Course,
   strokes_before: Size,  // how far along the course it begins
+}
+
+// When a lap begins. The one after its last is its end.
+pub spec fn Session.lap_time(self, lap: Int) -> Int { @start + lap * @pastime.lap_length() }
+
+// Whether its fields make sense together.
+pub spec fn Session.is_sound(self) -> Bool {
+  @laps >= 1
+    and @first_lap + @laps <= @pastime.laps
+    and @course.lap_size == @pastime.lap_size
+    and @strokes_before % @pastime.lap_size == 0
+    and @lap_time(@laps) < trace.max_events
+}
+
+// Whether the run comes to this session's start with the room as the session has it, and no slip is
+// due in its laps. The proofs show that the run then does just what the session says.
+pub spec fn Session.is_part_of(self, run: Run) -> Bool {
+  (room, stir) = (@pastime.room, @course.after(@strokes_before))
+  @is_sound()
+    and @pastime.is_in(run.code)
+    and run.address(@start) == @pastime.top
+    and run.held(cell_of(room, :laps), @start) == @first_lap
+    and run.held(cell_of(room, :tally), @start) == stir.tally
+    and holds_tray(run, room, @start, stir)
+    and every slip in run.slips {
+      wait = slip.occasion - run.occasions(slip.address, @start)
+      not (run.may_slip(slip.address) and 0 <= wait < @pastime.runs_per_lap(slip.address) * @laps)
+    }
+}
+
+// What it leaves in a cell of its room.
+pub spec fn Session.left_in(self, cell: Cell) -> u8 {
+  opaque
+
+  strokes = @strokes_before + @strokes()
+  if @pastime.slot_at(cell) is some(slot) { return @course.after(strokes).slot(slot) }
+  belonging = Belonging.all.get(Int(cell) - cell_of(@pastime.room, :tally)) else return 0
+  match belonging {
+    :tally => @course.after(strokes).tally
+    :finger => @course.after(strokes - 1).finger()
+    :trinket => @course.after(strokes - 1).trinket()
+    :laps => u8.wrap(@first_lap + @laps)
+    :strokes => @pastime.lap_size
+  }
+}
+
+spec fn holds_tray(run: Run, room: Room, now: Int, stir: Stir) -> Bool {
+  every slot: Slot { run.held(room + slot, now) == stir.slot(slot) }
 }
 
 // A place in a session. Laps count from the session's start, and strokes from the lap's.
@@ -102,6 +157,7 @@ fn Session.time_at(self, lap: Int, stroke: Int, line: Line) -> Time {
 
 fn Session.place(self, time: Time) -> Place {
   require @start <= time < @end()
+  claim result == @place_at(time)
 
   (offset, length) = (Int(time - @start), @pastime.lap_length())
   (lap, within) = (offset / length, offset % length)
@@ -148,6 +204,21 @@ fn Session.governor(self, place: Place) -> Time? {
 
 // What the machine would have seen at this time.
 pub fn Session.step(self, time: Time, checkpoints: Checkpoints) -> Step {
+  claim every run: Run {
+    if @is_part_of(run) {
+      run.has_deed(time, result)
+        and if time == @start {
+          result.governor is none
+        } else {
+          result.governor is some(test) and run.governor(time) == test
+        }
+    }
+  } by {
+    runs_its_line(self, run, @place_at(time))
+    is_governed(self, run, @place_at(time))
+    are_in_order(self, @place_at(time), Place { lap: 0, stroke: 0, line: :test_lap })
+  }
+
   place = @place(time)
   Place { lap, stroke, line } = place
   room = @pastime.room
@@ -167,6 +238,8 @@ pub fn Session.step(self, time: Time, checkpoints: Checkpoints) -> Step {
     :count_lap => step.value = u8(@first_lap + lap + 1)
     :point | :fetch | :store | :add | :rotate => {
       stir = @stir_after(lap * @pastime.lap_size + stroke, checkpoints)
+      prove stir == @stir_at(lap, stroke)
+      proof if @is_sound() { stirs_on(self, lap, stroke) }
       if line is :fetch { step.second_cell = room + stir.finger() }
       if line is :store { step.target = room + stir.finger() }
       step.value = match line {
@@ -179,15 +252,22 @@ pub fn Session.step(self, time: Time, checkpoints: Checkpoints) -> Step {
     }
   }
 
+  prove step.target == @target_at(place) and step.governor == @governor_at(place)
+  prove if @is_sound() { step.value == @value_at(place) }
   step
 }
 
 // The session's last write to a cell before `now`, which may be its end.
 pub fn Session.write_before(self, cell: Cell, now: Time, checkpoints: Checkpoints) -> Time? {
+  proved require @is_sound() and @start <= now <= @lap_time(@laps)
+  claim @is_last_write(cell, now, result)
+
   if @pastime.slot_at(cell) is some(slot) { return @store_before(slot, now, checkpoints) }
 
   belonging = try Belonging.all.get(Int(cell) - cell_of(@pastime.room, :tally))
   for time in reverse @start..now {
+    invariant every later in Int(time)..now { not @writes(later, cell) }
+
     if @place(time).line.target == belonging { return time }
   }
 
@@ -196,13 +276,37 @@ pub fn Session.write_before(self, cell: Cell, now: Time, checkpoints: Checkpoint
 
 // Only a replay can tell which slots the stores hit.
 fn Session.store_before(self, slot: Slot, now: Time, checkpoints: Checkpoints) -> Time? {
+  spec cell = @pastime.room + slot
+  proved require @is_sound() and @start <= now <= @lap_time(@laps)
+  claim @is_last_write(cell, now, result)
+
   var stir = @stir_after(0, checkpoints), found: Time? = none
   for lap in 0..@laps {
+    invariant stir == @stir_at(lap, 0)
+      and @is_last_write(cell, min(Int(now), @lap_time(lap)), found)
+
     for stroke in 0..@pastime.lap_size {
+      invariant stir == @stir_at(lap, stroke)
+      invariant @is_last_write(
+        cell,
+        min(Int(now), @lap_time(lap) + max(stroke_length * stroke - 2, 0)),
+        found,
+      )
+
+      proof {
+        stirs_on(self, lap, stroke)
+        stores_once(self, slot, lap, stroke)
+      }
+
       time = @time_at(lap, stroke, :store)
       if time >= now { return found }
       if stir.finger() == slot { found = time }
       stir = stir.after_stroke(stroke)
+    }
+
+    proof {
+      stirs_on(self, lap, 0)
+      stores_once(self, slot, lap, @pastime.lap_size)
     }
   }
 

@@ -127,6 +127,10 @@ pub spec fn Run.value(self, now: Int) -> u8 {
   @honest_value(now) ^ flips(@slips, @address(now), @occasions(@address(now), now))
 }
 
+pub spec fn Run.may_slip(self, address: Address) -> Bool {
+  @code.get(address) is some(:unary(..) | :binary(..) | :fetch(..) | :store(..))
+}
+
 // How often the instruction at this address has run.
 pub spec fn Run.occasions(self, address: Int, now: Int) -> Int {
   opaque
@@ -198,20 +202,28 @@ pub spec fn Run.is_last(self, now: Int) -> Bool {
 // The write behind a read that's made at this time.
 pub spec fn Run.source(self, read: Cell?, now: Int) -> Int? { @last_write(try read, now) }
 
-// Whether this is just what the instruction at this time did.
-pub spec fn Run.has_step(self, now: Int, step: Step) -> Bool {
+// Whether this is just what the instruction at this time did, whoever governed it.
+pub spec fn Run.has_deed(self, now: Int, step: Step) -> Bool {
   step.address == @address(now)
     and step.first_cell == @first_cell(now)
     and step.second_cell == @second_cell(now)
     and step.target == @target(now)
     and step.value == @value(now)
-    and step.governor == @governor(now)
 }
 
 pub spec fn Run.has_event(self, now: Int, event: Event) -> Bool {
-  @has_step(now, event.step)
+  @has_deed(now, event.step)
+    and event.step.governor == @governor(now)
     and event.first_source == @source(@first_cell(now), now)
     and event.second_source == @source(@second_cell(now), now)
+}
+
+// An instruction changes no cell but its target.
+pub proof fn Run.holds_on(self, now: Int) {
+  require now >= 0
+  claim every cell: Cell {
+    @held(cell, now + 1) == if @target(now) == cell { @value(now) } else { @held(cell, now) }
+  }
 }
 
 // The blamed write did write the cell, nothing has written it since, and its value is still there.

@@ -12,7 +12,11 @@ pub type LapSize = u8 where it >= 1
 pub data Stir { tray: u64, tally: u8 }
 
 // Takes a tray's cells, and the tally's just after them.
-pub fn Stir.of(cells: [u8]) -> Stir { Stir { tray: cells.load_le64(0), tally: cells[tray_size] } }
+pub fn Stir.of(cells: [u8]) -> Stir {
+  claim result.tally == cells[tray_size] and every slot: Slot { result.slot(slot) == cells[slot] }
+
+  Stir { tray: cells.load_le64(0), tally: cells[tray_size] }
+}
 
 pub fn Stir.slot(self, slot: Slot) -> u8 { u8.wrap(@tray >> (slot * 8)) }
 
@@ -26,6 +30,12 @@ pub fn Stir.after_stroke(self, number: u8) -> Stir {
   Stir {
     tray: @tray ^ (u64(@trinket() ^ @tally) << (@finger() * 8)),
     tally: (@trinket() +% number).rotate_left(3),
+  }
+}
+
+pub proof fn Stir.swaps_one_slot(self, number: u8) {
+  claim every slot: Slot {
+    @after_stroke(number).slot(slot) == if slot == @finger() { @tally } else { @slot(slot) }
   }
 }
 
