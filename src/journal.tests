@@ -80,12 +80,3 @@ test "a household's checkpoints are all that its evening needs" (seed: u64) {
   expect journal.checkpoints == house.checkpoints
   expect journal.entries == Journal(house.program(), house.memory, [], Checkpoints()).entries
 }
-
-test "a run that isn't recorded ends as the plain one does" (seed: u64) {
-  Sample { program, memory, slips } = samples.sample_with_pastimes(seed)
-  plain = machine.run(program, memory, slips)
-  for cell in 0..0x68 {
-    expect ends_unchanged(program, memory, slips, Checkpoints(), [0xff, Cell(cell)])
-      == [0xff, Cell(cell)].all(each_cell => plain.final_value(each_cell) == memory[each_cell])
-  }
-}

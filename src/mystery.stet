@@ -7,7 +7,7 @@ import ./evening { Evening, Testimony }
 import ./extent
 import ./household { Household, Length }
 import ./inquiry { Inquiry }
-import ./journal
+import ./journal { Journal }
 import ./machine { Slip }
 import ./trace { Time }
 import ./trails { Trail }
@@ -117,10 +117,8 @@ fn most_interesting(found: [Trail]) -> List<Trail> {
 }
 
 // The guests who aren't what they were at six o'clock.
-fn casualties(evening: Evening) -> List<Cell> {
-  cast.armchairs.filter(
-    cell => evening.recording.final_value(cell) != evening.recording.initial_memory[cell]
-  )
+fn casualties(recording: Journal) -> List<Cell> {
+  cast.armchairs.filter(cell => recording.final_value(cell) != recording.initial_memory[cell])
 }
 
 // What the detective heard, and what he made of it.
@@ -155,7 +153,7 @@ fn stage(plot: Plot, herrings: [Slip], level: Level) -> Staging? {
   claim if result is some(staging) { staging.evening.household == plot.household }
 
   evening = Evening(plot.household, herrings + [plot.act])
-  [victim] = casualties(evening) else return none
+  [victim] = casualties(evening.recording) else return none
   damage = evening.recording.final_value(victim) ^ evening.recording.initial_memory[victim]
   if plot.cause is :poisoned(bit) and damage != mask(bit) { return none }
 
@@ -189,13 +187,8 @@ fn pick_herrings(edit rng: Rng, staging: Staging, count: Size) -> List<Slip>? {
 
 // Whether every guest survives an evening with only these slips.
 fn is_harmless(household: Household, slips: [Slip]) -> Bool {
-  journal.ends_unchanged(
-    household.program(),
-    household.memory,
-    slips,
-    household.checkpoints,
-    cast.armchairs,
-  )
+  casualties(Journal(household.program(), household.memory, slips, household.checkpoints))
+    .is_empty()
 }
 
 // Stages the plot alone and then with red herrings, which mustn't change who dies or harm anyone.

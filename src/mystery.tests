@@ -5,7 +5,7 @@ test "every case has one victim, and the detective finds the planted act" (
   level: Level,
 ) {
   mystery = deal(number, level, 2_000)
-  expect casualties(mystery.evening) == [mystery.victim]
+  expect casualties(mystery.evening.recording) == [mystery.victim]
 
   var inquiry = Inquiry(mystery.evening, mystery.murder, level.questions)
   remarks = detective.investigate(edit inquiry, mystery.evening, mystery.cause)

@@ -156,15 +156,15 @@ fn notes_on(program: Program, slips: [Slip]) -> List<Note> {
   notes
 }
 
-// Runs the program, and returns its entries if they're wanted.
-fn Machine.run(edit self, program: Program, slips: [Slip], keeps_entries: Bool) -> List<Entry> {
+// Runs the program, and returns its entries.
+fn Machine.run(edit self, program: Program, slips: [Slip]) -> List<Entry> {
   code = program.code[..]
   notes = notes_on(program, slips)
   var entries = List<Entry>(), scopes = List<Scope>(), scope = outermost
   var next = program.entry, now: Time = 0, position: Position = 0
 
   // A list that grows touches new pages each time, which takes longer than the run itself.
-  if keeps_entries { entries.reserve(usual_entries) }
+  entries.reserve(usual_entries)
   @sessions.reserve(usual_sessions)
   loop {
     address = next
@@ -228,7 +228,7 @@ fn Machine.run(edit self, program: Program, slips: [Slip], keeps_entries: Bool) 
       }
       :leave => {
         next = Address.of(scope.end) else {
-          if keeps_entries { entries.push(entry) }
+          entries.push(entry)
           @size = now
           return entries
         }
@@ -241,7 +241,7 @@ fn Machine.run(edit self, program: Program, slips: [Slip], keeps_entries: Bool) 
       @last_writes[cell] = position
     }
 
-    if keeps_entries { entries.push(entry) }
+    entries.push(entry)
     position += 1
   }
 }
@@ -258,7 +258,7 @@ pub fn Journal.new(
   take checkpoints: Checkpoints,
 ) -> Journal {
   var runner = Machine(program, initial_memory, slips, checkpoints)
-  entries = runner.run(program, slips, true)
+  entries = runner.run(program, slips)
   Journal {
     program,
     initial_memory,
@@ -270,21 +270,4 @@ pub fn Journal.new(
     last_writes: runner.last_writes,
     memory: runner.memory,
   }
-}
-
-// Runs the program without recording it, and returns whether these cells end as they began.
-pub fn ends_unchanged(
-  program: Program,
-  initial_memory: Memory,
-  slips: [Slip],
-  take checkpoints: Checkpoints,
-  cells: [Cell],
-) -> Bool {
-  var runner = Machine(program, initial_memory, slips, checkpoints)
-  _ = runner.run(program, slips, false)
-  for cell in cells {
-    if runner.read(cell) != initial_memory[cell] { return false }
-  }
-
-  true
 }
