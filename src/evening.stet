@@ -1,9 +1,10 @@
 // A recorded evening, and what each of its instructions can testify to.
-import ./bytecode { Cell, Instruction }
+import ./bytecode { Address, Cell, Instruction }
 import ./cast { Suspect }
 import ./household { Household }
 import ./journal { Journal }
 import ./machine { Slip }
+import ./semantics { Run }
 import ./trace { Lead, Time }
 
 pub type Evening { pub readonly household: Household, pub readonly recording: Journal }
@@ -32,6 +33,9 @@ pub fn Testimony.link(self, lead: Lead) -> Time? {
 }
 
 pub fn Evening.new(household: Household, slips: [Slip]) -> Evening {
+  claim result.household == household
+  claim result.recording.truth() == Run.of(household.program(), household.memory, slips)
+
   recording = Journal(household.program(), household.memory, slips, household.checkpoints)
   Evening { household, recording }
 }
@@ -44,11 +48,24 @@ fn reading(recording: Journal, read: Cell?, source: Time?) -> Reading? {
 pub fn Evening.testimony(self, time: Time) -> Testimony {
   require time < @recording.size
   claim result.time == time
+
+  // No witness lies.
+  claim result.is_true_of(@recording.truth())
+  claim result.witness == @household.owner_of(Address(@recording.truth().address(time)))
+
   claim every lead: Lead { result.link(lead) == @recording.event(time).link(lead) }
   claim is_as_recorded(result.first, @recording, @recording.event(time).step.first_cell)
   claim is_as_recorded(result.second, @recording, @recording.event(time).step.second_cell)
 
   event = @recording.event(time)
+  proof if event.step.first_cell is some(cell) {
+    semantics.blame_is_true(@recording.truth(), cell, time)
+  }
+
+  proof if event.step.second_cell is some(cell) {
+    semantics.blame_is_true(@recording.truth(), cell, time)
+  }
+
   Testimony {
     time,
     witness: @household.owner_of(event.step.address),
@@ -59,6 +76,23 @@ pub fn Evening.testimony(self, time: Time) -> Testimony {
     value: event.step.value,
     governor: event.step.governor,
   }
+}
+
+// Whether this is what the instruction really was, read and left, and who really governed it.
+pub spec fn Testimony.is_true_of(self, run: Run) -> Bool {
+  @instruction == run.instruction(@time)
+    and is_truly_read(@first, run, run.first_cell(@time), @time)
+    and is_truly_read(@second, run, run.second_cell(@time), @time)
+    and @target == run.target(@time)
+    and @value == run.value(@time)
+    and @governor == run.governor(@time)
+}
+
+// The value is the one that the cell held, and the write that's blamed for it is the one that a
+// slow backward scan finds.
+spec fn is_truly_read(told: Reading?, run: Run, read: Cell?, now: Time) -> Bool {
+  Reading { cell, value, source } = told else return read is none
+  read == cell and value == run.held(cell, now) and source == run.last_write(cell, now)
 }
 
 // The witness names the cell that was read, and quotes the value that the blamed write left there.

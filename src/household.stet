@@ -166,7 +166,16 @@ pub fn Household.program(self) -> Program { (copy @code).finish(@main) }
 
 // Returns none for the hall clock.
 pub fn Household.owner_of(self, address: Address) -> Suspect? {
+  claim if result is some(suspect) { @is_duty_of(suspect, address) }
+
   job = @jobs.first_where(job => job.routine.start <= address < job.routine.end)
     else panic("every instruction is in a job")
   job.owner
+}
+
+// Whether the instruction at this address is in one of the suspect's routines.
+pub spec fn Household.is_duty_of(self, suspect: Suspect, address: Int) -> Bool {
+  any job in @jobs {
+    job.owner == suspect and job.routine.start <= address < job.routine.end
+  }
 }

@@ -1,13 +1,14 @@
 // The trace of a run, in short form. Each instruction has an entry, but a whole session of a
 // pastime has just one, and its events are worked out when they're asked for. The plain form, which
 // has the same events, is in src/trace.stet.
-part recording
+part recording, proofs/journal
 
 import ./builder { Program }
 import ./bytecode { Address, Cell, Instruction, Operand, cell_count }
 import ./machine { Memory, Slip }
 import ./pastime { Belonging, Line, Pastime, Room, Session, cell_of, room_cells }
-import ./stirring { Checkpoints, Course, Stir, tray_size }
+import ./semantics { Run }
+import ./stirring { Checkpoints, Course, Slot, Stir, tray_size }
 import ./trace { Event, Lead, Step, Time, Trace, max_events }
 
 // An entry's place in the journal.
@@ -54,14 +55,50 @@ pub type Journal {
   last_writes: [Link; cell_count],
   memory: [u8?; cell_count],
 }
+  // It's a true record of the whole run.
+  claim truth_of(@program, @initial_memory, @misdeeds).lasts(@size)
+  claim Log { entries: @entries, sessions: @sessions }.covers(
+    truth_of(@program, @initial_memory, @misdeeds),
+    @size,
+  )
+  claim keep_time(@misdeeds, truth_of(@program, @initial_memory, @misdeeds), @size)
+  claim every cell: Cell {
+    truth = truth_of(@program, @initial_memory, @misdeeds)
+    Log { entries: @entries, sessions: @sessions }.blames(truth, @last_writes[cell], cell, @size)
+      and if @memory[cell] is some(value) { value == truth.held(cell, @size) }
+  }
+
+spec fn truth_of(program: Program, initial_memory: Memory, misdeeds: [Misdeed]) -> Run {
+  opaque
+
+  Run.of(program, initial_memory, misdeeds.map(misdeed => misdeed.slip))
+}
+
+// The run that it's a record of.
+pub spec fn Journal.truth(self) -> Run {
+  claim result.code == @program.code
+    and result.entry == @program.entry
+    and result.memory == @initial_memory
+
+  truth_of(@program, @initial_memory, @misdeeds)
+}
+
+spec fn Journal.log(self) -> Log { Log { entries: @entries, sessions: @sessions } }
 
 // The same run, made again by the plain machine. That takes 24 bytes for every instruction.
 pub fn Journal.unfolded(self) -> Trace {
+  claim result.events.size == @size
+  claim every now, event in result.events { @truth().has_event(now, event) }
+
   machine.run(@program, @initial_memory, @misdeeds.map(misdeed => misdeed.slip))
 }
 
 // The session that an entry stands for, or is in.
 pub inline fn Journal.session_of(self, entry: Entry) -> Session? {
+  claim every position, it in @entries {
+    if it == entry { result == @log().session(position) }
+  }
+
   if not entry.is_session { return none }
   @sessions[@sessions.partition_point(session => session.start <= entry.time) - 1]
 }
@@ -69,6 +106,7 @@ pub inline fn Journal.session_of(self, entry: Entry) -> Session? {
 // The entry that has this time in it.
 pub fn Journal.position_at(self, time: Time) -> Position {
   require time < @size
+  claim result < @entries.size and @entries[result].time <= time < @log().end(result)
 
   Position(@entries.partition_point(entry => entry.time <= time) - 1)
 }
@@ -97,9 +135,18 @@ pub fn Journal.cells(self, entry: Entry) -> Cells {
 
 // The last write to a cell in the entries before `end`.
 fn Journal.scan_back(self, cell: Cell, end: Int) -> Time? {
-  for entry in reverse @entries[..end] {
+  proved require 0 <= end <= @entries.size
+  claim result == @truth().last_write(cell, @log().end(end - 1))
+
+  for position, entry in reverse @entries[..end] {
+    invariant @truth().last_write(cell, @log().end(end - 1))
+      == @truth().last_write(cell, @log().end(position - 1))
+
+    proof @reads_entry(position)
     if @session_of(entry) is some(session) {
-      if session.write_before(cell, session.end(), @checkpoints) is some(time) { return time }
+      found = session.write_before(cell, session.end(), @checkpoints)
+      proof session.scans_back(@truth(), cell, session.end(), found)
+      if found is some(time) { return time }
     } else if @cells(entry).target == cell {
       return entry.time
     }
@@ -110,12 +157,22 @@ fn Journal.scan_back(self, cell: Cell, end: Int) -> Time? {
 
 // The write that a link leads to. A session may have left some slots of its tray as they were.
 fn Journal.write_at(self, read: Cell?, link: Link) -> Time? {
+  claim every now: Size {
+    if read is some(cell) and @log().blames(@truth(), link, cell, now) {
+      result == @truth().last_write(cell, now)
+    }
+  }
+
+  claim if read is none { result is none }
+
   (cell, position) = (try read, try Position.of(link))
   entry = @entries[position]
   if entry.is_session { @scan_back(cell, Int(position) + 1) } else { entry.time }
 }
 
 fn Journal.governor_at(self, link: Link) -> Time? {
+  claim result == @log().opener(link)
+
   entry = @entries[try Position.of(link)]
   session = @session_of(entry) else return entry.time
   session.lap_start(session.laps - 1)
@@ -123,14 +180,23 @@ fn Journal.governor_at(self, link: Link) -> Time? {
 
 // The write behind a read that was made at this time, in the session at this position.
 fn Journal.source_in(self, session: Session, position: Position, read: Cell?, now: Time) -> Time? {
+  proved require position < @entries.size and @log().session(position) == session
+  proved require session.start <= now < @log().end(position)
+  claim result == @truth().source(read, now)
+
+  proof @reads_entry(position)
   cell = try read
-  session.write_before(cell, now, @checkpoints) else @scan_back(cell, position)
+  found = session.write_before(cell, now, @checkpoints)
+  proof session.scans_back(@truth(), cell, now, found)
+  found else @scan_back(cell, position)
 }
 
 pub fn Journal.event(self, time: Time) -> Event {
   require time < @size
+  claim @truth().has_event(time, result)
 
   position = @position_at(time)
+  proof @reads_entry(position)
   entry = @entries[position]
   if @session_of(entry) is some(session) {
     step = session.step(time, @checkpoints)
@@ -156,12 +222,20 @@ pub fn Journal.event(self, time: Time) -> Event {
   }
 }
 
-pub fn Journal.last_write(self, cell: Cell) -> Time? { @write_at(cell, @last_writes[cell]) }
+pub fn Journal.last_write(self, cell: Cell) -> Time? {
+  claim result == @truth().last_write(cell, @size)
+
+  @write_at(cell, @last_writes[cell])
+}
 
 // What a cell held once `source` had written it.
 pub fn Journal.value_from(self, cell: Cell, source: Time?) -> u8 {
+  claim result == if source is some(time) { @truth().value(time) } else { @initial_memory[cell] }
+
   time = source else return @initial_memory[cell]
-  entry = @entries[@position_at(time)]
+  position = @position_at(time)
+  proof @reads_entry(position)
+  entry = @entries[position]
   session = @session_of(entry) else return entry.value
   session.step(time, @checkpoints).value
 }
@@ -187,6 +261,9 @@ pub fn Journal.entry_at(self, time: Time) -> Entry {
 }
 
 pub fn Journal.final_value(self, cell: Cell) -> u8 {
+  claim result == @truth().held(cell, @size)
+
+  proof semantics.blame_is_true(@truth(), cell, @size)
   @memory[cell] else @value_from(cell, @last_write(cell))
 }
 
@@ -210,5 +287,7 @@ pub fn Journal.occasion_at(self, time: Time) -> Size {
 
 // When one of the run's slips happened, if it did. That's never inside a session.
 pub fn Journal.time_of(self, slip: Slip) -> Time? {
+  claim if result is some(time) { time < @size and @truth().commits(slip, time) }
+
   (try @misdeeds.first_where(misdeed => misdeed.slip == slip)).time
 }

@@ -137,7 +137,7 @@ pub spec fn Session.left_in(self, cell: Cell) -> u8 {
   }
 }
 
-spec fn holds_tray(run: Run, room: Room, now: Int, stir: Stir) -> Bool {
+pub spec fn holds_tray(run: Run, room: Room, now: Int, stir: Stir) -> Bool {
   every slot: Slot { run.held(room + slot, now) == stir.slot(slot) }
 }
 

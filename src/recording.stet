@@ -26,7 +26,9 @@ type Machine {
   latest: List<Latest?>,
   checkpoints: Checkpoints,
   size: Size = 0,
+  truth: ProofOnly<Run>,
 }
+  claim every session in @sessions { session.is_sound() }
 
 fn Machine.new(
   program: Program,
@@ -34,6 +36,8 @@ fn Machine.new(
   slips: [Slip],
   take checkpoints: Checkpoints,
 ) -> Machine {
+  claim result.truth == Run.of(program, initial, slips) and result.is_fresh(program)
+
   var memory: [u8?; cell_count] = [none; cell_count]
   for cell in 0..cell_count { memory[cell] = initial[cell] }
 
@@ -42,13 +46,23 @@ fn Machine.new(
     misdeeds: slips.map(slip => Misdeed { slip, wait: slip.occasion }),
     latest: List.filled(program.pastimes.size, none),
     checkpoints,
+    truth: proof_only(Run.of(program, initial, slips)),
   }
 }
 
 // Returns the bits that the instruction at this address flips this time.
 fn Machine.flips(edit self, address: Address, now: Time) -> u8 {
+  spec truth = old @truth
+  proved require keep_time(@misdeeds, @truth, now) and @truth.address(now) == address
+  proved require @truth.may_slip(address) and @truth.target(now) is not none
+  claim result == semantics.flips(truth.slips, address, truth.occasions(address, now))
+  claim keep_time(@misdeeds, truth, now + 1)
+  claim identical(self, Machine { ..old self, misdeeds: @misdeeds })
+
   var flips: u8 = 0
-  for edit misdeed in @misdeeds {
+  for i, edit misdeed in @misdeeds {
+    invariant flips == semantics.flips(truth.slips[..i], address, truth.occasions(address, now))
+
     if misdeed.slip.address != address { continue }
     if misdeed.wait == 0 {
       flips ^= bytecode.mask(misdeed.slip.bit)
@@ -63,8 +77,23 @@ fn Machine.flips(edit self, address: Address, now: Time) -> u8 {
 
 // Passes over as many of these laps as come before any slip, and returns how many that is.
 fn Machine.laps_before_slip(edit self, pastime: Pastime, most: u8) -> u8 {
+  claim result <= most and @misdeeds.size == old @misdeeds.size
+  claim every i, was in old @misdeeds {
+    runs = pastime.runs_per_lap(was.slip.address) * result
+    not 0 <= was.wait < runs
+      and @misdeeds[i].wait == was.wait - runs
+      and @misdeeds[i].slip == was.slip
+      and @misdeeds[i].time == was.time
+  }
+
+  claim identical(self, Machine { ..old self, misdeeds: @misdeeds })
+
   var laps = most
-  for misdeed in @misdeeds {
+  for i, misdeed in @misdeeds {
+    invariant laps <= most and every earlier in @misdeeds[..i] {
+      not 0 <= earlier.wait < pastime.runs_per_lap(earlier.slip.address) * laps
+    }
+
     runs = pastime.runs_per_lap(misdeed.slip.address)
     if runs > 0 and misdeed.wait >= 0 { laps = u8(min(Int(laps), misdeed.wait / runs)) }
   }
@@ -76,16 +105,25 @@ fn Machine.laps_before_slip(edit self, pastime: Pastime, most: u8) -> u8 {
   laps
 }
 
-inline fn Machine.read(edit self, cell: Cell) -> u8 { @memory[cell] else @catch_up(cell) }
+inline fn Machine.read(edit self, cell: Cell) -> u8 {
+  claim if contents(@memory, @sessions, cell) is some(value) { result == value }
+  claim identical(self, Machine { ..old self, checkpoints: @checkpoints })
+
+  @memory[cell] else @catch_up(cell)
+}
 
 // Works out what a session left in one of its room's cells. The checkpoint is before the last
 // stroke and not after it, since that's the stroke that a trail may lead into.
 fn Machine.catch_up(edit self, cell: Cell) -> u8 {
-  session = @sessions.last_where(session => 0 <= Int(cell) - session.pastime.room < room_cells)
+  claim if left_by(@sessions, cell) is some(value) { result == value }
+  claim identical(self, Machine { ..old self, checkpoints: @checkpoints })
+
+  session = @sessions.last_where(session => session.pastime.has_cell(cell))
     else panic("only a session leaves a value out")
   pastime = session.pastime
   before = @checkpoints.reach(session.course, session.strokes_before + session.strokes() - 1)
   after = before.after_stroke(pastime.lap_size - 1)
+  proof session.ends_a_lap()
   if pastime.slot_at(cell) is some(slot) { return after.slot(slot) }
   if cell == cell_of(pastime.room, :finger) { return before.finger() }
   if cell == cell_of(pastime.room, :trinket) { before.trinket() } else { after.tally }
@@ -93,42 +131,102 @@ fn Machine.catch_up(edit self, cell: Cell) -> u8 {
 
 // Whether the entry at this position was the last to write the room's tray and its tally.
 inline fn Machine.is_undisturbed(self, room: Room, position: Position) -> Bool {
+  claim if result {
+    every cell in room..=cell_of(room, :tally) { @last_writes[cell] == position }
+  }
+
   var differences: Link = 0
-  for i in 0..tray_size + 1 { differences |= @last_writes[Int(room) + i] ^ position }
+  for i in 0..tray_size + 1 {
+    invariant if differences == 0 {
+      every cell in Int(room)..Int(room) + i { @last_writes[cell] == position }
+    }
+
+    differences |= @last_writes[Int(room) + i] ^ position
+  }
+
   differences == 0
 }
 
 fn Machine.new_course(edit self, pastime: Pastime) -> Course {
+  spec room = pastime.room
+  claim result.lap_size == pastime.lap_size
+  claim if contents(@memory, @sessions, cell_of(room, :tally)) is some(value) {
+    result.start.tally == value
+  }
+
+  claim every slot: Slot {
+    if contents(@memory, @sessions, room + slot) is some(value) { result.start.slot(slot) == value }
+  }
+
+  claim identical(self, Machine { ..old self, checkpoints: @checkpoints })
+
   var cells = [u8(0); tray_size + 1]
-  for i in 0..cells.size { cells[i] = @read(pastime.room + Cell(i)) }
+  for i in 0..cells.size {
+    invariant identical(self, Machine { ..old self, checkpoints: @checkpoints })
+    invariant every done in 0..i {
+      if contents(@memory, @sessions, Cell(room + done)) is some(value) { cells[done] == value }
+    }
+
+    cells[i] = @read(pastime.room + Cell(i))
+  }
+
   Course { start: Stir.of(cells), lap_size: pastime.lap_size }
 }
 
 // Does some laps of pastime number `which`, as the session for the entry at this position.
 inline fn Machine.add_session(
   edit self,
-  pastime: Pastime,
+  pastimes: [Pastime],
   which: u16,
   position: Position,
   start: Time,
   first_lap: u8,
   laps: u8,
-) {
+) -> Session {
+  spec truth = old @truth
+  proved require which < pastimes.size
+    and @holds(start)
+    and @knows_latest(pastimes, position, start)
+  proved require may_pass_over(@truth, pastimes[which], start, first_lap, laps)
+  claim @sessions == old @sessions + [result] and result.is_part_of(truth)
+  claim result.pastime == pastimes[which] and result.start == start and result.laps == laps
+  claim @holds(result.lap_time(laps))
+    and @knows_latest(pastimes, position + 1, result.lap_time(laps))
+  claim every cell: Cell {
+    @last_writes[cell]
+      == if pastimes[which].has_cell(cell) { position } else { (old @last_writes)[cell] }
+  }
+
+  claim @truth == truth and @misdeeds == old @misdeeds
+
+  pastime = pastimes[which]
   room = pastime.room
   (course, strokes_before) = match @latest[which] {
     some(latest) if @is_undisturbed(room, latest.position) => {
       last = @sessions[latest.index]
+      proof last.ends_a_lap()
+      prove every slot: Slot { truth.held(room + slot, start) == last.left_in(room + slot) }
+      prove truth.held(cell_of(room, :tally), start) == last.left_in(cell_of(room, :tally))
       (last.course, last.strokes_before + last.strokes())
     }
     else => (@new_course(pastime), 0)
   }
 
+  session = Session { pastime, start, first_lap, laps, course, strokes_before }
+  prove session.is_part_of(truth)
+  proof {
+    session.ends_well(truth)
+    session.keeps_to_its_room(truth, session.lap_time(laps))
+    leaves_the_rest(@sessions, session)
+  }
+
   @latest[which] = Latest { index: @sessions.size, position }
-  @sessions.push(Session { pastime, start, first_lap, laps, course, strokes_before })
+  @sessions.push(session)
   for i in 0..room_cells { @last_writes[Int(room) + i] = position }
   for i in 0..room_cells { @memory[Int(room) + i] = none }
   @memory[cell_of(room, :laps)] = first_lap + laps
   @memory[cell_of(room, :strokes)] = pastime.lap_size
+  session
 }
 
 // Reads an operand, and returns its value, the value for its entry and its link.
@@ -143,6 +241,8 @@ inline fn Machine.operand(edit self, operand: Operand) -> (u8, u8, Link) {
 }
 
 fn notes_on(program: Program, slips: [Slip]) -> List<Note> {
+  claim are_noted(result, program, slips)
+
   var notes = List.filled(program.code.size, Note {})
   for slip in slips {
     if edit notes.get(slip.address) is some(note) { note.may_slip = true }
@@ -158,6 +258,20 @@ fn notes_on(program: Program, slips: [Slip]) -> List<Note> {
 
 // Runs the program, and returns its entries.
 fn Machine.run(edit self, program: Program, slips: [Slip]) -> List<Entry> {
+  spec truth = old @truth
+  proved require @truth.code == program.code
+    and @truth.entry == program.entry
+    and @truth.slips == slips
+    and @is_fresh(program)
+  claim @truth == truth
+    and truth.lasts(@size)
+    and @holds(@size)
+    and keep_time(@misdeeds, truth, @size)
+  claim Log { entries: result, sessions: @sessions }.covers(truth, @size)
+  claim every cell: Cell {
+    Log { entries: result, sessions: @sessions }.blames(truth, @last_writes[cell], cell, @size)
+  }
+
   code = program.code[..]
   notes = notes_on(program, slips)
   var entries = List<Entry>(), scopes = List<Scope>(), scope = outermost
@@ -167,12 +281,32 @@ fn Machine.run(edit self, program: Program, slips: [Slip]) -> List<Entry> {
   entries.reserve(usual_entries)
   @sessions.reserve(usual_sessions)
   loop {
+    spec log = Log { entries, sessions: @sessions }
+
+    invariant @truth == truth and position == entries.size and next == truth.address(now)
+    invariant log.covers(truth, now) and every time in 0..Int(now) { not truth.is_last(time) }
+    invariant @holds(now) and @knows_latest(program.pastimes, position, now)
+    invariant keep_time(@misdeeds, truth, now)
+    invariant every cell: Cell { log.blames(truth, @last_writes[cell], cell, now) }
+    invariant log.are_nested(truth, scopes + [scope])
+    invariant truth.in_charge(log.opener(scope.opener), next) == truth.governor(now)
+
+    spec before = log
     address = next
     next += 1
-    while scope.end == address { scope = scopes.pop() else panic("the outermost never ends") }
+    while scope.end == address {
+      invariant before.are_nested(truth, scopes + [scope])
+      invariant truth.in_charge(before.opener(scope.opener), address) == truth.governor(now)
+
+      scope = scopes.pop() else panic("the outermost never ends")
+    }
+
+    prove before.governs(truth, scope.opener, now)
 
     var entry = Entry { time: now, address, governor: scope.opener }, target: Cell? = none
+    spec var added: Session? = none
     now += 1
+    prove if address < code.size { truth.instruction(entry.time) == code[address] }
     match code[address] {
       :unary(cell, operation, a) => {
         (value, read, source) = @operand(a)
@@ -213,9 +347,16 @@ fn Machine.run(edit self, program: Program, slips: [Slip]) -> List<Entry> {
           var laps = pastime.laps - entry.first_value
           if notes[address].may_slip { laps = @laps_before_slip(pastime, laps) }
           if laps > 0 {
-            @add_session(pastime, which, position, entry.time, entry.first_value, laps)
-            entry.is_session = true
             now = Time(entry.time + laps * pastime.lap_length())
+            _session =
+              @add_session(program.pastimes, which, position, entry.time, entry.first_value, laps)
+            spec added = _session
+            proof {
+              _session.ends_well(truth)
+              _session.keeps_to_its_room(truth, now)
+            }
+
+            entry.is_session = true
             next = address
           }
         }
@@ -228,6 +369,7 @@ fn Machine.run(edit self, program: Program, slips: [Slip]) -> List<Entry> {
       }
       :leave => {
         next = Address.of(scope.end) else {
+          proof grows(before, truth, entry, none)
           entries.push(entry)
           @size = now
           return entries
@@ -241,6 +383,8 @@ fn Machine.run(edit self, program: Program, slips: [Slip]) -> List<Entry> {
       @last_writes[cell] = position
     }
 
+    prove before.is_true(truth, entry)
+    proof grows(before, truth, entry, added)
     entries.push(entry)
     position += 1
   }
@@ -257,8 +401,12 @@ pub fn Journal.new(
   slips: [Slip],
   take checkpoints: Checkpoints,
 ) -> Journal {
+  claim result.truth() == Run.of(program, initial_memory, slips)
+
   var runner = Machine(program, initial_memory, slips, checkpoints)
   entries = runner.run(program, slips)
+  prove runner.misdeeds.map(misdeed => misdeed.slip) == slips
+  prove truth_of(program, initial_memory, runner.misdeeds) == runner.truth
   Journal {
     program,
     initial_memory,

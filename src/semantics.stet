@@ -144,6 +144,13 @@ pub spec fn Run.occasions(self, address: Int, now: Int) -> Int {
   }
 }
 
+// Whether this slip happens at this time.
+pub spec fn Run.commits(self, slip: Slip, now: Int) -> Bool {
+  @address(now) == slip.address
+    and @occasions(slip.address, now) == slip.occasion
+    and @target(now) is not none
+}
+
 // The bits that these slips flip on one occasion.
 pub spec fn flips(slips: [Slip], address: Int, occasion: Int) -> u8 {
   slip = slips.last() else return 0

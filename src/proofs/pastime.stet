@@ -453,3 +453,18 @@ pub proof fn Session.ends_well(self, run: Run) {
   prove @stir_at(@laps, 0) == @course.after(@strokes_before + @strokes())
   prove @stir_at(@laps, -1) == @course.after(@strokes_before + @strokes() - 1)
 }
+
+// A session's last stroke is the last of a lap, so the next session can carry on from there.
+pub proof fn Session.ends_a_lap(self) {
+  require @is_sound()
+
+  spec strokes = @strokes_before + @strokes()
+  claim strokes % @pastime.lap_size == 0
+  claim @course.after(strokes) == @course.after(strokes - 1).after_stroke(@pastime.lap_size - 1)
+
+  size = Int(@pastime.lap_size)
+  stirs_on(self, @laps - 1, size - 1)
+  prove strokes == (@strokes_before / size + @laps) * size
+  prove @stir_at(@laps - 1, size) == @course.after(strokes)
+  prove @stir_at(@laps - 1, size - 1) == @course.after(strokes - 1)
+}
