@@ -2,7 +2,6 @@
 import ./bytecode { cell_count }
 import ./journal { Journal }
 import ./pastime { Session, cell_of, room_cells, stroke_length }
-import ./slicing
 import ./stirring { Checkpoints }
 import ./trace { Time }
 
@@ -12,21 +11,11 @@ pub data Extent { size: Size, has_act: Bool }
 // For each cell, whether something later in the slice reads the value that it has now.
 type Wanted = [Bool; cell_count]
 
-// The slice of `origin`.
-pub fn measure(journal: Journal, origin: Time, act: Time) -> Extent {
+// The slice of `origin`. Returns none if either instruction is in a session, or the slice enters a
+// session without wanting its tally. Only the plain trace could measure those, and it's too large.
+pub fn measure(journal: Journal, origin: Time, act: Time) -> Extent? {
   require act <= origin < journal.size
 
-  sweep(journal, origin, act) else plain_measure(journal, origin, act)
-}
-
-fn plain_measure(journal: Journal, origin: Time, act: Time) -> Extent {
-  slice = slicing.backward_slice(journal.unfolded(), origin)
-  Extent { size: slice.count(is_in => is_in), has_act: slice[act] }
-}
-
-// Returns none if either instruction is in a session, or the slice enters a session without wanting
-// its tally. A murder's slice does neither.
-fn sweep(journal: Journal, origin: Time, act: Time) -> Extent? {
   (last, act_position) = (journal.position_at(origin), journal.position_at(act))
   if journal.entries[last].is_session { return none }
   if journal.entries[act_position].is_session { return none }

@@ -3,6 +3,21 @@ import ./builder { Builder }
 import ./cast
 import ./household { Household }
 import ./samples { Sample }
+import ./slicing
+
+fn plain_measure(journal: Journal, origin: Time, act: Time) -> Extent {
+  slice = slicing.backward_slice(journal.unfolded(), origin)
+  Extent { size: slice.count(is_in => is_in), has_act: slice[act] }
+}
+
+// Only a pastime can keep a slice from being measured.
+fn expect_plain_measure(journal: Journal, origin: Time, act: Time) {
+  if measure(journal, origin, act) is some(extent) {
+    expect extent == plain_measure(journal, origin, act)
+  } else {
+    expect journal.sessions.any(session => session.start <= origin)
+  }
+}
 
 test "any slice measures the same as the plain one" (seed: u64, has_pastimes: Bool) {
   Sample { program, memory, slips } = if has_pastimes {
@@ -16,11 +31,11 @@ test "any slice measures the same as the plain one" (seed: u64, has_pastimes: Bo
   for _ in 0..20 {
     origin = journal.entries[rng.below(journal.entries.size)].time
     act = Time(rng.between(0, origin))
-    expect measure(journal, origin, act) == plain_measure(journal, origin, act)
+    expect_plain_measure(journal, origin, act)
 
     earlier = journal.entries[journal.position_at(act)].time
-    expect measure(journal, origin, earlier) == plain_measure(journal, origin, earlier)
-    expect measure(journal, act, act) == plain_measure(journal, act, act)
+    expect_plain_measure(journal, origin, earlier)
+    expect_plain_measure(journal, act, act)
   }
 }
 
@@ -38,7 +53,7 @@ test "the sweep counts a session rightly, whatever else is read after it" (seed:
   for edit byte in memory { byte = u8(rng.below(256)) }
   journal = Journal(code.finish(main), memory, [], Checkpoints())
   origin = journal.last_write(1) else panic("it's written")
-  expect sweep(journal, origin, 0) == plain_measure(journal, origin, 0)
+  expect measure(journal, origin, 0) == plain_measure(journal, origin, 0)
 }
 
 test "a household's things are measured without the plain trace" (seed: u64) {
@@ -47,6 +62,6 @@ test "a household's things are measured without the plain trace" (seed: u64) {
   journal = Journal(household.program(), household.memory, [], Checkpoints())
   for thing in rng.sample(cast.things(), 4) {
     origin = journal.last_write(thing) else panic("every thing is used")
-    expect sweep(journal, origin, 0) == plain_measure(journal, origin, 0)
+    expect measure(journal, origin, 0) == plain_measure(journal, origin, 0)
   }
 }

@@ -3,8 +3,12 @@ import cli
 import io
 import ./game { Game }
 import ./household { Length }
+import ./machine
 import ./mystery { Level }
 import ./story
+
+// The game never runs the plain machine, whose trace of the longest evening takes 1.2 GB.
+claim never uses machine.run
 
 // Murder of a Byte, a whodunnit for people who enjoy debugging.
 data Options {

@@ -226,7 +226,7 @@ fn approve(take staging: Staging, plot: Plot, herrings: [Slip], level: Level) ->
     and remarks.count(remark => remark.stray_bits != 0) == level.herrings
   if not is_as_planned or not is_harmless(evening.household, herrings) { return none }
 
-  slice = extent.measure(evening.recording, murder, act)
+  slice = try extent.measure(evening.recording, murder, act)
   if not slice.has_act { return none }
 
   mystery = Mystery {
@@ -250,7 +250,7 @@ fn is_solvable(mystery: Mystery) -> Bool { mystery.solve().names(mystery.act, my
 spec fn is_fair(mystery: Mystery) -> Bool {
   mystery.evening.recording.last_write(mystery.victim) == mystery.murder
     and mystery.act <= mystery.murder
-    and extent.measure(mystery.evening.recording, mystery.murder, mystery.act).has_act
+    and extent.measure(mystery.evening.recording, mystery.murder, mystery.act)?.has_act == true
     and is_solvable(mystery)
 }
 
