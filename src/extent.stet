@@ -1,8 +1,11 @@
 // Measures a backward slice from the journal, without visiting each instruction of a pastime.
-import ./bytecode { cell_count }
+part proofs/extent
+
+import ./bytecode { Cell, cell_count }
 import ./journal { Journal }
-import ./pastime { Session, cell_of, room_cells, stroke_length }
-import ./stirring { Checkpoints }
+import ./pastime { Line, Place, Session, cell_of, room_cells, stroke_length }
+import ./semantics { Run }
+import ./stirring { Checkpoints, Slot, tray_size }
 import ./trace { Time }
 
 // How many instructions are in a slice, and whether one that was asked about is among them.
@@ -15,6 +18,10 @@ type Wanted = [Bool; cell_count]
 // session without wanting its tally. Only the plain trace could measure those, and it's too large.
 pub fn measure(journal: Journal, origin: Time, act: Time) -> Extent? {
   require act <= origin < journal.size
+  claim if result is some(extent) {
+    extent.size == journal.truth().slice_size(origin, 0)
+      and extent.has_act == journal.truth().is_in_slice(origin, act)
+  }
 
   (last, act_position) = (journal.position_at(origin), journal.position_at(act))
   if journal.entries[last].is_session { return none }
@@ -22,30 +29,61 @@ pub fn measure(journal: Journal, origin: Time, act: Time) -> Extent? {
 
   var marks = List.filled(Int(last) + 1, false), wanted: Wanted = [false; cell_count], size = 0
   marks[last] = true
+
+  spec slice = Slicing { run: journal.truth(), origin }
+  proof {
+    journal.reads_entry(act_position)
+    journal.is_in_order(act_position)
+    slice.starts(journal, last, marks)
+  }
+
   for position in reverse 0..marks.size {
+    spec now = journal.log().end(position - 1)
+
+    invariant marks.size == last + 1 and slice.has_marks(journal, marks, position)
+    invariant size == slice.size_from(now)
+      and every cell: Cell { wanted[cell] == slice.wants(cell, now) }
+    invariant if act_position >= position { marks[act_position] == slice.has(act) }
+
     entry = journal.entries[position]
+    spec marks_before = marks
+    proof {
+      journal.reads_entry(position)
+      journal.is_in_order(last)
+      slice.reads_mark(journal, marks, position)
+    }
+
     if journal.session_of(entry) is some(session) {
       room = session.pastime.room
+      proof slice.passes_over(session, session.start)
       if not wanted[cell_of(room, :tally)] {
         if marks[position] or wanted[room..][..room_cells].has(true) { return none }
+        prove slice.ignores(session, journal.log().end(position))
+        proof slice.passes_mark(journal, marks, marks, position)
         continue
       }
 
-      size += sweep_session(session, journal.checkpoints, edit wanted)
+      size += sweep_session(session, journal.checkpoints, edit wanted, proof_only(slice))
     } else {
+      proof slice.steps_back(entry.time)
       cells = journal.cells(entry)
       if cells.target is some(cell) and wanted[cell] {
         marks[position] = true
         wanted[cell] = false
       }
 
+      prove marks[position] == slice.has(entry.time)
+      proof if not marks[position] { slice.passes_mark(journal, marks_before, marks, position) }
       if not marks[position] { continue }
       size += 1
       if cells.first is some(cell) { wanted[cell] = true }
       if cells.second is some(cell) { wanted[cell] = true }
     }
 
+    prove slice.has(entry.time)
+    proof if entry.governor < journal.entries.size { journal.is_in_order(entry.governor) }
     if entry.link(:why) is some(governor) { marks[governor] = true }
+    proof slice.passes_mark(journal, marks_before, marks, position)
   }
 
   Extent { size, has_act: marks[act_position] }
@@ -53,7 +91,23 @@ pub fn measure(journal: Journal, origin: Time, act: Time) -> Extent? {
 
 // Counts a session's part of the slice, given that its last tally is wanted, and leaves `wanted` as
 // it was before the session. Each tally hangs on the one before, so nearly everything counts.
-fn sweep_session(session: Session, checkpoints: Checkpoints, edit wanted: Wanted) -> Int {
+fn sweep_session(
+  session: Session,
+  checkpoints: Checkpoints,
+  edit wanted: Wanted,
+  slice: ProofOnly<Slicing>,
+) -> Int {
+  spec end = session.lap_time(session.laps)
+  proved require slice.covers(session) and wanted[cell_of(session.pastime.room, :tally)]
+  proved require every cell: Cell { wanted[cell] == slice.wants(cell, end) }
+  claim result == slice.size_from(session.start) - slice.size_from(end) and slice.has(session.start)
+  claim every cell: Cell { wanted[cell] == slice.wants(cell, session.start) }
+
+  proof {
+    slice.crosses(session)
+    slice.passes_over(session, session.start)
+  }
+
   room = session.pastime.room
   (laps, strokes) = (cell_of(room, :laps), cell_of(room, :strokes))
 
@@ -65,7 +119,15 @@ fn sweep_session(session: Session, checkpoints: Checkpoints, edit wanted: Wanted
   size += Int(wanted[strokes]) - Int(not wanted[laps])
 
   // So does its last store to each slot. Any other store is read by the next stroke to pick it.
+  spec with_every_store = size
   for slot, is_picked in session.slots_picked(checkpoints) {
+    invariant size == with_every_store - slice.idle_stores(session, 0, 0, slot)
+    invariant every cell: Cell {
+      wanted[cell]
+        == (slice.wants(cell, end)
+          or (0 <= cell - room < slot and session.picks(cell - room, 0, 0)))
+    }
+
     if not is_picked { continue }
     size -= Int(not wanted[Int(room) + slot])
     wanted[Int(room) + slot] = true

@@ -83,7 +83,7 @@ pub spec fn Journal.truth(self) -> Run {
   truth_of(@program, @initial_memory, @misdeeds)
 }
 
-spec fn Journal.log(self) -> Log { Log { entries: @entries, sessions: @sessions } }
+pub spec fn Journal.log(self) -> Log { Log { entries: @entries, sessions: @sessions } }
 
 // The same run, made again by the plain machine. That takes 24 bytes for every instruction.
 pub fn Journal.unfolded(self) -> Trace {

@@ -142,7 +142,7 @@ pub spec fn holds_tray(run: Run, room: Room, now: Int, stir: Stir) -> Bool {
 }
 
 // A place in a session. Laps count from the session's start, and strokes from the lap's.
-data Place { lap: Int, stroke: Int, line: Line }
+pub data Place { lap: Int, stroke: Int, line: Line }
 
 // The time just after its last instruction.
 pub fn Session.end(self) -> Time { @lap_start(@laps) }
@@ -313,16 +313,43 @@ fn Session.store_before(self, slot: Slot, now: Time, checkpoints: Checkpoints) -
   found
 }
 
+// Whether this stroke of this lap, or a later one, picks the slot.
+pub spec fn Session.picks(self, slot: Int, lap: Int, stroke: Int) -> Bool {
+  opaque
+
+  decreases (@laps - lap, @pastime.lap_size - stroke)
+
+  if lap >= @laps { return false }
+  if stroke >= @pastime.lap_size { return @picks(slot, lap + 1, 0) }
+  @stir_at(lap, stroke).finger() == slot or @picks(slot, lap, stroke + 1)
+}
+
 // The slots of the tray that the session's strokes pick. A few dozen strokes usually pick them all.
 pub fn Session.slots_picked(self, checkpoints: Checkpoints) -> [Bool; tray_size] {
+  proved require @is_sound()
+  claim every slot in 0..tray_size { result[slot] == @picks(slot, 0, 0) }
+
   var stir = @stir_after(0, checkpoints), picked = [false; tray_size], count = 0
-  for _ in 0..@laps {
+  for _lap in 0..@laps {
+    invariant stir == @stir_at(_lap, 0) and count == picked.count(it => it)
+    invariant every slot in 0..tray_size {
+      @picks(slot, 0, 0) == (picked[slot] or @picks(slot, _lap, 0))
+    }
+
     for stroke in 0..@pastime.lap_size {
+      invariant stir == @stir_at(_lap, stroke) and count == picked.count(it => it)
+      invariant every slot in 0..tray_size {
+        @picks(slot, 0, 0) == (picked[slot] or @picks(slot, _lap, stroke))
+      }
+
+      proof stirs_on(self, _lap, stroke)
       count += Int(not picked[stir.finger()])
       picked[stir.finger()] = true
       if count == tray_size { return picked }
       stir = stir.after_stroke(stroke)
     }
+
+    proof stirs_on(self, _lap, 0)
   }
 
   picked

@@ -209,6 +209,37 @@ pub spec fn Run.is_last(self, now: Int) -> Bool {
 // The write behind a read that's made at this time.
 pub spec fn Run.source(self, read: Cell?, now: Int) -> Int? { @last_write(try read, now) }
 
+// Whether one question leads from the instruction at `later` to the one at `time`.
+pub spec fn Run.depends_on(self, later: Int, time: Int) -> Bool {
+  @source(@first_cell(later), later) == time
+    or @source(@second_cell(later), later) == time
+    or @governor(later) == time
+}
+
+// Whether `origin` depends on the instruction at this time, directly or through others.
+pub spec fn Run.is_in_slice(self, origin: Int, time: Int) -> Bool {
+  opaque
+
+  decreases origin - time
+
+  time == origin or any later in time + 1..origin + 1 {
+    @is_in_slice(origin, later) and @depends_on(later, time)
+  }
+}
+
+// How many of the instructions from this time on are in the slice.
+pub spec fn Run.slice_size(self, origin: Int, from: Int) -> Int {
+  opaque
+
+  decreases origin - from
+
+  if from > origin {
+    0
+  } else {
+    Int(@is_in_slice(origin, from)) + @slice_size(origin, from + 1)
+  }
+}
+
 // Whether this is just what the instruction at this time did, whoever governed it.
 pub spec fn Run.has_deed(self, now: Int, step: Step) -> Bool {
   step.address == @address(now)
@@ -244,6 +275,35 @@ pub proof fn blame_is_true(run: Run, cell: Cell, now: Int) {
   claim every later in (run.last_write(cell, now) else -1) + 1..now { run.target(later) != cell }
 
   if now > 0 { blame_is_true(run, cell, now - 1) }
+}
+
+// An instruction governs nothing unless it's a branch or a call that doesn't end at once.
+pub proof fn governs_nothing(run: Run, time: Int, now: Int) {
+  require run.end(time) is none or run.end(time) == run.address(time + 1)
+  claim run.governor(now) != time
+  decreases (max(now, 0), 1)
+
+  if now > 0 {
+    governs_nothing(run, time, now - 1)
+    unfold run.governor(now)
+    if run.end(now - 1) is none {
+      hands_over_nothing(run, time, run.governor(now - 1), run.address(now))
+    } else {
+      hands_over_nothing(run, time, now - 1, run.address(now))
+    }
+  }
+}
+
+proof fn hands_over_nothing(run: Run, time: Int, opener: Int?, address: Int) {
+  require run.end(time) is none or run.end(time) == run.address(time + 1)
+  require opener != time or run.end(time) == address
+  claim run.in_charge(opener, address) != time
+  decreases (max(opener else -1, -1) + 1, 0)
+
+  if opener is some(inner) and inner >= 0 and run.end(inner) == address {
+    governs_nothing(run, time, inner)
+    hands_over_nothing(run, time, run.governor(inner), address)
+  }
 }
 
 // A governor is a branch or a call, and each one that has run since has reached its end.

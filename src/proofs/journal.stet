@@ -2,10 +2,10 @@
 part of journal
 
 // The entries and the sessions, whether or not the run is over.
-spec data Log { entries: List<Entry>, sessions: List<Session> }
+pub spec data Log { entries: List<Entry>, sessions: List<Session> }
 
 // The session that the entry at this position stands for.
-spec fn Log.session(self, position: Int) -> Session? {
+pub spec fn Log.session(self, position: Int) -> Session? {
   opaque
 
   entry = try @entries.get(position)
@@ -17,13 +17,13 @@ spec fn Log.session(self, position: Int) -> Session? {
 }
 
 // The time just after an entry's last instruction.
-spec fn Log.end(self, position: Int) -> Int {
+pub spec fn Log.end(self, position: Int) -> Int {
   entry = @entries.get(position) else return 0
   if @session(position) is some(session) { session.lap_time(session.laps) } else { entry.time + 1 }
 }
 
 // The branch or the call that a link to a governor means.
-spec fn Log.opener(self, link: Link) -> Int? {
+pub spec fn Log.opener(self, link: Link) -> Int? {
   opaque
 
   entry = try @entries.get(link)
@@ -40,12 +40,12 @@ spec fn Log.blames(self, run: Run, link: Link, cell: Cell, now: Int) -> Bool {
     == if entry.is_session { run.last_write(cell, @end(link)) } else { some(Int(entry.time)) }
 }
 
-spec fn Log.governs(self, run: Run, link: Link, now: Int) -> Bool {
+pub spec fn Log.governs(self, run: Run, link: Link, now: Int) -> Bool {
   (link == no_link or link < @entries.size) and @opener(link) == run.governor(now)
 }
 
 // Whether the entry has what the instruction at its time read, and its links.
-spec fn Log.has_reads(self, run: Run, entry: Entry) -> Bool {
+pub spec fn Log.has_reads(self, run: Run, entry: Entry) -> Bool {
   now = entry.time
   (if run.first_cell(now) is some(cell) {
     entry.first_value == run.held(cell, now) and @blames(run, entry.first_source, cell, now)
@@ -252,7 +252,7 @@ proof fn leaves_the_rest(sessions: [Session], session: Session) {
 }
 
 // All that's known of one entry.
-proof fn Journal.reads_entry(self, position: Int) {
+pub proof fn Journal.reads_entry(self, position: Int) {
   require 0 <= position < @entries.size
 
   spec entry = @entries[position]
@@ -270,6 +270,18 @@ proof fn Journal.reads_entry(self, position: Int) {
   unfold @log().covers(truth, @size)
   unfold @log().is_true(truth, entry)
   unfold @log().session(position)
+}
+
+// Each entry's instructions come before the next one's.
+pub proof fn Journal.is_in_order(self, position: Int) {
+  require 0 <= position < @entries.size
+  claim @log().opener(Link(position)) is some(time)
+    and @entries[position].time <= time < @log().end(position)
+  claim every earlier in 0..position { @log().end(earlier) <= @entries[position].time }
+  decreases position
+
+  @reads_entry(position)
+  if position > 0 { @is_in_order(position - 1) }
 }
 
 // The journal has the plain trace's event for every instruction.

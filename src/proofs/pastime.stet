@@ -2,7 +2,7 @@
 part of pastime
 
 // Whether this is the place of one of its instructions, or else of its end.
-spec fn Session.has(self, place: Place) -> Bool {
+pub spec fn Session.has(self, place: Place) -> Bool {
   Place { lap, stroke, line } = place
   is_in_lap = match line {
     :test_lap | :reset => stroke == 0
@@ -15,14 +15,14 @@ spec fn Session.has(self, place: Place) -> Bool {
 }
 
 // How far into its lap a place is.
-spec fn Place.offset(self) -> Int {
+pub spec fn Place.offset(self) -> Int {
   stroke_length * @stroke + Int(@line) - if @line is :count_lap | :next_lap { 7 } else { 0 }
 }
 
-spec fn Session.time_of(self, place: Place) -> Int { @lap_time(place.lap) + place.offset() }
+pub spec fn Session.time_of(self, place: Place) -> Int { @lap_time(place.lap) + place.offset() }
 
 // The place that comes just before this one.
-spec fn Session.previous(self, place: Place) -> Place {
+pub spec fn Session.previous(self, place: Place) -> Place {
   require @has(place), place.lap > 0 or place.line is not :test_lap
   claim @has(result) and result.lap < @laps and @time_of(result) == @time_of(place) - 1
 
@@ -36,7 +36,7 @@ spec fn Session.previous(self, place: Place) -> Place {
 }
 
 // How things stood before this stroke of this lap.
-spec fn Session.stir_at(self, lap: Int, stroke: Int) -> Stir {
+pub spec fn Session.stir_at(self, lap: Int, stroke: Int) -> Stir {
   opaque
 
   @course.after(@strokes_before + lap * @pastime.lap_size + stroke)
@@ -54,7 +54,7 @@ proof fn stirs_on(session: Session, lap: Int, stroke: Int) {
 }
 
 // The cell that's written at this place.
-spec fn Session.target_at(self, place: Place) -> Cell? {
+pub spec fn Session.target_at(self, place: Place) -> Cell? {
   if place.line is :store {
     return @pastime.room + @stir_at(place.lap, place.stroke).finger()
   }
@@ -93,7 +93,9 @@ spec fn Session.keeps_count(self, run: Run, place: Place) -> Bool {
 }
 
 // Whether this line of a stroke has been done, and the stroke isn't over.
-spec fn Place.is_past(self, line: Line) -> Bool { Int(line) < Int(@line) <= Int(Line.next_stroke) }
+pub spec fn Place.is_past(self, line: Line) -> Bool {
+  Int(line) < Int(@line) <= Int(Line.next_stroke)
+}
 
 // The stir whose values the run has from this line, which are the last stroke's until it's past.
 spec fn Session.stir_from(self, place: Place, line: Line, ahead: Int) -> Stir {
@@ -182,7 +184,7 @@ proof fn does_its_line(session: Session, run: Run, place: Place) {
   if place.stroke < session.pastime.lap_size { stirs_on(session, place.lap, place.stroke) }
 }
 
-spec fn Session.did(self, run: Run, place: Place) -> Bool {
+pub spec fn Session.did(self, run: Run, place: Place) -> Bool {
   run.target(@time_of(place)) == @target_at(place)
     and run.value(@time_of(place)) == @value_at(place)
 }
@@ -243,7 +245,7 @@ proof fn comes_to(session: Session, run: Run, place: Place) {
 }
 
 // The test that governs a place, or none if it's governed from outside.
-spec fn Session.governor_at(self, place: Place) -> Int? {
+pub spec fn Session.governor_at(self, place: Place) -> Int? {
   Place { lap, stroke, line } = place
   match line {
     :test_lap => if lap == 0 { none } else { @lap_time(lap - 1) }
@@ -283,7 +285,7 @@ proof fn is_governed(session: Session, run: Run, place: Place) {
   }
 }
 
-proof fn runs_its_line(session: Session, run: Run, place: Place) {
+pub proof fn runs_its_line(session: Session, run: Run, place: Place) {
   require session.is_part_of(run), session.has(place), place.lap < session.laps
 
   spec now = session.time_of(place)
@@ -319,7 +321,7 @@ proof fn runs_its_line(session: Session, run: Run, place: Place) {
 }
 
 // The place of the instruction that runs at this time.
-spec fn Session.place_at(self, time: Int) -> Place {
+pub spec fn Session.place_at(self, time: Int) -> Place {
   opaque
 
   require @start <= time < @lap_time(@laps)
@@ -336,7 +338,7 @@ spec fn Session.place_at(self, time: Int) -> Place {
 }
 
 // Places come in the order of their laps, and then of their offsets.
-proof fn are_in_order(session: Session, a: Place, b: Place) {
+pub proof fn are_in_order(session: Session, a: Place, b: Place) {
   require session.has(a), session.has(b)
   claim (session.time_of(a) < session.time_of(b))
     == (a.lap < b.lap or (a.lap == b.lap and a.offset() < b.offset()))
@@ -467,4 +469,15 @@ pub proof fn Session.ends_a_lap(self) {
   prove strokes == (@strokes_before / size + @laps) * size
   prove @stir_at(@laps - 1, size) == @course.after(strokes)
   prove @stir_at(@laps - 1, size - 1) == @course.after(strokes - 1)
+}
+
+// Each instruction but the first is governed from inside the session.
+pub proof fn Session.governs_itself(self, run: Run, place: Place) {
+  require @is_part_of(run), @has(place), place.lap > 0 or place.line is not :test_lap
+  claim run.governor(@time_of(place)) == @governor_at(place)
+  claim @governor_at(place) is some(test) and test >= @start
+  claim run.address(@time_of(place)) == @pastime.top + Int(place.line)
+
+  is_governed(self, run, place)
+  comes_to(self, run, place)
 }
