@@ -19,6 +19,8 @@ pub type Builder { code: List<Instruction>, pastimes: List<Pastime> }
 
 pub fn Builder.new() -> Builder { Builder { code: [], pastimes: [] } }
 
+pub spec fn Builder.instructions(self) -> [Instruction] { @code }
+
 fn Builder.next_address(self) -> Address { Address(@code.size) }
 
 // Keeps a place for a branch or a jump whose destination isn't known yet.

@@ -138,8 +138,15 @@ fn read_on(edit remarks: List<Remark>, heard: [Testimony]) {
 
 // Asks questions by the player's rules until he has the culprit or can't go on.
 pub fn investigate(edit inquiry: Inquiry, evening: Evening, cause: Cause) -> List<Remark> {
+  spec truth = evening.recording.truth()
+  spec start = (old inquiry.heard)[0].time
+  proved require inquiry.follows(truth, start)
+  claim inquiry.follows(truth, start) and inquiry.allowed == old inquiry.allowed
+
   var remarks = review(inquiry.heard, cause)
   loop {
+    invariant inquiry.follows(truth, start) and inquiry.allowed == old inquiry.allowed
+
     last = remarks[remarks.size - 1]
     next = last.next_lead() else return remarks
     if inquiry.ask(evening, last.position, next.lead) is not :told(_) { return remarks }

@@ -34,7 +34,7 @@ pub fn Testimony.link(self, lead: Lead) -> Time? {
 
 pub fn Evening.new(household: Household, slips: [Slip]) -> Evening {
   claim result.household == household
-  claim result.recording.truth() == Run.of(household.program(), household.memory, slips)
+  claim household.is_played(result.recording.truth(), slips)
 
   recording = Journal(household.program(), household.memory, slips, household.checkpoints)
   Evening { household, recording }

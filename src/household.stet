@@ -4,8 +4,9 @@ import random { Rng }
 import ./builder { Builder, Program, Routine }
 import ./bytecode { Address, Binary, Bit, Cell, Instruction, Operand, cell_count }
 import ./cast { Suspect }
-import ./machine { Memory }
+import ./machine { Memory, Slip }
 import ./pastime
+import ./semantics { Run }
 import ./stirring { Checkpoints, LapSize, Stir }
 
 const rounds = 12
@@ -163,6 +164,11 @@ pub fn Household.add_last_errand(edit self, owner: Suspect, body: fn(edit Builde
 }
 
 pub fn Household.program(self) -> Program { (copy @code).finish(@main) }
+
+// Whether this is the run of its evening that has these slips.
+pub spec fn Household.is_played(self, run: Run, slips: [Slip]) -> Bool {
+  run == Run { code: @code.instructions(), entry: @main.start, memory: @memory, slips }
+}
 
 // Returns none for the hall clock.
 pub fn Household.owner_of(self, address: Address) -> Suspect? {

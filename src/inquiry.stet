@@ -1,5 +1,6 @@
 // The questioning: what has been heard so far, and how many questions are left.
 import ./evening { Evening, Testimony }
+import ./semantics { Run }
 import ./trace { Lead, Time }
 
 pub type Inquiry {
@@ -14,6 +15,14 @@ pub type Inquiry {
     every j in 0..i { @heard[j].time != @heard[i].time }
   }
 
+// Whether all that has been heard is true, and is no more links from where the inquiry began than
+// the questions that were asked for it.
+pub spec fn Inquiry.follows(self, run: Run, start: Time) -> Bool {
+  @heard[0].time == start and every asked, told in @heard {
+    told.is_true_of(run) and run.leads_back(start, told.time, asked)
+  }
+}
+
 // A position is an index into `heard`.
 pub type Answer =
   | told(position: Size)
@@ -24,6 +33,7 @@ pub type Answer =
 pub fn Inquiry.new(evening: Evening, start: Time, allowed: Size) -> Inquiry {
   require start < evening.recording.size
   claim result.heard == [evening.testimony(start)] and result.questions_left() == allowed
+  claim result.allowed == allowed and result.follows(evening.recording.truth(), start)
 
   Inquiry { heard: [evening.testimony(start)], allowed, hints: 0 }
 }
@@ -34,6 +44,8 @@ pub fn Inquiry.questions_left(self) -> Int { @allowed - (@heard.size - 1) - @hin
 pub fn Inquiry.ask(edit self, evening: Evening, position: Size, lead: Lead) -> Answer {
   require position < @heard.size
   spec link = (old @heard)[position].link(lead)
+  spec truth = evening.recording.truth()
+  spec start = (old @heard)[0].time
 
   // A question reveals the one step that was asked about.
   claim if result is :told(at) {
@@ -56,9 +68,18 @@ pub fn Inquiry.ask(edit self, evening: Evening, position: Size, lead: Lead) -> A
     @questions_left() == 0 and not @heard.any(told => link == told.time)
   }
 
+  // It never leaves the slice, or raises the limit.
+  claim @allowed == old @allowed and if (old self).follows(truth, start) { @follows(truth, start) }
+
   time = @heard[position].link(lead) else return :no_such_lead
   if @heard.find_where(told => told.time == time) is some(at) { return :told_before(at) }
   if @questions_left() == 0 { return :out_of_questions }
+  proof if @follows(truth, start) {
+    truth.follows_chain(start, @heard[position].time, position, @heard.size - 1)
+    prove time < @heard[position].time and truth.depends_on(@heard[position].time, time)
+    prove truth.leads_back(start, time, @heard.size)
+  }
+
   @heard.push(evening.testimony(time))
   :told(@heard.size - 1)
 }
@@ -66,6 +87,7 @@ pub fn Inquiry.ask(edit self, evening: Evening, position: Size, lead: Lead) -> A
 // A hint costs a question. Returns false if there's none left.
 pub fn Inquiry.pay_for_hint(edit self) -> Bool {
   claim result == ((old self).questions_left() > 0)
+  claim @allowed == old @allowed
   claim @heard == old @heard and @questions_left() == (old self).questions_left() - Int(result)
 
   if @questions_left() == 0 { return false }

@@ -79,6 +79,7 @@ pub spec fn Journal.truth(self) -> Run {
   claim result.code == @program.code
     and result.entry == @program.entry
     and result.memory == @initial_memory
+  claim result.lasts(@size)
 
   truth_of(@program, @initial_memory, @misdeeds)
 }

@@ -9,6 +9,7 @@ import ./household { Household, Length }
 import ./inquiry { Inquiry }
 import ./journal { Journal }
 import ./machine { Slip }
+import ./semantics { Run }
 import ./trace { Time }
 import ./trails { Trail }
 
@@ -118,7 +119,15 @@ fn most_interesting(found: [Trail]) -> List<Trail> {
 
 // The guests who aren't what they were at six o'clock.
 fn casualties(recording: Journal) -> List<Cell> {
+  claim every cell: Cell {
+    result.has(cell) == is_casualty(recording.truth(), recording.size, cell)
+  }
+
   cast.armchairs.filter(cell => recording.final_value(cell) != recording.initial_memory[cell])
+}
+
+spec fn is_casualty(run: Run, size: Int, cell: Cell) -> Bool {
+  cast.armchairs.has(cell) and run.held(cell, size) != run.memory[cell]
 }
 
 // What the detective heard, and what he made of it.
@@ -129,12 +138,19 @@ pub fn Mystery.open_inquiry(self) -> Inquiry { Inquiry(@evening, @murder, @quest
 pub fn Mystery.solve(self) -> Solution { solve(@evening, @murder, @questions, @cause) }
 
 fn solve(evening: Evening, murder: Time, questions: Size, cause: Cause) -> Solution {
+  claim result.inquiry.follows(evening.recording.truth(), murder)
+    and result.inquiry.allowed == questions
+
   var inquiry = Inquiry(evening, murder, questions)
   remarks = detective.investigate(edit inquiry, evening, cause)
   Solution { inquiry, remarks }
 }
 
 fn Solution.names(self, act: Time, culprit: Suspect) -> Bool {
+  claim if result {
+    any told in @inquiry.heard { told.time == act }
+  }
+
   told = @inquiry.heard[detective.guilty_position(@remarks) else return false]
   told.time == act and told.witness == culprit
 }
@@ -149,8 +165,18 @@ data Staging {
   solution: Solution,
 }
 
+spec fn Staging.is_true_of(self, plot: Plot, herrings: [Slip], level: Level) -> Bool {
+  truth = @evening.recording.truth()
+  plot.household.is_played(truth, herrings + [plot.act])
+    and @evening.household == plot.household
+    and is_murder(@evening.recording, @victim, @murder)
+    and truth.commits(plot.act, @act)
+    and plot.household.is_duty_of(@culprit, plot.act.address)
+    and truth.leads_back(@murder, @act, level.questions)
+}
+
 fn stage(plot: Plot, herrings: [Slip], level: Level) -> Staging? {
-  claim if result is some(staging) { staging.evening.household == plot.household }
+  claim if result is some(staging) { staging.is_true_of(plot, herrings, level) }
 
   evening = Evening(plot.household, herrings + [plot.act])
   [victim] = casualties(evening.recording) else return none
@@ -161,7 +187,14 @@ fn stage(plot: Plot, herrings: [Slip], level: Level) -> Staging? {
   act = try evening.recording.time_of(plot.act)
   culprit = try plot.household.owner_of(plot.act.address)
   solution = solve(evening, murder, level.questions, plot.cause)
-  if act > murder or not solution.names(act, culprit) { return none }
+  if not solution.names(act, culprit) { return none }
+
+  spec truth = evening.recording.truth()
+  prove every asked, told in solution.inquiry.heard {
+    truth.leads_back(murder, told.time, level.questions)
+  } by {
+    truth.follows_chain(murder, told.time, asked, level.questions)
+  }
 
   Staging { evening, victim, murder, act, culprit, solution }
 }
@@ -187,14 +220,26 @@ fn pick_herrings(edit rng: Rng, staging: Staging, count: Size) -> List<Slip>? {
 
 // Whether every guest survives an evening with only these slips.
 fn is_harmless(household: Household, slips: [Slip]) -> Bool {
-  casualties(Journal(household.program(), household.memory, slips, household.checkpoints))
-    .is_empty()
+  claim every run: Run {
+    if result and household.is_played(run, slips) { spares_everyone(run) }
+  }
+
+  recording = Journal(household.program(), household.memory, slips, household.checkpoints)
+  prove every run: Run {
+    if household.is_played(run, slips) { run == recording.truth() }
+  }
+
+  casualties(recording).is_empty()
 }
 
 // Stages the plot alone and then with red herrings, which mustn't change who dies or harm anyone.
 fn stage_with_herrings(edit rng: Rng, take plot: Plot, level: Level) -> Mystery? {
-  claim if result is some(mystery) { is_fair(mystery) and mystery.questions == level.questions }
-  claim if result is some(mystery) { is_harmless(mystery.evening.household, mystery.herrings) }
+  claim if result is some(mystery) {
+    is_fair(mystery)
+      and is_guilty(mystery)
+      and is_solvable(mystery)
+      and mystery.questions == level.questions
+  }
 
   // The block frees the first run's journal before the next is recorded.
   (victim, herrings) = {
@@ -213,22 +258,30 @@ fn stage_with_herrings(edit rng: Rng, take plot: Plot, level: Level) -> Mystery?
 
 // Makes a case of a staging, if it passes the checks that every case must.
 fn approve(take staging: Staging, plot: Plot, herrings: [Slip], level: Level) -> Mystery? {
-  require staging.evening.recording.last_write(staging.victim) == staging.murder
+  proved require staging.is_true_of(plot, herrings, level)
   claim if result is some(mystery) {
     is_fair(mystery)
+      and is_guilty(mystery)
+      and is_solvable(mystery)
       and mystery.questions == level.questions
-      and is_harmless(mystery.evening.household, mystery.herrings)
   }
 
   Staging { evening, victim, murder, act, culprit, solution } = take staging
   remarks = solution.remarks
   is_as_planned = level.nearest <= remarks.size - 1 <= level.farthest
     and remarks.count(remark => remark.stray_bits != 0) == level.herrings
+    and herrings.all(herring => herring.address != plot.act.address)
   if not is_as_planned or not is_harmless(evening.household, herrings) { return none }
 
-  slice = try extent.measure(evening.recording, murder, act)
-  if not slice.has_act { return none }
+  spec truth = evening.recording.truth()
+  proof {
+    truth.follows_chain(murder, act, level.questions, level.questions)
+    truth.slips_alone(herrings, plot.act, act)
+  }
 
+  prove evening.household.is_played(Run { ..truth, slips: herrings }, herrings)
+
+  slice = try extent.measure(evening.recording, murder, act)
   mystery = Mystery {
     evening,
     questions: level.questions,
@@ -247,17 +300,49 @@ fn approve(take staging: Staging, plot: Plot, herrings: [Slip], level: Level) ->
 // Whether the detective, starting from the fatal write, names the culprit's act in time.
 fn is_solvable(mystery: Mystery) -> Bool { mystery.solve().names(mystery.act, mystery.culprit) }
 
-spec fn is_fair(mystery: Mystery) -> Bool {
-  mystery.evening.recording.last_write(mystery.victim) == mystery.murder
-    and mystery.act <= mystery.murder
-    and extent.measure(mystery.evening.recording, mystery.murder, mystery.act)?.has_act == true
-    and is_solvable(mystery)
+// Whether the victim is the one guest who has changed, and `murder` is the last write to them.
+spec fn is_murder(recording: Journal, victim: Cell, murder: Time) -> Bool {
+  recording.truth().last_write(victim, recording.size) == murder and every cell: Cell {
+    is_casualty(recording.truth(), recording.size, cell) == (cell == victim)
+  }
+}
+
+// The act is in the victim's slice, and no more links from the fatal write than there are
+// questions. This takes nobody's word for it, not even the detective's.
+pub spec fn is_fair(mystery: Mystery) -> Bool {
+  truth = mystery.evening.recording.truth()
+  is_murder(mystery.evening.recording, mystery.victim, mystery.murder)
+    and truth.is_in_slice(mystery.murder, mystery.act)
+    and truth.leads_back(mystery.murder, mystery.act, mystery.questions)
+    and mystery.slice_size == truth.slice_size(mystery.murder, 0)
+}
+
+// The act is one of the culprit's instructions, and got one bit wrong. The same evening without
+// that slip, but with all the others, harms no guest.
+spec fn is_guilty(mystery: Mystery) -> Bool {
+  truth = mystery.evening.recording.truth()
+  slip = truth.slips.last() else return false
+  truth.slips == mystery.herrings + [slip]
+    and truth.commits(slip, mystery.act)
+    and truth.value(mystery.act) == truth.honest_value(mystery.act) ^ mask(slip.bit)
+    and mystery.evening.household.is_played(truth, truth.slips)
+    and mystery.evening.household.is_duty_of(mystery.culprit, truth.address(mystery.act))
+    and spares_everyone(Run { ..truth, slips: mystery.herrings })
+}
+
+// Whether the run ends, and every guest is then as they were at six o'clock.
+spec fn spares_everyone(run: Run) -> Bool {
+  opaque
+
+  any size: Size {
+    run.lasts(size) and every cell: Cell { not is_casualty(run, size, cell) }
+  }
 }
 
 // The same arguments always give the same case.
 pub fn deal(number: u64, level: Level, length: Length) -> Mystery {
-  claim is_fair(result) and result.questions == level.questions
-  claim is_harmless(result.evening.household, result.herrings)
+  claim is_fair(result) and is_guilty(result)
+  claim is_solvable(result) and result.questions == level.questions
 
   var rng = random.stream(number, Int(level))
   method = Method.all[rng.below(Method.all.size)]

@@ -4,7 +4,6 @@
 part proofs/pastime
 
 import ./bytecode { Address, Cell, Instruction, cell_count }
-import ./machine { Slip }
 import ./semantics { Run }
 import ./stirring { Checkpoints, Course, LapSize, Slot, Stir, tray_size }
 import ./trace { Step, Time }

@@ -227,6 +227,18 @@ pub spec fn Run.is_in_slice(self, origin: Int, time: Int) -> Bool {
   }
 }
 
+// Whether a chain of at most this many links leads back from `origin` to this time.
+pub spec fn Run.leads_back(self, origin: Int, time: Int, links: Int) -> Bool {
+  opaque
+
+  decreases origin - time
+
+  if time == origin { return links >= 0 }
+  any later in time + 1..origin + 1 {
+    @depends_on(later, time) and @leads_back(origin, later, links - 1)
+  }
+}
+
 // How many of the instructions from this time on are in the slice.
 pub spec fn Run.slice_size(self, origin: Int, from: Int) -> Int {
   opaque
@@ -344,4 +356,36 @@ proof fn passes_over_the_ended(run: Run, opener: Int?, now: Int) {
     governor_is_innermost(run, time)
     passes_over_the_ended(run, run.governor(time), now)
   }
+}
+
+// What a chain leads to is in the slice, and can be reached with more links to spare.
+pub proof fn Run.follows_chain(self, origin: Int, time: Int, links: Int, more: Int) {
+  require @leads_back(origin, time, links), links <= more
+  claim time <= origin and @is_in_slice(origin, time) and @leads_back(origin, time, more)
+  decreases origin - time
+
+  unfold @leads_back(origin, time, links)
+  prove every later in time + 1..origin + 1 {
+    if @leads_back(origin, later, links - 1) {
+      @is_in_slice(origin, later) and @leads_back(origin, later, more - 1)
+    }
+  } by {
+    @follows_chain(origin, later, links - 1, more - 1)
+  }
+}
+
+pub proof fn no_slip_is_due(slips: [Slip], address: Int, occasion: Int) {
+  require every slip in slips { slip.address != address or slip.occasion != occasion }
+  claim flips(slips, address, occasion) == 0
+
+  if slips.size > 0 { no_slip_is_due(slips[..slips.size - 1], address, occasion) }
+}
+
+// A slip that has an address to itself gets just its own bit wrong.
+pub proof fn Run.slips_alone(self, others: [Slip], slip: Slip, now: Int) {
+  require @slips == others + [slip], @commits(slip, now)
+  require every other in others { other.address != slip.address }
+  claim @value(now) == @honest_value(now) ^ bytecode.mask(slip.bit)
+
+  no_slip_is_due(others, slip.address, slip.occasion)
 }

@@ -149,13 +149,6 @@ spec fn Session.is_at(self, run: Run, place: Place) -> Bool {
   @keeps_count(run, place) and @keeps_room(run, place) and @keeps_occasions(run, place)
 }
 
-proof fn no_slip_is_due(slips: [Slip], address: Int, occasion: Int) {
-  require every slip in slips { slip.address != address or slip.occasion != occasion }
-  claim semantics.flips(slips, address, occasion) == 0
-
-  if slips.size > 0 { no_slip_is_due(slips[..slips.size - 1], address, occasion) }
-}
-
 proof fn never_slips(session: Session, run: Run, place: Place) {
   require session.is_part_of(run), session.has(place), place.lap < session.laps
   require session.keeps_count(run, place), session.keeps_occasions(run, place)
@@ -168,7 +161,7 @@ proof fn never_slips(session: Session, run: Run, place: Place) {
   prove 0 <= session.runs_by(place, address) < each_lap * session.laps
   if run.target(now) is not none {
     prove run.may_slip(address)
-    no_slip_is_due(run.slips, address, run.occasions(address, now))
+    semantics.no_slip_is_due(run.slips, address, run.occasions(address, now))
   }
 }
 
