@@ -1,12 +1,12 @@
 // A game in progress. It takes the player's lines and returns the replies, and uses no ports.
 import ./cast { Suspect }
-import ./commands
+import ./commands { Command }
 import ./detective
 import ./inquiry { Inquiry }
 import ./listing
 import ./mystery { Mystery }
 import ./story
-import ./trace { Lead }
+import ./trace { Lead, Time }
 import ./wording { paragraph }
 
 const help = """
@@ -39,8 +39,23 @@ pub type Game {
   hinted: Size? = none,  // the position of the testimony that the last hint was about
   pub readonly is_over: Bool = false,
 }
+  // The player hears only true testimony from the victim's slice, within the case's limit.
+  claim @inquiry.allowed == @mystery.questions and @shown < @inquiry.heard.size
+  claim @inquiry.follows(@mystery.evening.recording.truth(), @mystery.murder)
+
+  // Nothing changes the case, gives a question back, or costs more than one.
+  claim every method {
+    @mystery == old @mystery
+      and 0 <= (old @inquiry).questions_left() - @inquiry.questions_left() <= 1
+  }
+
+type Verdict = proved | lucky_guess | wrong
 
 pub fn Game.new(take mystery: Mystery) -> Game {
+  claim result.mystery == mystery
+    and result.inquiry.questions_left() == mystery.questions
+    and not result.is_over
+
   inquiry = mystery.open_inquiry()
   Game { mystery, inquiry }
 }
@@ -63,6 +78,13 @@ fn Game.position_of(self, number: Int) -> Size? {
 fn not_heard(number: Int) -> Text { "There's no testimony {number} in your notebook.\n" }
 
 const time_to_accuse = "You have no questions left. Read your notes, and then accuse someone.\n"
+
+// The instruction that a question would bring news of, if there's one. Testimonies count from 1.
+spec fn Game.news(self, number: Int?, lead: Lead) -> Time? {
+  told = try @inquiry.heard.get((number else @shown + 1) - 1)
+  time = try told.link(lead)
+  if @inquiry.heard.any(other => other.time == time) { none } else { time }
+}
 
 fn Game.ask(edit self, position: Size, lead: Lead) -> Text {
   match @inquiry.ask(@mystery.evening, position, lead) {
@@ -96,19 +118,30 @@ fn Game.hint(edit self) -> Text {
   page
 }
 
-fn Game.accuse(edit self, accused: Suspect) -> Text {
-  @is_over = true
-  verdict = if accused != @mystery.culprit {
-    "{accused.full_name} is led away, and is innocent. YOU LOSE."
-  } else if @inquiry.heard.any(told => told.time == @mystery.act) {
-    "You read the testimony aloud, and {accused.full_name} turns pale. YOU WIN."
-  } else {
-    "You have no proof, but {accused.full_name} bolts for the door. YOU WIN, by a lucky guess."
+fn Game.verdict(self, accused: Suspect) -> Verdict {
+  claim (result is not :wrong) == (accused == @mystery.culprit)
+  claim if result is not :wrong {
+    (result is :proved) == any told in @inquiry.heard { told.time == @mystery.act }
   }
 
-  var page = "{paragraph(verdict)}\n"
-  story.add_denouement(edit page, @mystery, @mystery.solve())
-  page
+  if accused != @mystery.culprit { return :wrong }
+  if @inquiry.heard.any(told => told.time == @mystery.act) { :proved } else { :lucky_guess }
+}
+
+fn announcement(verdict: Verdict, accused: Suspect) -> Text {
+  name = accused.full_name
+  paragraph(match verdict {
+    :proved => "You read the testimony aloud, and {name} turns pale. YOU WIN."
+    :lucky_guess => "You have no proof, but {name} bolts for the door. YOU WIN, by a lucky guess."
+    :wrong => "{name} is led away, and is innocent. YOU LOSE."
+  })
+}
+
+fn Game.accuse(edit self, accused: Suspect) -> Text {
+  @is_over = true
+  var denouement = ""
+  story.add_denouement(edit denouement, @mystery, @mystery.solve())
+  "{announcement(@verdict(accused), accused)}\n{denouement}"
 }
 
 fn cast_list() -> Text {
@@ -121,8 +154,51 @@ fn cast_list() -> Text {
 
 pub fn Game.respond(edit self, line: Str) -> Text {
   require not @is_over
+  claim if commands.parse(line) returns none { self == old self }
+  claim before Game.obey(_, command) { commands.parse(line) == command and not Game.obey called }
+  claim if commands.parse(line) returns some(_) { Game.obey called }
 
-  command = commands.parse(line) else return "I don't follow, Inspector. Type help for a list.\n"
+  @obey(commands.parse(line) else return "I don't follow, Inspector. Type help for a list.\n")
+}
+
+fn Game.obey(edit self, command: Command) -> Text {
+  spec left = (old @inquiry).questions_left()
+  require not @is_over
+
+  // A question that would bring news is answered while any are left, with the testimony of the
+  // instruction that its lead points to. No other costs anything.
+  claim if command is :ask(number, lead) {
+    if (old self).news(number, lead) is some(time) and left > 0 {
+      @inquiry.heard == old @inquiry.heard + [@mystery.evening.testimony(time)]
+        and @inquiry.questions_left() == left - 1
+        and @shown == old @inquiry.heard.size
+        and result.starts_with(wording.testimony(@mystery.evening, @inquiry.heard[@shown], @shown))
+    } else {
+      @inquiry == old @inquiry
+    }
+  }
+
+  // A hint reveals no testimony, and costs a question just when it moves on from the last one.
+  claim if command is :hint {
+    @inquiry.heard == old @inquiry.heard
+      and @inquiry.questions_left() == left - Int(@hinted != old @hinted)
+  }
+
+  claim if command is :hint and left > 0 {
+    @hinted == detective.review(@inquiry.heard, @mystery.cause).last()?.position
+  }
+
+  // Everything else is free.
+  claim if command is not :ask(..) | :hint { @inquiry == old @inquiry }
+
+  // An accusation is final, and is answered with its verdict. Only it and giving up spoil the case.
+  claim @is_over == (command is :accuse(some(_)) | :give_up | :quit)
+  claim if command is :accuse(some(accused)) {
+    result.starts_with(announcement(@verdict(accused), accused))
+  }
+
+  claim if command is not :accuse(some(_)) | :give_up { story.add_denouement never called }
+
   match command {
     :ask(none, lead) => @ask(@shown, lead)
     :ask(some(number), lead) => @ask(@position_of(number) else return not_heard(number), lead)

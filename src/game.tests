@@ -88,3 +88,38 @@ test "giving up ends the game with the solution" {
   var game = new_game(1, :easy)
   expect game.respond("give up").contains("The murderer is") and game.is_over
 }
+
+test "an announcement says WIN unless the verdict is wrong, and then it says LOSE" {
+  (verdict, accused) = (each(Verdict.all), each(Suspect.all))
+  text = announcement(verdict, accused).replace("\n", " ")
+  expect text.contains("YOU WIN") == (verdict is not :wrong)
+  expect text.contains("YOU LOSE") == (verdict is :wrong)
+  expect text.contains("lucky guess") == (verdict is :lucky_guess)
+}
+
+type Move = ask(u8, Lead) | hint | reread(u8) | notes
+
+test "the prompt counts just the new testimonies and the new hints that were printed" (
+  number: u64,
+  moves: List<Move>,
+) {
+  var game = new_game(number, :easy), pages = Set.of([game.respond("1")]), hints = Set<Text>()
+  for move in moves + moves + moves {
+    heard = game.inquiry.heard.size
+    reply = game.respond(match move {
+      :ask(which, lead) => "{heard - which % heard}{wording.lead_key(lead)}"
+      :hint => "hint"
+      :reread(which) => "{which}"
+      :notes => "notes"
+    })
+
+    if move is not :notes and reply.find('[') is some(start) and not reply.starts_with("Hercule") {
+      pages.add(reply[start..].trim_suffix("\n{time_to_accuse}"))
+    }
+
+    if reply.starts_with("Hercule") { hints.add(reply) }
+    left = 13 - (pages.size - 1) - hints.size
+    expect left >= 0 and game.prompt() == "({left} left) > "
+    expect left == 0 or not reply.ends_with(time_to_accuse)
+  }
+}
