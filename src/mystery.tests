@@ -83,3 +83,19 @@ test "the most interesting trails are the first of a stable sort" (interests: Li
 
   expect most_interesting(found) == found.sorted_by(trail => -trail.interest).first_items(4)
 }
+
+// The culprit, the victim, the act, the fatal write and the size of its slice.
+fn facts(number: u64, level: Level, length: Length) -> (Suspect, Cell, Time, Time, Size) {
+  mystery = deal(number, level, length)
+  (mystery.culprit, mystery.victim, mystery.act, mystery.murder, mystery.slice_size)
+}
+
+// These pin full-size cases as test/same_cases.sh does, but a change of wording leaves them alone.
+test facts {
+  1, :easy, 3_000_000    => (:cook, 0x14, 2_818_933, 3_006_860, 301_388)
+  2, :normal, 3_000_000  => (:colonel, 0x16, 2_161_246, 3_006_955, 301_365)
+  3, :hard, 3_000_000    => (:vicar, 0x14, 1_534_810, 3_006_980, 246_646)
+  2, :easy, 49_000_000   => (:gardener, 0x14, 34_768_180, 49_084_482, 3_574_568)
+  3, :normal, 49_000_000 => (:gardener, 0x14, 29_655_206, 49_084_466, 13_850_504)
+  1, :hard, 49_000_000   => (:maid, 0x17, 18_406_706, 49_084_545, 4_914_988)
+}
