@@ -110,15 +110,27 @@ fn uses_tally(chore: Chore, owner: Suspect) -> Bool {
   chore is :plain(:binary(_, _, _, :cell(cell))) and cell == owner.own(:tally)
 }
 
+// How many laps each pastime has, and how many strokes are in a lap.
+fn pastime_shape(length: Length) -> (u8, LapSize) {
+  // Every length fits the one-byte counters, and the strokes alone come within 1% of it, give or
+  // take a stroke for each session.
+  spec each_stroke = rounds * Suspect.all.size * pastime.stroke_length
+  claim never panics
+  claim result.0 >= 1
+    and length * 99 / 100 - each_stroke < result.0 * result.1 * each_stroke <= length
+
+  stroke_count = length / (rounds * Suspect.all.size * pastime.stroke_length)
+  laps = stroke_count.ceil_div(255)
+  (u8(laps), LapSize(stroke_count / laps))
+}
+
 pub fn Household.new(edit rng: Rng, length: Length) -> Household {
   var draft = Draft { code: Builder(), jobs: [] }, visits = List<Routine>()
   var tally_users = List<Suspect>()
   var suspects = Suspect.all.map(suspect => suspect), things = cast.things()
   rng.shuffle(edit suspects)
   rng.shuffle(edit things)
-  stroke_count = length / (rounds * suspects.size * pastime.stroke_length)
-  laps = stroke_count.ceil_div(255)
-  lap_size = LapSize(stroke_count / laps)
+  (laps, lap_size) = pastime_shape(length)
   share = things.size / suspects.size
   for i, owner in suspects {
     chores =
@@ -126,7 +138,7 @@ pub fn Household.new(edit rng: Rng, length: Length) -> Household {
     if chores.any(chore => uses_tally(chore, owner)) { tally_users.push(owner) }
     visits.push(draft.hire(owner, (edit code) => {
       for chore in chores { add_chore(edit code, chore) }
-      code.pastime(owner.tray(), u8(laps), lap_size)
+      code.pastime(owner.tray(), laps, lap_size)
     }))
   }
 

@@ -99,3 +99,25 @@ test facts {
   3, :normal, 49_000_000 => (:gardener, 0x14, 29_655_206, 49_084_466, 13_850_504)
   1, :hard, 49_000_000   => (:maid, 0x17, 18_406_706, 49_084_545, 4_914_988)
 }
+
+// A deal keeps its method and its distance, so none may be rare. If one household in ten works, the
+// chance that 1,000 in a row don't is under 10^-45.
+test "for every method and distance, at least one household in ten has a fair case" {
+  set_time_limit(120s)
+  (level, method, length) = (each(Level.all), each(Method.all), each(Length(2_000), 3_000_000))
+  for distance in level.nearest..=level.farthest {
+    var rng = random.new(1), found = 0, tried = 0
+    while found < 10 {
+      expect tried < 100
+      plots = draft_plots(edit rng, length, method, distance)
+      found += Int(plots.any(plot => stage_with_herrings(edit rng, plot, level) is not none))
+      tried += 1
+    }
+  }
+}
+
+test "an evening of any length has a case" (number: u64, level: Level, length: Length) {
+  set_time_limit(120s)
+  size = deal(number, level, length).evening.recording.size
+  expect length * 98 / 100 <= size <= length * 101 / 100 + 2_000
+}
