@@ -41,9 +41,24 @@ pub type Instruction =
 
 pub fn mask(bit: Bit) -> u8 { u8(1) << bit }
 
-pub fn has_bit(value: u8, bit: Bit) -> Bool { value & mask(bit) != 0 }
+pub fn has_bit(value: u8, bit: Bit) -> Bool {
+  claim result == is_set(value, bit)
+
+  value & mask(bit) != 0
+}
+
+// The meaning of a run rests on these operations, so each says what it does to every bit.
+spec fn is_set(value: u8, bit: Int) -> Bool { 0 <= bit < 8 and (value >> bit) % 2 == 1 }
 
 pub fn Unary.apply(self, a: u8) -> u8 {
+  claim every bit in 0..8 {
+    is_set(result, bit) == match self {
+      :keep => is_set(a, bit)
+      :mirror => is_set(a, 7 - bit)
+      :rotate(places) => is_set(a, bit - places) or is_set(a, bit + 8 - places)
+    }
+  } by bits
+
   match self {
     :keep => a
     :mirror => a.reverse_bits()
@@ -52,6 +67,17 @@ pub fn Unary.apply(self, a: u8) -> u8 {
 }
 
 pub fn Binary.apply(self, a: u8, b: u8) -> u8 {
+  claim every bit in 0..8 {
+    is_set(result, bit) == match self {
+      :both => is_set(a, bit) and is_set(b, bit)
+      :either => is_set(a, bit) or is_set(b, bit)
+      :toggle => is_set(a, bit) != is_set(b, bit)
+      :add => is_set(u8((a + b) % 256), bit)
+      :blend(stencil) => is_set(if is_set(stencil, bit) { a } else { b }, bit)
+      :splice(places) => is_set(a, bit - places) or is_set(b, bit + 8 - places)
+    }
+  } by bits
+
   match self {
     :both => a & b
     :either => a | b

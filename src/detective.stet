@@ -118,8 +118,15 @@ pub fn Remark.next_lead(self) -> Carrier? {
   }
 }
 
+// Whether he has remarked only on what has been heard.
+pub spec fn are_about(remarks: [Remark], heard: [Testimony]) -> Bool {
+  remarks.size > 0 and every remark in remarks { remark.position < heard.size }
+}
+
 // Follows the trail from the fatal write as far as it has been heard, with a remark for each step.
 pub fn review(heard: [Testimony], cause: Cause) -> List<Remark> {
+  claim if heard.size > 0 { are_about(result, heard) }
+
   var remarks: List<Remark> = [opening_remark(heard, cause)]
   read_on(edit remarks, heard)
   remarks
@@ -127,6 +134,8 @@ pub fn review(heard: [Testimony], cause: Cause) -> List<Remark> {
 
 // Adds a remark for each further step of the trail that has been heard.
 fn read_on(edit remarks: List<Remark>, heard: [Testimony]) {
+  claim if are_about(old remarks, heard) { are_about(remarks, heard) }
+
   loop {
     last = remarks[remarks.size - 1]
     next = last.next_lead() else return
@@ -142,10 +151,12 @@ pub fn investigate(edit inquiry: Inquiry, evening: Evening, cause: Cause) -> Lis
   spec start = (old inquiry.heard)[0].time
   proved require inquiry.follows(truth, start)
   claim inquiry.follows(truth, start) and inquiry.allowed == old inquiry.allowed
+  claim are_about(result, inquiry.heard)
 
   var remarks = review(inquiry.heard, cause)
   loop {
     invariant inquiry.follows(truth, start) and inquiry.allowed == old inquiry.allowed
+    invariant are_about(remarks, inquiry.heard)
 
     last = remarks[remarks.size - 1]
     next = last.next_lead() else return remarks

@@ -140,6 +140,7 @@ pub fn Mystery.solve(self) -> Solution { solve(@evening, @murder, @questions, @c
 fn solve(evening: Evening, murder: Time, questions: Size, cause: Cause) -> Solution {
   claim result.inquiry.follows(evening.recording.truth(), murder)
     and result.inquiry.allowed == questions
+  claim detective.are_about(result.remarks, result.inquiry.heard)
 
   var inquiry = Inquiry(evening, murder, questions)
   remarks = detective.investigate(edit inquiry, evening, cause)
@@ -147,10 +148,6 @@ fn solve(evening: Evening, murder: Time, questions: Size, cause: Cause) -> Solut
 }
 
 fn Solution.names(self, act: Time, culprit: Suspect) -> Bool {
-  claim if result {
-    any told in @inquiry.heard { told.time == act }
-  }
-
   told = @inquiry.heard[detective.guilty_position(@remarks) else return false]
   told.time == act and told.witness == culprit
 }

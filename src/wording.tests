@@ -123,3 +123,27 @@ test "bits are shown in two groups of four" (value: u8) {
   digits = value.to_radix(2, 8)
   expect bits(value) == "{digits[..4]} {digits[4..]}"
 }
+
+// The proofs stop at a Testimony, so this reads one back from the page.
+test "the page shows each value beside its cell, with a key just where there's a lead" (seed: u64) {
+  var rng = random.new(seed)
+  evening = Evening(Household(edit rng, 2_000), [])
+  for _ in 0..30 {
+    told = evening.testimony(Time(rng.below(evening.recording.size)))
+    page = testimony(evening, told, 0)
+    rows = page.lines().map(line => line.words().list().join(" "))
+    expect rows[0].contains(witness_name(told.witness))
+    for (key, read) in [("a", told.first), ("b", told.second)] {
+      expect page.contains("\n    {key}    ") == (read is some(it) and it.source is not none)
+      Reading { cell, value, source } = read else continue
+      row = "{cell_name(cell)} {bits(value)}"
+      expect rows.has(
+        if source is none { "{row} untouched since six o'clock" } else { "{key} {row}" }
+      )
+    }
+
+    expect rows.first_where(row => row.starts_with("= "))
+      == told.target.map(cell => "= {cell_name(cell)} {bits(told.value)}")
+    expect rows.has("why ask what made them do it") == (told.governor is not none)
+  }
+}
