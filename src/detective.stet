@@ -155,9 +155,6 @@ pub fn investigate(edit inquiry: Inquiry, evening: Evening, cause: Cause) -> Lis
 
   var remarks = review(inquiry.heard, cause)
   loop {
-    invariant inquiry.follows(truth, start) and inquiry.allowed == old inquiry.allowed
-    invariant are_about(remarks, inquiry.heard)
-
     last = remarks[remarks.size - 1]
     next = last.next_lead() else return remarks
     if inquiry.ask(evening, last.position, next.lead) is not :told(_) { return remarks }

@@ -73,7 +73,6 @@ pub fn measure(journal: Journal, origin: Time, act: Time) -> Extent? {
       }
 
       prove marks[position] == slice.has(entry.time)
-      proof if not marks[position] { slice.passes_mark(journal, marks_before, marks, position) }
       if not marks[position] { continue }
       size += 1
       if cells.first is some(cell) { wanted[cell] = true }
@@ -81,7 +80,6 @@ pub fn measure(journal: Journal, origin: Time, act: Time) -> Extent? {
     }
 
     prove slice.has(entry.time)
-    proof if entry.governor < journal.entries.size { journal.is_in_order(entry.governor) }
     if entry.link(:why) is some(governor) { marks[governor] = true }
     proof slice.passes_mark(journal, marks_before, marks, position)
   }
@@ -122,11 +120,6 @@ fn sweep_session(
   spec with_every_store = size
   for slot, is_picked in session.slots_picked(checkpoints) {
     invariant size == with_every_store - slice.idle_stores(session, 0, 0, slot)
-    invariant every cell: Cell {
-      wanted[cell]
-        == (slice.wants(cell, end)
-          or (0 <= cell - room < slot and session.picks(cell - room, 0, 0)))
-    }
 
     if not is_picked { continue }
     size -= Int(not wanted[Int(room) + slot])

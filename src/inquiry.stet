@@ -76,7 +76,6 @@ pub fn Inquiry.ask(edit self, evening: Evening, position: Size, lead: Lead) -> A
   if @questions_left() == 0 { return :out_of_questions }
   proof if @follows(truth, start) {
     truth.follows_chain(start, @heard[position].time, position, @heard.size - 1)
-    prove time < @heard[position].time and truth.depends_on(@heard[position].time, time)
     prove truth.leads_back(start, time, @heard.size)
   }
 

@@ -185,7 +185,6 @@ fn Journal.source_in(self, session: Session, position: Position, read: Cell?, no
   proved require session.start <= now < @log().end(position)
   claim result == @truth().source(read, now)
 
-  proof @reads_entry(position)
   cell = try read
   found = session.write_before(cell, now, @checkpoints)
   proof session.scans_back(@truth(), cell, now, found)
@@ -235,7 +234,6 @@ pub fn Journal.value_from(self, cell: Cell, source: Time?) -> u8 {
 
   time = source else return @initial_memory[cell]
   position = @position_at(time)
-  proof @reads_entry(position)
   entry = @entries[position]
   session = @session_of(entry) else return entry.value
   session.step(time, @checkpoints).value

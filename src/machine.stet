@@ -19,9 +19,7 @@ fn flips(slips: [Slip], address: Address, occasion: Int) -> u8 {
   claim result == semantics.flips(slips, address, occasion)
 
   var bits: u8 = 0
-  for done, slip in slips {
-    invariant bits == semantics.flips(slips[..done], address, occasion)
-
+  for slip in slips {
     if slip.address == address and slip.occasion == occasion { bits ^= bytecode.mask(slip.bit) }
   }
 
@@ -52,12 +50,10 @@ pub fn run(program: Program, initial_memory: Memory, slips: [Slip]) -> Trace {
     invariant next == truth.address(now)
     invariant every cell: Cell { memory[cell] == truth.held(cell, now) }
     invariant every cell: Cell { recording.last_write(cell) == truth.last_write(cell, now) }
-    invariant occasions.size == program.code.size
     invariant every at, count in occasions { count == truth.occasions(at, now) }
     invariant are_nested(truth, scopes)
       and truth.in_charge(innermost(scopes), next) == truth.governor(now)
     invariant every time, event in recording.events { truth.has_event(time, event) }
-    invariant every time in 0..now { not truth.is_last(time) }
 
     address = next
     next += 1

@@ -222,10 +222,6 @@ fn is_harmless(household: Household, slips: [Slip]) -> Bool {
   }
 
   recording = Journal(household.program(), household.memory, slips, household.checkpoints)
-  prove every run: Run {
-    if household.is_played(run, slips) { run == recording.truth() }
-  }
-
   casualties(recording).is_empty()
 }
 
@@ -275,8 +271,6 @@ fn approve(take staging: Staging, plot: Plot, herrings: [Slip], level: Level) ->
     truth.follows_chain(murder, act, level.questions, level.questions)
     truth.slips_alone(herrings, plot.act, act)
   }
-
-  prove evening.household.is_played(Run { ..truth, slips: herrings }, herrings)
 
   slice = try extent.measure(evening.recording, murder, act)
   mystery = Mystery {

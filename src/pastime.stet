@@ -237,7 +237,6 @@ pub fn Session.step(self, time: Time, checkpoints: Checkpoints) -> Step {
     :count_lap => step.value = u8(@first_lap + lap + 1)
     :point | :fetch | :store | :add | :rotate => {
       stir = @stir_after(lap * @pastime.lap_size + stroke, checkpoints)
-      prove stir == @stir_at(lap, stroke)
       proof if @is_sound() { stirs_on(self, lap, stroke) }
       if line is :fetch { step.second_cell = room + stir.finger() }
       if line is :store { step.target = room + stir.finger() }
@@ -251,7 +250,6 @@ pub fn Session.step(self, time: Time, checkpoints: Checkpoints) -> Step {
     }
   }
 
-  prove step.target == @target_at(place) and step.governor == @governor_at(place)
   prove if @is_sound() { step.value == @value_at(place) }
   step
 }
@@ -303,10 +301,7 @@ fn Session.store_before(self, slot: Slot, now: Time, checkpoints: Checkpoints) -
       stir = stir.after_stroke(stroke)
     }
 
-    proof {
-      stirs_on(self, lap, 0)
-      stores_once(self, slot, lap, @pastime.lap_size)
-    }
+    proof { stores_once(self, slot, lap, @pastime.lap_size) }
   }
 
   found
@@ -347,8 +342,6 @@ pub fn Session.slots_picked(self, checkpoints: Checkpoints) -> [Bool; tray_size]
       if count == tray_size { return picked }
       stir = stir.after_stroke(stroke)
     }
-
-    proof stirs_on(self, _lap, 0)
   }
 
   picked

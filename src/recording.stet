@@ -60,9 +60,7 @@ fn Machine.flips(edit self, address: Address, now: Time) -> u8 {
   claim identical(self, Machine { ..old self, misdeeds: @misdeeds })
 
   var flips: u8 = 0
-  for i, edit misdeed in @misdeeds {
-    invariant flips == semantics.flips(truth.slips[..i], address, truth.occasions(address, now))
-
+  for edit misdeed in @misdeeds {
     if misdeed.slip.address != address { continue }
     if misdeed.wait == 0 {
       flips ^= bytecode.mask(misdeed.slip.bit)
@@ -136,14 +134,7 @@ inline fn Machine.is_undisturbed(self, room: Room, position: Position) -> Bool {
   }
 
   var differences: Link = 0
-  for i in 0..tray_size + 1 {
-    invariant if differences == 0 {
-      every cell in Int(room)..Int(room) + i { @last_writes[cell] == position }
-    }
-
-    differences |= @last_writes[Int(room) + i] ^ position
-  }
-
+  for i in 0..tray_size + 1 { differences |= @last_writes[Int(room) + i] ^ position }
   differences == 0
 }
 
@@ -162,7 +153,6 @@ fn Machine.new_course(edit self, pastime: Pastime) -> Course {
 
   var cells = [u8(0); tray_size + 1]
   for i in 0..cells.size {
-    invariant identical(self, Machine { ..old self, checkpoints: @checkpoints })
     invariant every done in 0..i {
       if contents(@memory, @sessions, Cell(room + done)) is some(value) { cells[done] == value }
     }
@@ -213,7 +203,6 @@ inline fn Machine.add_session(
   }
 
   session = Session { pastime, start, first_lap, laps, course, strokes_before }
-  prove session.is_part_of(truth)
   proof {
     session.ends_well(truth)
     session.keeps_to_its_room(truth, session.lap_time(laps))
@@ -405,8 +394,6 @@ pub fn Journal.new(
 
   var runner = Machine(program, initial_memory, slips, checkpoints)
   entries = runner.run(program, slips)
-  prove runner.misdeeds.map(misdeed => misdeed.slip) == slips
-  prove truth_of(program, initial_memory, runner.misdeeds) == runner.truth
   Journal {
     program,
     initial_memory,

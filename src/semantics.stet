@@ -297,7 +297,6 @@ pub proof fn governs_nothing(run: Run, time: Int, now: Int) {
 
   if now > 0 {
     governs_nothing(run, time, now - 1)
-    unfold run.governor(now)
     if run.end(now - 1) is none {
       hands_over_nothing(run, time, run.governor(now - 1), run.address(now))
     } else {
@@ -364,7 +363,6 @@ pub proof fn Run.follows_chain(self, origin: Int, time: Int, links: Int, more: I
   claim time <= origin and @is_in_slice(origin, time) and @leads_back(origin, time, more)
   decreases origin - time
 
-  unfold @leads_back(origin, time, links)
   prove every later in time + 1..origin + 1 {
     if @leads_back(origin, later, links - 1) {
       @is_in_slice(origin, later) and @leads_back(origin, later, more - 1)

@@ -99,7 +99,6 @@ simd fn advance(start: Stir, lap_size: LapSize, from: Size, to: Size) -> Stir {
   }
 
   var tray = stir.tray, sum = u64(stir.tally.rotate_right(3))
-  prove Stir.of_sum(tray, sum) == stir
   while done < to {
     invariant from <= done <= to and Stir.of_sum(tray, sum) == stirred(start, lap_size, from, done)
     invariant done == to or Stir.of_sum(tray, sum).is_settled()
@@ -108,7 +107,6 @@ simd fn advance(start: Stir, lap_size: LapSize, from: Size, to: Size) -> Stir {
     end = min(Int(lap_size), first + to - done)
     for number in first..end {
       invariant Stir.of_sum(tray, sum) == stirred(start, lap_size, from, done + number - first)
-      invariant Stir.of_sum(tray, sum).is_settled()
 
       prove (done + number - first) % lap_size == number
       (tray, sum) = quick_stroke(tray, sum, u64(number))
@@ -133,7 +131,6 @@ simd fn advance_lanes(edit stirs: [Stir; lanes], lap_size: LapSize, from: Size, 
 
   var done = from
   while done < to and not stirs.all(stir => stir.is_settled()) {
-    invariant from <= done <= to
     invariant every k in 0..lanes { stirs[k] == stirred(starts[k], lap_size, from, done) }
 
     for edit stir in stirs { stir = stir.after_stroke(u8(done % lap_size)) }
@@ -246,8 +243,7 @@ pub fn Checkpoints.reach_all(edit self, starts: [Stir], lap_size: LapSize, stops
   for group in starts.chunks(lanes) {
     var stirs = [group[0]; lanes], done: Size = 0
     stirs[..group.size].copy_from(group)
-    for i, strokes in stops {
-      invariant done == if i == 0 { 0 } else { stops[i - 1] }
+    for strokes in stops {
       invariant every k, start in group { stirs[k] == Course { start, lap_size }.after(done) }
 
       prove done <= strokes

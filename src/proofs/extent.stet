@@ -48,14 +48,11 @@ proof fn Slicing.steps_back(self, now: Int) {
 
   claim @size_from(now) == @size_from(now + 1) + Int(@has(now))
 
-  unfold @run.is_in_slice(@origin, now)
   prove every cell: Cell {
     every later in now + 1..@origin + 1 {
       (@run.last_write(cell, later) == now)
         == (@run.target(now) == cell and (@run.last_write(cell, later) else -1) <= now)
     }
-  } by {
-    semantics.blame_is_true(@run, cell, later)
   }
 }
 
@@ -138,10 +135,7 @@ proof fn Slicing.counts_idle_stores(self, session: Session, lap: Int, stroke: In
       @idle_stores(session, lap, stroke + 1, slots) + Int(is_idle)
     }
 
-  if slots > 0 {
-    @counts_idle_stores(session, lap, stroke, slots - 1)
-    unfold session.picks(slots - 1, lap, stroke)
-  }
+  if slots > 0 { @counts_idle_stores(session, lap, stroke, slots - 1) }
 }
 
 // Whether the instruction at this place is in the slice.
@@ -203,13 +197,13 @@ proof fn Slicing.counts_rightly(self, session: Session, place: Place) {
 
   spec before = session.previous(place)
   spec now = session.time_of(place) - 1
-  claim @has(now) == @counts(session, before) by { cases place.line }
+  claim @has(now) == @counts(session, before)
 
   pastime.runs_its_line(session, @run, before)
   session.governs_itself(@run, place)
   @steps_back(now)
   if place.line is :reset | :point {
-    @steps_back(now + 1)
+    // A test that holds is in the slice, since the line after it is, and it governs that.
     prove @obeys(now, now + 1)
   } else {
     prove every later in now + 1..@origin + 1 { @run.governor(later) != now } by {
@@ -228,8 +222,8 @@ proof fn Slicing.wants_rightly(self, session: Session, place: Place) {
 
   require @has(session.time_of(before)) == @counts(session, before)
 
-  claim @wants_belongings(session, before) by { cases place.line }
-  claim @wants_tray(session, before) by { cases place.line }
+  claim @wants_belongings(session, before)
+  claim @wants_tray(session, before)
 
   pastime.runs_its_line(session, @run, before)
   @steps_back(session.time_of(before))
@@ -239,12 +233,9 @@ proof fn Slicing.adds_up(self, session: Session, place: Place) {
   require session.has(place), place.lap > 0 or place.line is not :test_lap
 
   spec before = session.previous(place)
-  claim @counted(session, before) == @counted(session, place) + Int(@counts(session, before)) by {
-    cases place.line
-  }
+  claim @counted(session, before) == @counted(session, place) + Int(@counts(session, before))
 
   @counts_idle_stores(session, before.lap, before.stroke, tray_size)
-  @counts_idle_stores(session, place.lap, place.stroke, tray_size)
 }
 
 // Goes back through the session as far as this time.
@@ -265,11 +256,9 @@ proof fn Slicing.goes_back(self, session: Session, now: Int) {
     next = place_or_end(session, now + 1)
     @goes_back(session, now + 1)
     pastime.are_in_order(session, place, session.previous(next))
-    pastime.are_in_order(session, place, Place { lap: 0, stroke: 0, line: :test_lap })
     @counts_rightly(session, next)
     @wants_rightly(session, next)
     @adds_up(session, next)
-    @steps_back(now)
   }
 }
 
@@ -316,9 +305,6 @@ proof fn Slicing.passes_over(self, session: Session, now: Int) {
     @passes_over(session, now + 1)
     pastime.runs_its_line(session, @run, place)
     if now > session.start { session.governs_itself(@run, place) }
-    prove every cell: Cell {
-      if reads(@run, now, cell) or @run.target(now) == cell { session.pastime.has_cell(cell) }
-    }
 
     @steps_back(now)
   }
@@ -344,7 +330,6 @@ proof fn Slicing.crosses(self, session: Session) {
     == @size_from(session.lap_time(session.laps)) + @counted(session, first)
 
   @goes_back(session, session.start)
-  pastime.are_in_order(session, first, place_or_end(session, session.start))
 }
 
 // Whether the marks before this position are on just the origin and the governors that the rest of
@@ -373,7 +358,6 @@ proof fn Slicing.starts(self, journal: Journal, last: Int, marks: [Bool]) {
     every position, is_marked in marks { is_marked == (position == last) }
   claim journal.log().end(last) == @origin + 1 and @has_marks(journal, marks, last + 1)
 
-  journal.reads_entry(last)
   journal.is_in_order(last)
 }
 
@@ -385,7 +369,6 @@ proof fn Slicing.reads_mark(self, journal: Journal, marks: [Bool], position: Int
     and journal.entries[position].time <= time < journal.log().end(position)
     and marks[position] == (time == @origin or @obeys(time, journal.log().end(position)))
 
-  unfold @has_marks(journal, marks, position + 1)
   journal.is_in_order(position)
 }
 
@@ -414,11 +397,9 @@ proof fn Slicing.passes_mark(self, journal: Journal, before: [Bool], after: [Boo
 
   journal.reads_entry(position)
   journal.is_in_order(position)
-  unfold @has_marks(journal, before, position + 1)
   prove every earlier in 0..position {
     @has_mark(journal, after[earlier], earlier, entry.time)
   } by {
-    prove @has_mark(journal, before[earlier], earlier, end)
     journal.is_in_order(earlier)
     if entry.governor < journal.entries.size { journal.is_in_order(entry.governor) }
   }

@@ -171,13 +171,8 @@ proof fn grows(log: Log, run: Run, entry: Entry, session: Session?) {
     }
   }
 
-  unfold log.covers(run, entry.time)
-  prove every earlier in 0..position { grown.session(earlier) == log.session(earlier) } by {
-    unfold grown.session(earlier)
-    unfold log.session(earlier)
-  }
+  prove every earlier in 0..position { grown.session(earlier) == log.session(earlier) }
 
-  prove grown.session(position) == session by { unfold grown.session(position) }
   prove every link: Link {
     if link == no_link or link < position { grown.opener(link) == log.opener(link) }
   }
@@ -193,11 +188,7 @@ proof fn grows(log: Log, run: Run, entry: Entry, session: Session?) {
   prove every it in grown.entries { grown.is_true(run, it) } by {
     prove log.is_true(run, it)
     unfold log.is_true(run, it)
-    unfold grown.is_true(run, it)
   }
-
-  prove grown.end(position) > entry.time
-  unfold grown.covers(run, grown.end(position))
 }
 
 // Whether the machine has yet to run anything.
@@ -266,10 +257,6 @@ pub proof fn Journal.reads_entry(self, position: Int) {
       and entry.value == truth.value(entry.time)
       and @log().has_reads(truth, entry)
   }
-
-  unfold @log().covers(truth, @size)
-  unfold @log().is_true(truth, entry)
-  unfold @log().session(position)
 }
 
 // Each entry's instructions come before the next one's.

@@ -49,7 +49,6 @@ proof fn stirs_on(session: Session, lap: Int, stroke: Int) {
   claim session.stir_at(lap + 1, -1) == session.stir_at(lap, Int(session.pastime.lap_size) - 1)
 
   size = Int(session.pastime.lap_size)
-  prove session.strokes_before + lap * size == (session.strokes_before / size + lap) * size
   prove (session.strokes_before + lap * size + stroke) % size == stroke
 }
 
@@ -157,10 +156,8 @@ proof fn never_slips(session: Session, run: Run, place: Place) {
   now = session.time_of(place)
   address = Address(session.pastime.top + Int(place.line))
   each_lap = session.pastime.runs_per_lap(address)
-  prove 0 <= place.runs_in_lap(place.line) < each_lap
   prove 0 <= session.runs_by(place, address) < each_lap * session.laps
   if run.target(now) is not none {
-    prove run.may_slip(address)
     semantics.no_slip_is_due(run.slips, address, run.occasions(address, now))
   }
 }
@@ -169,11 +166,10 @@ proof fn never_slips(session: Session, run: Run, place: Place) {
 proof fn does_its_line(session: Session, run: Run, place: Place) {
   require session.is_part_of(run), session.has(place), place.lap < session.laps
   require session.is_at(run, place)
-  claim run.target(session.time_of(place)) == session.target_at(place) by { cases place.line }
-  claim run.value(session.time_of(place)) == session.value_at(place) by { cases place.line }
+  claim run.target(session.time_of(place)) == session.target_at(place)
+  claim run.value(session.time_of(place)) == session.value_at(place)
 
   never_slips(session, run, place)
-  unfold session.pastime.is_in(run.code)
   if place.stroke < session.pastime.lap_size { stirs_on(session, place.lap, place.stroke) }
 }
 
@@ -186,20 +182,17 @@ proof fn count_goes_on(session: Session, run: Run, place: Place) {
   require session.is_part_of(run), session.has(place), place.lap > 0 or place.line is not :test_lap
   require session.keeps_count(run, session.previous(place)),
     session.did(run, session.previous(place))
-  claim session.keeps_count(run, place) by { cases place.line }
+  claim session.keeps_count(run, place)
 
   now = session.time_of(place)
-  unfold session.pastime.is_in(run.code)
   unfold run.address(now)
-  unfold run.instruction(now - 1)
-  run.holds_on(now - 1)
 }
 
 proof fn room_goes_on(session: Session, run: Run, place: Place) {
   require session.is_sound(), session.has(place), place.lap > 0 or place.line is not :test_lap
   require session.keeps_room(run, session.previous(place)),
     session.did(run, session.previous(place))
-  claim session.keeps_room(run, place) by { cases place.line }
+  claim session.keeps_room(run, place)
 
   before = session.previous(place)
   run.holds_on(session.time_of(before))
@@ -217,8 +210,6 @@ proof fn occasions_go_on(session: Session, run: Run, place: Place) {
   prove every address: Address {
     session.runs_by(place, address)
       == session.runs_by(before, address) + Int(address == session.pastime.top + Int(before.line))
-  } by {
-    cases place.line
   }
 }
 
@@ -265,16 +256,14 @@ spec fn Session.keeps_governor(self, run: Run, place: Place) -> Bool {
 
 proof fn is_governed(session: Session, run: Run, place: Place) {
   require session.is_part_of(run), session.has(place)
-  claim session.keeps_governor(run, place) by { cases place.line }
+  claim session.keeps_governor(run, place)
   decreases (place.lap, place.offset())
 
   if place.lap > 0 or place.line is not :test_lap {
     before = session.previous(place)
-    now = session.time_of(place)
     is_governed(session, run, before)
     runs_its_line(session, run, before)
     comes_to(session, run, place)
-    unfold run.governor(now)
   }
 }
 
@@ -292,25 +281,20 @@ pub proof fn runs_its_line(session: Session, run: Run, place: Place) {
   }
 
   claim run.first_cell(now)
-      == if place.line.first is some(it) { some(cell_of(room, it)) } else { none } by {
-    cases place.line
-  }
+    == if place.line.first is some(it) { some(cell_of(room, it)) } else { none }
 
   claim run.second_cell(now)
-      == if place.line is :fetch {
-        some(room + session.stir_at(place.lap, place.stroke).finger())
-      } else if place.line.second is some(it) {
-        some(cell_of(room, it))
-      } else {
-        none
-      } by {
-    cases place.line
-  }
+    == if place.line is :fetch {
+      some(room + session.stir_at(place.lap, place.stroke).finger())
+    } else if place.line.second is some(it) {
+      some(cell_of(room, it))
+    } else {
+      none
+    }
 
   comes_to(session, run, place)
   does_its_line(session, run, place)
   unfold session.pastime.is_in(run.code)
-  unfold run.instruction(now)
 }
 
 // The place of the instruction that runs at this time.
@@ -381,21 +365,6 @@ proof fn stores_once(session: Session, slot: Slot, lap: Int, stroke: Int) {
 
   prove every time in max(store - 7, session.lap_time(lap))..store {
     not session.writes(time, cell)
-  } by {
-    prove time < session.lap_time(lap + 1) <= session.lap_time(session.laps)
-    are_in_order(session, session.place_at(time), Place { lap, stroke: 0, line: :test_lap })
-    are_in_order(session, session.place_at(time), Place {
-      lap: lap + 1,
-      stroke: 0,
-      line: :test_lap,
-    })
-
-    prove session.place_at(time).lap == lap and session.place_at(time).line is not :store
-  }
-
-  if stroke < session.pastime.lap_size {
-    prove store < session.lap_time(lap + 1) <= session.lap_time(session.laps)
-    are_in_order(session, session.place_at(store), Place { lap, stroke, line: :store })
   }
 }
 
@@ -415,7 +384,6 @@ pub proof fn Session.keeps_to_its_room(self, run: Run, now: Int) {
   if now > @start {
     @keeps_to_its_room(run, now - 1)
     runs_its_line(self, run, @place_at(now - 1))
-    prove if run.target(now - 1) is some(cell) { @pastime.has_cell(cell) }
   }
 }
 
@@ -444,9 +412,6 @@ pub proof fn Session.ends_well(self, run: Run) {
   prove every address: Address {
     @runs_by(place, address) == @pastime.runs_per_lap(address) * @laps
   }
-
-  prove @stir_at(@laps, 0) == @course.after(@strokes_before + @strokes())
-  prove @stir_at(@laps, -1) == @course.after(@strokes_before + @strokes() - 1)
 }
 
 // A session's last stroke is the last of a lap, so the next session can carry on from there.
@@ -459,9 +424,6 @@ pub proof fn Session.ends_a_lap(self) {
 
   size = Int(@pastime.lap_size)
   stirs_on(self, @laps - 1, size - 1)
-  prove strokes == (@strokes_before / size + @laps) * size
-  prove @stir_at(@laps - 1, size) == @course.after(strokes)
-  prove @stir_at(@laps - 1, size - 1) == @course.after(strokes - 1)
 }
 
 // Each instruction but the first is governed from inside the session.
