@@ -41,7 +41,8 @@ as in `accuse butler`. `help` lists the rest: notes, hints, and each suspect's b
 | Files in src/ | What they do |
 |-|-|
 | bytecode, builder | A machine with 256 bytes and no registers, and its programs |
-| machine, trace, slicing | The plain way to run, record and slice, at 24 bytes an instruction |
+| semantics, proofs/ | What a run means, for the claims to refer to, and the longer proofs |
+| machine, trace, slicing | The plain way to run, record and slice, which only tests use |
 | journal, recording, extent | The fast way, which the game uses, and which gives the same answers |
 | pastime, stirring | What any instruction of a pastime did, and its arithmetic |
 | cast, household | The suspects, and their randomly built routines |
@@ -60,29 +61,48 @@ Dealing and watching a case of three million instructions typically takes 0.5 ms
 3,000 took 3 ms. At 49 million those times are 2 ms and 19 ms. Either takes about 0.5 MB.
 
 ## What's proved, checked and tested
-**Proved**
-- In the plain trace, the write that's blamed for a value is the one that a backward scan finds.
-- A plain slice has every instruction that its origin depends on by the trace's links, and no more.
-- A testimony's links, the cells that it read and the values that it quotes for them are the
-  journal's. That the journal agrees with the plain trace is only tested.
-- A question reveals just the step that the chosen lead points to. Only a new answer costs a
-  question, one is only refused when none are left, and questions and paid hints together never
-  pass the limit.
+src/semantics.stet defines a run: what each instruction reads and leaves, the backward scan for a
+write, who governs whom, and a slice. The proofs are about that run, at any length and with any
+slips. They cover the calls that return, so they don't rule out a panic.
 
-**Checked on every deal.** A case that fails is thrown away, and it's proved that none skips this.
-The checks use the fast machine and its slices.
-- The culprit's act is in the victim's slice.
-- The detective finds that act within the questions allowed. His reasoning is given only the
-  coroner's finding and the testimony that he has paid for.
-- When the evening is run again without that act, every guest survives.
+**Proved**
+- No witness lies. A testimony has the instruction that ran, the cells and values that it read, what
+  it left, the writes that a backward scan finds, and its governor. That holds inside a pastime too.
+  The proof stops at the `Testimony`, and its wording is only tested.
+- A governor is the innermost branch or call that hasn't reached its end. A branch's end is the
+  `join` that the builder gave it, and that this is where its two ways meet is only tested.
+- The journal has the plain trace's event for every instruction. A plain slice has every instruction
+  that its origin depends on and no more, and a slice that's measured from the journal is exact.
+- The player hears only true testimony from the victim's slice. A question that would bring news is
+  answered while any are left, with just the step that its lead points to, and costs one. Any other
+  question is free, and so is every other command but a hint. A hint costs one just when it's about
+  another testimony than the last hint was. Together they never pass the case's limit.
+- The verdict is a win just when the culprit is named, and a lucky guess just when their act wasn't
+  heard. Only an accusation or giving up prints the denouement. Reading a typed line as a command,
+  and the verdict's words, are only tested.
+- The game never runs the plain machine, so it never holds 24 bytes for each instruction.
+- Every `--instructions` that's allowed fits the pastimes' counters.
+
+**Checked on every deal.** A case that fails a check is thrown away. It's proved that any case which
+gets through has all of these, in the run that the player questions.
+- Just one guest has changed, and the inquiry starts at the last write to them.
+- The act is in the victim's slice, and a chain of links that's no longer than the questions allowed
+  leads to it. The size that's given for the slice is exact.
+- The act is an instruction in one of the culprit's routines, and has just one bit wrong.
+- The same evening without that slip, but with the red herrings, ends with every guest as they were.
+- The detective names that act and the culprit. This one is a claim about his own code's answer.
+
+Each deal also checks the culprit's distance and the number of red herrings, but nothing is claimed
+of those.
 
 **Only tested**
-- That the journal has the plain trace's event for every instruction, so that a witness blames the
-  write that a backward scan finds, and that its slices measure the same as plain ones. They're
-  compared on households, and on random programs that disturb their pastimes.
+- That a fair case is always found. The program panics if 1,000 households in a row have none. A
+  test wants at least one in ten to have one, for every method and distance, and the worst has
+  about three in ten. A case is also thrown away if its slice can't be measured from the journal.
+- That src/semantics.stet means what it should. The plain machine, which is proved to follow it, is
+  compared on random programs with a slow model that works out control dependence from the
+  control-flow graph. test/plain_way.stet compares six full-size cases with the plain trace.
 - That the search for trails and the deal give what the plain ones in the tests do.
-- That the plain machine computes the right values, and records the right cells and governing
-  branches. It's compared on random programs with a slow model, which works out control dependence
-  from the control-flow graph.
-- That a fair case is always found. The program panics if 1,000 households in a row have none.
-- The detective's reasoning, the wording, the commands and the verdict.
+- That the detective's reasoning is sound and needs no guess, that he uses only the coroner's finding
+  and what he has heard, and that no instruction has two owners.
+- The wording, the options, the exit codes, and that a deal is quick.
