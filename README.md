@@ -69,7 +69,7 @@ slips. They cover the calls that return, so they don't rule out a panic.
 - No witness lies. A testimony has the instruction that ran, the cells and values that it read, what
   it left, the writes that a backward scan finds, and its governor. That holds inside a pastime too.
   The proof stops at the `Testimony`, and its wording is only tested.
-- A governor is the innermost branch or call that hasn't reached its end. A branch's end is the
+- A governor is a branch or a call, and every later one has reached its end. A branch's end is the
   `join` that the builder gave it, and that this is where its two ways meet is only tested.
 - The journal has the plain trace's event for every instruction. A plain slice has every instruction
   that its origin depends on and no more, and a slice that's measured from the journal is exact.
@@ -84,7 +84,7 @@ slips. They cover the calls that return, so they don't rule out a panic.
 - Every `--instructions` that's allowed fits the pastimes' counters.
 
 **Checked on every deal.** A case that fails a check is thrown away. It's proved that any case which
-gets through has all of these, in the run that the player questions.
+gets through has all of these.
 - Just one guest has changed, and the inquiry starts at the last write to them.
 - The act is in the victim's slice, and a chain of links that's no longer than the questions allowed
   leads to it. The size that's given for the slice is exact.
@@ -103,6 +103,7 @@ of those.
   compared on random programs with a slow model that works out control dependence from the
   control-flow graph. test/plain_way.stet compares six full-size cases with the plain trace.
 - That the search for trails and the deal give what the plain ones in the tests do.
-- That the detective's reasoning is sound and needs no guess, that he uses only the coroner's finding
-  and what he has heard, and that no instruction has two owners.
-- The wording, the options, the exit codes, and that a deal is quick.
+- That the detective's reasoning is sound and needs no guess. It's given only the coroner's finding
+  and the testimony that he has heard.
+- That no instruction has two owners.
+- The wording, what's shown on rereading, the options, the exit codes, and that a deal is quick.
