@@ -24,11 +24,16 @@ fn model_casualties(mystery: Mystery, slips: [Slip]) -> List<Int> {
   })
 }
 
+// The slip that the detective finds.
+fn act_of(mystery: Mystery) -> Slip {
+  bit = mystery.solve().remarks.last()?.bit else panic("the act is a write")
+  trails.slip_at(mystery.evening, mystery.act, bit)
+}
+
 test "without the culprit's slip, the victim lives" (number: u64, level: Level) {
   mystery = deal(number, level, 2_000)
   Solution { inquiry, remarks } = mystery.solve()
-  bit = remarks[remarks.size - 1].bit else panic("the act is a write")
-  act = trails.slip_at(mystery.evening, mystery.act, bit)
+  act = act_of(mystery)
   expect model_casualties(mystery, mystery.herrings).is_empty()
   expect model_casualties(mystery, mystery.herrings + [act]) == [Int(mystery.victim)]
 
@@ -37,6 +42,18 @@ test "without the culprit's slip, the victim lives" (number: u64, level: Level) 
     .filter(remark => remark.stray_bits != 0)
     .filter_map(remark => inquiry.heard[remark.position].witness)
   expect Set.of(slipped + [mystery.culprit]).size == level.herrings + 1
+}
+
+// In the first plots that these try, two herrings undo each other. One alone would save the victim
+// in case 630, kill a guest in case 78, or have another guest die in case 19.
+test "no red herring has a hand in the death" {
+  mystery = deal(each(u64(630), 78, 19), :hard, 2_000)
+  act = act_of(mystery)
+  for herring in mystery.herrings {
+    others = mystery.herrings.filter(other => other != herring)
+    expect model_casualties(mystery, others + [act]) == [Int(mystery.victim)]
+    expect model_casualties(mystery, [herring]).is_empty()
+  }
 }
 
 test "a case with the wrong culprit, or too few questions, isn't solvable" {
