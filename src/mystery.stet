@@ -230,6 +230,7 @@ fn stage_with_herrings(edit rng: Rng, take plot: Plot, level: Level) -> Mystery?
   claim if result is some(mystery) {
     is_fair(mystery)
       and is_guilty(mystery)
+      and has_no_accomplice(mystery)
       and is_solvable(mystery)
       and mystery.questions == level.questions
   }
@@ -255,6 +256,7 @@ fn approve(take staging: Staging, plot: Plot, herrings: [Slip], level: Level) ->
   claim if result is some(mystery) {
     is_fair(mystery)
       and is_guilty(mystery)
+      and has_no_accomplice(mystery)
       and is_solvable(mystery)
       and mystery.questions == level.questions
   }
@@ -321,6 +323,36 @@ spec fn is_guilty(mystery: Mystery) -> Bool {
     and spares_everyone(Run { ..truth, slips: mystery.herrings })
 }
 
+// Whichever of the red herrings happen, the victim alone dies if the act does, and otherwise
+// nobody.
+spec fn has_no_accomplice(mystery: Mystery) -> Bool {
+  truth = mystery.evening.recording.truth()
+  act = truth.slips.last() else return false
+  every others: List<Slip> {
+    if are_some_of(others, mystery.herrings) {
+      spares_everyone(Run { ..truth, slips: others })
+        and kills_only(Run { ..truth, slips: others + [act] }, mystery.victim)
+    }
+  }
+}
+
+// Whether `kept` is what's left of these slips once any number of them have been left out.
+spec fn are_some_of(kept: [Slip], slips: [Slip]) -> Bool {
+  last = slips.last() else return kept.size == 0
+  earlier = slips[..slips.size - 1]
+  are_some_of(kept, earlier)
+    or (kept.last() == last and are_some_of(kept[..kept.size - 1], earlier))
+}
+
+// Whether the run ends, and the victim is then the one guest who has changed.
+spec fn kills_only(run: Run, victim: Cell) -> Bool {
+  opaque
+
+  any size: Size {
+    run.lasts(size) and every cell: Cell { is_casualty(run, size, cell) == (cell == victim) }
+  }
+}
+
 // Whether the run ends, and every guest is then as they were at six o'clock.
 spec fn spares_everyone(run: Run) -> Bool {
   opaque
@@ -332,7 +364,7 @@ spec fn spares_everyone(run: Run) -> Bool {
 
 // The same arguments always give the same case.
 pub fn deal(number: u64, level: Level, length: Length) -> Mystery {
-  claim is_fair(result) and is_guilty(result)
+  claim is_fair(result) and is_guilty(result) and has_no_accomplice(result)
   claim is_solvable(result) and result.questions == level.questions
 
   var rng = random.stream(number, Int(level))
