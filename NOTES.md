@@ -17,8 +17,8 @@
    nothing new.
 4. Every case can be won. The culprit's act is in the victim's slice, and a detective who knows only
    what I could know reaches it within the questions allowed.
-5. The culprit really did it. Without that act the victim would have lived, whatever the others got
-   up to.
+5. The culprit really did it, and did it alone. Whichever of the red herrings had happened, the same
+   victim would have died with that act, and nobody without it.
 6. I don't wait. A few million instructions are recorded and sliced in seconds, at a few words each
    or less.
 

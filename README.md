@@ -58,7 +58,8 @@ recorded one instruction at a time. Only the pastimes whose tallies are used get
 done, four side by side and once for each household.
 
 Dealing and watching a case of three million instructions typically takes 0.5 ms, and the slowest of
-3,000 took 3 ms. At 49 million those times are 2 ms and 19 ms. Either takes about 0.5 MB.
+3,000 took 3 ms. At 49 million those times are 2 ms and 19 ms. Either takes about 0.5 MB. A hard
+case takes some 0.3 ms longer, since it's rerun with each choice of its three red herrings.
 
 ## What's proved, checked and tested
 src/semantics.stet defines a run: what each instruction reads and leaves, the backward scan for a
@@ -89,7 +90,8 @@ gets through has all of these.
 - The act is in the victim's slice, and a chain of links that's no longer than the questions allowed
   leads to it. The size that's given for the slice is exact.
 - The act is an instruction in one of the culprit's routines, and has just one bit wrong.
-- The same evening without that slip, but with the red herrings, ends with every guest as they were.
+- The culprit acted alone. With any of the red herrings, all of them or none, the same victim dies
+  if the act happens, and nobody dies if it doesn't.
 - The detective names that act and the culprit. This one is a claim about his own code's answer.
 
 Each deal also checks the culprit's distance and the number of red herrings, but nothing is claimed

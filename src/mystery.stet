@@ -215,17 +215,48 @@ fn pick_herrings(edit rng: Rng, staging: Staging, count: Size) -> List<Slip>? {
   if herrings.size == count { herrings } else { none }
 }
 
-// Whether every guest survives an evening with only these slips.
-fn is_harmless(household: Household, slips: [Slip]) -> Bool {
+// The guests who die in an evening with only these slips.
+fn casualties_of(household: Household, slips: [Slip]) -> List<Cell> {
   claim every run: Run {
-    if result and household.is_played(run, slips) { spares_everyone(run) }
+    if household.is_played(run, slips) and result.is_empty() { spares_everyone(run) }
   }
 
-  recording = Journal(household.program(), household.memory, slips, household.checkpoints)
-  casualties(recording).is_empty()
+  claim every run: Run {
+    if household.is_played(run, slips) and result is [victim] { kills_only(run, victim) }
+  }
+
+  casualties(Journal(household.program(), household.memory, slips, household.checkpoints))
 }
 
-// Stages the plot alone and then with red herrings, which mustn't change who dies or harm anyone.
+// Each way to keep some of these slips, from none of them to all.
+fn selections(slips: [Slip]) -> List<List<Slip>> {
+  claim every kept: List<Slip> {
+    if are_some_of(kept, slips) { result.has(kept) }
+  }
+
+  last = slips.last() else return [[]]
+  without_last = selections(slips[..slips.size - 1])
+  without_last + without_last.map(kept => kept + [last])
+}
+
+// Whether the act alone settles who dies. One herring may undo another, so it isn't enough to try
+// them all together.
+fn are_harmless(herrings: [Slip], plot: Plot, victim: Cell) -> Bool {
+  claim every run: Run {
+    if result and plot.household.is_played(run, herrings + [plot.act]) {
+      acts_alone(run, herrings, plot.act, victim)
+    }
+  }
+
+  for kept in selections(herrings) {
+    if not casualties_of(plot.household, kept).is_empty() { return false }
+    if casualties_of(plot.household, kept + [plot.act]) != [victim] { return false }
+  }
+
+  true
+}
+
+// Stages the plot alone, to find its trail, and then with red herrings along it.
 fn stage_with_herrings(edit rng: Rng, take plot: Plot, level: Level) -> Mystery? {
   claim if result is some(mystery) {
     is_fair(mystery)
@@ -236,18 +267,17 @@ fn stage_with_herrings(edit rng: Rng, take plot: Plot, level: Level) -> Mystery?
   }
 
   // The block frees the first run's journal before the next is recorded.
-  (victim, herrings) = {
+  herrings = {
     alone = try stage(plot, [], level)
     picked = try pick_herrings(edit rng, alone, level.herrings)
     if picked.is_empty() { return approve(alone, plot, picked, level) }
 
     // If the act is in a pastime, the next run will want the same arithmetic.
     plot.household.checkpoints = alone.evening.recording.checkpoints
-    (alone.victim, picked)
+    picked
   }
 
-  staging = try stage(plot, herrings, level)
-  if staging.victim == victim { approve(staging, plot, herrings, level) } else { none }
+  approve(try stage(plot, herrings, level), plot, herrings, level)
 }
 
 // Makes a case of a staging, if it passes the checks that every case must.
@@ -266,12 +296,13 @@ fn approve(take staging: Staging, plot: Plot, herrings: [Slip], level: Level) ->
   is_as_planned = level.nearest <= remarks.size - 1 <= level.farthest
     and remarks.count(remark => remark.stray_bits != 0) == level.herrings
     and herrings.all(herring => herring.address != plot.act.address)
-  if not is_as_planned or not is_harmless(evening.household, herrings) { return none }
+  if not is_as_planned or not are_harmless(herrings, plot, victim) { return none }
 
   spec truth = evening.recording.truth()
   proof {
     truth.follows_chain(murder, act, level.questions, level.questions)
     truth.slips_alone(herrings, plot.act, act)
+    prove acts_alone(truth, herrings, plot.act, victim) and are_some_of(herrings, herrings)
   }
 
   slice = try extent.measure(evening.recording, murder, act)
@@ -323,21 +354,26 @@ spec fn is_guilty(mystery: Mystery) -> Bool {
     and spares_everyone(Run { ..truth, slips: mystery.herrings })
 }
 
-// Whichever of the red herrings happen, the victim alone dies if the act does, and otherwise
-// nobody.
+// No red herring has a hand in the death, or would have harmed anyone.
 spec fn has_no_accomplice(mystery: Mystery) -> Bool {
   truth = mystery.evening.recording.truth()
-  act = truth.slips.last() else return false
+  truth.slips.last() is some(act) and acts_alone(truth, mystery.herrings, act, mystery.victim)
+}
+
+// Whichever of the herrings happen, the victim alone dies if the act does, and otherwise nobody.
+spec fn acts_alone(run: Run, herrings: [Slip], act: Slip, victim: Cell) -> Bool {
   every others: List<Slip> {
-    if are_some_of(others, mystery.herrings) {
-      spares_everyone(Run { ..truth, slips: others })
-        and kills_only(Run { ..truth, slips: others + [act] }, mystery.victim)
+    if are_some_of(others, herrings) {
+      spares_everyone(Run { ..run, slips: others })
+        and kills_only(Run { ..run, slips: others + [act] }, victim)
     }
   }
 }
 
 // Whether `kept` is what's left of these slips once any number of them have been left out.
 spec fn are_some_of(kept: [Slip], slips: [Slip]) -> Bool {
+  claim if kept == slips { result }
+
   last = slips.last() else return kept.size == 0
   earlier = slips[..slips.size - 1]
   are_some_of(kept, earlier)

@@ -103,13 +103,20 @@ fn pick_herrings(edit rng: Rng, case: Mystery, count: Size) -> List<Slip>? {
 fn stage_with_herrings(edit rng: Rng, plot: Plot, level: Level) -> Mystery? {
   alone = try stage(plot, [], level)
   herrings = try pick_herrings(edit rng, alone, level.herrings)
-  innocent = machine.run(plot.household.program(), plot.household.memory, herrings)
-  if not casualties(innocent).is_empty() { return none }
+  (program, memory) = (plot.household.program(), plot.household.memory)
+  for choice in 0..1 << herrings.size {
+    var kept = List<Slip>()
+    for i, herring in herrings {
+      if (choice >> i) % 2 == 1 { kept.push(herring) }
+    }
+
+    if not casualties(machine.run(program, memory, kept)).is_empty() { return none }
+    if casualties(machine.run(program, memory, kept + [plot.act])) != [alone.victim] { return none }
+  }
 
   case = try stage(plot, herrings, level)
   remarks = case.solve().remarks
-  is_as_planned = case.victim == alone.victim
-    and level.nearest <= remarks.size - 1 <= level.farthest
+  is_as_planned = level.nearest <= remarks.size - 1 <= level.farthest
     and remarks.count(remark => remark.stray_bits != 0) == level.herrings
   if is_as_planned { case } else { none }
 }

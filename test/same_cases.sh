@@ -1,6 +1,6 @@
 #!/bin/sh
 # The same number, level and length always give the same case. These checksums are of what the
-# program printed before it was tuned, when it ran and stored every instruction one at a time.
+# program prints, so they change with its wording too.
 set -eu
 
 # Usage: watch LAST_CASE INSTRUCTIONS LEVEL...
@@ -29,9 +29,9 @@ expect() {
   [ "$found" = "$wanted" ] || { echo "$*: the checksum is $found, and not $wanted"; exit 1; }
 }
 
-expect '2230416319 3878029' watch 200 2000 easy normal hard
-expect '528755329 778664' watch 40 200000 easy normal hard
-expect '431018371 1071698' wander 100 2000
-expect '2201000616 661606' wander 60 200000
-expect '212678517 780665' watch 40 3000000 easy normal hard
+expect '2439717716 3877253' watch 200 2000 easy normal hard
+expect '2146802804 777532' watch 40 200000 easy normal hard
+expect '2340023518 1072357' wander 100 2000
+expect '278382329 660580' wander 60 200000
+expect '614687511 779471' watch 40 3000000 easy normal hard
 expect '569107832 37425' watch 4 49000000 hard
