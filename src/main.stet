@@ -49,11 +49,21 @@ fn run(options: Options) {
   if not options.watch { play(Game(case)) }
 }
 
+fn report(e: io.Error) -> u8 {
+  if e.reason is :closed { 141 } else { io.report(1, "murder: {e}") }
+}
+
+// If `cli` printed the help, a failed write would have a panic's exit code.
+fn print_help(lines: [LogLine]) -> u8 {
+  io.write_stdout(lines.map(line => "{line}\n").join("")) catch e { return report(e) }
+  0
+}
+
 fn main() -> u8 {
-  options = cli.read<Options>("murder") catch e { return cli.report(e) }
-  run(options) catch e {
-    return if e.reason is :closed { 141 } else { io.report(1, "murder: {e}") }
+  options = cli.read<Options>("murder", prints_help: false) catch e {
+    return if e.reason is :help { print_help(e.help) } else { cli.report(e) }
   }
 
+  run(options) catch e { return report(e) }
   0
 }

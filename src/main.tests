@@ -22,6 +22,16 @@ test "a bad option is refused" with scenarios {
   })
 }
 
+test "the help lists each option on a line of its own" with scenarios {
+  with_tool(() => {
+    result = run_command("--help")
+    expect result.exit_code == 0 and result.stdout.starts_with("usage: murder [options]\n")
+    for option in ["--case N", "--level NAME", "--instructions N", "--watch"] {
+      expect result.stdout.contains("\n  {option}  ")
+    }
+  })
+}
+
 const small_case = "--case 5 --instructions 2000"
 
 test "typing the detective's moves wins the game" with scenarios {
