@@ -188,7 +188,10 @@ fn Game.obey(edit self, command: Command) -> Text {
     @hinted == detective.review(@inquiry.heard, @mystery.cause).last()?.position
   }
 
-  // Everything else is free.
+  // Nothing else makes the game forget the last hint, so its repeat stays free.
+  claim if command is not :hint { @hinted == old @hinted }
+
+  // Only questions and hints cost anything.
   claim if command is not :ask(..) | :hint { @inquiry == old @inquiry }
 
   // An accusation is final, and is answered with its verdict. Only it and giving up spoil the case.
