@@ -81,7 +81,7 @@ slips. They cover the calls that return, so they don't rule out a panic.
 - The verdict is a win just when the culprit is named, and a lucky guess just when their act wasn't
   heard. Only an accusation or giving up prints the denouement. Reading a typed line as a command,
   and the verdict's words, are only tested.
-- The game never runs the plain machine, so it never holds 24 bytes for each instruction.
+- The game never runs the plain machine. That its own journal stays small is only tested.
 - Every `--instructions` that's allowed fits the pastimes' counters.
 
 **Checked on every deal.** A case that fails a check is thrown away. It's proved that any case which
@@ -94,7 +94,7 @@ gets through has all of these.
   if the act happens, and nobody dies if it doesn't.
 - The detective names that act and the culprit. This one is a claim about his own code's answer.
 
-Each deal also checks the culprit's distance and the number of red herrings, but nothing is claimed
+Each deal also checks the length of the detective's trail and the number of red herrings, but nothing is claimed
 of those.
 
 **Only tested**
@@ -108,4 +108,6 @@ of those.
 - That the detective's reasoning is sound and needs no guess. It's given only the coroner's finding
   and the testimony that he has heard.
 - That no instruction has two owners.
+- That the coroner's finding and the hints point the right way, and that a question with no number
+  is put to the testimony that was shown last.
 - The wording, what's shown on rereading, the options, the exit codes, and that a deal is quick.
