@@ -69,3 +69,20 @@ test "a reader that goes away ends the game with 141" with scenarios {
     expect process.wait_for_exit(1m) == 141
   })
 }
+
+const ending_of_case_547 = """
+  The murderer is Jumpworth, the butler, who flipped bit 0 of the lantern at
+  11:29 pm. The fatal bit's trail from the body is 4 questions long.
+
+      "Thirty years of service, and never once a return value."
+
+  """
+
+// In this case `a` reaches the act in one question, and the fatal bit's trail takes four.
+test "the ending says that its distance is the fatal bit's trail" with scenarios {
+  (options, input) = each(("", "a\naccuse butler\n"), ("", "give up\n"), ("--watch", ""))
+  with_tool(() => {
+    result = run_command("--case 547 --level easy {options}", input: input)
+    expect result.exit_code == 0 and result.stdout.ends_with("\n\n{ending_of_case_547}")
+  })
+}
