@@ -99,20 +99,24 @@ test "an announcement says WIN unless the verdict is wrong, and then it says LOS
 
 type Move = ask(u8, Lead) | hint | reread(u8) | notes
 
+// Types a move, and returns the reply. A question is about a testimony that has been heard.
+fn Game.make(edit self, move: Move) -> Text {
+  heard = @inquiry.heard.size
+  @respond(match move {
+    :ask(which, lead) => "{heard - which % heard}{wording.lead_key(lead)}"
+    :hint => "hint"
+    :reread(which) => "{which}"
+    :notes => "notes"
+  })
+}
+
 test "the prompt counts just the new testimonies and the new hints that were printed" (
   number: u64,
   moves: List<Move>,
 ) {
   var game = new_game(number, :easy), pages = Set.of([game.respond("1")]), hints = Set<Text>()
   for move in moves + moves + moves {
-    heard = game.inquiry.heard.size
-    reply = game.respond(match move {
-      :ask(which, lead) => "{heard - which % heard}{wording.lead_key(lead)}"
-      :hint => "hint"
-      :reread(which) => "{which}"
-      :notes => "notes"
-    })
-
+    reply = game.make(move)
     if move is not :notes and reply.find('[') is some(start) and not reply.starts_with("Hercule") {
       pages.add(reply[start..].trim_suffix("\n{time_to_accuse}"))
     }
@@ -122,4 +126,31 @@ test "the prompt counts just the new testimonies and the new hints that were pri
     expect left >= 0 and game.prompt() == "({left} left) > "
     expect left == 0 or not reply.ends_with(time_to_accuse)
   }
+}
+
+// What the ending should say of the murder, as a player would find it by following the fatal bit.
+fn account_of_murder(take fresh: Game) -> Text {
+  _ = fresh.follow_trail()
+  act = fresh.inquiry.heard[fresh.shown]
+  bit = (act.value ^ detective.honest_value(act)).trailing_zeros()
+  target = cast.cell_name(act.target else panic("the act is a write"))
+  culprit = act.witness else panic("the clock never slips")
+  when = wording.clock_time(fresh.mystery.evening, act.time)
+  spent = fresh.inquiry.allowed - fresh.inquiry.questions_left()
+  paragraph(
+    "The murderer is {culprit.title()}, who flipped bit {bit} of {target} at {when}. The fatal bit's trail from the body is {spent} questions long."
+  )
+}
+
+test "the ending tells what following the fatal bit would show, whatever the player asked" (
+  number: u64,
+  level: Level,
+  moves: List<Move>,
+  accused: Suspect?,
+) {
+  var game = new_game(number, level)
+  account = account_of_murder(game)
+  for move in moves { _ = game.make(move) }
+  ending = game.respond(if accused is some(suspect) { "accuse {suspect.name}" } else { "give up" })
+  expect ending.contains("\n\n{account}\n")
 }
