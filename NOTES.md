@@ -8,10 +8,6 @@
 - "The trace links each executed instruction to the writes it read and the branch that governed it"
   is taken to mean that every instruction has those links when it's asked, and not that they're all
   stored. Inside a pastime's loops they're worked out on demand.
-- Should a level's distance hold for every route to the culprit? It's counted along the fatal bit's
-  trail, and other leads often get there sooner. In easy case 547 one question reaches the act, though
-  the denouement says that it's 4 away. About 6% of easy cases, 37% of normal ones and 75% of hard
-  ones have a route below their level's least distance. Refusing those would change all those cases.
 - Should an accusation allow punctuation? `accuse Mrs Carry, the cook` uses the game's own words for
   her, and is asked for again because of the comma. That costs nothing.
 
@@ -33,7 +29,9 @@
 - A hint costs a question, unless it would repeat the last one. An easy case has enough questions
   for a hint at every step.
 - Easy, normal and hard cases allow 13, 14 and 19 questions. Along the fatal bit's trail the culprit
-  is 4 to 6, 8 to 11 or 14 to 18 questions away, and there are 0, 1 or 3 red herrings.
+  is 4 to 6, 8 to 11 or 14 to 18 questions away, and there are 0, 1 or 3 red herrings. Other leads
+  may get there sooner.
+- The ending gives the length of the fatal bit's trail, and calls it that, whatever I asked.
 - Each red herring is on the trail, and belongs to a different innocent suspect.
 - Following the trail never takes a guess: at each step the fatal bit hangs on one bit that was
   read, or else on the governing branch or call.

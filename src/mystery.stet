@@ -13,8 +13,8 @@ import ./semantics { Run }
 import ./trace { Time }
 import ./trails { Trail }
 
-// The culprit is from `nearest` to `farthest` questions away. An easy case has enough questions to
-// take a hint at every step.
+// The fatal bit's trail is from `nearest` to `farthest` questions long, though other leads may
+// reach the culprit sooner. An easy case has enough questions to take a hint at every step.
 pub table Level | questions: Size | nearest: Size | farthest: Size | herrings: Size {
   easy          | 13              | 4             | 6              | 0
   normal        | 14              | 8             | 11             | 1
@@ -85,8 +85,8 @@ pub fn make_plot(edit rng: Rng, rehearsal: Evening, method: Method, trail: Trail
   Plot { household, cause, act: trails.slip_at(rehearsal, trail.act, trail.act_bit) }
 }
 
-// Rehearses a new household, and returns its most interesting plots in which the culprit should be
-// `distance` questions away.
+// Rehearses a new household, and returns its most interesting plots in which the fatal bit's trail
+// should be `distance` questions long.
 fn draft_plots(edit rng: Rng, length: Length, method: Method, distance: Int) -> List<Plot> {
   rehearsal = Evening(Household(edit rng, length), [])
 

@@ -113,10 +113,10 @@ pub fn add_denouement(edit page: Text, mystery: Mystery, solution: Solution) {
   bit = solution.remarks.last()?.bit else panic("the trail ends at a write")
   target = cell_name(act.target else panic("the act is a write"))
   when = wording.clock_time(mystery.evening, mystery.act)
-  distance = (solution.remarks.size - 1).with_noun("question", "questions")
+  trail_length = (solution.remarks.size - 1).with_noun("question", "questions")
   add_paragraph(
     edit page,
-    "The murderer is {mystery.culprit.title()}, who flipped bit {bit} of {target} at {when}, {distance} away from the body.",
+    "The murderer is {mystery.culprit.title()}, who flipped bit {bit} of {target} at {when}. The fatal bit's trail from the body is {trail_length} long.",
   )
   page.add("\n")
   add_paragraph(edit page, "\"{motive(mystery.culprit)}\"", indent: 4)

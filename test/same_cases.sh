@@ -29,9 +29,9 @@ expect() {
   [ "$found" = "$wanted" ] || { echo "$*: the checksum is $found, and not $wanted"; exit 1; }
 }
 
-expect '2439717716 3877253' watch 200 2000 easy normal hard
-expect '2146802804 777532' watch 40 200000 easy normal hard
-expect '2340023518 1072357' wander 100 2000
-expect '278382329 660580' wander 60 200000
-expect '614687511 779471' watch 40 3000000 easy normal hard
-expect '569107832 37425' watch 4 49000000 hard
+expect '898666598 3892253' watch 200 2000 easy normal hard
+expect '1388077688 780532' watch 40 200000 easy normal hard
+expect '2753094681 1074857' wander 100 2000
+expect '4220628518 662080' wander 60 200000
+expect '1549767193 782471' watch 40 3000000 easy normal hard
+expect '3094588290 37525' watch 4 49000000 hard
