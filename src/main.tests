@@ -86,3 +86,58 @@ test "the ending says that its distance is the fatal bit's trail" with scenarios
     expect result.exit_code == 0 and result.stdout.ends_with("\n\n{ending_of_case_547}")
   })
 }
+
+// Plays a game, and returns the reply to each line.
+fn replies_to(options: Str, lines: [Str]) -> List<Text> {
+  result = run_command(options, input: lines.join("\n"))
+  expect result.exit_code == 0
+
+  // Every part but the last ends with a blank line and the start of the next prompt.
+  parts = result.stdout.split_text(" left) > \n").list()
+  parts[1..].map(part => Text(if part.ends_with("\n") { part } else { part.cut_last('\n').0 }))
+}
+
+const ending_of_case_2 = """
+  The murderer is Old Stackpole, the gardener, who flipped bit 0 of the parcel
+  at 10:15 pm. The fatal bit's trail from the body is 6 questions long.
+
+      "They was going to sell my heap to the garbage collector."
+
+  """
+
+test "a suspect can be accused by the name that heads their testimony" with scenarios {
+  with_tool(() => {
+    expect replies_to("--case 2 --level easy", ["accuse Mrs Carry, the cook"])
+      == ["Mrs Carry is led away, and is innocent. YOU LOSE.\n\n{ending_of_case_2}"]
+  })
+}
+
+test "a name may have full stops and exclamation marks" with scenarios {
+  with_tool(() => {
+    replies = replies_to("--case 2 --level easy", [
+      "code Mrs. Carry",
+      "accuse Old Stackpole, the gardener!",
+    ])
+    expect replies[0].starts_with("The duties of Mrs Carry, the cook:\n")
+    expect replies[1]
+      == "You have no proof, but Old Stackpole bolts for the door. YOU WIN, by a lucky\nguess.\n\n{ending_of_case_2}"
+
+    verdict = replies_to("--case 630 --level hard", ["accuse Dr.Checksum"])[0]
+    expect verdict.starts_with("Dr Checksum is led away, and is innocent. YOU LOSE.\n")
+    expect verdict.contains(
+      "The murderer is Mrs Carry, the cook, who flipped bit 2 of the hatbox at 9:22\npm. The fatal bit's trail from the body is 14 questions long.\n"
+    )
+  })
+}
+
+test "a doubtful accusation is asked for again, for free" with scenarios {
+  with_tool(() => {
+    result = run_command(
+      "--case 2 --level easy",
+      input: "accuse gardener?\naccuse cook, butler\naccuse Polly Nomial, the cook\naccuse ...\naccuse, cook\na.\nquit\n",
+    )
+    expect result.stdout.count("(13 left) > \nName one of these, as in \"accuse butler\".\n") == 4
+    expect result.stdout.count("(13 left) > \nI don't follow, Inspector.") == 2
+    expect result.exit_code == 0 and result.stdout.ends_with("(13 left) > \nThe case stays open.\n")
+  })
+}
