@@ -22,6 +22,14 @@ test "accusing the culprit wins, and accusing anyone else loses" (number: u64, a
   expect game.is_over and reply.contains("The murderer is {culprit.title()}")
 }
 
+test "a witness can be accused by the name in their heading, or in the notes" (number: u64) {
+  var game = new_game(number, :easy)
+  heading = game.follow_trail().cut_text(", at ").0.cut_text("] ").1 else panic("it's numbered")
+  notes = game.respond("notes").lines().last()?.cut_text(" pm  ").1 else panic("it has a time")
+  name = each(heading, notes.cut_text("  ").0)
+  expect game.respond("accuse {name}").replace("\n", " ").contains("YOU WIN.")
+}
+
 test "a right accusation without the testimony is a lucky guess" {
   var game = new_game(1, :easy)
   expect game.respond("accuse {game.mystery.culprit.name}")
