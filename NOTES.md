@@ -8,8 +8,6 @@
 - "The trace links each executed instruction to the writes it read and the branch that governed it"
   is taken to mean that every instruction has those links when it's asked, and not that they're all
   stored. Inside a pastime's loops they're worked out on demand.
-- Should an accusation allow punctuation? `accuse Mrs Carry, the cook` uses the game's own words for
-  her, and is asked for again because of the comma. That costs nothing.
 
 ## Rules that must always hold
 1. No witness lies. The write that's blamed for a value is the one that a slow backward scan of the
@@ -23,6 +21,8 @@
    victim would have died with that act, and nobody without it.
 6. I don't wait. A few million instructions are recorded and sliced in seconds, at a few words each
    or less.
+7. Any name that the game prints for a suspect can be typed back as it's printed, and an accusation
+   that doesn't name exactly one suspect never ends the game.
 
 ## Other rules
 - The fatal write's testimony is free, and so is rereading anything.
@@ -36,7 +36,10 @@
 - Following the trail never takes a guess: at each step the fatal bit hangs on one bit that was
   read, or else on the governing branch or call.
 - Naming the culprit wins even if their testimony wasn't heard, but it's called a lucky guess.
-- An accusation that doesn't name exactly one suspect is asked for again.
+- In the name after `accuse` or `code`, each comma, full stop and exclamation mark counts as a
+  space. No other mark does, and these don't anywhere else, so `accuse, cook` isn't understood.
+- An accusation that doesn't name exactly one suspect, such as `accuse gardener?` or
+  `accuse cook, butler`, is asked for again, for free.
 - `quit`, or the end of the input, doesn't reveal the solution.
 - The exit code is 0 whether the player wins or loses, 2 for a bad option, 1 if reading or writing
   fails, and 141 if the output is closed.

@@ -16,10 +16,11 @@ pub type Command =
   | help
   | quit
 
-// The one suspect that the words name, as in "the cook" or "mrs carry". An accusation is final, so
-// any other word spoils the name.
+// The one suspect that the words name, as in "the cook" or "mrs. carry, the cook!". An accusation
+// is final, so any other word or mark spoils the name.
 fn parse_suspect(words: [Str]) -> Suspect? {
-  names = words.filter(word => word != "the").map(word => cast.find_suspect(word))
+  spaced = words.join(" ").replace(",", " ").replace(".", " ").replace("!", " ")
+  names = spaced.words().filter(word => word != "the").map(word => cast.find_suspect(word))
   first = try names.first()
   if names.all(name => name == first) { first } else { none }
 }
