@@ -23,6 +23,9 @@
    or less.
 7. Any name that the game prints for a suspect can be typed back as it's printed, and an accusation
    that doesn't name exactly one suspect never ends the game.
+8. A question with no number goes to the testimony that I saw last, even if that was shown again
+   because I repeated a question. A reply that shows none, such as a hint, the notes or a refusal,
+   doesn't move it.
 
 ## Other rules
 - The fatal write's testimony is free, and so is rereading anything.

@@ -78,6 +78,10 @@ slips. They cover the calls that return, so they don't rule out a panic.
   answered while any are left, with just the step that its lead points to, and costs one. Any other
   question is free, and so is every other command but a hint. A hint costs one just when it's about
   another testimony than the last hint was. Together they never pass the case's limit.
+- A question with no number is put to the testimony that was shown last. A reply shows the one that
+  answers the command, if there's one, whether it's new, reread or repeated for free, and no other.
+  A reply that shows none doesn't move it. Giving up shows many, but ends the game. That main prints
+  each reply is only tested.
 - The verdict is a win just when the culprit is named, and a lucky guess just when their act wasn't
   heard. Only an accusation or giving up prints the denouement. Reading a typed line as a command,
   and the verdict's words, are only tested.
@@ -108,6 +112,5 @@ of those.
 - That the detective's reasoning is sound and needs no guess. It's given only the coroner's finding
   and the testimony that he has heard.
 - That no instruction has two owners.
-- That the coroner's finding and the hints point the right way, and that a question with no number
-  is put to the testimony that was shown last.
-- The wording, what's shown on rereading, the options, the exit codes, and that a deal is quick.
+- That the coroner's finding and the hints point the right way.
+- The wording, the options, the exit codes, and that a deal is quick.

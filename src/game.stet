@@ -61,6 +61,9 @@ pub fn Game.new(take mystery: Mystery) -> Game {
 }
 
 pub fn Game.introduction(edit self) -> Text {
+  claim @shown == 0
+    and result.starts_with(wording.testimony(@mystery.evening, @inquiry.heard[0], 0))
+
   "{@show(0)}\nType a letter from the left, or why, to follow a lead. Type help for more.\n"
 }
 
@@ -79,11 +82,30 @@ fn not_heard(number: Int) -> Text { "There's no testimony {number} in your noteb
 
 const time_to_accuse = "You have no questions left. Read your notes, and then accuse someone.\n"
 
-// The instruction that a question would bring news of, if there's one. Testimonies count from 1.
-spec fn Game.news(self, number: Int?, lead: Lead) -> Time? {
+// The instruction that a question's lead points to, if there's one. Testimonies count from 1, and a
+// question with no number is put to the one that was shown last.
+spec fn Game.subject(self, number: Int?, lead: Lead) -> Time? {
   told = try @inquiry.heard.get((number else @shown + 1) - 1)
-  time = try told.link(lead)
+  told.link(lead)
+}
+
+// The instruction that a question would bring news of, if there's one.
+spec fn Game.news(self, number: Int?, lead: Lead) -> Time? {
+  time = try @subject(number, lead)
   if @inquiry.heard.any(other => other.time == time) { none } else { time }
+}
+
+// The position of the testimony that answers a command, if one does, whether it's new or a repeat.
+spec fn Game.answer_to(self, command: Command) -> Int? {
+  match command {
+    :ask(number, lead) => {
+      time = try @subject(number, lead)
+      if @inquiry.heard.find_where(told => told.time == time) is some(at) { return at }
+      if @inquiry.questions_left() > 0 { @inquiry.heard.size } else { none }
+    }
+    :reread(number) if 1 <= number <= @inquiry.heard.size => number - 1
+    else => none
+  }
 }
 
 fn Game.ask(edit self, position: Size, lead: Lead) -> Text {
@@ -155,8 +177,13 @@ fn cast_list() -> Text {
 pub fn Game.respond(edit self, line: Str) -> Text {
   require not @is_over
   claim if commands.parse(line) returns none { self == old self }
+  claim if commands.parse(line) returns none { wording.add_testimony never called }
   claim before Game.obey(_, command) { commands.parse(line) == command and not Game.obey called }
   claim if commands.parse(line) returns some(_) { Game.obey called }
+
+  // It adds nothing to what the command does and says, so `obey`'s claims hold of the whole turn.
+  claim before Game.obey(game, _) { game == old self }
+  claim every Game.obey(game, _) returned reply { self == game and result == reply }
 
   @obey(commands.parse(line) else return "I don't follow, Inspector. Type help for a list.\n")
 }
@@ -176,6 +203,19 @@ fn Game.obey(edit self, command: Command) -> Text {
     } else {
       @inquiry == old @inquiry
     }
+  }
+
+  // A reply shows the testimony that answers the command and no other, and that's the one to be
+  // questioned next. A reply that shows none doesn't move it. Giving up shows many, but is the end.
+  claim if (old self).answer_to(command) is some(position) {
+    page = wording.testimony(@mystery.evening, @inquiry.heard[@shown], @shown)
+    @shown == position and (result.starts_with(page) or result.ends_with(page))
+  } else {
+    @shown == old @shown
+  }
+
+  claim if command is not :give_up {
+    wording.add_testimony.calls.size == Int((old self).answer_to(command) is not none)
   }
 
   // A hint reveals no testimony, and costs a question just when it moves on from the last one.

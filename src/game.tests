@@ -136,6 +136,43 @@ test "the prompt counts just the new testimonies and the new hints that were pri
   }
 }
 
+const asides: List<Str> = [
+  "hint", "notes", "cast", "help", "code", "code cook", "accuse", "accuse cook?", "", "2c",
+]
+
+// A number is taken modulo 6, so that it's sometimes of a testimony that hasn't been heard.
+type Line = bare(Lead) | numbered(u8, Lead) | reread(u8) | aside(u8)
+
+// The number in the last heading on the page. The notes are numbered too, but name no instruction.
+fn last_heading(page: Str) -> Str? {
+  heading =
+    try page.lines().last_where(line => line.starts_with("[") and line.contains("(instruction "))
+  heading[1..].cut(']').0
+}
+
+test "a question with no number gets the same reply as with the number that's last on the screen" (
+  number: u64,
+  questions: u8,
+  lines: List<Line>,
+) {
+  var game = Game(Mystery { ..mystery.deal(number, :easy, 2_000), questions: questions % 14 })
+  var screen = game.introduction()
+  for line in lines + lines {
+    screen += game.respond(match line {
+      :bare(lead) => wording.lead_key(lead)
+      :numbered(which, lead) => "{which % 6}{wording.lead_key(lead)}"
+      :reread(which) => "{which % 6}"
+      :aside(which) => asides[which % asides.size]
+    })
+
+    seen = last_heading(screen) else panic("the introduction has one")
+    for key in ["a", "b", "why"] {
+      var bare = copy game, numbered = copy game
+      expect bare.respond(key) == numbered.respond("{seen}{key}")
+    }
+  }
+}
+
 // What the ending should say of the murder, as a player would find it by following the fatal bit.
 fn account_of_murder(take fresh: Game) -> Text {
   _ = fresh.follow_trail()

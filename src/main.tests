@@ -141,3 +141,36 @@ test "a doubtful accusation is asked for again, for free" with scenarios {
     expect result.exit_code == 0 and result.stdout.ends_with("(13 left) > \nThe case stays open.\n")
   })
 }
+
+test "a repeated question shows its testimony again, and the next question goes to that"
+    with scenarios {
+  with_tool(() => {
+    replies = replies_to("--case 2 --level easy", ["a", "b", "1a", "a", "notes", "quit"])
+    expect replies[2] == "You've heard this already, so it's free.\n\n{replies[0]}"
+    expect replies[3].starts_with("[4] Miss Parity, the governess, at 11:03 pm")
+    expect replies[4] == """
+      [1]  11:59 pm  Mrs Carry      wrote Lady Nibble            a:2 why:?
+      [2]  11:30 pm  Colonel Panic  wrote the mustard            a:4 b:3 why:?
+      [3]  11:11 pm  Polly Nomial   wrote the doorbell           a:? b:? why:?
+      [4]  11:03 pm  Miss Parity    wrote the lantern            a:? b:? why:?
+
+      """
+  })
+}
+
+test "a hint, a refusal and the notes leave the next question where it was" with scenarios {
+  with_tool(() => {
+    replies = replies_to("--case 2 --level easy", [
+      "a", "b", "1", "hint", "3c", "1b", "9", "notes", "why", "give up",
+    ])
+    expect replies[2].starts_with("[1] Mrs Carry, the cook, at 11:59 pm")
+    expect replies[3].starts_with("Hercule Pointer: \"Look at testimony 3.")
+    expect replies[4..7] == [
+      "I don't follow, Inspector. Type help for a list.\n",
+      "Testimony 1 has no lead \"b\".\n",
+      "There's no testimony 9 in your notebook.\n",
+    ]
+    expect replies[8].starts_with("[4] The hall clock, at 11:59 pm (instruction 3,006,882)\n")
+    expect replies[9].ends_with("> accuse gardener\n\n{ending_of_case_2}")
+  })
+}
