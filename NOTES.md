@@ -1,13 +1,7 @@
 # Notes
 
 ## Open questions about the spec
-- The spec doesn't say what makes an act guilty. Here it's a slip: on one occasion a routine stores
-  a result that has one bit wrong. The bytecode itself is innocent, so reading it spoils nothing.
-- "Builds its household of bytecode routines by calls" is taken to mean that the routines are put
-  together by calls to a builder, and not parsed from text. They also call one another.
-- "The trace links each executed instruction to the writes it read and the branch that governed it"
-  is taken to mean that every instruction has those links when it's asked, and not that they're all
-  stored. Inside a pastime's loops they're worked out on demand.
+None.
 
 ## Rules that must always hold
 1. No witness lies. The write that's blamed for a value is the one that a slow backward scan of the
@@ -26,8 +20,16 @@
 8. A question with no number goes to the testimony that I saw last, even if that was shown again
    because I repeated a question. A reply that shows none, such as a hint, the notes or a refusal,
    doesn't move it.
+9. Every number, level and length gives the same case from one version to the next, with the same
+   testimony.
 
 ## Other rules
+- A guilty act is one flipped bit: on one occasion a routine stores a result that has one bit wrong.
+  The bytecode itself is innocent, so reading it spoils nothing.
+- The household is built "by calls" to a builder, and isn't parsed from text.
+- Every instruction has its links when it's asked for them, but they needn't be stored. Inside a
+  pastime's loops they're worked out on demand.
+- A guest who's overwritten with the value they already had is alive.
 - The fatal write's testimony is free, and so is rereading anything.
 - A hint costs a question, unless it would repeat the last one. An easy case has enough questions
   for a hint at every step.
@@ -43,6 +45,7 @@
   space. No other mark does, and these don't anywhere else, so `accuse, cook` isn't understood.
 - An accusation that doesn't name exactly one suspect, such as `accuse gardener?` or
   `accuse cook, butler`, is asked for again, for free.
+- A line of input may be of any length.
 - `quit`, or the end of the input, doesn't reveal the solution.
 - The exit code is 0 whether the player wins or loses, 2 for a bad option, 1 if reading or writing
   fails, and 141 if the output is closed.
