@@ -35,7 +35,8 @@ track of it. If no value that was read accounts for it, because a fixed value fo
 
 The murderer is the witness whose fatal bit doesn't follow from what they read. Nobody confesses, so
 check each result. A witness who got some other bit wrong is a red herring. You get one accusation,
-as in `accuse butler`. `help` lists the rest: notes, hints, and each suspect's bytecode.
+as in `accuse butler` or `accuse Mrs Carry, the cook`. `help` lists the rest: notes, hints, and each
+suspect's bytecode.
 
 ## How it works
 | Files in src/ | What they do |
@@ -113,4 +114,7 @@ of those.
   and the testimony that he has heard.
 - That no instruction has two owners.
 - That the coroner's finding and the hints point the right way.
+- That the ending's number is the length of the fatal bit's trail.
+- That each name that's printed for a suspect can be typed back, and that words which don't name
+  exactly one suspect aren't taken for a name.
 - The wording, the options, the exit codes, and that a deal is quick.
