@@ -22,6 +22,11 @@ None.
    doesn't move it.
 9. Every number, level and length gives the same case from one version to the next, with the same
    testimony.
+10. A reconstruction never lies: its guests and its count are what running that evening, one
+    instruction at a time, would give.
+11. Supposing changes nothing real. Take every `suppose` out of a game, and all the other replies
+    and prompts are the same, but for the reconstructions' lines in the notes.
+12. I get three reconstructions and no more, and never pay twice for the same one.
 
 ## Other rules
 - A guilty act is one flipped bit: on one occasion a routine stores a result that has one bit wrong.
@@ -45,6 +50,18 @@ None.
   space. No other mark does, and these don't anywhere else, so `accuse, cook` isn't understood.
 - An accusation that doesn't name exactly one suspect, such as `accuse gardener?` or
   `accuse cook, butler`, is asked for again, for free.
+- `suppose` reruns the evening, within a second, with any write that I've heard leaving exactly the
+  supposed byte, even if that write was a slip. Each other slip flips the same bit on the same
+  occasion of its line, if that comes. Reconstructions don't build on one another.
+- Reconstructions cost no questions, and work when those are gone. The same testimony and byte
+  again, in either form, is free, even with none left.
+- A `suppose` is refused, for free, for the first of these that applies: it isn't in either form,
+  the testimony hasn't been heard, it wrote nothing, it really left that byte, or no reconstructions
+  are left.
+- In a `suppose`, a bit is one digit from 0 to 7, and a byte is eight binary digits, together or in
+  two fours. The testimony's number is read as a question's is: it may have leading zeros, but one
+  with a sign, or of 2^63 or more, isn't understood.
+- The notes end with a line for each reconstruction that I paid for, oldest first.
 - A line of input may be of any length.
 - `quit`, or the end of the input, doesn't reveal the solution.
 - The exit code is 0 whether the player wins or loses, 2 for a bad option, 1 if reading or writing
