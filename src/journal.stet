@@ -4,7 +4,7 @@
 part recording, proofs/journal
 
 import ./builder { Program }
-import ./bytecode { Address, Cell, Instruction, Operand, cell_count }
+import ./bytecode { Address, Bit, Cell, Instruction, Operand, cell_count }
 import ./machine { Memory, Slip }
 import ./pastime { Belonging, Line, Pastime, Room, Session, cell_of, room_cells }
 import ./semantics { Run }
@@ -86,12 +86,14 @@ pub spec fn Journal.truth(self) -> Run {
 
 pub spec fn Journal.log(self) -> Log { Log { entries: @entries, sessions: @sessions } }
 
+pub fn Journal.slips(self) -> List<Slip> { @misdeeds.map(misdeed => misdeed.slip) }
+
 // The same run, made again by the plain machine. That takes 24 bytes for every instruction.
 pub fn Journal.unfolded(self) -> Trace {
   claim result.events.size == @size
   claim every now, event in result.events { @truth().has_event(now, event) }
 
-  machine.run(@program, @initial_memory, @misdeeds.map(misdeed => misdeed.slip))
+  machine.run(@program, @initial_memory, @slips())
 }
 
 // The session that an entry stands for, or is in.
@@ -289,4 +291,19 @@ pub fn Journal.time_of(self, slip: Slip) -> Time? {
   claim if result is some(time) { time < @size and @truth().commits(slip, time) }
 
   (try @misdeeds.first_where(misdeed => misdeed.slip == slip)).time
+}
+
+// Runs the program again, with the write at this time leaving this byte. That takes one more slip
+// for each bit that differs. If the write had slipped already, a second flip undoes the first.
+pub fn Journal.supposing(self, time: Time, byte: u8) -> Journal {
+  step = @event(time).step
+  occasion = @occasion_at(time)
+  var slips = @slips()
+  for bit in 0..8 {
+    if bytecode.has_bit(step.value ^ byte, Bit(bit)) {
+      slips.push(Slip { address: step.address, occasion, bit: Bit(bit) })
+    }
+  }
+
+  Journal(@program, @initial_memory, slips, @checkpoints)
 }

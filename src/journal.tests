@@ -1,5 +1,6 @@
 import random
 import ./household { Household }
+import ./model
 import ./samples { Sample }
 
 fn record(sample: Sample) -> Journal {
@@ -79,4 +80,25 @@ test "a household's checkpoints are all that its evening needs" (seed: u64) {
   journal = Journal(house.program(), house.memory, [], house.checkpoints)
   expect journal.checkpoints == house.checkpoints
   expect journal.entries == Journal(house.program(), house.memory, [], Checkpoints()).entries
+}
+
+test "a supposed write leaves just its byte, and the rest goes as in the slow model" (
+  seed: u64,
+  which: u16,
+  byte: u8,
+) {
+  sample = samples.sample_with_pastimes(seed)
+  Sample { program, memory, slips } = sample
+  journal = record(sample)
+  writes = List
+    .filled_by(journal.size, time => Time(time))
+    .filter(time => journal.event(time).step.target is not none)
+  for time in slips.filter_map(slip => journal.time_of(slip)) + [writes[which % writes.size]] {
+    rerun = journal.supposing(time, byte)
+    moments = model.run(program.code, program.entry, memory, slips, supposed: (time, byte))
+    expect rerun.event(time).step.value == byte and rerun.size == moments.size
+    for cell in 0..cell_count {
+      expect rerun.final_value(Cell(cell)) == model.final_value(moments, memory, cell)
+    }
+  }
 }

@@ -52,7 +52,14 @@ fn Moment.read(edit self, memory: [Int], operand: Operand) -> Int {
   }
 }
 
-pub fn run(code: [Instruction], entry: Int, initial_memory: [u8], slips: [Slip]) -> List<Moment> {
+// `supposed` is a time, and the byte that's written then, whatever it should have been.
+pub fn run(
+  code: [Instruction],
+  entry: Int,
+  initial_memory: [u8],
+  slips: [Slip],
+  supposed: (Int, Int)? = none,
+) -> List<Moment> {
   var memory = initial_memory.map(byte => Int(byte)), moments = List<Moment>()
   var calls = List<Int>(), runs = List.filled(code.size, 0), next: Int? = entry
   while next is some(address) {
@@ -94,6 +101,7 @@ pub fn run(code: [Instruction], entry: Int, initial_memory: [u8], slips: [Slip])
       due = slips.filter(slip => slip.address == address and slip.occasion == runs[address])
       memory[cell] =
         from_bits(bit => (bit_of(honest, bit) + due.count(slip => slip.bit == bit)) % 2)
+      if supposed is some((time, byte)) and time == moments.size { memory[cell] = byte }
       moment.write = (cell, memory[cell])
     }
 
@@ -106,6 +114,14 @@ pub fn run(code: [Instruction], entry: Int, initial_memory: [u8], slips: [Slip])
 
 pub fn blamed_write(moments: [Moment], now: Int, cell: Int) -> Int? {
   moments[..now].find_last_where(moment => moment.write is some((written, _)) and written == cell)
+}
+
+pub fn final_value(moments: [Moment], initial_memory: [u8], cell: Int) -> Int {
+  for moment in reverse moments {
+    if moment.write is some((written, value)) and written == cell { return value }
+  }
+
+  initial_memory[cell]
 }
 
 // Where control can go next within the same routine.
