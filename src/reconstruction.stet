@@ -1,5 +1,6 @@
 // Acts the evening out again, with one write changed, to see what becomes of the guests.
 import ./cast
+import ./evening { Testimony }
 import ./journal { Journal }
 import ./trace { Time }
 
@@ -18,4 +19,33 @@ pub fn act_out(real: Journal, time: Time, byte: u8) -> Outcome {
   })
 
   Outcome { size: rerun.size, fates }
+}
+
+// `time` is that of the write which was supposed to have left `byte`.
+pub data Reconstruction { time: Time, byte: u8, outcome: Outcome }
+
+const allowed = 3
+
+// The reconstructions that the player has paid for, oldest first.
+pub type Reconstructions { pub readonly paid: List<Reconstruction> }
+
+pub type Answer = acted(Outcome) | seen_before(Outcome) | wrote_nothing | as_it_happened | none_left
+
+pub fn Reconstructions.new() -> Reconstructions { Reconstructions { paid: [] } }
+
+pub fn Reconstructions.left(self) -> Int { allowed - @paid.size }
+
+// Supposes that this witness had left this byte. Only a new reconstruction costs anything.
+pub fn Reconstructions.suppose(edit self, real: Journal, told: Testimony, byte: u8) -> Answer {
+  if told.target is none { return :wrote_nothing }
+  if told.value == byte { return :as_it_happened }
+  if @paid.first_where(seen => seen.time == told.time and seen.byte == byte) is some(seen) {
+    return :seen_before(seen.outcome)
+  }
+
+  if @left() == 0 { return :none_left }
+
+  outcome = act_out(real, told.time, byte)
+  @paid.push(Reconstruction { time: told.time, byte, outcome })
+  :acted(outcome)
 }

@@ -81,3 +81,23 @@ test "nobody dies if the act is undone, and the victim still does if a red herri
       == cast.armchairs.map(cell => cell == case.victim and time != case.act)
   }
 }
+
+test "three new reconstructions are paid for, and repeats and refusals are free" {
+  case = mystery.deal(1, :easy, 2_000)
+  real = case.evening.recording
+  (murder, act) = (case.evening.testimony(case.murder), case.evening.testimony(case.act))
+  call = case.evening.testimony(0)
+  var reconstructions = Reconstructions()
+  for flips in u8(1)..=3 {
+    byte = murder.value ^ flips
+    outcome = act_out(real, murder.time, byte)
+    expect reconstructions.suppose(real, murder, byte) == :acted(outcome)
+    expect reconstructions.suppose(real, murder, byte) == :seen_before(outcome)
+    expect reconstructions.suppose(real, murder, murder.value) == :as_it_happened
+    expect reconstructions.suppose(real, call, call.value) == :wrote_nothing
+    expect reconstructions.left() == 3 - flips
+  }
+
+  expect reconstructions.suppose(real, murder, murder.value ^ 4) == :none_left
+  expect reconstructions.suppose(real, act, murder.value ^ 1) == :none_left
+}
