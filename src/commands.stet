@@ -1,12 +1,26 @@
 // Reads what the player types.
+import ./bytecode { Bit }
 import ./cast { Suspect }
 import ./trace { Lead }
 import ./wording
 
-// A number is a testimony's, counted from 1. Without one, a question is about the last one shown.
+// How a result might have been different.
+pub type Change = flipped(Bit) | replaced(u8)
+
+pub fn Change.apply(self, real: u8) -> u8 {
+  match self {
+    :flipped(bit) => real ^ bytecode.mask(bit)
+    :replaced(byte) => byte
+  }
+}
+
+pub data Supposition { number: Int?, change: Change }
+
+// A number is a testimony's, counted from 1. Without one, a command is about the last one shown.
 pub type Command =
   | ask(number: Int?, lead: Lead)
   | reread(number: Int)
+  | suppose(Supposition?)
   | accuse(Suspect?)
   | code(Suspect?)
   | notes
@@ -35,10 +49,28 @@ fn parse_question(text: Str) -> Command? {
   :ask(number, try Lead.all.first_where(lead => wording.lead_key(lead) == key))
 }
 
+// Reads "bit 7", "left 01100011" or "left 0110 0011".
+fn parse_change(words: [Str]) -> Change? {
+  match words {
+    ["bit", digit] if digit.size == 1 => :flipped(Bit(try digit.parse_digits(8)))
+    ["left", digits] if digits.size == 8 => :replaced(u8(try digits.parse_digits(2)))
+    ["left", high, low] if high.size == 4 and low.size == 4 =>
+      :replaced(u8(try "{high}{low}".parse_digits(2)))
+    else => none
+  }
+}
+
+// Reads a change, which may have a testimony's number before it.
+fn parse_supposition(words: [Str]) -> Supposition? {
+  number = (try words.first()).parse_digits(10)
+  Supposition { number, change: try parse_change(if number is none { words } else { words[1..] }) }
+}
+
 pub fn parse(line: Str) -> Command? {
   text = line.trim().lower_ascii()
   words = text.words().list()
   match words {
+    ["suppose", ..] => :suppose(parse_supposition(words[1..]))
     ["accuse", ..] => :accuse(parse_suspect(words[1..]))
     ["code", ..] => :code(parse_suspect(words[1..]))
     ["notes"] => :notes

@@ -96,3 +96,57 @@ test "no other mark counts as a space, and none does outside a name" {
     }
   }
 }
+
+fn supposition(number: Int?, change: Change) -> Command { :suppose(Supposition { number, change }) }
+
+test "any bit or byte can be supposed, with a number or without" (
+  number: u16?,
+  bit: Bit,
+  byte: u8,
+) {
+  (which, typed) = (number.map(it => Int(it)), number.map(it => "{it}") else "")
+  expect parse("suppose {typed} bit {bit}") == supposition(which, :flipped(bit))
+  for digits in [byte.to_radix(2, 8), wording.bits(byte)] {
+    expect parse("suppose {typed} left {digits}") == supposition(which, :replaced(byte))
+  }
+}
+
+test "capitals, extra spaces and a number's leading zeros don't matter to a supposition" {
+  expect parse("  SUPPOSE  1  Bit 2 ") == supposition(1, :flipped(2))
+  expect parse("Suppose\t007 LEFT 0110   0011") == supposition(7, :replaced(0b0110_0011))
+}
+
+test "any other line whose first word is suppose is asked for again" {
+  rest = each(
+    "",
+    "1",
+    "bit",
+    "left",
+    "bit 8",
+    "bit 07",
+    "bit +1",
+    "bit a",
+    "bit 2.",
+    "bit 2 3",
+    "bit2",
+    "3bit 2",
+    "1 2 bit 3",
+    "-1 bit 2",
+    "+1 bit 2",
+    "99999999999999999999 bit 2",
+    "left 1000",
+    "left 10 000000",
+    "left 0110 001",
+    "left 011000111",
+    "left 0110 0012",
+    "left +1100011",
+    "left 0110 -011",
+    "left 0110_011",
+    "left 01 10 0011",
+    "left 01100011 0011",
+    "left 0110 éé",
+  )
+  expect parse("suppose {rest}") == :suppose(none)
+}
+
+expect parse("suppose3 bit 2") is none and parse("suppose, bit 2") is none

@@ -1,10 +1,11 @@
 // A game in progress. It takes the player's lines and returns the replies, and uses no ports.
 import ./cast { Suspect }
-import ./commands { Command }
+import ./commands { Change, Command, Supposition }
 import ./detective
 import ./inquiry { Inquiry }
 import ./listing
 import ./mystery { Mystery }
+import ./reconstruction { Reconstructions }
 import ./story
 import ./trace { Lead, Time }
 import ./wording { paragraph }
@@ -21,6 +22,10 @@ const help = """
     3a, 3why      the same, of testimony 3
     hint          ask Hercule Pointer where the trail leads
 
+  These rerun the evening, and cost one of your three reconstructions:
+    suppose 3 bit 7             with that bit of testimony 3's result flipped
+    suppose 3 left 0110 0011    with that as its result
+
   These are free:
     3             read testimony 3 again
     notes         list what you've heard, and the leads still open
@@ -35,6 +40,7 @@ const help = """
 pub type Game {
   mystery: Mystery,
   pub readonly inquiry: Inquiry,
+  reconstructions: Reconstructions,
   shown: Size = 0,       // the position of the testimony that was shown last
   hinted: Size? = none,  // the position of the testimony that the last hint was about
   pub readonly is_over: Bool = false,
@@ -57,7 +63,7 @@ pub fn Game.new(take mystery: Mystery) -> Game {
     and not result.is_over
 
   inquiry = mystery.open_inquiry()
-  Game { mystery, inquiry }
+  Game { mystery, inquiry, reconstructions: Reconstructions() }
 }
 
 pub fn Game.introduction(edit self) -> Text {
@@ -138,6 +144,20 @@ fn Game.hint(edit self) -> Text {
     "Look at testimony {number}. {story.remark_text(@inquiry.heard, last)} {advice}",
   )
   page
+}
+
+fn Game.suppose(edit self, position: Size, change: Change) -> Text {
+  told = @inquiry.heard[position]
+  byte = change.apply(told.value)
+  answer = @reconstructions.suppose(@mystery.evening.recording, told, byte)
+  left = @reconstructions.left()
+  match answer {
+    :acted(outcome) => wording.reenactment(position, byte, outcome, left)
+    :seen_before(outcome) => "You've seen this already, so it's free.\n\n{wording.reenactment(position, byte, outcome, left)}"
+    :wrote_nothing => "Testimony {position + 1} wrote nothing.\n"
+    :as_it_happened => "That's just what happened.\n"
+    :none_left => "You have no reconstructions left.\n"
+  }
 }
 
 fn Game.verdict(self, accused: Suspect) -> Verdict {
@@ -246,6 +266,10 @@ fn Game.obey(edit self, command: Command) -> Text {
     :ask(none, lead) => @ask(@shown, lead)
     :ask(some(number), lead) => @ask(@position_of(number) else return not_heard(number), lead)
     :reread(number) => @show(@position_of(number) else return not_heard(number))
+    :suppose(some(Supposition { number: none, change })) => @suppose(@shown, change)
+    :suppose(some(Supposition { number: some(number), change })) =>
+      @suppose(@position_of(number) else return not_heard(number), change)
+    :suppose(none) => "Try \"suppose 3 bit 7\" or \"suppose 3 left 0110 0011\".\n"
     :accuse(some(suspect)) => @accuse(suspect)
     :accuse(none) => "Name one of these, as in \"accuse butler\".\n{cast_list()}"
     :code(some(suspect)) => listing.duties(@mystery.evening, suspect)

@@ -1,3 +1,4 @@
+import ./model
 import ./mystery { Level }
 
 fn new_game(number: u64, level: Level) -> Game { Game(mystery.deal(number, level, 2_000)) }
@@ -143,6 +144,15 @@ const asides: List<Str> = [
 // A number is taken modulo 6, so that it's sometimes of a testimony that hasn't been heard.
 type Line = bare(Lead) | numbered(u8, Lead) | reread(u8) | aside(u8)
 
+fn Line.typed(self) -> Text {
+  match self {
+    :bare(lead) => wording.lead_key(lead)
+    :numbered(which, lead) => "{which % 6}{wording.lead_key(lead)}"
+    :reread(which) => "{which % 6}"
+    :aside(which) => asides[which % asides.size]
+  }
+}
+
 // The number in the last heading on the page. The notes are numbered too, but name no instruction.
 fn last_heading(page: Str) -> Str? {
   heading =
@@ -158,13 +168,7 @@ test "a question with no number gets the same reply as with the number that's la
   var game = Game(Mystery { ..mystery.deal(number, :easy, 2_000), questions: questions % 14 })
   var screen = game.introduction()
   for line in lines + lines {
-    screen += game.respond(match line {
-      :bare(lead) => wording.lead_key(lead)
-      :numbered(which, lead) => "{which % 6}{wording.lead_key(lead)}"
-      :reread(which) => "{which % 6}"
-      :aside(which) => asides[which % asides.size]
-    })
-
+    screen += game.respond(line.typed())
     seen = last_heading(screen) else panic("the introduction has one")
     for key in ["a", "b", "why"] {
       var bare = copy game, numbered = copy game
@@ -198,4 +202,84 @@ test "the ending tells what following the fatal bit would show, whatever the pla
   for move in moves { _ = game.make(move) }
   ending = game.respond(if accused is some(suspect) { "accuse {suspect.name}" } else { "give up" })
   expect ending.contains("\n\n{account}\n")
+}
+
+// A byte is given by how it differs from the real one. There are few, so that they often repeat.
+type FewBits = u8 where it < 4
+type Theory = bit(FewBits) | left(flips: FewBits) | garbled
+type Turn = other(Line) | suppose(number: u8?, Theory)
+
+fn spaced(byte: Int) -> Text { "{(byte / 16).to_radix(2, 4)} {(byte % 16).to_radix(2, 4)}" }
+
+// What the slow model makes of a reconstruction, as far as its last guest.
+fn modeled_page(case: Mystery, number: Int, time: Time, byte: Int) -> Text {
+  real = case.evening.recording
+  (program, memory) = (real.program, real.initial_memory)
+  moments = model.run(program.code, program.entry, memory, real.slips(), supposed: (time, byte))
+  var page = "Suppose that testimony {number} had left {spaced(byte)}.\n"
+  page += "The household acts it out, in {moments.size.with_commas()} instructions.\n\n"
+  for i, name in cast.guests {
+    value = model.final_value(moments, memory, 0x14 + i)
+    page += "    {name.pad_end(20)}{spaced(value)}   "
+    page += if value == memory[0x14 + i] { "alive\n" } else { "dead\n" }
+  }
+
+  page
+}
+
+// The reply that's due to a supposition. `paid` has each number and byte that has been paid for.
+fn modeled_reply(game: Game, edit paid: List<(Int, Int)>, number: Int, supposed: Int?) -> Text {
+  byte = supposed else return "Try \"suppose 3 bit 7\" or \"suppose 3 left 0110 0011\".\n"
+  told = game.inquiry.heard.get(number - 1)
+    else return "There's no testimony {number} in your notebook.\n"
+  if told.instruction is :branch(..) | :call(_) { return "Testimony {number} wrote nothing.\n" }
+  if byte == told.value { return "That's just what happened.\n" }
+
+  is_repeat = paid.has((number, byte))
+  if not is_repeat {
+    if paid.size == 3 { return "You have no reconstructions left.\n" }
+    paid.push((number, byte))
+  }
+
+  opening = if is_repeat { "You've seen this already, so it's free.\n\n" } else { "" }
+  page = modeled_page(game.mystery, number, told.time, byte)
+  "{opening}{page}\nReconstructions left: {3 - paid.size}\n"
+}
+
+test "each suppose gets the model's reply, and the rest of the game goes as it would without them" (
+  case_number: u64,
+  level: Level,
+  spent: u8,
+  turns: [Turn; 30],
+) {
+  var game = new_game(case_number, level)
+  for _ in 0..spent % 20 { _ = game.inquiry.pay_for_hint() }
+
+  var without = copy game, paid = List<(Int, Int)>(), screen = game.introduction()
+  for turn in turns {
+    match turn {
+      :other(line) => {
+        reply = game.respond(line.typed())
+        expect reply == without.respond(line.typed())
+        screen += reply
+      }
+      :suppose(which, theory) => {
+        typed = which.map(it => "{it % 5}")
+        number = (typed else last_heading(screen))?.to_int() else panic("the introduction has one")
+        real = game.inquiry.heard.get(number - 1)?.value else 0
+        (words, byte): (Text, Int?) = match theory {
+          :bit(bit) => ("bit {bit}", real ^ (1 << bit))
+          :left(flips) => ("left {spaced(real ^ flips)}", real ^ flips)
+          :garbled => ("bit 8", none)
+        }
+
+        due = modeled_reply(without, edit paid, number, byte)
+        expect game.respond("suppose {typed else ""} {words}") == due
+      }
+    }
+
+    expect game.prompt() == without.prompt()
+  }
+
+  expect game.respond("accuse cook") == without.respond("accuse cook")
 }

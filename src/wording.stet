@@ -3,6 +3,7 @@
 import ./bytecode { Binary, Cell, Operand, Test, Unary }
 import ./cast { Suspect, cell_name }
 import ./evening { Evening, Reading, Testimony }
+import ./reconstruction { Outcome }
 import ./trace { Lead, Time }
 
 const page_width = 76
@@ -180,6 +181,18 @@ pub fn testimony(evening: Evening, told: Testimony, position: Size) -> Text {
   var page = ""
   add_testimony(edit page, evening, told, position)
   page
+}
+
+// What came of supposing that the testimony at this position had left this byte.
+pub fn reenactment(position: Size, byte: u8, outcome: Outcome, left: Int) -> Text {
+  var page = "Suppose that testimony {position + 1} had left {bits(byte)}.\n"
+  page += "The household acts it out, in {outcome.size.with_commas()} instructions.\n\n"
+  for guest, fate in outcome.fates {
+    state = if fate.is_dead { "dead" } else { "alive" }
+    page += "    {cast.guests[guest].pad_end(20)}{bits(fate.value)}   {state}\n"
+  }
+
+  "{page}\nReconstructions left: {left}\n"
 }
 
 fn summary(told: Testimony) -> Text {
