@@ -275,6 +275,7 @@ fn Game.obey(edit self, command: Command) -> Text {
     :code(some(suspect)) => listing.duties(@mystery.evening, suspect)
     :code(none) => "Name one of these, as in \"code butler\".\n{cast_list()}"
     :notes => wording.notebook(@mystery.evening, @inquiry.heard)
+      + wording.reconstruction_notes(@inquiry.heard, @reconstructions.paid)
     :hint => @hint()
     :give_up => {
       @is_over = true

@@ -246,6 +246,15 @@ fn modeled_reply(game: Game, edit paid: List<(Int, Int)>, number: Int, supposed:
   "{opening}{page}\nReconstructions left: {3 - paid.size}\n"
 }
 
+// The line that the notes should have for a reconstruction that was printed like this.
+fn note_on(reply: Str, number: Int) -> Text {
+  lines = reply.lines()
+  byte = lines[0].trim_suffix(".").last_bytes(9)
+  dead =
+    lines.filter(line => line.ends_with("dead")).map(line => Text(line[..24].trim())).join(", ")
+  "Had [{number}] left {byte}: {if dead.is_empty() { "nobody" } else { dead }} dead\n"
+}
+
 test "each suppose gets the model's reply, and the rest of the game goes as it would without them" (
   case_number: u64,
   level: Level,
@@ -255,12 +264,13 @@ test "each suppose gets the model's reply, and the rest of the game goes as it w
   var game = new_game(case_number, level)
   for _ in 0..spent % 20 { _ = game.inquiry.pay_for_hint() }
 
-  var without = copy game, paid = List<(Int, Int)>(), screen = game.introduction()
+  var without = copy game, paid = List<(Int, Int)>(), screen = game.introduction(), notes = ""
   for turn in turns {
     match turn {
       :other(line) => {
         reply = game.respond(line.typed())
-        expect reply == without.respond(line.typed())
+        expect reply
+          == without.respond(line.typed()) + if line.typed() == "notes" { notes } else { "" }
         screen += reply
       }
       :suppose(which, theory) => {
@@ -275,11 +285,13 @@ test "each suppose gets the model's reply, and the rest of the game goes as it w
 
         due = modeled_reply(without, edit paid, number, byte)
         expect game.respond("suppose {typed else ""} {words}") == due
+        if due.starts_with("Suppose") { notes += note_on(due, number) }
       }
     }
 
     expect game.prompt() == without.prompt()
   }
 
+  expect game.respond("notes") == without.respond("notes") + notes
   expect game.respond("accuse cook") == without.respond("accuse cook")
 }

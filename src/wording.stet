@@ -3,7 +3,7 @@
 import ./bytecode { Binary, Cell, Operand, Test, Unary }
 import ./cast { Suspect, cell_name }
 import ./evening { Evening, Reading, Testimony }
-import ./reconstruction { Outcome }
+import ./reconstruction { Outcome, Reconstruction }
 import ./trace { Lead, Time }
 
 const page_width = 76
@@ -215,6 +215,23 @@ pub fn notebook(evening: Evening, heard: [Testimony]) -> Text {
     }
 
     page += "\n"
+  }
+
+  page
+}
+
+// A line for each reconstruction, to go after the notebook.
+pub fn reconstruction_notes(heard: [Testimony], paid: [Reconstruction]) -> Text {
+  var page = ""
+  for Reconstruction { time, byte, outcome } in paid {
+    position = heard.find_where(told => told.time == time) else panic("its write has been heard")
+    var dead = List<Str>()
+    for guest, fate in outcome.fates {
+      if fate.is_dead { dead.push(cast.guests[guest]) }
+    }
+
+    names = if dead.is_empty() { "nobody" } else { dead.join(", ") }
+    page += "Had [{position + 1}] left {bits(byte)}: {names} dead\n"
   }
 
   page
