@@ -174,3 +174,193 @@ test "a hint, a refusal and the notes leave the next question where it was" with
     expect replies[9].ends_with("> accuse gardener\n\n{ending_of_case_2}")
   })
 }
+
+const seen_already = "You've seen this already, so it's free.\n\n"
+
+// A reconstruction's reply. Each of `guests` is a value and a state.
+fn acted_out(number: Int, byte: Str, size: Str, guests: [Str; 4], left: Int) -> Text {
+  """
+    Suppose that testimony {number} had left {byte}.
+    The household acts it out, in {size} instructions.
+
+        Lord Octet          {guests[0]}
+        Lady Nibble         {guests[1]}
+        Sir Little Endian   {guests[2]}
+        Great-Aunt Ascii    {guests[3]}
+
+    Reconstructions left: {left}
+
+    """
+}
+
+const spared_in_case_7 = [
+  "0101 0001   alive", "0010 1110   alive", "1100 0001   alive", "0111 0100   alive",
+]
+
+const killed_in_case_7 = [
+  "0101 0001   alive", "0010 1110   alive", "1100 0001   alive", "1110 1111   dead",
+]
+
+test "a theory can be tried out, and is in the notes and the help" with scenarios {
+  with_tool(() => {
+    replies = replies_to("--case 7", [
+      "why",
+      "a",
+      "b",
+      "suppose bit 6",
+      "suppose 4 bit 7",
+      "suppose 4 left 1111 0000",
+      "notes",
+      "help",
+    ])
+    expect replies[3..6] == [
+      acted_out(4, "1011 1111", "3,006,923", killed_in_case_7, 2),
+      acted_out(4, "0111 1111", "3,006,922", spared_in_case_7, 1),
+      acted_out(4, "1111 0000", "3,006,923", killed_in_case_7, 0),
+    ]
+    expect replies[6].lines()[4..] == [
+      "Had [4] left 1011 1111: Great-Aunt Ascii dead",
+      "Had [4] left 0111 1111: nobody dead",
+      "Had [4] left 1111 0000: Great-Aunt Ascii dead",
+    ]
+    expect replies[7].contains("""
+      where the trail leads
+
+      These rerun the evening, and cost one of your three reconstructions:
+        suppose 3 bit 7             with that bit of testimony 3's result flipped
+        suppose 3 left 0110 0011    with that as its result
+
+      These are free:
+      """)
+  })
+}
+
+test "a red herring or the murder can be undone, and a repeat is free with none left"
+    with scenarios {
+  with_tool(() => {
+    replies = replies_to("--case 7", [
+      "why\na\nb\na\na\nwhy\nwhy\na\na\na",
+      "suppose 6 bit 3",
+      "suppose 6 bit 0",
+      "suppose bit 2",
+      "suppose 10 bit 5",
+      "suppose 11 left 01100011",
+      "suppose 7 bit 0",
+      "suppose left 0110 0111",
+      "6",
+      "11",
+      "accuse gardener",
+    ])
+    expect replies[10..17] == [
+      acted_out(6, "1111 1111", "3,006,923", killed_in_case_7, 2),
+      acted_out(6, "1111 0110", "3,006,922", spared_in_case_7, 1),
+      acted_out(11, "0110 0011", "3,006,920", spared_in_case_7, 0),
+      "You have no reconstructions left.\n",
+      seen_already + replies[12],
+      "Testimony 7 wrote nothing.\n",
+      "That's just what happened.\n",
+    ]
+    expect replies[17] == replies[4]
+      and replies[18] == replies[9]
+      and replies[19].contains("YOU WIN.")
+  })
+}
+
+test "a supposition that's refused is free, and none moves the next question" with scenarios {
+  with_tool(() => {
+    replies = replies_to("--case 2 --level easy", [
+      "suppose",
+      "suppose 1",
+      "suppose 9 bit 8",
+      "suppose left 1000",
+      "suppose left 10 000000",
+      "suppose bit 2.",
+      "suppose 0 bit 2",
+      "suppose 2 bit 2",
+      "suppose left 1000 0100",
+      "a\nwhy\nwhy",
+      "suppose bit 0",
+      "  SUPPOSE  1  Bit 2 ",
+      "suppose 1 left 1000 0000",
+      "a",
+      "notes",
+    ])
+    expect replies[..6].all(
+      reply => reply == "Try \"suppose 3 bit 7\" or \"suppose 3 left 0110 0011\".\n"
+    )
+    expect replies[6..9] == [
+      "There's no testimony 0 in your notebook.\n",
+      "There's no testimony 2 in your notebook.\n",
+      "That's just what happened.\n",
+    ]
+
+    guests = ["1010 0010   alive", "1000 0000   alive", "0011 0100   alive", "1000 1011   alive"]
+    page = acted_out(1, "1000 0000", "3,006,886", guests, 2)
+    expect replies[12..15] == ["Testimony 4 wrote nothing.\n", page, seen_already + page]
+    expect replies[15].starts_with("[5] The hall clock, at 11:29 pm (instruction 2,756,306)\n")
+    expect replies[16].lines()[5..] == ["Had [1] left 1000 0000: nobody dead"]
+  })
+}
+
+test "another guest may die in the victim's place, and a repeated hint stays free" with scenarios {
+  with_tool(() => {
+    lines = ["a", "hint", "suppose bit 2", "suppose bit 0", "suppose 1 bit 0", "hint", "notes"]
+    replies = replies_to("--case 17 --level easy", lines)
+    (lord, lady, sir, aunt) =
+      ("0111 1110   alive", "0110 0011   alive", "0110 1001   alive", "1001 1011   alive")
+    expect replies[2..6] == [
+      acted_out(2, "0000 0000", "3,007,090", [lord, lady, sir, aunt], 2),
+      acted_out(2, "0000 0101", "3,007,090", [lord, "0100 0100   dead", sir, aunt], 1),
+      acted_out(1, "0100 0101", "3,007,090", ["0100 0101   dead", lady, sir, aunt], 0),
+      replies[1],
+    ]
+    expect run_command("--case 17 --level easy", input: lines.join("\n")).stdout.contains("""
+      Had [2] left 0000 0000: nobody dead
+      Had [2] left 0000 0101: Lady Nibble dead
+      Had [1] left 0100 0101: Lord Octet dead
+
+      (11 left) >
+      """)
+  })
+}
+
+test "a finger that strays from its tray may kill a second guest" with scenarios {
+  with_tool(() => {
+    replies = replies_to("--case 50 --level hard", [
+      "a\na\nb\na\na\na",
+      "suppose left 1001 0101",
+      "suppose left 1001 0110",
+      "suppose left 0000 1011",
+      "notes",
+    ])
+    (lord, lady, sir, aunt) =
+      ("0100 0001   alive", "1011 0001   alive", "0001 1101   dead", "0000 0000   alive")
+    expect replies[6..9] == [
+      acted_out(7, "1001 0101", "3,006,917", [lord, "1001 1101   dead", sir, aunt], 2),
+      acted_out(7, "1001 0110", "3,006,917", [lord, lady, "1001 1101   dead", aunt], 1),
+      acted_out(7, "0000 1011", "3,006,917", [lord, lady, sir, aunt], 0),
+    ]
+    expect replies[9].lines()[7..] == [
+      "Had [7] left 1001 0101: Lady Nibble, Sir Little Endian dead",
+      "Had [7] left 1001 0110: Sir Little Endian dead",
+      "Had [7] left 0000 1011: Sir Little Endian dead",
+    ]
+  })
+}
+
+test "reconstructions work when the questions are gone, and may shorten the evening"
+    with scenarios {
+  with_tool(() => {
+    replies = replies_to("--case 2 --level easy --instructions 2000", [
+      "a\nwhy\nwhy{"\na".repeat(11)}",
+      "suppose 5 bit 7",
+      "suppose 2 bit 2",
+    ])
+    (lord, lady, aunt) = ("0101 1000   alive", "0101 0110   alive", "1101 1001   alive")
+    expect replies[13..16] == [
+      "You have no questions left. Read your notes, and then accuse someone.\n",
+      acted_out(5, "1000 1011", "2,793", [lord, lady, "0000 0000   dead", aunt], 2),
+      acted_out(2, "0000 0100", "3,047", [lord, lady, "0000 0100   dead", aunt], 1),
+    ]
+  })
+}

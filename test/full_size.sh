@@ -17,3 +17,19 @@ done
 timeout 120 "$PROGRAM" --watch --case 1 --instructions 49000000 > out
 grep -q 'The household ran 4[89],[0-9][0-9][0-9],[0-9][0-9][0-9] instructions' out
 grep -q 'The murderer is' out
+
+# Putting its clock back nearly doubles it, and that's still acted out within a second.
+printf '%s\n' a why why a 'suppose left 0000 0000' |
+  timeout 1 "$PROGRAM" --case 2 --level easy --instructions 49000000 > out
+sed -n '/^Suppose/,/^Reconstructions/p' out > reply
+cmp reply - <<END
+Suppose that testimony 5 had left 0000 0000.
+The household acts it out, in 94,078,589 instructions.
+
+    Lord Octet          0110 1110   dead
+    Lady Nibble         1110 1010   alive
+    Sir Little Endian   0011 0100   alive
+    Great-Aunt Ascii    1000 1011   alive
+
+Reconstructions left: 2
+END
