@@ -270,17 +270,27 @@ pub fn Journal.final_value(self, cell: Cell) -> u8 {
 
 // Which occasion this was for the instruction that ran at this time. The first is 0.
 pub fn Journal.occasion_at(self, time: Time) -> Size {
-  position = @position_at(time)
-  address = @entry_at(time).address
+  claim result == @truth().occasions(@truth().address(time), time)
+
+  last = @position_at(time)
+  proof @reads_entry(last)
+  proof @is_in_order(last)
+  address =
+    @session_of(@entries[last]).map(session => session.address(time)) else @entries[last].address
   var occasion = 0
-  for entry in @entries[..position] {
-    occasion += Int((entry.address == address) & (not entry.is_session))
-  }
+  for _position, entry in @entries[..=last] {
+    invariant occasion == @truth().occasions(address, min(Int(time), @log().end(_position - 1)))
 
-  if @program.pastimes.all(pastime => pastime.runs_per_lap(address) == 0) { return occasion }
+    proof @reads_entry(_position)
+    proof @counts_entry(_position, address)
 
-  for session in @sessions {
-    if session.start < time { occasion += session.runs_before(address, time) }
+    // An entry has no lines but its own or its pastime's, so most needn't be looked into.
+    if not 0 <= Int(address) - entry.address < Line.all.size { continue }
+    if @session_of(entry) is some(session) {
+      occasion += session.runs_before(address, time)
+    } else {
+      occasion += Int(entry.address == address and entry.time < time)
+    }
   }
 
   occasion

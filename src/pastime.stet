@@ -170,17 +170,49 @@ fn Session.place(self, time: Time) -> Place {
 }
 
 pub fn Session.address(self, time: Time) -> Address {
+  claim every run: Run {
+    if @is_part_of(run) { result == run.address(time) }
+  } by {
+    runs_its_line(self, run, @place_at(time))
+  }
+
   @pastime.top + Address(Int(@place(time).line))
+}
+
+// Whether the instruction at this address ran this often between the session's start and `now`.
+pub spec fn Session.has_run(self, run: Run, address: Address, now: Int, count: Int) -> Bool {
+  run.occasions(address, now) == run.occasions(address, @start) + count
 }
 
 // How often the instruction at this address ran in the session before this time.
 pub fn Session.runs_before(self, address: Address, time: Time) -> Int {
+  claim every run: Run {
+    if @is_part_of(run) {
+      @has_run(run, address, min(Int(time), @lap_time(@laps)), result)
+    }
+  } by {
+    @ends_well(run)
+  }
+
   each_lap = @pastime.runs_per_lap(address)
   if time >= @end() { return each_lap * @laps }
 
   lap = @place(time).lap
   var runs = each_lap * lap
-  for earlier in @lap_start(lap)..time { runs += Int(@address(earlier) == address) }
+  prove every run: Run {
+    if @is_part_of(run) { @has_run(run, address, @lap_time(lap), runs) }
+  } by {
+    comes_to(self, run, Place { lap, stroke: 0, line: :test_lap })
+  }
+
+  for earlier in @lap_start(lap)..time {
+    invariant every run: Run {
+      if @is_part_of(run) { @has_run(run, address, earlier, runs) }
+    }
+
+    runs += Int(@address(earlier) == address)
+  }
+
   runs
 }
 

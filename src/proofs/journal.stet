@@ -259,6 +259,20 @@ pub proof fn Journal.reads_entry(self, position: Int) {
   }
 }
 
+// How often an entry ran the instruction at this address.
+proof fn Journal.counts_entry(self, position: Int, address: Address) {
+  require 0 <= position < @entries.size
+
+  spec entry = @entries[position]
+  spec runs =
+    @truth().occasions(address, @log().end(position)) - @truth().occasions(address, entry.time)
+  claim if @log().session(position) is none { runs == Int(entry.address == address) }
+  claim if not 0 <= address - entry.address < Line.all.size { runs == 0 }
+
+  @reads_entry(position)
+  if @log().session(position) is some(session) { session.ends_well(@truth()) }
+}
+
 // Each entry's instructions come before the next one's.
 pub proof fn Journal.is_in_order(self, position: Int) {
   require 0 <= position < @entries.size
