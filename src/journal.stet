@@ -303,16 +303,29 @@ pub fn Journal.time_of(self, slip: Slip) -> Time? {
   (try @misdeeds.first_where(misdeed => misdeed.slip == slip)).time
 }
 
+// The slips that flip these bits on this occasion.
+fn slips_for(address: Address, occasion: Size, bits: u8) -> List<Slip> {
+  claim semantics.flip_only(result, address, occasion, bits)
+
+  var slips = List<Slip>()
+  for bit in 0..8 {
+    invariant semantics.flip_only(slips, address, occasion, u8(bits % (1 << bit)))
+
+    if bytecode.has_bit(bits, Bit(bit)) { slips.push(Slip { address, occasion, bit: Bit(bit) }) }
+  }
+
+  slips
+}
+
 // Runs the program again, with the write at this time leaving this byte. That takes one more slip
 // for each bit that differs. If the write had slipped already, a second flip undoes the first.
 pub fn Journal.supposing(self, time: Time, byte: u8) -> Journal {
+  claim if @truth().target(time) is not none { result.truth().supposes(@truth(), time, byte) }
+
   step = @event(time).step
-  occasion = @occasion_at(time)
-  var slips = @slips()
-  for bit in 0..8 {
-    if bytecode.has_bit(step.value ^ byte, Bit(bit)) {
-      slips.push(Slip { address: step.address, occasion, bit: Bit(bit) })
-    }
+  slips = @slips() + slips_for(step.address, @occasion_at(time), step.value ^ byte)
+  proof if step.target is not none {
+    Run.of(@program, @initial_memory, slips).leaves_the_byte(@truth(), time, byte)
   }
 
   Journal(@program, @initial_memory, slips, @checkpoints)

@@ -2,6 +2,7 @@
 import ./cast
 import ./evening { Testimony }
 import ./journal { Journal }
+import ./semantics { Run }
 import ./trace { Time }
 
 // How a guest ends the evening.
@@ -10,8 +11,26 @@ pub data Fate { value: u8, is_dead: Bool }
 // How many instructions an evening took, and each guest's fate, in the order of `cast.guests`.
 pub data Outcome { size: Size, fates: List<Fate> }
 
+// Whether the run ends after just this many instructions, and leaves the guests like this.
+spec fn Outcome.is_true_of(self, run: Run) -> Bool {
+  run.lasts(@size) and @fates.size == cast.armchairs.size and every guest, cell in cast.armchairs {
+    @fates[guest].value == run.held(cell, @size)
+      and @fates[guest].is_dead == (run.held(cell, @size) != run.memory[cell])
+  }
+}
+
+// Whether this is how the real run would have ended, had its write at this time left this byte.
+pub spec fn Outcome.follows_from(self, real: Run, time: Time, byte: u8) -> Bool {
+  opaque
+
+  any run: Run { run.supposes(real, time, byte) and @is_true_of(run) }
+}
+
 // What would have come of the evening if the write at this time had left this byte.
 pub fn act_out(real: Journal, time: Time, byte: u8) -> Outcome {
+  // A reconstruction never lies.
+  claim if real.truth().target(time) is not none { result.follows_from(real.truth(), time, byte) }
+
   rerun = real.supposing(time, byte)
   fates = cast.armchairs.map(cell => {
     value = rerun.final_value(cell)

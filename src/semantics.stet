@@ -1,5 +1,7 @@
 // What it means to run a program, for the claims to refer to. None of this is built. Each function
 // looks back from `now`, which is the number of instructions that have run so far.
+part proofs/supposing
+
 import ./builder { Program }
 import ./bytecode { Address, Cell, Instruction, Operand }
 import ./machine { Memory, Slip }
@@ -266,6 +268,26 @@ pub spec fn Run.has_event(self, now: Int, event: Event) -> Bool {
     and event.step.governor == @governor(now)
     and event.first_source == @source(@first_cell(now), now)
     and event.second_source == @source(@second_cell(now), now)
+}
+
+// Whether this is what the real run would have been, if its write at `time` had left this byte. All
+// before that is unchanged, and each later write slips just as the real run's would on that
+// occasion.
+pub spec fn Run.supposes(self, real: Run, time: Int, byte: u8) -> Bool {
+  opaque
+
+  self == Run { ..real, slips: @slips }
+    and (every now in 0..time + 1 {
+      @address(now) == real.address(now)
+        and @target(now) == real.target(now)
+        and @value(now) == if now == time { byte } else { real.value(now) }
+    })
+    and every now: Int {
+      if now > time and @target(now) is not none {
+        @value(now)
+          == @honest_value(now) ^ flips(real.slips, @address(now), @occasions(@address(now), now))
+      }
+    }
 }
 
 // An instruction changes no cell but its target.
