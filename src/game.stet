@@ -49,6 +49,9 @@ pub type Game {
   claim @inquiry.allowed == @mystery.questions and @shown < @inquiry.heard.size
   claim @inquiry.follows(@mystery.evening.recording.truth(), @mystery.murder)
 
+  // No reconstruction lies.
+  claim @reconstructions.are_true_of(@mystery.evening.recording.truth())
+
   // Nothing changes the case, gives a question back, or costs more than one.
   claim every method {
     @mystery == old @mystery
@@ -61,6 +64,7 @@ pub fn Game.new(take mystery: Mystery) -> Game {
   claim result.mystery == mystery
     and result.inquiry.questions_left() == mystery.questions
     and not result.is_over
+  claim result.reconstructions.paid.is_empty()
 
   inquiry = mystery.open_inquiry()
   Game { mystery, inquiry, reconstructions: Reconstructions() }
@@ -144,6 +148,20 @@ fn Game.hint(edit self) -> Text {
     "Look at testimony {number}. {story.remark_text(@inquiry.heard, last)} {advice}",
   )
   page
+}
+
+// The position and the byte that a command supposes, if it would change a write that has been
+// heard.
+spec fn Game.theory(self, command: Command) -> (Int, u8)? {
+  :suppose(some(Supposition { number, change })) = command else return none
+  position = (number else @shown + 1) - 1
+  told = try @inquiry.heard.get(position)
+  byte = match change {
+    :flipped(bit) => told.value ^ (u8(1) << bit)
+    :replaced(byte) => byte
+  }
+
+  if told.target is none or byte == told.value { none } else { (position, byte) }
 }
 
 fn Game.suppose(edit self, position: Size, change: Change) -> Text {
@@ -251,7 +269,31 @@ fn Game.obey(edit self, command: Command) -> Text {
   // Nothing else makes the game forget the last hint, so its repeat stays free.
   claim if command is not :hint { @hinted == old @hinted }
 
-  // Only questions and hints cost anything.
+  // A new theory costs one of three reconstructions, and no other command does.
+  spec paid = (old @reconstructions).paid
+  claim if (old self).theory(command) is some((position, byte))
+      and (old @reconstructions).outcome_of(@inquiry.heard[position].time, byte) is none
+      and paid.size < 3 {
+    @reconstructions.paid.size == paid.size + 1 and @reconstructions.paid[..paid.size] == paid
+  } else {
+    @reconstructions == old @reconstructions
+  }
+
+  // A theory is answered with its own reconstruction, unless that would be a fourth.
+  claim if (old self).theory(command) is some((position, byte)) {
+    if @reconstructions.outcome_of(@inquiry.heard[position].time, byte) is some(outcome) {
+      result.ends_with(wording.reenactment(position, byte, outcome, 3 - @reconstructions.paid.size))
+    } else {
+      paid.size == 3
+    }
+  }
+
+  // Supposing changes nothing real.
+  claim if command is :suppose(_) {
+    @inquiry == old @inquiry and @shown == old @shown and @hinted == old @hinted and not @is_over
+  }
+
+  // Only questions and hints cost a question.
   claim if command is not :ask(..) | :hint { @inquiry == old @inquiry }
 
   // An accusation is final, and is answered with its verdict. Only it and giving up spoil the case.

@@ -47,6 +47,19 @@ const allowed = 3
 
 // The reconstructions that the player has paid for, oldest first.
 pub type Reconstructions { pub readonly paid: List<Reconstruction> }
+  // There are never more than three, and none is paid for twice.
+  claim @paid.size <= 3
+  claim every i, seen in @paid {
+    every earlier in @paid[..i] { earlier.time != seen.time or earlier.byte != seen.byte }
+  }
+
+pub spec fn Reconstructions.are_true_of(self, real: Run) -> Bool {
+  every seen in @paid { seen.outcome.follows_from(real, seen.time, seen.byte) }
+}
+
+pub spec fn Reconstructions.outcome_of(self, time: Time, byte: u8) -> Outcome? {
+  (try @paid.first_where(seen => seen.time == time and seen.byte == byte)).outcome
+}
 
 pub type Answer = acted(Outcome) | seen_before(Outcome) | wrote_nothing | as_it_happened | none_left
 
@@ -56,6 +69,10 @@ pub fn Reconstructions.left(self) -> Int { allowed - @paid.size }
 
 // Supposes that this witness had left this byte. Only a new reconstruction costs anything.
 pub fn Reconstructions.suppose(edit self, real: Journal, told: Testimony, byte: u8) -> Answer {
+  claim if told.is_true_of(real.truth()) and (old self).are_true_of(real.truth()) {
+    @are_true_of(real.truth())
+  }
+
   if told.target is none { return :wrote_nothing }
   if told.value == byte { return :as_it_happened }
   if @paid.first_where(seen => seen.time == told.time and seen.byte == byte) is some(seen) {
