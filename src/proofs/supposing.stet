@@ -70,7 +70,6 @@ proof fn slips_as_planned(run: Run, real: Run, time: Int, bits: u8, now: Int) {
     == flips(real.slips, address, occasion) ^ flips(extra, address, occasion)
   (honest, had) = (run.honest_value(now), flips(real.slips, address, occasion))
   prove honest ^ (had ^ bits) == (honest ^ had) ^ bits by bits
-  unfold run.value(now)
 }
 
 proof fn does_the_same(run: Run, real: Run, time: Int, bits: u8, now: Int) {
@@ -82,9 +81,6 @@ proof fn does_the_same(run: Run, real: Run, time: Int, bits: u8, now: Int) {
   claim if now == time and real.target(now) is not none { run.value(now) == real.value(now) ^ bits }
 
   slips_as_planned(run, real, time, bits, now)
-  prove run.target(now) == real.target(now) and run.honest_value(now) == real.honest_value(now)
-  unfold real.value(now)
-  if real.target(now) is none { unfold run.value(now) }
   counts_alike(run, real, real.address(now), now)
   if now < time { occasions_rise(real, now, time) }
 }
@@ -102,7 +98,6 @@ proof fn stays_in_step(run: Run, real: Run, time: Int, bits: u8, now: Int) {
       does_the_same(run, real, time, bits, call)
     }
 
-    prove run.address(now) == real.address(now)
     opener = if real.end(now - 1) is none { real.governor(now - 1) } else { some(now - 1) }
     hands_over_alike(run, real, time, bits, opener, real.address(now))
   }
@@ -115,7 +110,6 @@ proof fn hands_over_alike(run: Run, real: Run, time: Int, bits: u8, opener: Int?
 
   if opener is some(inner) and inner >= 0 {
     stays_in_step(run, real, time, bits, inner)
-    does_the_same(run, real, time, bits, inner)
     hands_over_alike(run, real, time, bits, real.governor(inner), address)
   }
 }
@@ -135,6 +129,7 @@ pub proof fn Run.leaves_the_byte(self, real: Run, time: Int, byte: u8) {
     does_the_same(self, real, time, bits, now)
   }
 
+  // The occasion that was changed is the one at `time`, so it never comes again.
   stays_in_step(self, real, time, bits, time)
   counts_alike(self, real, real.address(time), time)
   prove every now: Int {
