@@ -38,6 +38,10 @@ check each result. A witness who got some other bit wrong is a red herring. You 
 as in `accuse butler` or `accuse Mrs Carry, the cook`. `help` lists the rest: notes, hints, and each
 suspect's bytecode.
 
+To test a theory, have the household act the evening out again with one result changed, and see who
+dies. `suppose 4 bit 7` flips that bit of testimony 4's result, and `suppose 4 left 0111 1111`
+replaces it. You have three of these reconstructions, and they cost no questions.
+
 ## How it works
 | Files in src/ | What they do |
 |-|-|
@@ -48,6 +52,7 @@ suspect's bytecode.
 | pastime, stirring | What any instruction of a pastime did, and its arithmetic |
 | cast, household | The suspects, and their randomly built routines |
 | evening, inquiry, detective | Testimony, the limit on questions, and Hercule Pointer |
+| reconstruction | The evening rerun with one write changed, and the limit of three |
 | trails, mystery | Rehearse an innocent evening, plant the slips, and keep the case if it's fair |
 | wording, story, listing, commands, game, main | The words and the terminal |
 
@@ -61,6 +66,10 @@ done, four side by side and once for each household.
 Dealing and watching a case of three million instructions typically takes 0.5 ms, and the slowest of
 3,000 took 3 ms. At 49 million those times are 2 ms and 19 ms. Either takes about 0.5 MB. A hard
 case takes some 0.3 ms longer, since it's rerun with each choice of its three red herrings.
+
+A reconstruction is one more journal, with an extra slip for each bit in which the supposed byte
+differs from the real one. Putting back the clock of the longest evening makes it 94 million
+instructions, and that whole game takes about 6 ms.
 
 ## What's proved, checked and tested
 src/semantics.stet defines a run: what each instruction reads and leaves, the backward scan for a
@@ -77,12 +86,21 @@ slips. They cover the calls that return, so they don't rule out a panic.
   that its origin depends on and no more, and a slice that's measured from the journal is exact.
 - The player hears only true testimony from the victim's slice. A question that would bring news is
   answered while any are left, with just the step that its lead points to, and costs one. Any other
-  question is free, and so is every other command but a hint. A hint costs one just when it's about
+  question is free, and no other command costs one but a hint. That costs one just when it's about
   another testimony than the last hint was. Together they never pass the case's limit.
 - A question with no number is put to the testimony that was shown last. A reply shows the one that
   answers the command, if there's one, whether it's new, reread or repeated for free, and no other.
   A reply that shows none doesn't move it. Giving up shows many, but ends the game. That main prints
   each reply is only tested.
+- A reconstruction never lies. Its count, its guests' values and who's dead are those of a run that's
+  the real one up to the supposed write, has just that byte there, and has the real slips on the
+  same occasions afterwards. The proof stops at the `Outcome`, and its wording is only tested.
+- Supposing another byte for a write that has been heard is answered with that reconstruction,
+  unless it would be a fourth. A new one costs one of the three. A repeat, a refusal and every other
+  command cost none.
+- A `suppose` leaves alone the case, what has been heard, the questions left, the testimony that was
+  shown last and the last hint, and doesn't end the game. That no other reply but the notes depends
+  on the reconstructions is only tested.
 - The verdict is a win just when the culprit is named, and a lucky guess just when their act wasn't
   heard. Only an accusation or giving up prints the denouement. Reading a typed line as a command,
   and the verdict's words, are only tested.
@@ -117,4 +135,5 @@ of those.
 - That the ending's number is the length of the fatal bit's trail.
 - That each name that's printed for a suspect can be typed back, and that words which don't name
   exactly one suspect aren't taken for a name.
-- The wording, the options, the exit codes, and that a deal is quick.
+- Which refusal a `suppose` gets, and the reconstructions' lines in the notes.
+- The wording, the options, the exit codes, and that a deal and a reconstruction are quick.
