@@ -1,14 +1,16 @@
 # Notes
 
 ## Open questions about the spec
-None.
+- What should `--questions N` do when N is too few to solve the case? The ticket gives no least N,
+  but rule 4 says that every case can be won, and rule 9 that a number can't give another case. For
+  now such an N is refused, as with `--case 2 --level easy --questions 5`, whose trail is 6 long.
 
 ## Rules that must always hold
 1. No witness lies. The write that's blamed for a value is the one that a slow backward scan of the
    trace would find, and the branch that's blamed for an instruction is the one that governed it.
 2. A question takes me exactly one step back through the victim's slice.
-3. I get all the questions that I was promised and no more, and never pay for one that tells me
-   nothing new.
+3. I get just as many questions as the opening says, and never pay for one that tells me nothing
+   new.
 4. Every case can be won. The culprit's act is in the victim's slice, and a detective who knows only
    what I could know reaches it within the questions allowed.
 5. The culprit really did it, and did it alone. Whichever of the red herrings had happened, the same
@@ -27,6 +29,8 @@ None.
 11. Supposing changes nothing real. Take every `suppose` out of a game, and all the other replies
     and prompts are the same, but for the reconstructions' lines in the notes.
 12. I get three reconstructions and no more, and never pay twice for the same one.
+13. Asking for the level's own number of questions gives exactly the game that I'd get without the
+    option.
 
 ## Other rules
 - A guilty act is one flipped bit: on one occasion a routine stores a result that has one bit wrong.
@@ -36,11 +40,15 @@ None.
   pastime's loops they're worked out on demand.
 - A guest who's overwritten with the value they already had is alive.
 - The fatal write's testimony is free, and so is rereading anything.
-- A hint costs a question, unless it would repeat the last one. An easy case has enough questions
+- A hint costs a question, unless it would repeat the last one. An easy case's own 13 are enough
   for a hint at every step.
-- Easy, normal and hard cases allow 13, 14 and 19 questions. Along the fatal bit's trail the culprit
-  is 4 to 6, 8 to 11 or 14 to 18 questions away, and there are 0, 1 or 3 red herrings. Other leads
-  may get there sooner.
+- Easy, normal and hard cases allow 13, 14 and 19 questions, unless `--questions` gives another
+  number, of 99 at most. Along the fatal bit's trail the culprit is 4 to 6, 8 to 11 or 14 to 18
+  questions away, and there are 0, 1 or 3 red herrings. Other leads may get there sooner.
+- `--questions` never changes which case a number gives. Fewer questions than that case's trail is
+  long are refused as a bad option, even with `--watch`. The message doesn't give the trail's length.
+- With no `--case`, the case is drawn from those that can be solved in my questions. They're refused
+  only if they're fewer than the level's shortest trail.
 - The ending gives the length of the fatal bit's trail, and calls it that, whatever I asked.
 - Each red herring is on the trail, and belongs to a different innocent suspect.
 - Following the trail never takes a guess: at each step the fatal bit hangs on one bit that was
