@@ -414,3 +414,20 @@ pub fn deal(number: u64, level: Level, length: Length) -> Mystery {
 
   panic("no household had a fair case")
 }
+
+// The case that `deal` gives, but with this many questions, unless they're too few to solve it.
+pub fn deal_with_questions(number: u64, level: Level, length: Length, questions: Size) -> Mystery? {
+  spec wanted = Mystery { ..deal(number, level, length), questions }
+  claim if is_solvable(wanted) { result == wanted } else { result is none }
+  claim if questions == level.questions { result == deal(number, level, length) }
+
+  // However few the questions, nobody is given a case that can't be won.
+  claim if result is some(mystery) {
+    is_fair(mystery) and is_guilty(mystery) and has_no_accomplice(mystery)
+  }
+
+  var mystery = deal(number, level, length)
+  if questions == mystery.questions { return mystery }
+  mystery.questions = questions
+  if is_solvable(mystery) { mystery } else { none }
+}

@@ -66,6 +66,22 @@ test "a case with the wrong culprit, or too few questions, isn't solvable" {
   expect not is_solvable(Mystery { ..mystery, act: mystery.murder })
 }
 
+test "a case takes any number of questions that's as long as its trail, and has the same solution" (
+  number: u64,
+  level: Level,
+  drawn: u8,
+) {
+  usual = deal(number, level, 2_000).solve()
+  needed = usual.remarks.size - 1
+  for questions in [0, needed - 1, needed, Int(drawn)] {
+    dealt = deal_with_questions(number, level, 2_000, questions)
+    expect (dealt is none) == (questions < needed)
+    Solution { inquiry, remarks } = dealt?.solve() else continue
+    expect inquiry.heard == usual.inquiry.heard and remarks == usual.remarks
+    expect inquiry.questions_left() == questions - needed
+  }
+}
+
 test "anyone may be the culprit, and anyone the victim" {
   var culprits = Set<Suspect>(), victims = Set<Cell>()
   for number in 0..40 {
