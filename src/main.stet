@@ -4,16 +4,19 @@ import io
 import ./game { Game }
 import ./household { Length }
 import ./machine
-import ./mystery { Level }
+import ./mystery { Level, Mystery }
 import ./story
 
 // The game never runs the plain machine, whose trace of the longest evening takes 1.2 GB.
 claim never uses machine.run
 
+type Questions = Int where 0 <= it <= 99
+
 // Murder of a Byte, a whodunnit for people who enjoy debugging.
 data Options {
   number: u64?,                      // which case to open, or else one at random
   level: Level = :normal,            // how long the trail is
+  questions: Questions?,             // how many questions you get, in place of the level's
   instructions: Length = 3_000_000,  // about how long the evening is
   watch: Bool,                       // watch the detective solve the case
 }
@@ -31,12 +34,38 @@ fn play(take current: Game) {
   }
 }
 
+// The case and its number, or none if it can't be solved in the questions that were asked for.
+fn choose_case(options: Options) -> (u64, Mystery)? {
+  claim if result is some((number, case)) {
+    usual = mystery.deal(number, options.level, options.instructions)
+    case == Mystery { ..usual, questions: options.questions else usual.questions }
+      and number == (options.number else number)
+      and mystery.is_fair(case)
+  }
+
+  claim if options.questions is none or options.questions == options.level.questions {
+    result is not none
+  }
+
+  questions = options.questions else options.level.questions
+  number = options.number else u64(Random.below(1_000_000))
+  (number, try mystery.deal_with_questions(number, options.level, options.instructions, questions))
+}
+
+// This gives the level's longest trail, since the case's own would be a clue.
+fn refuse_questions(level: Level) -> u8 {
+  cli.report(
+    cli.invalid(
+      "murder",
+      "--questions is too few to solve the case, but {level.farthest} are enough for any at this level",
+    )
+  )
+}
+
 // Enough for a hard case's demonstration.
 const usual_page_size = 12_000
 
-fn run(options: Options) {
-  number = options.number else u64(Random.below(1_000_000))
-  case = mystery.deal(number, options.level, options.instructions)
+fn run(options: Options, number: u64, take case: Mystery) {
   var page = ""
   page.reserve(usual_page_size)
   story.add_opening(edit page, case, "Case {number}, {options.level.name}")
@@ -64,6 +93,7 @@ fn main() -> u8 {
     return if e.reason is :help { print_help(e.help) } else { cli.report(e) }
   }
 
-  run(options) catch e { return report(e) }
+  (number, case) = choose_case(options) else return refuse_questions(options.level)
+  run(options, number, case) catch e { return report(e) }
   0
 }

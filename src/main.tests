@@ -26,7 +26,7 @@ test "the help lists each option on a line of its own" with scenarios {
   with_tool(() => {
     result = run_command("--help")
     expect result.exit_code == 0 and result.stdout.starts_with("usage: murder [options]\n")
-    for option in ["--case N", "--level NAME", "--instructions N", "--watch"] {
+    for option in ["--case N", "--level NAME", "--questions N", "--instructions N", "--watch"] {
       expect result.stdout.contains("\n  {option}  ")
     }
   })
@@ -362,5 +362,85 @@ test "reconstructions work when the questions are gone, and may shorten the even
       acted_out(5, "1000 1011", "2,793", [lord, lady, "0000 0000   dead", aunt], 2),
       acted_out(2, "0000 0100", "3,047", [lord, lady, "0000 0100   dead", aunt], 1),
     ]
+  })
+}
+
+// The number in each prompt on the page.
+fn prompts(page: Str) -> List<Int> {
+  page.lines().filter_map(line => line.strip_prefix("(")?.cut_text(" left) > ").0.to_int())
+}
+
+test "thirty questions leave room for hints in a hard case" with scenarios {
+  moves = "hint a hint a hint a hint b hint a hint a hint b hint a why a a why why a a b b notes"
+  with_tool(() => {
+    result = run_command(
+      "--case 50 --level hard --questions 30",
+      input: "{moves.replace(" ", "\n")}\naccuse doctor\n",
+    )
+    expect result.exit_code == 0 and result.stdout.contains("\n   Case 50, hard\n")
+    expect result.stdout.contains("You have 30 questions.\n")
+    expect prompts(result.stdout) == List.filled_by(26, spent => 30 - spent) + [5]
+    expect result.stdout.contains("Dr Checksum turns pale. YOU WIN.\n")
+  })
+}
+
+test "eight questions run out after eight, and what was free still is" with scenarios {
+  with_tool(() => {
+    result = run_command(
+      "--case 2 --level easy --questions 8",
+      input: "hint\nhint\na\nwhy\nwhy\na\n2a\n2b\nhint\nb\n1a\nsuppose 2 bit 0\nnotes\naccuse gardener\n",
+    )
+    expect result.exit_code == 0 and result.stdout.contains("You have 8 questions.\n")
+    expect prompts(result.stdout) == [8, 7, 7, 6, 5, 4, 3, 2, 1, 0, 0, 0, 0, 0]
+    expect result.stdout.contains("(0 left) > \nYou have no questions left.")
+    expect result.stdout.contains("(0 left) > \nYou've heard this already, so it's free.")
+    expect result.stdout.contains("Reconstructions left: 2\n")
+    expect result.stdout.ends_with("YOU WIN, by a lucky\nguess.\n\n{ending_of_case_2}")
+  })
+}
+
+test "the detective's prompts count down from the number that was chosen" with scenarios {
+  with_tool(() => {
+    watched = run_command("--questions 8 --watch --level easy --case 2")
+    expect watched.exit_code == 0 and prompts(watched.stdout) == [8, 7, 6, 5, 4, 3, 2]
+    expect watched.stdout.ends_with("> accuse gardener\n\n{ending_of_case_2}")
+
+    given_up = run_command("--case 7 --instructions 2000 --questions 99", input: "why\ngive up\n")
+    expect given_up.exit_code == 0 and given_up.stdout.contains("You have 99 questions.\n")
+    expect prompts(given_up.stdout) == [99, 98] + List.filled_by(11, spent => 99 - spent)
+  })
+}
+
+test "asking for the level's own number changes nothing" (drawn: u64, level: Level) with scenarios {
+  input = "why\na\nhint\nhelp\n{each("quit", "give up")}\n"
+  options = "--case {each(7, drawn)} --level {level.name} --instructions 2000"
+  with_tool(() => {
+    usual = run_command(options, input: input)
+    expect usual.exit_code == 0
+    expect run_command("{options} --questions {level.questions}", input: input) == usual
+  })
+}
+
+fn expect_questions_refused(options: Str) {
+  result = run_command(options)
+  expect result.exit_code == 2 and result.stdout == "" and result.stderr.contains("--questions")
+}
+
+test "a bad number of questions is refused by name" with scenarios {
+  value = each("100", "many", "-1", "12.5", "18446744073709551630", "")
+  with_tool(() => expect_questions_refused("--case 7 --questions {value}"))
+}
+
+test "too few questions for the case are refused, and just enough will solve it" with scenarios {
+  (number, needed, ending) = each((2, 6, ending_of_case_2), (547, 4, ending_of_case_547))
+  options = "--case {number} --level easy {each("", "--watch")}"
+  with_tool(() => {
+    for questions in [0, 1, needed - 1] {
+      expect_questions_refused("{options} --questions {questions}")
+    }
+
+    result = run_command("{options} --questions {needed}", input: "hint\ngive up\n")
+    expect result.exit_code == 0 and result.stdout.contains("\n(0 left) > accuse ")
+    expect result.stdout.ends_with(ending)
   })
 }
