@@ -34,7 +34,8 @@ fn play(take current: Game) {
   }
 }
 
-// The case and its number, or none if it can't be solved in the questions that were asked for.
+// The case and its number, or none if it can't be solved in the questions that were asked for. A
+// random case is drawn from those that can.
 fn choose_case(options: Options) -> (u64, Mystery)? {
   claim if result is some((number, case)) {
     usual = mystery.deal(number, options.level, options.instructions)
@@ -48,8 +49,15 @@ fn choose_case(options: Options) -> (u64, Mystery)? {
   }
 
   questions = options.questions else options.level.questions
-  number = options.number else u64(Random.below(1_000_000))
-  (number, try mystery.deal_with_questions(number, options.level, options.instructions, questions))
+  if questions < options.level.nearest { return none }
+
+  // Each length of trail is about as common as another, so a case that fits is soon drawn.
+  loop {
+    number = options.number else u64(Random.below(1_000_000))
+    dealt = mystery.deal_with_questions(number, options.level, options.instructions, questions)
+    if dealt is some(case) { return (number, case) }
+    if options.number is not none { return none }
+  }
 }
 
 // This gives the level's longest trail, since the case's own would be a clue.

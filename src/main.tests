@@ -444,3 +444,19 @@ test "too few questions for the case are refused, and just enough will solve it"
     expect result.stdout.ends_with(ending)
   })
 }
+
+test "a random case fits the questions, if any at its level could" with scenarios {
+  (level, fewest) = each(("easy", 4), ("normal", 8), ("hard", 14))
+  options = "--level {level} --instructions 2000 --watch"
+  with_tool(() => {
+    expect_questions_refused("{options} --questions {fewest - 1}")
+    for _ in 0..5 {
+      result = run_command("{options} --questions {fewest}")
+      expect result.exit_code == 0
+      expect prompts(result.stdout) == List.filled_by(fewest + 1, spent => fewest - spent)
+
+      heading = result.stdout.cut_text("   Case ").1 else panic("the opening has one")
+      expect run_command("{options} --questions {fewest} --case {heading.cut(',').0}") == result
+    }
+  })
+}
