@@ -322,7 +322,22 @@ fn approve(take staging: Staging, plot: Plot, herrings: [Slip], level: Level) ->
 }
 
 // Whether the detective, starting from the fatal write, names the culprit's act in time.
-fn is_solvable(mystery: Mystery) -> Bool { mystery.solve().names(mystery.act, mystery.culprit) }
+fn is_solvable(mystery: Mystery) -> Bool {
+  spec truth = mystery.evening.recording.truth()
+  claim if result {
+    truth.leads_back(mystery.murder, mystery.act, mystery.questions)
+  }
+
+  // He pays for each link that he follows, so all that he hears is within reach.
+  solution = mystery.solve()
+  prove every asked, told in solution.inquiry.heard {
+    truth.leads_back(mystery.murder, told.time, mystery.questions)
+  } by {
+    truth.follows_chain(mystery.murder, told.time, asked, mystery.questions)
+  }
+
+  solution.names(mystery.act, mystery.culprit)
+}
 
 // Whether the victim is the one guest who has changed, and `murder` is the last write to them.
 spec fn is_murder(recording: Journal, victim: Cell, murder: Time) -> Bool {
@@ -418,16 +433,16 @@ pub fn deal(number: u64, level: Level, length: Length) -> Mystery {
 // The case that `deal` gives, but with this many questions, unless they're too few to solve it.
 pub fn deal_with_questions(number: u64, level: Level, length: Length, questions: Size) -> Mystery? {
   spec wanted = Mystery { ..deal(number, level, length), questions }
-  claim if is_solvable(wanted) { result == wanted } else { result is none }
+  claim if result is some(mystery) { mystery == wanted } else { not is_solvable(wanted) }
   claim if questions == level.questions { result == deal(number, level, length) }
 
   // However few the questions, nobody is given a case that can't be won.
   claim if result is some(mystery) {
-    is_fair(mystery) and is_guilty(mystery) and has_no_accomplice(mystery)
+    is_solvable(mystery) and is_fair(mystery) and is_guilty(mystery) and has_no_accomplice(mystery)
   }
 
-  var mystery = deal(number, level, length)
-  if questions == mystery.questions { return mystery }
-  mystery.questions = questions
+  usual = deal(number, level, length)
+  if questions == usual.questions { return usual }
+  mystery = Mystery { ..usual, questions }
   if is_solvable(mystery) { mystery } else { none }
 }
