@@ -399,6 +399,27 @@ test "eight questions run out after eight, and what was free still is" with scen
   })
 }
 
+// The highest number that a testimony has on the page.
+fn most_heard(page: Str) -> Int? {
+  page.lines().filter_map(line => line.strip_prefix("[")?.cut(']').0.to_int()).max()
+}
+
+test "I get just as many questions as the opening says" (drawn: Questions) with scenarios {
+  every_lead = List.filled_by(100, at => "{at + 1}a\n{at + 1}b\n{at + 1}why\n").join("")
+  options = "--case 2 --level easy --questions {drawn}"
+  with_tool(() => {
+    if drawn < 6 { return expect_questions_refused(options) }
+    result = run_command(options, input: every_lead)
+    expect result.exit_code == 0 and result.stdout.contains("You have {drawn} questions.\n")
+
+    // The first testimony is free.
+    expect most_heard(result.stdout) == drawn + 1
+    var counts = prompts(result.stdout)
+    counts.dedup()
+    expect counts == List.filled_by(drawn + 1, spent => drawn - spent)
+  })
+}
+
 test "the detective's prompts count down from the number that was chosen" with scenarios {
   with_tool(() => {
     watched = run_command("--questions 8 --watch --level easy --case 2")

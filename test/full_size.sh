@@ -33,3 +33,11 @@ The household acts it out, in 94,078,589 instructions.
 
 Reconstructions left: 2
 END
+
+# The most questions, all spent on the longest evening. The first testimony is free.
+for number in $(seq 100); do printf '%s\n' ${number}a ${number}b ${number}why; done |
+  timeout 20 "$PROGRAM" --case 50 --level hard --instructions 49000000 --questions 99 > out
+grep -q 'You have 99 questions\.' out
+grep -q '^\[100\] ' out
+grep -q '^You have no questions left\.' out
+[ "$(grep -c '^\[101\] ' out)" = 0 ]
