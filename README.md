@@ -9,10 +9,16 @@ follows one dependency backwards through the trace.
     tmp/main                                  # play a new case
     tmp/main --case 2 --level easy            # a good one to start with
     tmp/main --case 2 --level easy --watch    # watch the detective solve it
+    tmp/main --level hard --questions 30      # a long trail, with room for wrong turns
 
 `--level` is easy, normal or hard. `--instructions` sets about how long the evening is, from 2,000
 to 49 million, which is as far as the routines' one-byte loop counters reach. The same number, level
 and length always give the same case.
+
+`--questions N` gives you N questions, 99 at most, in place of the level's 13, 14 or 19. The case
+stays the same. Every case has to be winnable, so N is refused if it's fewer than the detective
+needs to follow that case's trail. 6, 11 and 18 are enough for any easy, normal and hard case. With
+no `--case`, you're dealt one that can be solved in N, which takes at least 4, 8 or 14.
 
 ## How to play
 The coroner tells you where to start. Each witness is one executed instruction:
@@ -104,6 +110,9 @@ slips. They cover the calls that return, so they don't rule out a panic.
 - The verdict is a win just when the culprit is named, and a lucky guess just when their act wasn't
   heard. Only an accusation or giving up prints the denouement. Reading a typed line as a command,
   and the verdict's words, are only tested.
+- `--questions N` changes nothing of a case but its limit, which is then N. The level's own number is
+  never refused, and gives the very case that you'd get without the option. Reading the option, and
+  the number that the opening and the prompts print, are only tested.
 - The game never runs the plain machine. That its own journal stays small is only tested.
 - Every `--instructions` that's allowed fits the pastimes' counters.
 
@@ -117,6 +126,9 @@ gets through has all of these.
   if the act happens, and nobody dies if it doesn't.
 - The detective names that act and the culprit. This one is a claim about his own code's answer.
 
+With another number of questions, the detective solves the case again within that number, or it
+isn't played. So all of these hold with `--questions` too.
+
 Each deal also checks the length of the detective's trail and the number of red herrings, but nothing is claimed
 of those.
 
@@ -124,6 +136,8 @@ of those.
 - That a fair case is always found. The program panics if 1,000 households in a row have none. A
   test wants at least one in ten to have one, for every method and distance, and the worst has
   about three in ten. A case is also thrown away if its slice can't be measured from the journal.
+- That `--questions` is refused only when it's shorter than the case's trail, and that a random case
+  which fits it is soon drawn.
 - That src/semantics.stet means what it should. The plain machine, which is proved to follow it, is
   compared on random programs with a slow model that works out control dependence from the
   control-flow graph. test/plain_way.stet compares six full-size cases with the plain trace.
