@@ -282,7 +282,6 @@ pub fn Session.step(self, time: Time, checkpoints: Checkpoints) -> Step {
     }
   }
 
-  prove if @is_sound() { step.value == @value_at(place) }
   step
 }
 

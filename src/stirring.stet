@@ -152,6 +152,7 @@ simd fn advance_lanes(edit stirs: [Stir; lanes], lap_size: LapSize, from: Size, 
     first = done % lap_size
     end = min(Int(lap_size), first + to - done)
     for i, number in numbers[first..end] {
+      // Every lane has had the same strokes, and stays settled.
       invariant every k in 0..lanes {
         Stir.of_sum(trays[k], sums[k]) == stirred(starts[k], lap_size, from, done + i)
           and Stir.of_sum(trays[k], sums[k]).is_settled()

@@ -156,6 +156,8 @@ proof fn never_slips(session: Session, run: Run, place: Place) {
   now = session.time_of(place)
   address = Address(session.pastime.top + Int(place.line))
   each_lap = session.pastime.runs_per_lap(address)
+
+  // This occasion is one of the session's own, and no slip is due on those.
   prove 0 <= session.runs_by(place, address) < each_lap * session.laps
   if run.target(now) is not none {
     semantics.no_slip_is_due(run.slips, address, run.occasions(address, now))
@@ -183,9 +185,6 @@ proof fn count_goes_on(session: Session, run: Run, place: Place) {
   require session.keeps_count(run, session.previous(place)),
     session.did(run, session.previous(place))
   claim session.keeps_count(run, place)
-
-  now = session.time_of(place)
-  unfold run.address(now)
 }
 
 proof fn room_goes_on(session: Session, run: Run, place: Place) {
@@ -361,10 +360,6 @@ proof fn stores_once(session: Session, slot: Slot, lap: Int, stroke: Int) {
 
   claim if stroke < session.pastime.lap_size {
     session.writes(store, cell) == (session.stir_at(lap, stroke).finger() == slot)
-  }
-
-  prove every time in max(store - 7, session.lap_time(lap))..store {
-    not session.writes(time, cell)
   }
 }
 

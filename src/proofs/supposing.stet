@@ -131,6 +131,8 @@ pub proof fn Run.leaves_the_byte(self, real: Run, time: Int, byte: u8) {
 
   // The occasion that was changed is the one at `time`, so it never comes again.
   stays_in_step(self, real, time, bits, time)
+
+  // Both runs have been at that line as often.
   counts_alike(self, real, real.address(time), time)
   prove every now: Int {
     if now > time and @target(now) is not none {
@@ -138,6 +140,7 @@ pub proof fn Run.leaves_the_byte(self, real: Run, time: Int, byte: u8) {
         == @honest_value(now) ^ flips(real.slips, @address(now), @occasions(@address(now), now))
     }
   } by {
+    // Any later visit to the line is a later occasion.
     occasions_rise(self, time, now)
     slips_as_planned(self, real, time, bits, now)
   }
