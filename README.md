@@ -78,76 +78,74 @@ differs from the real one. Putting back the clock of the longest evening makes i
 instructions, and that whole game takes about 6 ms.
 
 ## What's proved, checked and tested
-src/semantics.stet defines a run: what each instruction reads and leaves, the backward scan for a
-write, who governs whom, and a slice. The proofs are about that run, at any length and with any
-slips. They cover the calls that return, so they don't rule out a panic.
+The proofs are about the evening as src/semantics.stet defines it, one instruction at a time, at any
+length and with any slips. A *slip* is a result with a bit wrong, and the *act* is the murderer's
+slip. The victim's *slice* is every instruction that the fatal write depends on.
+
+The proofs share two gaps. They start from a command or an option that has been understood, and stop
+at the facts of the reply. So reading what you type, and wording and printing what you see, are only
+tested, down to the numbers in the opening and the prompt. And they don't rule out a crash or a hang.
 
 **Proved**
-- No witness lies. A testimony has the instruction that ran, the cells and values that it read, what
-  it left, the writes that a backward scan finds, and its governor. That holds inside a pastime too.
-  The proof stops at the `Testimony`, and its wording is only tested.
-- A governor is a branch or a call, and every later one has reached its end. A branch's end is the
-  `join` that the builder gave it, and that this is where its two ways meet is only tested.
-- The journal has the plain trace's event for every instruction. A plain slice has every instruction
-  that its origin depends on and no more, and a slice that's measured from the journal is exact.
-- The player hears only true testimony from the victim's slice. A question that would bring news is
-  answered while any are left, with just the step that its lead points to, and costs one. Any other
-  question is free, and no other command costs one but a hint. That costs one just when it's about
-  another testimony than the last hint was. Together they never pass the case's limit.
-- A question with no number is put to the testimony that was shown last. A reply shows the one that
-  answers the command, if there's one, whether it's new, reread or repeated for free, and no other.
-  A reply that shows none doesn't move it. Giving up shows many, but ends the game. That main prints
-  each reply is only tested.
-- A reconstruction never lies. Its count, its guests' values and who's dead are those of a run that's
-  the real one up to the supposed write, has just that byte there, and has the real slips on the
-  same occasions afterwards. The proof stops at the `Outcome`, and its wording is only tested.
-- Supposing another byte for a write that has been heard is answered with that reconstruction,
-  unless it would be a fourth. A new one costs one of the three. A repeat, a refusal and every other
-  command cost none.
-- A `suppose` leaves alone the case, what has been heard, the questions left, the testimony that was
-  shown last and the last hint, and doesn't end the game. That no other reply but the notes depends
-  on the reconstructions is only tested.
-- The verdict is a win just when the culprit is named, and a lucky guess just when their act wasn't
-  heard. Only an accusation or giving up prints the denouement. Reading a typed line as a command,
-  and the verdict's words, are only tested.
+- No witness lies, even inside a pastime. Each gives the instruction that ran, what it read and what
+  it left. The write that's blamed for a value is the one that a slow backward scan finds.
+- `why` leads to a branch or a call, and every branch or call since that one had already ended. That
+  a branch is marked as ending where its two ways meet is only tested.
+- A suspect testifies only to instructions in their own routines. That the hall clock never speaks
+  for a suspect, and that no instruction has two owners, are only tested.
+- You hear only true testimony from the victim's slice.
+- While you have questions left, one that would bring new testimony is answered, with just the step
+  that you asked about, and costs one. Any other question is free.
+- While you have questions left, a hint costs one, unless it's about the same testimony as the last
+  hint. No other command costs a question, and you can never spend more than the case allows.
+- A question with no number goes to the testimony that was shown last, even if that was reread or
+  repeated for free. A reply shows no testimony but the one that you asked for, unless you give up.
+- A reconstruction never lies. Its count of instructions and its guests' fates are those of the
+  evening rerun with just that write changed, and with the other slips on the same occasions.
+- You can suppose another byte for any write that you've heard. Each new reconstruction costs one of
+  your three, and a fourth is refused. Repeats, refusals and other commands cost none.
+- A `suppose` doesn't change the case, what you've heard, your questions left, the testimony that was
+  shown last or the last hint, and doesn't end the game. That no later reply but the notes shows any
+  sign of it is only tested.
+- You win just when you accuse the culprit, and it's a lucky guess just when you haven't heard their
+  act. No command but an accusation or `give up` tells the ending.
 - `--questions N` changes nothing of a case but its limit, which is then N. The level's own number is
-  never refused, and gives the very case that you'd get without the option. Reading the option, and
-  the number that the opening and the prompts print, are only tested.
-- The game never runs the plain machine. That its own journal stays small is only tested.
-- Every `--instructions` that's allowed fits the pastimes' counters.
+  never refused, and gives the very case that you'd get without the option. That another N is
+  refused only when it's shorter than the case's trail is only tested.
+- The game's short journal tells the same story as a full trace of every instruction, and gives the
+  slice's exact size. A slice of the full trace has all that it should, and no more.
+- The game never runs the plain machine, which makes that full trace. That the journal stays small
+  is only tested.
+- Every `--instructions` that's allowed fits the pastimes' one-byte counters.
 
 **Checked on every deal.** A case that fails a check is thrown away. It's proved that any case which
-gets through has all of these.
-- Just one guest has changed, and the inquiry starts at the last write to them.
-- The act is in the victim's slice, and a chain of links that's no longer than the questions allowed
-  leads to it. The size that's given for the slice is exact.
+you're given has all of these, with or without `--questions`.
+- Just one guest has changed, and the first testimony is the last write to them.
+- The act is in the victim's slice, and can be reached within the questions allowed.
 - The act is an instruction in one of the culprit's routines, and has just one bit wrong.
 - The culprit acted alone. With any of the red herrings, all of them or none, the same victim dies
   if the act happens, and nobody dies if it doesn't.
-- The detective names that act and the culprit. This one is a claim about his own code's answer.
+- The detective, when he's run on the case, names that act and the culprit within the questions
+  allowed.
 
-With another number of questions, the detective solves the case again within that number, or it
-isn't played. So all of these hold with `--questions` too.
-
-Each deal also checks the length of the detective's trail and the number of red herrings, but nothing is claimed
-of those.
+Each deal also checks the length of the trail and the number of red herrings, but those two checks
+aren't proved.
 
 **Only tested**
-- That a fair case is always found. The program panics if 1,000 households in a row have none. A
-  test wants at least one in ten to have one, for every method and distance, and the worst has
-  about three in ten. A case is also thrown away if its slice can't be measured from the journal.
-- That `--questions` is refused only when it's shorter than the case's trail, and that a random case
-  which fits it is soon drawn.
+- That a fair case is always found. The program crashes if 1,000 households in a row have none. A
+  test wants at least one in ten to have one, for every method of murder and length of trail, and
+  the worst has about three in ten. A case is also thrown away if its slice can't be measured from
+  the journal.
+- That a random case which fits `--questions` is soon drawn.
 - That src/semantics.stet means what it should. The plain machine, which is proved to follow it, is
-  compared on random programs with a slow model that works out control dependence from the
-  control-flow graph. test/plain_way.stet compares six full-size cases with the plain trace.
-- That the search for trails and the deal give what the plain ones in the tests do.
-- That the detective's reasoning is sound and needs no guess. It's given only the coroner's finding
-  and the testimony that he has heard.
-- That no instruction has two owners.
+  compared on random programs with a slow model that never calls it. test/plain_way.stet
+  compares six full-size cases with the full trace.
+- That the fast search for trails, and the deal, give what the plain ones in the tests do.
+- That the detective's reasoning is sound and needs no guess, and that he uses only the coroner's
+  finding and the testimony that he has heard.
 - That the coroner's finding and the hints point the right way.
 - That the ending's number is the length of the fatal bit's trail.
 - That each name that's printed for a suspect can be typed back, and that words which don't name
   exactly one suspect aren't taken for a name.
 - Which refusal a `suppose` gets, and the reconstructions' lines in the notes.
-- The wording, the options, the exit codes, and that a deal and a reconstruction are quick.
+- The exit codes, and that a deal and a reconstruction are quick.
