@@ -33,3 +33,38 @@ All of it was through the built program.
 With `--questions 99`, the hundredth line of `notes` may have no space after its number, as in
 `[100]10:11 pm`. To see it, play `--case 2 --level hard --questions 99`, and ask `1a`, `1b`, `1why`,
 `2a` and so on until the questions are gone.
+
+## 2027-01-07, of 5eb586c
+**No bug was found.** This review looked where the one above didn't.
+
+### What was tried
+- 20,000 wandering games, at every level and at lengths up to 49 million, against a separate machine
+  that runs one instruction at a time. It ran the bytecode that `code` prints, and worked out for
+  itself where each branch's two ways meet. The starting memory, the slips and the hall clock's
+  code, which the game doesn't print, came from a scratch copy of the program.
+  - It agreed with the opening's two counts, 828,000 pages of testimony with their `a`, `b` and `why`
+    links, and the guests and count of 45,000 reconstructions.
+  - Hints taken off the trail, each line of `notes`, the cost of each question and hint, the verdict
+    and the ending's red herrings were right too. No line during play was wider than 80 columns.
+- 6,000 games against older builds, for rule 9 of NOTES.md. All matched 66f922d, and matched 3ec8c1d
+  up to the ending that was reworded since. Against the first version, 5ec251e, only 59 of 2,048
+  hard cases differed, which is about the share that 7897932 changed on purpose.
+- The 22 cases of examples.jsonl and ticket.jsonl. All pass.
+- On a terminal: stopping and resuming, Ctrl-C, a hang-up, non-blocking input, an arrow key, a pasted
+  game, Ctrl-D in mid-line and two idle minutes. Also a reader that stalls for 35 seconds, a folder
+  as input, and a million commands in one game, which took a second.
+
+### For the owner to decide
+1. **Putting the right bit right doesn't always save the victim.** In `--case 38 --level hard`, type
+   `why`, `a` five times, `b`, `b`, and then `a`, `b` four times. The detective says that bit 2 of
+   testimony 12 is the fatal one, yet `suppose 12 bit 2` leaves Lord Octet dead, while
+   `suppose 11 bit 2` and `suppose 17 bit 2` save him. Nothing here is false, but a player who's
+   testing a correct theory would drop it, and neither `help` nor README.md warns of that. Of cases 0
+   to 4,999, no easy one has such a step, 2 normal ones do (3088 and 3416), and 13 hard ones.
+2. **A hint ignores a murderer who was reached by a short cut.** In `--case 547 --level easy`, `a`
+   brings the act, and `accuse butler` then wins with proof. But `hint` at that point costs a question
+   and says "Ask 1why". It does follow the fatal bit's trail, so this may be what's wanted.
+
+### A blemish
+The shortest evenings run well over what was asked for. `--instructions 2000` gives 2,937 in case 1,
+and `--instructions 2304` gives 3,708.
