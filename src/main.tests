@@ -481,3 +481,28 @@ test "a random case fits the questions, if any at its level could" with scenario
     }
   })
 }
+
+// The message of a command line that's refused.
+fn refusal(options: Str) -> Text {
+  result = run_command(options)
+  expect result.exit_code == 2 and result.stdout == ""
+  result.stderr
+}
+
+fn too_few(enough: Int) -> Text {
+  "murder: --questions is too few to follow the trail, but {enough} are enough for any case at this level, with no hint or wrong turn (see --help)\n"
+}
+
+// Case 85 can be won in two questions by a short cut, and case 2's trail takes all six.
+test "too few questions are too few for the trail, and enough leave no room for a hint"
+    with scenarios {
+  with_tool(() => {
+    expect replies_to("--case 85 --level easy", ["b", "a", "accuse maid"])[2].contains("turns pale")
+    expect refusal("--case 85 --level easy --questions 4") == too_few(6)
+    expect refusal("--case 7 --questions 8") == too_few(11)
+    expect refusal("--level hard --questions 13") == too_few(18)
+
+    replies = replies_to("--case 2 --level easy --questions 6", ["hint\na\nb\nb\na\na\nb"])
+    expect replies[6] == "You have no questions left. Read your notes, and then accuse someone.\n"
+  })
+}
