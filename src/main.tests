@@ -34,11 +34,15 @@ test "the help lists each option on a line of its own" with scenarios {
 
 const small_case = "--case 5 --instructions 2000"
 
+// His questions along the trail, and then his accusation.
+fn detectives_moves(options: Str) -> List<Text> {
+  shown = run_command("--watch {options}").stdout
+  shown.lines().filter_map(line => line.cut_text(" left) > ").1).map(move => Text(move))
+}
+
 test "typing the detective's moves wins the game" with scenarios {
   with_tool(() => {
-    shown = run_command("--watch {small_case}").stdout
-    moves = shown.lines().filter_map(line => line.cut_text(" left) > ").1)
-    result = run_command(small_case, input: moves.join("\n"))
+    result = run_command(small_case, input: detectives_moves(small_case).join("\n"))
     expect result.exit_code == 0 and result.stdout.contains("YOU WIN.")
   })
 }
@@ -504,5 +508,28 @@ test "too few questions are too few for the trail, and enough leave no room for 
 
     replies = replies_to("--case 2 --level easy --questions 6", ["hint\na\nb\nb\na\na\nb"])
     expect replies[6] == "You have no questions left. Read your notes, and then accuse someone.\n"
+  })
+}
+
+fn is_won_with_proof(options: Str, moves: [Text]) -> Bool {
+  run_command(options, input: moves.join("\n")).stdout.contains("turns pale. YOU WIN.")
+}
+
+test "whoever does as a refusal advises can follow the trail to its end" (number: u64)
+    with scenarios {
+  level = each(Level.all)
+  options = "--case {number} --level {level.name} --instructions 2000"
+  with_tool(() => {
+    moves = detectives_moves(options)
+    trail = moves.size - 1
+    expect is_won_with_proof("{options} --questions {trail}", moves)
+
+    // Below the shortest trail of any level, there's no advice to follow.
+    if trail == Level.easy.nearest { return }
+    message = refusal("{options} --questions {trail - 1}")
+    enough = message.words().filter_map(word => word.to_int())[0]
+    advised = "{options} --questions {enough}"
+    expect is_won_with_proof(advised, moves)
+    expect is_won_with_proof(advised, ["hint"] + moves) or message.contains("with no hint")
   })
 }
