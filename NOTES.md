@@ -1,10 +1,5 @@
 # Notes
 
-## Open questions about the spec
-- What should `--questions N` do when N is too few to solve the case? The ticket gives no least N,
-  but rule 4 says that every case can be won, and rule 9 that a number can't give another case. For
-  now such an N is refused, as with `--case 2 --level easy --questions 5`, whose trail is 6 long.
-
 ## Rules that must always hold
 1. No witness lies. The write that's blamed for a value is the one that a slow backward scan of the
    trace would find, and the branch that's blamed for an instruction is the one that governed it.
@@ -46,9 +41,11 @@
   number, of 99 at most. Along the fatal bit's trail the culprit is 4 to 6, 8 to 11 or 14 to 18
   questions away, and there are 0, 1 or 3 red herrings. Other leads may get there sooner.
 - `--questions` never changes which case a number gives. Fewer questions than that case's trail is
-  long are refused as a bad option, even with `--watch`. The message doesn't give the trail's length.
-- With no `--case`, the case is drawn from those that can be solved in my questions. They're refused
-  only if they're fewer than the level's shortest trail.
+  long are refused as a bad option, even with `--watch`, and even if a short cut would do, since that
+  takes luck. The message doesn't give the trail's length. It gives the level's longest, as enough
+  for any case with no hint or wrong turn.
+- With no `--case`, the case is drawn from those whose trail fits my questions. They're refused only
+  if they're fewer than the level's shortest trail.
 - The ending gives the length of the fatal bit's trail, and calls it that, whatever I asked.
 - Each red herring is on the trail, and belongs to a different innocent suspect.
 - Following the trail never takes a guess: at each step the fatal bit hangs on one bit that was

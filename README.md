@@ -16,9 +16,10 @@ to 49 million, which is as far as the routines' one-byte loop counters reach. Th
 and length always give the same case.
 
 `--questions N` gives you N questions, 99 at most, in place of the level's 13, 14 or 19. The case
-stays the same. Every case has to be winnable, so N is refused if it's fewer than the detective
-needs to follow that case's trail. 6, 11 and 18 are enough for any easy, normal and hard case. With
-no `--case`, you're dealt one that can be solved in N, which takes at least 4, 8 or 14.
+stays the same. N is refused if it's too few to follow that case's trail, even where a lucky short
+cut would reach the murderer sooner. 6, 11 and 18 are enough for any easy, normal and hard case,
+with no hint or wrong turn. With no `--case`, you're dealt one whose trail can be followed in N,
+which takes at least 4, 8 or 14.
 
 ## How to play
 The coroner tells you where to start. Each witness is one executed instruction:

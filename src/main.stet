@@ -34,8 +34,8 @@ fn play(take current: Game) {
   }
 }
 
-// The case and its number, or none if it can't be solved in the questions that were asked for. A
-// random case is drawn from those that can.
+// The case and its number, or none if its trail is longer than the questions that were asked for. A
+// random case is drawn from those that fit.
 fn choose_case(options: Options) -> (u64, Mystery)? {
   claim if result is some((number, case)) {
     usual = mystery.deal(number, options.level, options.instructions)
@@ -65,7 +65,7 @@ fn refuse_questions(level: Level) -> u8 {
   cli.report(
     cli.invalid(
       "murder",
-      "--questions is too few to solve the case, but {level.farthest} are enough for any at this level",
+      "--questions is too few to follow the trail, but {level.farthest} are enough for any case at this level, with no hint or wrong turn",
     )
   )
 }

@@ -430,7 +430,7 @@ pub fn deal(number: u64, level: Level, length: Length) -> Mystery {
   panic("no household had a fair case")
 }
 
-// The case that `deal` gives, but with this many questions, unless they're too few to solve it.
+// The case that `deal` gives, but with this many questions, unless they're too few for its trail.
 pub fn deal_with_questions(number: u64, level: Level, length: Length, questions: Size) -> Mystery? {
   spec wanted = Mystery { ..deal(number, level, length), questions }
   claim if result is some(mystery) { mystery == wanted } else { not is_solvable(wanted) }
