@@ -533,3 +533,22 @@ test "whoever does as a refusal advises can follow the trail to its end" (number
     expect is_won_with_proof(advised, ["hint"] + moves) or message.contains("with no hint")
   })
 }
+
+test "putting the fatal bit right may not save the victim, and the help warns of that"
+    with scenarios {
+  with_tool(() => {
+    replies = replies_to("--case 38 --level hard", [
+      "why{"\na".repeat(5)}\nb\nb{"\na\nb".repeat(4)}",
+      "suppose 12 bit 2",
+      "suppose 11 bit 2",
+      "help",
+    ])
+    expect replies[16].lines()[3] == "    Lord Octet          1100 1110   dead"
+    expect not replies[17].contains("dead")
+    expect replies[18].contains("""
+        suppose 3 left 0110 0011    with that as its result
+      One change can spread, so even the right bit may not save the victim.
+
+      """)
+  })
+}
