@@ -295,3 +295,17 @@ test "each suppose gets the model's reply, and the rest of the game goes as it w
   expect game.respond("notes") == without.respond("notes") + notes
   expect game.respond("accuse cook") == without.respond("accuse cook")
 }
+
+// About one hard case in 400 has a step where the change spreads, so this tries many.
+test "a reconstruction bears out the murderer's bit, and any other fatal bit unless the help warns" {
+  var game = Game(mystery.deal(u64(each(0..100)), each(Level.all), 3_000_000))
+  is_warned = game.respond("help").contains("the right bit may not save the victim")
+  _ = game.follow_trail()
+  for remark in game.mystery.solve().remarks {
+    bit = remark.bit else continue
+    var trial = copy game
+    reply = trial.respond("suppose {remark.position + 1} bit {bit}")
+    is_spared = reply.count("alive\n") == 4
+    expect is_spared or (is_warned and remark.finding is not :guilty)
+  }
+}
