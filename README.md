@@ -47,7 +47,8 @@ suspect's bytecode.
 
 To test a theory, have the household act the evening out again with one result changed, and see who
 dies. `suppose 4 bit 7` flips that bit of testimony 4's result, and `suppose 4 left 0111 1111`
-replaces it. You have three of these reconstructions, and they cost no questions.
+replaces it. You have three of these reconstructions, and they cost no questions. One change can
+spread, so even the right bit may not save the victim.
 
 ## How it works
 | Files in src/ | What they do |
@@ -148,5 +149,6 @@ aren't proved.
 - That the ending's number is the length of the fatal bit's trail.
 - That each name that's printed for a suspect can be typed back, and that words which don't name
   exactly one suspect aren't taken for a name.
+- That supposing the murderer's bit right leaves every guest alive.
 - Which refusal a `suppose` gets, and the reconstructions' lines in the notes.
 - The exit codes, and that a deal and a reconstruction are quick.

@@ -25,6 +25,7 @@ const help = """
   These rerun the evening, and cost one of your three reconstructions:
     suppose 3 bit 7             with that bit of testimony 3's result flipped
     suppose 3 left 0110 0011    with that as its result
+  One change can spread, so even the right bit may not save the victim.
 
   These are free:
     3             read testimony 3 again

@@ -233,6 +233,7 @@ test "a theory can be tried out, and is in the notes and the help" with scenario
       These rerun the evening, and cost one of your three reconstructions:
         suppose 3 bit 7             with that bit of testimony 3's result flipped
         suppose 3 left 0110 0011    with that as its result
+      One change can spread, so even the right bit may not save the victim.
 
       These are free:
       """)
