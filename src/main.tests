@@ -553,3 +553,23 @@ test "putting the fatal bit right may not save the victim, and the help warns of
       """)
   })
 }
+
+const out_of_range = "murder: --questions must be 4 to 99 (see --help)\n"
+
+test "a whole number of questions outside 4 to 99 is told that range, at every level"
+    with scenarios {
+  value = each("-1", "0", "3", "100", "9223372036854775808", "-18446744073709551630")
+  with_tool(() => {
+    expect refusal("--case 547 --level easy --questions {value}") == out_of_range
+    for level in Level.all {
+      expect refusal("--level {level.name} --questions {value}") == out_of_range
+    }
+  })
+}
+
+test "the help gives the range of questions, and says that too few are refused" with scenarios {
+  with_tool(() => {
+    help = run_command("--help").stdout.words().list().join(" ")
+    expect help.contains("too few for the case's trail are refused (4 to 99) --instructions N")
+  })
+}
