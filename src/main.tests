@@ -573,3 +573,34 @@ test "the help gives the range of questions, and says that too few are refused" 
     expect help.contains("too few for the case's trail are refused (4 to 99) --instructions N")
   })
 }
+
+// The range as the help gives it.
+fn offered_questions() -> (Int, Int) {
+  help = run_command("--help").stdout
+  entry = help.cut_text("--questions N").1?.cut_text("\n  --").0 else panic("it's listed")
+  range = entry.cut_last('(').1?.cut(')').0 else panic("it ends with its range")
+  [low, high] = range.words().filter_map(word => word.to_int()) else panic("it has two ends")
+  (low, high)
+}
+
+test "every number of questions that I'm offered is accepted for some case" with scenarios {
+  with_tool(() => {
+    (low, high) = offered_questions()
+    for questions in low..=high {
+      options = "--instructions 2000 --questions {questions}"
+      expect Level.all.any(level => run_command("{options} --level {level.name}").exit_code == 0)
+    }
+  })
+}
+
+test "any other whole number, however large, is told what's on offer" (drawn: i128, level: Level)
+    with scenarios {
+  with_tool(() => {
+    (low, high) = offered_questions()
+    for questions in [drawn, low - 1, high + 1, i128.min_value(), i128.max_value()] {
+      if low <= questions <= high { continue }
+      expect refusal("--level {level.name} --questions {questions}")
+        == "murder: --questions must be {low} to {high} (see --help)\n"
+    }
+  })
+}
