@@ -26,6 +26,7 @@
 12. I get three reconstructions and no more, and never pay twice for the same one.
 13. Asking for the level's own number of questions gives exactly the game that I'd get without the
     option.
+14. The range that I'm given for `--questions` has no number that's always refused.
 
 ## Other rules
 - A guilty act is one flipped bit: on one occasion a routine stores a result that has one bit wrong.
@@ -38,8 +39,9 @@
 - A hint costs a question, unless it would repeat the last one. An easy case's own 13 are enough
   for a hint at every step.
 - Easy, normal and hard cases allow 13, 14 and 19 questions, unless `--questions` gives another
-  number, of 99 at most. Along the fatal bit's trail the culprit is 4 to 6, 8 to 11 or 14 to 18
+  number, from 4 to 99. Along the fatal bit's trail the culprit is 4 to 6, 8 to 11 or 14 to 18
   questions away, and there are 0, 1 or 3 red herrings. Other leads may get there sooner.
+- A whole number of questions outside 4 to 99, however large, is told that range, at every level.
 - `--questions` never changes which case a number gives. Fewer questions than that case's trail is
   long are refused as a bad option, even with `--watch`, and even if a short cut would do, since that
   takes luck. The message doesn't give the trail's length. It gives the level's longest, as enough

@@ -15,7 +15,7 @@ follows one dependency backwards through the trace.
 to 49 million, which is as far as the routines' one-byte loop counters reach. The same number, level
 and length always give the same case.
 
-`--questions N` gives you N questions, 99 at most, in place of the level's 13, 14 or 19. The case
+`--questions N` gives you N questions, from 4 to 99, in place of the level's 13, 14 or 19. The case
 stays the same. N is refused if it's too few to follow that case's trail, even where a lucky short
 cut would reach the murderer sooner. 6, 11 and 18 are enough for any easy, normal and hard case,
 with no hint or wrong turn. With no `--case`, you're dealt one whose trail can be followed in N,
@@ -138,7 +138,8 @@ aren't proved.
   test wants at least one in ten to have one, for every method of murder and length of trail, and
   the worst has about three in ten. A case is also thrown away if its slice can't be measured from
   the journal.
-- That a random case which fits `--questions` is soon drawn.
+- That a random case which fits `--questions` is soon drawn, that each N from 4 to 99 is accepted for
+  some case, and that 6, 11 and 18 are enough.
 - That src/semantics.stet means what it should. The plain machine, which is proved to follow it, is
   compared on random programs with a slow model that never calls it. test/plain_way.stet
   compares six full-size cases with the full trace.

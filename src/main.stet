@@ -10,13 +10,24 @@ import ./story
 // The game never runs the plain machine, whose trace of the longest evening takes 1.2 GB.
 claim never uses machine.run
 
-type Questions = Int where 0 <= it <= 99
+const min_questions = 4
+const max_questions = 99
+
+type Questions = Int where min_questions <= it <= max_questions
+
+// The range begins at the shortest trail of any level, and reaches the longest.
+claim any level: Level { level.nearest == min_questions }
+
+claim every level: Level {
+  min_questions <= level.nearest and level.farthest <= max_questions
+}
 
 // Murder of a Byte, a whodunnit for people who enjoy debugging.
 data Options {
-  number: u64?,                      // which case to open, or else one at random
-  level: Level = :normal,            // how long the trail is
-  questions: Questions?,             // how many questions you get, in place of the level's
+  number: u64?,            // which case to open, or else one at random
+  level: Level = :normal,  // how long the trail is
+  // how many questions you get, in place of the level's (too few for the case's trail are refused)
+  questions: Questions?,
   instructions: Length = 3_000_000,  // about how long the evening is
   watch: Bool,                       // watch the detective solve the case
 }
@@ -60,13 +71,12 @@ fn choose_case(options: Options) -> (u64, Mystery)? {
   }
 }
 
+fn refuse(message: LogLine) -> u8 { cli.report(cli.invalid("murder", message)) }
+
 // This gives the level's longest trail, since the case's own would be a clue.
 fn refuse_questions(level: Level) -> u8 {
-  cli.report(
-    cli.invalid(
-      "murder",
-      "--questions is too few to follow the trail, but {level.farthest} are enough for any case at this level, with no hint or wrong turn",
-    )
+  refuse(
+    "--questions is too few to follow the trail, but {level.farthest} are enough for any case at this level, with no hint or wrong turn"
   )
 }
 
@@ -98,7 +108,13 @@ fn print_help(lines: [LogLine]) -> u8 {
 
 fn main() -> u8 {
   options = cli.read<Options>("murder", prints_help: false) catch e {
-    return if e.reason is :help { print_help(e.help) } else { cli.report(e) }
+    return match e.reason {
+      :help => print_help(e.help)
+      // `cli` would leave out the range for a number that's too large for an Int.
+      :invalid if e.name == "--questions" =>
+        refuse("--questions must be {min_questions} to {max_questions}")
+      else => cli.report(e)
+    }
   }
 
   (number, case) = choose_case(options) else return refuse_questions(options.level)

@@ -569,15 +569,18 @@ test "a whole number of questions outside 4 to 99 is told that range, at every l
 
 test "the help gives the range of questions, and says that too few are refused" with scenarios {
   with_tool(() => {
-    help = run_command("--help").stdout.words().list().join(" ")
-    expect help.contains("too few for the case's trail are refused (4 to 99) --instructions N")
+    expect run_command("--help").stdout
+      .lines()
+      .has(
+        "  --questions N     how many questions you get, in place of the level's (too few for the case's trail are refused) (4 to 99)"
+      )
   })
 }
 
 // The range as the help gives it.
 fn offered_questions() -> (Int, Int) {
   help = run_command("--help").stdout
-  entry = help.cut_text("--questions N").1?.cut_text("\n  --").0 else panic("it's listed")
+  entry = help.lines().first_where(line => line.contains("--questions N")) else panic("it's listed")
   range = entry.cut_last('(').1?.cut(')').0 else panic("it ends with its range")
   [low, high] = range.words().filter_map(word => word.to_int()) else panic("it has two ends")
   (low, high)
