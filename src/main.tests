@@ -409,8 +409,9 @@ fn most_heard(page: Str) -> Int? {
   page.lines().filter_map(line => line.strip_prefix("[")?.cut(']').0.to_int()).max()
 }
 
+const every_lead = List.filled_by(100, at => "{at + 1}a\n{at + 1}b\n{at + 1}why\n").join("")
+
 test "I get just as many questions as the opening says" (drawn: Questions) with scenarios {
-  every_lead = List.filled_by(100, at => "{at + 1}a\n{at + 1}b\n{at + 1}why\n").join("")
   options = "--case 2 --level easy --questions {drawn}"
   with_tool(() => {
     if drawn < 6 { return expect_questions_refused(options) }
@@ -605,5 +606,30 @@ test "any other whole number, however large, is told what's on offer" (drawn: i1
       expect refusal("--level {level.name} --questions {questions}")
         == "murder: --questions must be {low} to {high} (see --help)\n"
     }
+  })
+}
+
+// The notes of a hard case whose questions have all been spent, and which had a reconstruction.
+fn full_notes(questions: Int) -> Text {
+  replies = replies_to("--case 2 --level hard --questions {questions}", [
+    "{every_lead}suppose 1 bit 0",
+    "notes",
+  ])
+  replies[replies.size - 2]
+}
+
+test "a hundredth testimony moves every testimony's line along by a space" with scenarios {
+  with_tool(() => {
+    supposed = "Had [1] left 0000 0010: Sir Little Endian dead"
+    expect full_notes(98).lines()[98..]
+      == ["[99]  9:52 pm  The hall clock made a call                  why:78", supposed]
+
+    notes = full_notes(99)
+    expect notes.starts_with("[1]   11:59 pm  ")
+    expect notes.lines()[98..] == [
+      "[99]   9:52 pm  The hall clock made a call                  why:78",
+      "[100] 10:11 pm  The hall clock made a call                  why:51",
+      supposed,
+    ]
   })
 }
