@@ -104,6 +104,23 @@ test "the hall clock testifies to its calls and its loop" {
     """
 }
 
+test "however long the notes are, each number has a space after it, and the times line up" (
+  seed: u64,
+) {
+  var rng = random.new(seed)
+  evening = Evening(Household(edit rng, 2_000), [])
+  heard = List.filled_by(101, _ => evening.testimony(Time(rng.below(evening.recording.size))))
+  for count in [1, 9, 10, 99, 100, 101, rng.between(1, 101)] {
+    page = notebook(evening, heard[..count])
+    lines = page.lines()
+    expect lines.size == count
+    for position, line in lines {
+      expect line.starts_with("[{position + 1}] ") and line.size <= 80
+      expect line.bytes.find_bytes(" pm  ") == if count < 100 { 10 } else { 11 }
+    }
+  }
+}
+
 test "a paragraph is wrapped as the library would wrap it" (
   first: u8,
   rest: List<u8>,
