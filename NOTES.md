@@ -27,6 +27,7 @@
 13. Asking for the level's own number of questions gives exactly the game that I'd get without the
     option.
 14. The range that I'm given for `--questions` has no number that's always refused.
+15. Every testimony's line in my notes has a space after its number, and the times line up.
 
 ## Other rules
 - A guilty act is one flipped bit: on one occasion a routine stores a result that has one bit wrong.
@@ -68,6 +69,8 @@
 - In a `suppose`, a bit is one digit from 0 to 7, and a byte is eight binary digits, together or in
   two fours. The testimony's number is read as a question's is: it may have leading zeros, but one
   with a sign, or of 2^63 or more, isn't understood.
+- When the notes hold 100 testimonies, the column of numbers is one wider. The reconstructions'
+  lines don't move.
 - The notes end with a line for each reconstruction that I paid for, oldest first.
 - A line of input may be of any length.
 - `quit`, or the end of the input, doesn't reveal the solution.

@@ -151,5 +151,6 @@ aren't proved.
 - That each name that's printed for a suspect can be typed back, and that words which don't name
   exactly one suspect aren't taken for a name.
 - That supposing the murderer's bit right leaves every guest alive.
-- Which refusal a `suppose` gets, and the reconstructions' lines in the notes.
+- Which refusal a `suppose` gets, the reconstructions' lines in the notes, and that the notes'
+  numbers and times line up.
 - The exit codes, and that a deal and a reconstruction are quick.

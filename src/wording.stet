@@ -204,9 +204,10 @@ fn summary(told: Testimony) -> Text {
 // A line for each testimony. Each lead shows the testimony that answers it, or ? if it's still
 // open.
 pub fn notebook(evening: Evening, heard: [Testimony]) -> Text {
+  number_width = max("[99] ".size, "[{heard.size}] ".size)
   var page = ""
   for position, told in heard {
-    page += "[{position + 1}]".pad_end(5) + clock_time(evening, told.time).pad_start(8)
+    page += "[{position + 1}]".pad_end(number_width) + clock_time(evening, told.time).pad_start(8)
     page += "  {witness_name(told.witness).pad_end(15)}{summary(told).pad_end(28)}"
     for lead in Lead.all {
       time = told.link(lead) else continue

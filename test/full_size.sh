@@ -35,9 +35,10 @@ Reconstructions left: 2
 END
 
 # The most questions, all spent on the longest evening. The first testimony is free.
-for number in $(seq 100); do printf '%s\n' ${number}a ${number}b ${number}why; done |
+{ for number in $(seq 100); do printf '%s\n' ${number}a ${number}b ${number}why; done; echo notes; } |
   timeout 20 "$PROGRAM" --case 50 --level hard --instructions 49000000 --questions 99 > out
 grep -q 'You have 99 questions\.' out
 grep -q '^\[100\] ' out
 grep -q '^You have no questions left\.' out
 [ "$(grep -c '^\[101\] ' out)" = 0 ]
+[ "$(grep -c '^\[.....[ 1][0-9]:[0-9][0-9] pm  ' out)" = 100 ]
