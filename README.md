@@ -12,8 +12,9 @@ follows one dependency backwards through the trace.
     tmp/main --level hard --questions 30      # a long trail, with room for wrong turns
 
 `--level` is easy, normal or hard. `--instructions` sets about how long the evening is, from 2,000
-to 49 million, which is as far as the routines' one-byte loop counters reach. The same number, level
-and length always give the same case.
+to 49 million, which is as far as the routines' one-byte loop counters reach. Below 100,000, an
+evening runs about 550 to 1,700 instructions over, so `--case 1 --instructions 2304` runs 3,708. A
+rare one runs up to about 1,850 over. The same number, level and length always give the same case.
 
 `--questions N` gives you N questions, from 4 to 99, in place of the level's 13, 14 or 19. The case
 stays the same. N is refused if it's too few to follow that case's trail, even where a lucky short
@@ -153,4 +154,5 @@ aren't proved.
 - That supposing the murderer's bit right leaves every guest alive.
 - Which refusal a `suppose` gets, the reconstructions' lines in the notes, and that the notes'
   numbers and times line up.
+- How far an evening's length is from what was asked for.
 - The exit codes, and that a deal and a reconstruction are quick.

@@ -154,3 +154,12 @@ test "an evening of any length has a case" (number: u64, level: Level, length: L
   size = deal(number, level, length).evening.recording.size
   expect length * 98 / 100 <= size <= length * 101 / 100 + 2_000
 }
+
+// README.md gives these figures. The pastimes grow by 768 instructions at a time, so the lengths
+// are those that overshoot most and least, at each end of the range.
+test "a short evening runs about 550 to 1,700 instructions over" {
+  (level, length) = (each(Level.all), each(Length(2_304), 3_071, 99_839, 99_840))
+  excesses = List.filled_by(150, i => deal(u64(i), level, length).evening.recording.size - length)
+  expect excesses.all(excess => 500 <= excess <= 1_850)
+  expect excesses.count(excess => 550 <= excess <= 1_700) >= 140
+}
