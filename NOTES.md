@@ -39,6 +39,8 @@
 - The fatal write's testimony is free, and so is rereading anything.
 - A hint costs a question, unless it would repeat the last one. An easy case's own 13 are enough
   for a hint at every step.
+- A hint follows the fatal bit's trail from the body, even if I've already reached the murderer by a
+  short cut.
 - Easy, normal and hard cases allow 13, 14 and 19 questions, unless `--questions` gives another
   number, from 4 to 99. Along the fatal bit's trail the culprit is 4 to 6, 8 to 11 or 14 to 18
   questions away, and there are 0, 1 or 3 red herrings. Other leads may get there sooner.

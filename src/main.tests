@@ -633,3 +633,15 @@ test "a hundredth testimony moves every testimony's line along by a space" with 
     ]
   })
 }
+
+test "a hint follows the trail from the body, even after a short cut to the murderer"
+    with scenarios {
+  with_tool(() => {
+    (options, lines) = ("--case 547 --level easy --questions 4", ["a", "hint", "accuse butler"])
+    expect replies_to(options, lines)[1..] == [
+      "Hercule Pointer: \"Look at testimony 1. This one only did as they were told.\nBut by whom? Ask 1why.\"\n",
+      "You read the testimony aloud, and Jumpworth turns pale. YOU WIN.\n\n{ending_of_case_547}",
+    ]
+    expect prompts(run_command(options, input: lines.join("\n")).stdout) == [4, 3, 2]
+  })
+}
