@@ -11,7 +11,13 @@ follows one dependency backwards through the trace.
     tmp/main --case 2 --level easy --watch    # watch the detective solve it
     tmp/main --level hard --questions 30      # a long trail, with room for wrong turns
 
-`--level` is easy, normal or hard. `--instructions` sets about how long the evening is, from 2,000
+| `--level` | Questions allowed | Questions along the trail | Red herrings |
+|-|-|-|-|
+| easy | 13 | 4 to 6 | 0 |
+| normal, the default | 14 | 8 to 11 | 1 |
+| hard | 19 | 14 to 18 | 3 |
+
+`--instructions` sets about how long the evening is, from 2,000
 to 49 million, which is as far as the routines' one-byte loop counters reach. Below 100,000, an
 evening runs about 550 to 1,700 instructions over, so `--case 1 --instructions 2304` runs 3,708. A
 rare one runs up to about 1,850 over. The same number, level and length always give the same case.
