@@ -14,12 +14,17 @@ test "the detective demonstrates any case" (number: u64, level: Level) with scen
   })
 }
 
-test "a bad option is refused" with scenarios {
-  options = each("--level absurd", "--case -1", "--instructions 1999", "--instructions 49000001")
-  with_tool(() => {
-    result = run_command(options)
-    expect result.exit_code == 2 and result.stdout == ""
-  })
+test "a bad option is refused by name" with scenarios {
+  (name, value) = each(
+    ("--level", "absurd"),
+    ("--case", "-1"),
+    ("--instructions", "1999"),
+    ("--instructions", "49000001"),
+    ("--questions", "many"),
+    ("--questions", "12.5"),
+    ("--questions", ""),
+  )
+  with_tool(() => { expect refusal("{name} {value}").contains(name) })
 }
 
 test "the help lists each option on a line of its own" with scenarios {
@@ -414,7 +419,11 @@ const every_lead = List.filled_by(100, at => "{at + 1}a\n{at + 1}b\n{at + 1}why\
 test "I get just as many questions as the opening says" (drawn: Questions) with scenarios {
   options = "--case 2 --level easy --questions {drawn}"
   with_tool(() => {
-    if drawn < 6 { return expect_questions_refused(options) }
+    if drawn < 6 {
+      expect refusal(options) == too_few(6)
+      return
+    }
+
     result = run_command(options, input: every_lead)
     expect result.exit_code == 0 and result.stdout.contains("You have {drawn} questions.\n")
 
@@ -448,24 +457,26 @@ test "asking for the level's own number changes nothing" (drawn: u64, level: Lev
   })
 }
 
-fn expect_questions_refused(options: Str) {
-  result = run_command(options)
-  expect result.exit_code == 2 and result.stdout == "" and result.stderr.contains("--questions")
+test "too few questions for the case's trail are refused" with scenarios {
+  options = "--level easy {each("", "--watch")}"
+  with_tool(() => {
+    expect refusal("{options} --case 2 --questions 4") == too_few(6)
+    expect refusal("{options} --case 2 --questions 5") == too_few(6)
+    expect refusal("--case 7 --questions 8") == too_few(11)
+  })
 }
 
-test "a bad number of questions is refused by name" with scenarios {
-  value = each("100", "many", "-1", "12.5", "18446744073709551630", "")
-  with_tool(() => expect_questions_refused("--case 7 --questions {value}"))
+test "they're refused even if a short cut would reach the murderer" with scenarios {
+  with_tool(() => {
+    expect is_won_with_proof("--case 85 --level easy", ["b", "a", "accuse maid"])
+    expect refusal("--case 85 --level easy --questions 4") == too_few(6)
+  })
 }
 
-test "too few questions for the case are refused, and just enough will solve it" with scenarios {
+test "just enough questions will solve the case" with scenarios {
   (number, needed, ending) = each((2, 6, ending_of_case_2), (547, 4, ending_of_case_547))
   options = "--case {number} --level easy {each("", "--watch")}"
   with_tool(() => {
-    for questions in [0, 1, needed - 1] {
-      expect_questions_refused("{options} --questions {questions}")
-    }
-
     result = run_command("{options} --questions {needed}", input: "hint\ngive up\n")
     expect result.exit_code == 0 and result.stdout.contains("\n(0 left) > accuse ")
     expect result.stdout.ends_with(ending)
@@ -473,10 +484,11 @@ test "too few questions for the case are refused, and just enough will solve it"
 }
 
 test "a random case fits the questions, if any at its level could" with scenarios {
-  (level, fewest) = each(("easy", 4), ("normal", 8), ("hard", 14))
+  (level, fewest, message) =
+    each(("easy", 4, Text(out_of_range)), ("normal", 8, too_few(11)), ("hard", 14, too_few(18)))
   options = "--level {level} --instructions 2000 --watch"
   with_tool(() => {
-    expect_questions_refused("{options} --questions {fewest - 1}")
+    expect refusal("{options} --questions {fewest - 1}") == message
     for _ in 0..5 {
       result = run_command("{options} --questions {fewest}")
       expect result.exit_code == 0
@@ -499,15 +511,8 @@ fn too_few(enough: Int) -> Text {
   "murder: --questions is too few to follow the trail, but {enough} are enough for any case at this level, with no hint or wrong turn (see --help)\n"
 }
 
-// Case 85 can be won in two questions by a short cut, and case 2's trail takes all six.
-test "too few questions are too few for the trail, and enough leave no room for a hint"
-    with scenarios {
+test "just enough questions leave no room for a hint" with scenarios {
   with_tool(() => {
-    expect replies_to("--case 85 --level easy", ["b", "a", "accuse maid"])[2].contains("turns pale")
-    expect refusal("--case 85 --level easy --questions 4") == too_few(6)
-    expect refusal("--case 7 --questions 8") == too_few(11)
-    expect refusal("--level hard --questions 13") == too_few(18)
-
     replies = replies_to("--case 2 --level easy --questions 6", ["hint\na\nb\nb\na\na\nb"])
     expect replies[6] == "You have no questions left. Read your notes, and then accuse someone.\n"
   })
@@ -528,11 +533,12 @@ test "whoever does as a refusal advises can follow the trail to its end" (number
 
     // Below the shortest trail of any level, there's no advice to follow.
     if trail == Level.easy.nearest { return }
-    message = refusal("{options} --questions {trail - 1}")
-    enough = message.words().filter_map(word => word.to_int())[0]
-    advised = "{options} --questions {enough}"
+    expect refusal("{options} --questions {trail - 1}") == too_few(level.farthest)
+    advised = "{options} --questions {level.farthest}"
     expect is_won_with_proof(advised, moves)
-    expect is_won_with_proof(advised, ["hint"] + moves) or message.contains("with no hint")
+
+    // It says "with no hint" because the longest trails leave no question to spare.
+    expect is_won_with_proof(advised, ["hint"] + moves) == (trail < level.farthest)
   })
 }
 
@@ -557,13 +563,16 @@ test "putting the fatal bit right may not save the victim, and the help warns of
 
 const out_of_range = "murder: --questions must be 4 to 99 (see --help)\n"
 
-test "a whole number of questions outside 4 to 99 is told that range, at every level"
-    with scenarios {
-  value = each("-1", "0", "3", "100", "9223372036854775808", "-18446744073709551630")
+test "any whole number of questions outside 4 to 99 is told that range, at every level" (
+  drawn: i128,
+) with scenarios {
+  edges: List<i128> = [-1, 0, 1, 3, 100, i128.min_value(), i128.max_value()]
+  beyond_int: List<i128> = [9223372036854775808, 18446744073709551630, -18446744073709551630]
+  options = "--level {each(Level.all).name} {each("", "--case 547", "--case 2 --watch")}"
   with_tool(() => {
-    expect refusal("--case 547 --level easy --questions {value}") == out_of_range
-    for level in Level.all {
-      expect refusal("--level {level.name} --questions {value}") == out_of_range
+    for questions in edges + beyond_int + [drawn] {
+      if 4 <= questions <= 99 { continue }
+      expect refusal("{options} --questions {questions}") == out_of_range
     }
   })
 }
@@ -578,33 +587,11 @@ test "the help gives the range of questions, and says that too few are refused" 
   })
 }
 
-// The range as the help gives it.
-fn offered_questions() -> (Int, Int) {
-  help = run_command("--help").stdout
-  entry = help.lines().first_where(line => line.contains("--questions N")) else panic("it's listed")
-  range = entry.cut_last('(').1?.cut(')').0 else panic("it ends with its range")
-  [low, high] = range.words().filter_map(word => word.to_int()) else panic("it has two ends")
-  (low, high)
-}
-
-test "every number of questions that I'm offered is accepted for some case" with scenarios {
+test "every number of questions from 4 to 99 is accepted for some case" with scenarios {
   with_tool(() => {
-    (low, high) = offered_questions()
-    for questions in low..=high {
+    for questions in 4..=99 {
       options = "--instructions 2000 --questions {questions}"
       expect Level.all.any(level => run_command("{options} --level {level.name}").exit_code == 0)
-    }
-  })
-}
-
-test "any other whole number, however large, is told what's on offer" (drawn: i128, level: Level)
-    with scenarios {
-  with_tool(() => {
-    (low, high) = offered_questions()
-    for questions in [drawn, low - 1, high + 1, i128.min_value(), i128.max_value()] {
-      if low <= questions <= high { continue }
-      expect refusal("--level {level.name} --questions {questions}")
-        == "murder: --questions must be {low} to {high} (see --help)\n"
     }
   })
 }
