@@ -6,11 +6,11 @@ fn with_tool(scene: fn()) { scenarios.run(main, autostart: false, scene) }
 test "the detective demonstrates any case" (number: u64, level: Level) with scenarios {
   culprit = mystery.deal(number, level, 2_000).culprit
   with_tool(() => {
-    result = run_command("--watch --case {number} --level {level.name} --instructions 2000")
-    expect result.exit_code == 0 and result.stdout.contains("> accuse {culprit.name}\n")
-    expect result.stdout.contains("The murderer is {culprit.title()},")
-    expect result.stdout.count("got a bit wrong") == level.herrings
-    expect result.stdout.lines().all(line => line.size <= 80)
+    screen = played("--watch --case {number} --level {level.name} --instructions 2000").screen
+    expect screen.contains("> accuse {culprit.name}\n")
+    expect screen.contains("The murderer is {culprit.title()},")
+    expect screen.count("got a bit wrong") == level.herrings
+    expect screen.lines().all(line => line.size <= 80)
   })
 }
 
@@ -41,22 +41,20 @@ const small_case = "--case 5 --instructions 2000"
 
 // His questions along the trail, and then his accusation.
 fn detectives_moves(options: Str) -> List<Text> {
-  shown = run_command("--watch {options}").stdout
+  shown = played("--watch {options}").screen
   shown.lines().filter_map(line => line.cut_text(" left) > ").1).map(move => Text(move))
 }
 
 test "typing the detective's moves wins the game" with scenarios {
   with_tool(() => {
-    result = run_command(small_case, input: detectives_moves(small_case).join("\n"))
-    expect result.exit_code == 0 and result.stdout.contains("YOU WIN.")
+    expect is_won_with_proof(small_case, detectives_moves(small_case))
   })
 }
 
 test "the end of the input leaves the case open, and spoils nothing" with scenarios {
   with_tool(() => {
-    result = run_command(small_case, input: "why\n3 b\n")
-    expect result.exit_code == 0 and result.stdout.contains("The case stays open.")
-    expect not result.stdout.contains("The murderer is")
+    screen = played(small_case, ["why", "3 b\n"]).screen
+    expect screen.contains("The case stays open.") and not screen.contains("The murderer is")
   })
 }
 
@@ -91,19 +89,26 @@ const ending_of_case_547 = """
 test "the ending says that its distance is the fatal bit's trail" with scenarios {
   (options, input) = each(("", "a\naccuse butler\n"), ("", "give up\n"), ("--watch", ""))
   with_tool(() => {
-    result = run_command("--case 547 --level easy {options}", input: input)
-    expect result.exit_code == 0 and result.stdout.ends_with("\n\n{ending_of_case_547}")
+    screen = played("--case 547 --level easy {options}", [input]).screen
+    expect screen.ends_with("\n\n{ending_of_case_547}")
   })
 }
 
-// Plays a game, and returns the reply to each line.
-fn replies_to(options: Str, lines: [Str]) -> List<Text> {
+// All that a game printed, the reply to each line that was typed, and the number in each prompt.
+data Transcript { screen: Text, replies: List<Text>, prompts: List<Int> }
+
+fn played(options: Str, lines: [Str] = []) -> Transcript {
   result = run_command(options, input: lines.join("\n"))
   expect result.exit_code == 0
+  screen = result.stdout
 
   // Every part but the last ends with a blank line and the start of the next prompt.
-  parts = result.stdout.split_text(" left) > \n").list()
-  parts[1..].map(part => Text(if part.ends_with("\n") { part } else { part.cut_last('\n').0 }))
+  parts = screen.split_text(" left) > \n").list()
+  replies =
+    parts[1..].map(part => Text(if part.ends_with("\n") { part } else { part.cut_last('\n').0 }))
+  prompts =
+    screen.lines().filter_map(line => line.strip_prefix("(")?.cut_text(" left) > ").0.to_int())
+  Transcript { screen, replies, prompts }
 }
 
 const ending_of_case_2 = """
@@ -116,22 +121,22 @@ const ending_of_case_2 = """
 
 test "a suspect can be accused by the name that heads their testimony" with scenarios {
   with_tool(() => {
-    expect replies_to("--case 2 --level easy", ["accuse Mrs Carry, the cook"])
+    expect played("--case 2 --level easy", ["accuse Mrs Carry, the cook"]).replies
       == ["Mrs Carry is led away, and is innocent. YOU LOSE.\n\n{ending_of_case_2}"]
   })
 }
 
 test "a name may have full stops and exclamation marks" with scenarios {
   with_tool(() => {
-    replies = replies_to("--case 2 --level easy", [
+    replies = played("--case 2 --level easy", [
       "code Mrs. Carry",
       "accuse Old Stackpole, the gardener!",
-    ])
+    ]).replies
     expect replies[0].starts_with("The duties of Mrs Carry, the cook:\n")
     expect replies[1]
       == "You have no proof, but Old Stackpole bolts for the door. YOU WIN, by a lucky\nguess.\n\n{ending_of_case_2}"
 
-    verdict = replies_to("--case 630 --level hard", ["accuse Dr.Checksum"])[0]
+    verdict = played("--case 630 --level hard", ["accuse Dr.Checksum"]).replies[0]
     expect verdict.starts_with("Dr Checksum is led away, and is innocent. YOU LOSE.\n")
     expect verdict.contains(
       "The murderer is Mrs Carry, the cook, who flipped bit 2 of the hatbox at 9:22\npm. The fatal bit's trail from the body is 14 questions long.\n"
@@ -141,20 +146,25 @@ test "a name may have full stops and exclamation marks" with scenarios {
 
 test "a doubtful accusation is asked for again, for free" with scenarios {
   with_tool(() => {
-    result = run_command(
-      "--case 2 --level easy",
-      input: "accuse gardener?\naccuse cook, butler\naccuse Polly Nomial, the cook\naccuse ...\naccuse, cook\na.\nquit\n",
-    )
-    expect result.stdout.count("(13 left) > \nName one of these, as in \"accuse butler\".\n") == 4
-    expect result.stdout.count("(13 left) > \nI don't follow, Inspector.") == 2
-    expect result.exit_code == 0 and result.stdout.ends_with("(13 left) > \nThe case stays open.\n")
+    Transcript { replies, prompts, .. } = played("--case 2 --level easy", [
+      "accuse gardener?",
+      "accuse cook, butler",
+      "accuse Polly Nomial, the cook",
+      "accuse ...",
+      "accuse, cook",
+      "a.",
+      "quit",
+    ])
+    expect replies[..4].all(it => it.starts_with("Name one of these, as in \"accuse butler\".\n"))
+    expect replies[4..6].all(it => it.starts_with("I don't follow, Inspector."))
+    expect replies[6..] == ["The case stays open.\n"] and prompts == List.filled(7, 13)
   })
 }
 
 test "a repeated question shows its testimony again, and the next question goes to that"
     with scenarios {
   with_tool(() => {
-    replies = replies_to("--case 2 --level easy", ["a", "b", "1a", "a", "notes", "quit"])
+    replies = played("--case 2 --level easy", ["a", "b", "1a", "a", "notes", "quit"]).replies
     expect replies[2] == "You've heard this already, so it's free.\n\n{replies[0]}"
     expect replies[3].starts_with("[4] Miss Parity, the governess, at 11:03 pm")
     expect replies[4] == """
@@ -169,9 +179,9 @@ test "a repeated question shows its testimony again, and the next question goes 
 
 test "a hint, a refusal and the notes leave the next question where it was" with scenarios {
   with_tool(() => {
-    replies = replies_to("--case 2 --level easy", [
+    replies = played("--case 2 --level easy", [
       "a", "b", "1", "hint", "3c", "1b", "9", "notes", "why", "give up",
-    ])
+    ]).replies
     expect replies[2].starts_with("[1] Mrs Carry, the cook, at 11:59 pm")
     expect replies[3].starts_with("Hercule Pointer: \"Look at testimony 3.")
     expect replies[4..7] == [
@@ -212,7 +222,7 @@ const killed_in_case_7 = [
 
 test "a theory can be tried out, and is in the notes and the help" with scenarios {
   with_tool(() => {
-    replies = replies_to("--case 7", [
+    replies = played("--case 7", [
       "why",
       "a",
       "b",
@@ -221,7 +231,7 @@ test "a theory can be tried out, and is in the notes and the help" with scenario
       "suppose 4 left 1111 0000",
       "notes",
       "help",
-    ])
+    ]).replies
     expect replies[3..6] == [
       acted_out(4, "1011 1111", "3,006,923", killed_in_case_7, 2),
       acted_out(4, "0111 1111", "3,006,922", spared_in_case_7, 1),
@@ -248,7 +258,7 @@ test "a theory can be tried out, and is in the notes and the help" with scenario
 test "a red herring or the murder can be undone, and a repeat is free with none left"
     with scenarios {
   with_tool(() => {
-    replies = replies_to("--case 7", [
+    replies = played("--case 7", [
       "why\na\nb\na\na\nwhy\nwhy\na\na\na",
       "suppose 6 bit 3",
       "suppose 6 bit 0",
@@ -260,7 +270,7 @@ test "a red herring or the murder can be undone, and a repeat is free with none 
       "6",
       "11",
       "accuse gardener",
-    ])
+    ]).replies
     expect replies[10..17] == [
       acted_out(6, "1111 1111", "3,006,923", killed_in_case_7, 2),
       acted_out(6, "1111 0110", "3,006,922", spared_in_case_7, 1),
@@ -278,7 +288,7 @@ test "a red herring or the murder can be undone, and a repeat is free with none 
 
 test "a supposition that's refused is free, and none moves the next question" with scenarios {
   with_tool(() => {
-    replies = replies_to("--case 2 --level easy", [
+    replies = played("--case 2 --level easy", [
       "suppose",
       "suppose 1",
       "suppose 9 bit 8",
@@ -294,7 +304,7 @@ test "a supposition that's refused is free, and none moves the next question" wi
       "suppose 1 left 1000 0000",
       "a",
       "notes",
-    ])
+    ]).replies
     expect replies[..6].all(
       reply => reply == "Try \"suppose 3 bit 7\" or \"suppose 3 left 0110 0011\".\n"
     )
@@ -315,7 +325,7 @@ test "a supposition that's refused is free, and none moves the next question" wi
 test "another guest may die in the victim's place, and a repeated hint stays free" with scenarios {
   with_tool(() => {
     lines = ["a", "hint", "suppose bit 2", "suppose bit 0", "suppose 1 bit 0", "hint", "notes"]
-    replies = replies_to("--case 17 --level easy", lines)
+    Transcript { replies, prompts, .. } = played("--case 17 --level easy", lines)
     (lord, lady, sir, aunt) =
       ("0111 1110   alive", "0110 0011   alive", "0110 1001   alive", "1001 1011   alive")
     expect replies[2..6] == [
@@ -324,25 +334,24 @@ test "another guest may die in the victim's place, and a repeated hint stays fre
       acted_out(1, "0100 0101", "3,007,090", ["0100 0101   dead", lady, sir, aunt], 0),
       replies[1],
     ]
-    expect run_command("--case 17 --level easy", input: lines.join("\n")).stdout.contains("""
-      Had [2] left 0000 0000: nobody dead
-      Had [2] left 0000 0101: Lady Nibble dead
-      Had [1] left 0100 0101: Lord Octet dead
-
-      (11 left) >
-      """)
+    expect replies[6].lines()[2..] == [
+      "Had [2] left 0000 0000: nobody dead",
+      "Had [2] left 0000 0101: Lady Nibble dead",
+      "Had [1] left 0100 0101: Lord Octet dead",
+    ]
+    expect prompts == [13, 12, 11, 11, 11, 11, 11, 11]
   })
 }
 
 test "a finger that strays from its tray may kill a second guest" with scenarios {
   with_tool(() => {
-    replies = replies_to("--case 50 --level hard", [
+    replies = played("--case 50 --level hard", [
       "a\na\nb\na\na\na",
       "suppose left 1001 0101",
       "suppose left 1001 0110",
       "suppose left 0000 1011",
       "notes",
-    ])
+    ]).replies
     (lord, lady, sir, aunt) =
       ("0100 0001   alive", "1011 0001   alive", "0001 1101   dead", "0000 0000   alive")
     expect replies[6..9] == [
@@ -361,11 +370,11 @@ test "a finger that strays from its tray may kill a second guest" with scenarios
 test "reconstructions work when the questions are gone, and may shorten the evening"
     with scenarios {
   with_tool(() => {
-    replies = replies_to("--case 2 --level easy --instructions 2000", [
+    replies = played("--case 2 --level easy --instructions 2000", [
       "a\nwhy\nwhy{"\na".repeat(11)}",
       "suppose 5 bit 7",
       "suppose 2 bit 2",
-    ])
+    ]).replies
     (lord, lady, aunt) = ("0101 1000   alive", "0101 0110   alive", "1101 1001   alive")
     expect replies[13..16] == [
       "You have no questions left. Read your notes, and then accuse someone.\n",
@@ -375,37 +384,30 @@ test "reconstructions work when the questions are gone, and may shorten the even
   })
 }
 
-// The number in each prompt on the page.
-fn prompts(page: Str) -> List<Int> {
-  page.lines().filter_map(line => line.strip_prefix("(")?.cut_text(" left) > ").0.to_int())
-}
-
 test "thirty questions leave room for hints in a hard case" with scenarios {
   moves = "hint a hint a hint a hint b hint a hint a hint b hint a why a a why why a a b b notes"
   with_tool(() => {
-    result = run_command(
-      "--case 50 --level hard --questions 30",
-      input: "{moves.replace(" ", "\n")}\naccuse doctor\n",
-    )
-    expect result.exit_code == 0 and result.stdout.contains("\n   Case 50, hard\n")
-    expect result.stdout.contains("You have 30 questions.\n")
-    expect prompts(result.stdout) == List.filled_by(26, spent => 30 - spent) + [5]
-    expect result.stdout.contains("Dr Checksum turns pale. YOU WIN.\n")
+    Transcript { screen, prompts, .. } =
+      played("--case 50 --level hard --questions 30", [moves.replace(" ", "\n"), "accuse doctor"])
+    expect screen.contains("\n   Case 50, hard\n")
+    expect screen.contains("You have 30 questions.\n")
+    expect prompts == List.filled_by(26, spent => 30 - spent) + [5]
+    expect screen.contains("Dr Checksum turns pale. YOU WIN.\n")
   })
 }
 
 test "eight questions run out after eight, and what was free still is" with scenarios {
   with_tool(() => {
-    result = run_command(
-      "--case 2 --level easy --questions 8",
-      input: "hint\nhint\na\nwhy\nwhy\na\n2a\n2b\nhint\nb\n1a\nsuppose 2 bit 0\nnotes\naccuse gardener\n",
-    )
-    expect result.exit_code == 0 and result.stdout.contains("You have 8 questions.\n")
-    expect prompts(result.stdout) == [8, 7, 7, 6, 5, 4, 3, 2, 1, 0, 0, 0, 0, 0]
-    expect result.stdout.contains("(0 left) > \nYou have no questions left.")
-    expect result.stdout.contains("(0 left) > \nYou've heard this already, so it's free.")
-    expect result.stdout.contains("Reconstructions left: 2\n")
-    expect result.stdout.ends_with("YOU WIN, by a lucky\nguess.\n\n{ending_of_case_2}")
+    Transcript { screen, prompts, .. } = played("--case 2 --level easy --questions 8", [
+      "hint", "hint", "a", "why", "why", "a", "2a", "2b", "hint", "b", "1a", "suppose 2 bit 0",
+      "notes", "accuse gardener",
+    ])
+    expect screen.contains("You have 8 questions.\n")
+    expect prompts == [8, 7, 7, 6, 5, 4, 3, 2, 1, 0, 0, 0, 0, 0]
+    expect screen.contains("(0 left) > \nYou have no questions left.")
+    expect screen.contains("(0 left) > \nYou've heard this already, so it's free.")
+    expect screen.contains("Reconstructions left: 2\n")
+    expect screen.ends_with("YOU WIN, by a lucky\nguess.\n\n{ending_of_case_2}")
   })
 }
 
@@ -424,12 +426,12 @@ test "I get just as many questions as the opening says" (drawn: Questions) with 
       return
     }
 
-    result = run_command(options, input: every_lead)
-    expect result.exit_code == 0 and result.stdout.contains("You have {drawn} questions.\n")
+    Transcript { screen, prompts, .. } = played(options, [every_lead])
+    expect screen.contains("You have {drawn} questions.\n")
 
     // The first testimony is free.
-    expect most_heard(result.stdout) == drawn + 1
-    var counts = prompts(result.stdout)
+    expect most_heard(screen) == drawn + 1
+    var counts = copy prompts
     counts.dedup()
     expect counts == List.filled_by(drawn + 1, spent => drawn - spent)
   })
@@ -437,13 +439,13 @@ test "I get just as many questions as the opening says" (drawn: Questions) with 
 
 test "the detective's prompts count down from the number that was chosen" with scenarios {
   with_tool(() => {
-    watched = run_command("--questions 8 --watch --level easy --case 2")
-    expect watched.exit_code == 0 and prompts(watched.stdout) == [8, 7, 6, 5, 4, 3, 2]
-    expect watched.stdout.ends_with("> accuse gardener\n\n{ending_of_case_2}")
+    watched = played("--questions 8 --watch --level easy --case 2")
+    expect watched.prompts == [8, 7, 6, 5, 4, 3, 2]
+    expect watched.screen.ends_with("> accuse gardener\n\n{ending_of_case_2}")
 
-    given_up = run_command("--case 7 --instructions 2000 --questions 99", input: "why\ngive up\n")
-    expect given_up.exit_code == 0 and given_up.stdout.contains("You have 99 questions.\n")
-    expect prompts(given_up.stdout) == [99, 98] + List.filled_by(11, spent => 99 - spent)
+    given_up = played("--case 7 --instructions 2000 --questions 99", ["why", "give up"])
+    expect given_up.screen.contains("You have 99 questions.\n")
+    expect given_up.prompts == [99, 98] + List.filled_by(11, spent => 99 - spent)
   })
 }
 
@@ -477,9 +479,8 @@ test "just enough questions will solve the case" with scenarios {
   (number, needed, ending) = each((2, 6, ending_of_case_2), (547, 4, ending_of_case_547))
   options = "--case {number} --level easy {each("", "--watch")}"
   with_tool(() => {
-    result = run_command("{options} --questions {needed}", input: "hint\ngive up\n")
-    expect result.exit_code == 0 and result.stdout.contains("\n(0 left) > accuse ")
-    expect result.stdout.ends_with(ending)
+    screen = played("{options} --questions {needed}", ["hint", "give up"]).screen
+    expect screen.contains("\n(0 left) > accuse ") and screen.ends_with(ending)
   })
 }
 
@@ -490,12 +491,11 @@ test "a random case fits the questions, if any at its level could" with scenario
   with_tool(() => {
     expect refusal("{options} --questions {fewest - 1}") == message
     for _ in 0..5 {
-      result = run_command("{options} --questions {fewest}")
-      expect result.exit_code == 0
-      expect prompts(result.stdout) == List.filled_by(fewest + 1, spent => fewest - spent)
+      drawn = played("{options} --questions {fewest}")
+      expect drawn.prompts == List.filled_by(fewest + 1, spent => fewest - spent)
 
-      heading = result.stdout.cut_text("   Case ").1 else panic("the opening has one")
-      expect run_command("{options} --questions {fewest} --case {heading.cut(',').0}") == result
+      heading = drawn.screen.cut_text("   Case ").1 else panic("the opening has one")
+      expect played("{options} --questions {fewest} --case {heading.cut(',').0}") == drawn
     }
   })
 }
@@ -513,13 +513,13 @@ fn too_few(enough: Int) -> Text {
 
 test "just enough questions leave no room for a hint" with scenarios {
   with_tool(() => {
-    replies = replies_to("--case 2 --level easy --questions 6", ["hint\na\nb\nb\na\na\nb"])
+    replies = played("--case 2 --level easy --questions 6", ["hint\na\nb\nb\na\na\nb"]).replies
     expect replies[6] == "You have no questions left. Read your notes, and then accuse someone.\n"
   })
 }
 
 fn is_won_with_proof(options: Str, moves: [Text]) -> Bool {
-  run_command(options, input: moves.join("\n")).stdout.contains("turns pale. YOU WIN.")
+  played(options, [moves.join("\n")]).screen.contains("turns pale. YOU WIN.")
 }
 
 test "whoever does as a refusal advises can follow the trail to its end" (number: u64)
@@ -545,12 +545,12 @@ test "whoever does as a refusal advises can follow the trail to its end" (number
 test "putting the fatal bit right may not save the victim, and the help warns of that"
     with scenarios {
   with_tool(() => {
-    replies = replies_to("--case 38 --level hard", [
+    replies = played("--case 38 --level hard", [
       "why{"\na".repeat(5)}\nb\nb{"\na\nb".repeat(4)}",
       "suppose 12 bit 2",
       "suppose 11 bit 2",
       "help",
-    ])
+    ]).replies
     expect replies[16].lines()[3] == "    Lord Octet          1100 1110   dead"
     expect not replies[17].contains("dead")
     expect replies[18].contains("""
@@ -598,10 +598,10 @@ test "every number of questions from 4 to 99 is accepted for some case" with sce
 
 // The notes of a hard case whose questions have all been spent, and which had a reconstruction.
 fn full_notes(questions: Int) -> Text {
-  replies = replies_to("--case 2 --level hard --questions {questions}", [
+  replies = played("--case 2 --level hard --questions {questions}", [
     "{every_lead}suppose 1 bit 0",
     "notes",
-  ])
+  ]).replies
   replies[replies.size - 2]
 }
 
@@ -624,11 +624,12 @@ test "a hundredth testimony moves every testimony's line along by a space" with 
 test "a hint follows the trail from the body, even after a short cut to the murderer"
     with scenarios {
   with_tool(() => {
-    (options, lines) = ("--case 547 --level easy --questions 4", ["a", "hint", "accuse butler"])
-    expect replies_to(options, lines)[1..] == [
+    Transcript { replies, prompts, .. } =
+      played("--case 547 --level easy --questions 4", ["a", "hint", "accuse butler"])
+    expect replies[1..] == [
       "Hercule Pointer: \"Look at testimony 1. This one only did as they were told.\nBut by whom? Ask 1why.\"\n",
       "You read the testimony aloud, and Jumpworth turns pale. YOU WIN.\n\n{ending_of_case_547}",
     ]
-    expect prompts(run_command(options, input: lines.join("\n")).stdout) == [4, 3, 2]
+    expect prompts == [4, 3, 2]
   })
 }
