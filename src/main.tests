@@ -3,16 +3,61 @@ import server/scenarios { becomes_true, run_command, start_command }
 
 fn with_tool(scene: fn()) { scenarios.run(main, autostart: false, scene) }
 
-test "the detective demonstrates any case" (number: u64, level: Level) with scenarios {
-  culprit = mystery.deal(number, level, 2_000).culprit
-  with_tool(() => {
-    screen = played("--watch --case {number} --level {level.name} --instructions 2000").screen
-    expect screen.contains("> accuse {culprit.name}\n")
-    expect screen.contains("The murderer is {culprit.title()},")
-    expect screen.count("got a bit wrong") == level.herrings
-    expect screen.lines().all(line => line.size <= 80)
-  })
+// All that a game printed, the reply to each line that was typed, and the number in each prompt.
+data Transcript { screen: Text, replies: List<Text>, prompts: List<Int> }
+
+fn played(options: Str, lines: [Str] = []) -> Transcript {
+  result = run_command(options, input: lines.join("\n"))
+  expect result.exit_code == 0
+  screen = result.stdout
+
+  // Every part but the last ends with a blank line and the start of the next prompt.
+  parts = screen.split_text(" left) > \n").list()
+  replies =
+    parts[1..].map(part => Text(if part.ends_with("\n") { part } else { part.cut_last('\n').0 }))
+  prompts =
+    screen.lines().filter_map(line => line.strip_prefix("(")?.cut_text(" left) > ").0.to_int())
+  Transcript { screen, replies, prompts }
 }
+
+fn is_won_with_proof(options: Str, moves: [Text]) -> Bool {
+  played(options, [moves.join("\n")]).screen.contains("turns pale. YOU WIN.")
+}
+
+// His questions along the trail, and then his accusation.
+fn detectives_moves(options: Str) -> List<Text> {
+  shown = played("--watch {options}").screen
+  shown.lines().filter_map(line => line.cut_text(" left) > ").1).map(move => Text(move))
+}
+
+// The message of a command line that's refused.
+fn refusal(options: Str) -> Text {
+  result = run_command(options)
+  expect result.exit_code == 2 and result.stdout == ""
+  result.stderr
+}
+
+const small_case = "--case 5 --instructions 2000"
+
+const every_lead = List.filled_by(100, at => "{at + 1}a\n{at + 1}b\n{at + 1}why\n").join("")
+
+const ending_of_case_2 = """
+  The murderer is Old Stackpole, the gardener, who flipped bit 0 of the parcel
+  at 10:15 pm. The fatal bit's trail from the body is 6 questions long.
+
+      "They was going to sell my heap to the garbage collector."
+
+  """
+
+const ending_of_case_547 = """
+  The murderer is Jumpworth, the butler, who flipped bit 0 of the lantern at
+  11:29 pm. The fatal bit's trail from the body is 4 questions long.
+
+      "Thirty years of service, and never once a return value."
+
+  """
+
+// ---- The command line ----
 
 test "a bad option is refused by name" with scenarios {
   (name, value) = each(
@@ -37,26 +82,7 @@ test "the help lists each option on a line of its own" with scenarios {
   })
 }
 
-const small_case = "--case 5 --instructions 2000"
-
-// His questions along the trail, and then his accusation.
-fn detectives_moves(options: Str) -> List<Text> {
-  shown = played("--watch {options}").screen
-  shown.lines().filter_map(line => line.cut_text(" left) > ").1).map(move => Text(move))
-}
-
-test "typing the detective's moves wins the game" with scenarios {
-  with_tool(() => {
-    expect is_won_with_proof(small_case, detectives_moves(small_case))
-  })
-}
-
-test "the end of the input leaves the case open, and spoils nothing" with scenarios {
-  with_tool(() => {
-    screen = played(small_case, ["why", "3 b\n"]).screen
-    expect screen.contains("The case stays open.") and not screen.contains("The murderer is")
-  })
-}
+// ---- The terminal ----
 
 test "on a terminal, the prompt shows before anything is typed" with scenarios {
   with_tool(() => {
@@ -69,6 +95,13 @@ test "on a terminal, the prompt shows before anything is typed" with scenarios {
   })
 }
 
+test "the end of the input leaves the case open, and spoils nothing" with scenarios {
+  with_tool(() => {
+    screen = played(small_case, ["why", "3 b\n"]).screen
+    expect screen.contains("The case stays open.") and not screen.contains("The murderer is")
+  })
+}
+
 test "a reader that goes away ends the game with 141" with scenarios {
   with_tool(() => {
     process = start_command(small_case)
@@ -77,13 +110,24 @@ test "a reader that goes away ends the game with 141" with scenarios {
   })
 }
 
-const ending_of_case_547 = """
-  The murderer is Jumpworth, the butler, who flipped bit 0 of the lantern at
-  11:29 pm. The fatal bit's trail from the body is 4 questions long.
+// ---- The detective, and the ending ----
 
-      "Thirty years of service, and never once a return value."
+test "the detective demonstrates any case" (number: u64, level: Level) with scenarios {
+  culprit = mystery.deal(number, level, 2_000).culprit
+  with_tool(() => {
+    screen = played("--watch --case {number} --level {level.name} --instructions 2000").screen
+    expect screen.contains("> accuse {culprit.name}\n")
+    expect screen.contains("The murderer is {culprit.title()},")
+    expect screen.count("got a bit wrong") == level.herrings
+    expect screen.lines().all(line => line.size <= 80)
+  })
+}
 
-  """
+test "typing the detective's moves wins the game" with scenarios {
+  with_tool(() => {
+    expect is_won_with_proof(small_case, detectives_moves(small_case))
+  })
+}
 
 // In this case `a` reaches the act in one question, and the fatal bit's trail takes four.
 test "the ending says that its distance is the fatal bit's trail" with scenarios {
@@ -94,30 +138,80 @@ test "the ending says that its distance is the fatal bit's trail" with scenarios
   })
 }
 
-// All that a game printed, the reply to each line that was typed, and the number in each prompt.
-data Transcript { screen: Text, replies: List<Text>, prompts: List<Int> }
+// ---- Questions, hints and notes ----
 
-fn played(options: Str, lines: [Str] = []) -> Transcript {
-  result = run_command(options, input: lines.join("\n"))
-  expect result.exit_code == 0
-  screen = result.stdout
+test "a repeated question shows its testimony again, and the next question goes to that"
+    with scenarios {
+  with_tool(() => {
+    replies = played("--case 2 --level easy", ["a", "b", "1a", "a", "notes", "quit"]).replies
+    expect replies[2] == "You've heard this already, so it's free.\n\n{replies[0]}"
+    expect replies[3].starts_with("[4] Miss Parity, the governess, at 11:03 pm")
+    expect replies[4] == """
+      [1]  11:59 pm  Mrs Carry      wrote Lady Nibble            a:2 why:?
+      [2]  11:30 pm  Colonel Panic  wrote the mustard            a:4 b:3 why:?
+      [3]  11:11 pm  Polly Nomial   wrote the doorbell           a:? b:? why:?
+      [4]  11:03 pm  Miss Parity    wrote the lantern            a:? b:? why:?
 
-  // Every part but the last ends with a blank line and the start of the next prompt.
-  parts = screen.split_text(" left) > \n").list()
-  replies =
-    parts[1..].map(part => Text(if part.ends_with("\n") { part } else { part.cut_last('\n').0 }))
-  prompts =
-    screen.lines().filter_map(line => line.strip_prefix("(")?.cut_text(" left) > ").0.to_int())
-  Transcript { screen, replies, prompts }
+      """
+  })
 }
 
-const ending_of_case_2 = """
-  The murderer is Old Stackpole, the gardener, who flipped bit 0 of the parcel
-  at 10:15 pm. The fatal bit's trail from the body is 6 questions long.
+test "a hint, a refusal and the notes leave the next question where it was" with scenarios {
+  with_tool(() => {
+    replies = played("--case 2 --level easy", [
+      "a", "b", "1", "hint", "3c", "1b", "9", "notes", "why", "give up",
+    ]).replies
+    expect replies[2].starts_with("[1] Mrs Carry, the cook, at 11:59 pm")
+    expect replies[3].starts_with("Hercule Pointer: \"Look at testimony 3.")
+    expect replies[4..7] == [
+      "I don't follow, Inspector. Type help for a list.\n",
+      "Testimony 1 has no lead \"b\".\n",
+      "There's no testimony 9 in your notebook.\n",
+    ]
+    expect replies[8].starts_with("[4] The hall clock, at 11:59 pm (instruction 3,006,882)\n")
+    expect replies[9].ends_with("> accuse gardener\n\n{ending_of_case_2}")
+  })
+}
 
-      "They was going to sell my heap to the garbage collector."
+test "a hint follows the trail from the body, even after a short cut to the murderer"
+    with scenarios {
+  with_tool(() => {
+    Transcript { replies, prompts, .. } =
+      played("--case 547 --level easy --questions 4", ["a", "hint", "accuse butler"])
+    expect replies[1..] == [
+      "Hercule Pointer: \"Look at testimony 1. This one only did as they were told.\nBut by whom? Ask 1why.\"\n",
+      "You read the testimony aloud, and Jumpworth turns pale. YOU WIN.\n\n{ending_of_case_547}",
+    ]
+    expect prompts == [4, 3, 2]
+  })
+}
 
-  """
+// The notes of a hard case whose questions have all been spent, and which had a reconstruction.
+fn full_notes(questions: Int) -> Text {
+  replies = played("--case 2 --level hard --questions {questions}", [
+    "{every_lead}suppose 1 bit 0",
+    "notes",
+  ]).replies
+  replies[replies.size - 2]
+}
+
+test "a hundredth testimony moves every testimony's line along by a space" with scenarios {
+  with_tool(() => {
+    supposed = "Had [1] left 0000 0010: Sir Little Endian dead"
+    expect full_notes(98).lines()[98..]
+      == ["[99]  9:52 pm  The hall clock made a call                  why:78", supposed]
+
+    notes = full_notes(99)
+    expect notes.starts_with("[1]   11:59 pm  ")
+    expect notes.lines()[98..] == [
+      "[99]   9:52 pm  The hall clock made a call                  why:78",
+      "[100] 10:11 pm  The hall clock made a call                  why:51",
+      supposed,
+    ]
+  })
+}
+
+// ---- Naming a suspect ----
 
 test "a suspect can be accused by the name that heads their testimony" with scenarios {
   with_tool(() => {
@@ -161,38 +255,7 @@ test "a doubtful accusation is asked for again, for free" with scenarios {
   })
 }
 
-test "a repeated question shows its testimony again, and the next question goes to that"
-    with scenarios {
-  with_tool(() => {
-    replies = played("--case 2 --level easy", ["a", "b", "1a", "a", "notes", "quit"]).replies
-    expect replies[2] == "You've heard this already, so it's free.\n\n{replies[0]}"
-    expect replies[3].starts_with("[4] Miss Parity, the governess, at 11:03 pm")
-    expect replies[4] == """
-      [1]  11:59 pm  Mrs Carry      wrote Lady Nibble            a:2 why:?
-      [2]  11:30 pm  Colonel Panic  wrote the mustard            a:4 b:3 why:?
-      [3]  11:11 pm  Polly Nomial   wrote the doorbell           a:? b:? why:?
-      [4]  11:03 pm  Miss Parity    wrote the lantern            a:? b:? why:?
-
-      """
-  })
-}
-
-test "a hint, a refusal and the notes leave the next question where it was" with scenarios {
-  with_tool(() => {
-    replies = played("--case 2 --level easy", [
-      "a", "b", "1", "hint", "3c", "1b", "9", "notes", "why", "give up",
-    ]).replies
-    expect replies[2].starts_with("[1] Mrs Carry, the cook, at 11:59 pm")
-    expect replies[3].starts_with("Hercule Pointer: \"Look at testimony 3.")
-    expect replies[4..7] == [
-      "I don't follow, Inspector. Type help for a list.\n",
-      "Testimony 1 has no lead \"b\".\n",
-      "There's no testimony 9 in your notebook.\n",
-    ]
-    expect replies[8].starts_with("[4] The hall clock, at 11:59 pm (instruction 3,006,882)\n")
-    expect replies[9].ends_with("> accuse gardener\n\n{ending_of_case_2}")
-  })
-}
+// ---- Reconstructions ----
 
 const seen_already = "You've seen this already, so it's free.\n\n"
 
@@ -384,6 +447,61 @@ test "reconstructions work when the questions are gone, and may shorten the even
   })
 }
 
+test "putting the fatal bit right may not save the victim, and the help warns of that"
+    with scenarios {
+  with_tool(() => {
+    replies = played("--case 38 --level hard", [
+      "why{"\na".repeat(5)}\nb\nb{"\na\nb".repeat(4)}",
+      "suppose 12 bit 2",
+      "suppose 11 bit 2",
+      "help",
+    ]).replies
+    expect replies[16].lines()[3] == "    Lord Octet          1100 1110   dead"
+    expect not replies[17].contains("dead")
+    expect replies[18].contains("""
+        suppose 3 left 0110 0011    with that as its result
+      One change can spread, so even the right bit may not save the victim.
+
+      """)
+  })
+}
+
+// ---- Playing with --questions ----
+
+test "asking for the level's own number changes nothing" (drawn: u64, level: Level) with scenarios {
+  input = "why\na\nhint\nhelp\n{each("quit", "give up")}\n"
+  options = "--case {each(7, drawn)} --level {level.name} --instructions 2000"
+  with_tool(() => {
+    usual = run_command(options, input: input)
+    expect usual.exit_code == 0
+    expect run_command("{options} --questions {level.questions}", input: input) == usual
+  })
+}
+
+// The highest number that a testimony has on the page.
+fn most_heard(page: Str) -> Int? {
+  page.lines().filter_map(line => line.strip_prefix("[")?.cut(']').0.to_int()).max()
+}
+
+test "I get just as many questions as the opening says" (drawn: Questions) with scenarios {
+  options = "--case 2 --level easy --questions {drawn}"
+  with_tool(() => {
+    if drawn < 6 {
+      expect refusal(options) == too_few(6)
+      return
+    }
+
+    Transcript { screen, prompts, .. } = played(options, [every_lead])
+    expect screen.contains("You have {drawn} questions.\n")
+
+    // The first testimony is free.
+    expect most_heard(screen) == drawn + 1
+    var counts = copy prompts
+    counts.dedup()
+    expect counts == List.filled_by(drawn + 1, spent => drawn - spent)
+  })
+}
+
 test "thirty questions leave room for hints in a hard case" with scenarios {
   moves = "hint a hint a hint a hint b hint a hint a hint b hint a why a a why why a a b b notes"
   with_tool(() => {
@@ -411,32 +529,6 @@ test "eight questions run out after eight, and what was free still is" with scen
   })
 }
 
-// The highest number that a testimony has on the page.
-fn most_heard(page: Str) -> Int? {
-  page.lines().filter_map(line => line.strip_prefix("[")?.cut(']').0.to_int()).max()
-}
-
-const every_lead = List.filled_by(100, at => "{at + 1}a\n{at + 1}b\n{at + 1}why\n").join("")
-
-test "I get just as many questions as the opening says" (drawn: Questions) with scenarios {
-  options = "--case 2 --level easy --questions {drawn}"
-  with_tool(() => {
-    if drawn < 6 {
-      expect refusal(options) == too_few(6)
-      return
-    }
-
-    Transcript { screen, prompts, .. } = played(options, [every_lead])
-    expect screen.contains("You have {drawn} questions.\n")
-
-    // The first testimony is free.
-    expect most_heard(screen) == drawn + 1
-    var counts = copy prompts
-    counts.dedup()
-    expect counts == List.filled_by(drawn + 1, spent => drawn - spent)
-  })
-}
-
 test "the detective's prompts count down from the number that was chosen" with scenarios {
   with_tool(() => {
     watched = played("--questions 8 --watch --level easy --case 2")
@@ -449,13 +541,60 @@ test "the detective's prompts count down from the number that was chosen" with s
   })
 }
 
-test "asking for the level's own number changes nothing" (drawn: u64, level: Level) with scenarios {
-  input = "why\na\nhint\nhelp\n{each("quit", "give up")}\n"
-  options = "--case {each(7, drawn)} --level {level.name} --instructions 2000"
+test "just enough questions will solve the case" with scenarios {
+  (number, needed, ending) = each((2, 6, ending_of_case_2), (547, 4, ending_of_case_547))
+  options = "--case {number} --level easy {each("", "--watch")}"
   with_tool(() => {
-    usual = run_command(options, input: input)
-    expect usual.exit_code == 0
-    expect run_command("{options} --questions {level.questions}", input: input) == usual
+    screen = played("{options} --questions {needed}", ["hint", "give up"]).screen
+    expect screen.contains("\n(0 left) > accuse ") and screen.ends_with(ending)
+  })
+}
+
+test "just enough questions leave no room for a hint" with scenarios {
+  with_tool(() => {
+    replies = played("--case 2 --level easy --questions 6", ["hint\na\nb\nb\na\na\nb"]).replies
+    expect replies[6] == "You have no questions left. Read your notes, and then accuse someone.\n"
+  })
+}
+
+// ---- Which numbers --questions accepts ----
+
+const out_of_range = "murder: --questions must be 4 to 99 (see --help)\n"
+
+fn too_few(enough: Int) -> Text {
+  "murder: --questions is too few to follow the trail, but {enough} are enough for any case at this level, with no hint or wrong turn (see --help)\n"
+}
+
+test "the help gives the range of questions, and says that too few are refused" with scenarios {
+  with_tool(() => {
+    expect run_command("--help").stdout
+      .lines()
+      .has(
+        "  --questions N     how many questions you get, in place of the level's (too few for the case's trail are refused) (4 to 99)"
+      )
+  })
+}
+
+test "every number of questions from 4 to 99 is accepted for some case" with scenarios {
+  with_tool(() => {
+    for questions in 4..=99 {
+      options = "--instructions 2000 --questions {questions}"
+      expect Level.all.any(level => run_command("{options} --level {level.name}").exit_code == 0)
+    }
+  })
+}
+
+test "any whole number of questions outside 4 to 99 is told that range, at every level" (
+  drawn: i128,
+) with scenarios {
+  edges: List<i128> = [-1, 0, 1, 3, 100, i128.min_value(), i128.max_value()]
+  beyond_int: List<i128> = [9223372036854775808, 18446744073709551630, -18446744073709551630]
+  options = "--level {each(Level.all).name} {each("", "--case 547", "--case 2 --watch")}"
+  with_tool(() => {
+    for questions in edges + beyond_int + [drawn] {
+      if 4 <= questions <= 99 { continue }
+      expect refusal("{options} --questions {questions}") == out_of_range
+    }
   })
 }
 
@@ -473,53 +612,6 @@ test "they're refused even if a short cut would reach the murderer" with scenari
     expect is_won_with_proof("--case 85 --level easy", ["b", "a", "accuse maid"])
     expect refusal("--case 85 --level easy --questions 4") == too_few(6)
   })
-}
-
-test "just enough questions will solve the case" with scenarios {
-  (number, needed, ending) = each((2, 6, ending_of_case_2), (547, 4, ending_of_case_547))
-  options = "--case {number} --level easy {each("", "--watch")}"
-  with_tool(() => {
-    screen = played("{options} --questions {needed}", ["hint", "give up"]).screen
-    expect screen.contains("\n(0 left) > accuse ") and screen.ends_with(ending)
-  })
-}
-
-test "a random case fits the questions, if any at its level could" with scenarios {
-  (level, fewest, message) =
-    each(("easy", 4, Text(out_of_range)), ("normal", 8, too_few(11)), ("hard", 14, too_few(18)))
-  options = "--level {level} --instructions 2000 --watch"
-  with_tool(() => {
-    expect refusal("{options} --questions {fewest - 1}") == message
-    for _ in 0..5 {
-      drawn = played("{options} --questions {fewest}")
-      expect drawn.prompts == List.filled_by(fewest + 1, spent => fewest - spent)
-
-      heading = drawn.screen.cut_text("   Case ").1 else panic("the opening has one")
-      expect played("{options} --questions {fewest} --case {heading.cut(',').0}") == drawn
-    }
-  })
-}
-
-// The message of a command line that's refused.
-fn refusal(options: Str) -> Text {
-  result = run_command(options)
-  expect result.exit_code == 2 and result.stdout == ""
-  result.stderr
-}
-
-fn too_few(enough: Int) -> Text {
-  "murder: --questions is too few to follow the trail, but {enough} are enough for any case at this level, with no hint or wrong turn (see --help)\n"
-}
-
-test "just enough questions leave no room for a hint" with scenarios {
-  with_tool(() => {
-    replies = played("--case 2 --level easy --questions 6", ["hint\na\nb\nb\na\na\nb"]).replies
-    expect replies[6] == "You have no questions left. Read your notes, and then accuse someone.\n"
-  })
-}
-
-fn is_won_with_proof(options: Str, moves: [Text]) -> Bool {
-  played(options, [moves.join("\n")]).screen.contains("turns pale. YOU WIN.")
 }
 
 test "whoever does as a refusal advises can follow the trail to its end" (number: u64)
@@ -542,94 +634,18 @@ test "whoever does as a refusal advises can follow the trail to its end" (number
   })
 }
 
-test "putting the fatal bit right may not save the victim, and the help warns of that"
-    with scenarios {
+test "a random case fits the questions, if any at its level could" with scenarios {
+  (level, fewest, message) =
+    each(("easy", 4, Text(out_of_range)), ("normal", 8, too_few(11)), ("hard", 14, too_few(18)))
+  options = "--level {level} --instructions 2000 --watch"
   with_tool(() => {
-    replies = played("--case 38 --level hard", [
-      "why{"\na".repeat(5)}\nb\nb{"\na\nb".repeat(4)}",
-      "suppose 12 bit 2",
-      "suppose 11 bit 2",
-      "help",
-    ]).replies
-    expect replies[16].lines()[3] == "    Lord Octet          1100 1110   dead"
-    expect not replies[17].contains("dead")
-    expect replies[18].contains("""
-        suppose 3 left 0110 0011    with that as its result
-      One change can spread, so even the right bit may not save the victim.
+    expect refusal("{options} --questions {fewest - 1}") == message
+    for _ in 0..5 {
+      drawn = played("{options} --questions {fewest}")
+      expect drawn.prompts == List.filled_by(fewest + 1, spent => fewest - spent)
 
-      """)
-  })
-}
-
-const out_of_range = "murder: --questions must be 4 to 99 (see --help)\n"
-
-test "any whole number of questions outside 4 to 99 is told that range, at every level" (
-  drawn: i128,
-) with scenarios {
-  edges: List<i128> = [-1, 0, 1, 3, 100, i128.min_value(), i128.max_value()]
-  beyond_int: List<i128> = [9223372036854775808, 18446744073709551630, -18446744073709551630]
-  options = "--level {each(Level.all).name} {each("", "--case 547", "--case 2 --watch")}"
-  with_tool(() => {
-    for questions in edges + beyond_int + [drawn] {
-      if 4 <= questions <= 99 { continue }
-      expect refusal("{options} --questions {questions}") == out_of_range
+      heading = drawn.screen.cut_text("   Case ").1 else panic("the opening has one")
+      expect played("{options} --questions {fewest} --case {heading.cut(',').0}") == drawn
     }
-  })
-}
-
-test "the help gives the range of questions, and says that too few are refused" with scenarios {
-  with_tool(() => {
-    expect run_command("--help").stdout
-      .lines()
-      .has(
-        "  --questions N     how many questions you get, in place of the level's (too few for the case's trail are refused) (4 to 99)"
-      )
-  })
-}
-
-test "every number of questions from 4 to 99 is accepted for some case" with scenarios {
-  with_tool(() => {
-    for questions in 4..=99 {
-      options = "--instructions 2000 --questions {questions}"
-      expect Level.all.any(level => run_command("{options} --level {level.name}").exit_code == 0)
-    }
-  })
-}
-
-// The notes of a hard case whose questions have all been spent, and which had a reconstruction.
-fn full_notes(questions: Int) -> Text {
-  replies = played("--case 2 --level hard --questions {questions}", [
-    "{every_lead}suppose 1 bit 0",
-    "notes",
-  ]).replies
-  replies[replies.size - 2]
-}
-
-test "a hundredth testimony moves every testimony's line along by a space" with scenarios {
-  with_tool(() => {
-    supposed = "Had [1] left 0000 0010: Sir Little Endian dead"
-    expect full_notes(98).lines()[98..]
-      == ["[99]  9:52 pm  The hall clock made a call                  why:78", supposed]
-
-    notes = full_notes(99)
-    expect notes.starts_with("[1]   11:59 pm  ")
-    expect notes.lines()[98..] == [
-      "[99]   9:52 pm  The hall clock made a call                  why:78",
-      "[100] 10:11 pm  The hall clock made a call                  why:51",
-      supposed,
-    ]
-  })
-}
-
-test "a hint follows the trail from the body, even after a short cut to the murderer"
-    with scenarios {
-  with_tool(() => {
-    Transcript { replies, prompts, .. } =
-      played("--case 547 --level easy --questions 4", ["a", "hint", "accuse butler"])
-    expect replies[1..] == [
-      "Hercule Pointer: \"Look at testimony 1. This one only did as they were told.\nBut by whom? Ask 1why.\"\n",
-      "You read the testimony aloud, and Jumpworth turns pale. YOU WIN.\n\n{ending_of_case_547}",
-    ]
-    expect prompts == [4, 3, 2]
   })
 }
