@@ -106,17 +106,36 @@ test "an announcement says WIN unless the verdict is wrong, and then it says LOS
   expect text.contains("lucky guess") == (verdict is :lucky_guess)
 }
 
-type Move = ask(u8, Lead) | hint | reread(u8) | notes
+// What a drawn player may type. None of it ends the game.
+type Move = bare(Lead) | numbered(back: u8, Lead) | reread(back: u8) | hint | aside(u8)
 
-// Types a move, and returns the reply. A question is about a testimony that has been heard.
-fn Game.make(edit self, move: Move) -> Text {
-  heard = @inquiry.heard.size
-  @respond(match move {
-    :ask(which, lead) => "{heard - which % heard}{wording.lead_key(lead)}"
+const asides: List<Str> = [
+  "notes", "cast", "help", "code", "code cook", "accuse", "accuse cook?", "", "2c", "255",
+]
+
+// Counts back from the latest testimony. It wraps round through 0 and the next number, which
+// haven't been heard.
+fn Game.number_at(self, back: u8) -> Int {
+  (@inquiry.heard.size - back).floor_mod(@inquiry.heard.size + 2)
+}
+
+fn Game.line_for(self, move: Move) -> Text {
+  match move {
+    :bare(lead) => wording.lead_key(lead)
+    :numbered(back, lead) => "{@number_at(back)}{wording.lead_key(lead)}"
+    :reread(back) => "{@number_at(back)}"
     :hint => "hint"
-    :reread(which) => "{which}"
-    :notes => "notes"
-  })
+    :aside(which) => asides[which % asides.size]
+  }
+}
+
+fn Game.make(edit self, move: Move) -> Text { @respond(@line_for(move)) }
+
+// The number in the last heading on the page. The notes are numbered too, but name no instruction.
+fn last_heading(page: Str) -> Str? {
+  heading =
+    try page.lines().last_where(line => line.starts_with("[") and line.contains("(instruction "))
+  heading[1..].cut(']').0
 }
 
 test "the prompt counts just the new testimonies and the new hints that were printed" (
@@ -126,7 +145,7 @@ test "the prompt counts just the new testimonies and the new hints that were pri
   var game = new_game(number, :easy), pages = Set.of([game.respond("1")]), hints = Set<Text>()
   for move in moves + moves + moves {
     reply = game.make(move)
-    if move is not :notes and reply.find('[') is some(start) and not reply.starts_with("Hercule") {
+    if last_heading(reply) is not none and reply.find('[') is some(start) {
       pages.add(reply[start..].trim_suffix("\n{time_to_accuse}"))
     }
 
@@ -137,38 +156,15 @@ test "the prompt counts just the new testimonies and the new hints that were pri
   }
 }
 
-const asides: List<Str> = [
-  "hint", "notes", "cast", "help", "code", "code cook", "accuse", "accuse cook?", "", "2c",
-]
-
-// A number is taken modulo 6, so that it's sometimes of a testimony that hasn't been heard.
-type Line = bare(Lead) | numbered(u8, Lead) | reread(u8) | aside(u8)
-
-fn Line.typed(self) -> Text {
-  match self {
-    :bare(lead) => wording.lead_key(lead)
-    :numbered(which, lead) => "{which % 6}{wording.lead_key(lead)}"
-    :reread(which) => "{which % 6}"
-    :aside(which) => asides[which % asides.size]
-  }
-}
-
-// The number in the last heading on the page. The notes are numbered too, but name no instruction.
-fn last_heading(page: Str) -> Str? {
-  heading =
-    try page.lines().last_where(line => line.starts_with("[") and line.contains("(instruction "))
-  heading[1..].cut(']').0
-}
-
 test "a question with no number gets the same reply as with the number that's last on the screen" (
   number: u64,
   questions: u8,
-  lines: List<Line>,
+  moves: List<Move>,
 ) {
   var game = Game(Mystery { ..mystery.deal(number, :easy, 2_000), questions: questions % 14 })
   var screen = game.introduction()
-  for line in lines + lines {
-    screen += game.respond(line.typed())
+  for move in moves + moves {
+    screen += game.make(move)
     seen = last_heading(screen) else panic("the introduction has one")
     for key in ["a", "b", "why"] {
       var bare = copy game, numbered = copy game
@@ -207,7 +203,7 @@ test "the ending tells what following the fatal bit would show, whatever the pla
 // A byte is given by how it differs from the real one. There are few, so that they often repeat.
 type FewBits = u8 where it < 4
 type Theory = bit(FewBits) | left(flips: FewBits) | garbled
-type Turn = other(Line) | suppose(number: u8?, Theory)
+type Turn = other(Move) | suppose(number: u8?, Theory)
 
 fn spaced(byte: Int) -> Text { "{(byte / 16).to_radix(2, 4)} {(byte % 16).to_radix(2, 4)}" }
 
@@ -267,10 +263,10 @@ test "each suppose gets the model's reply, and the rest of the game goes as it w
   var without = copy game, paid = List<(Int, Int)>(), screen = game.introduction(), notes = ""
   for turn in turns {
     match turn {
-      :other(line) => {
-        reply = game.respond(line.typed())
-        expect reply
-          == without.respond(line.typed()) + if line.typed() == "notes" { notes } else { "" }
+      :other(move) => {
+        line = game.line_for(move)
+        reply = game.respond(line)
+        expect reply == without.respond(line) + if line == "notes" { notes } else { "" }
         screen += reply
       }
       :suppose(which, theory) => {
