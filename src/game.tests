@@ -292,16 +292,21 @@ test "each suppose gets the model's reply, and the rest of the game goes as it w
   expect game.respond("accuse cook") == without.respond("accuse cook")
 }
 
-// About one hard case in 400 has a step where the change spreads, so this tries many.
-test "a reconstruction bears out the murderer's bit, and any other fatal bit unless the help warns" {
-  var game = Game(mystery.deal(u64(each(0..100)), each(Level.all), 3_000_000))
-  is_warned = game.respond("help").contains("the right bit may not save the victim")
+// In about one hard case in 400, putting the fatal bit right at some steps doesn't save the victim,
+// since the change spreads. The help warns of that, and just one of these 300 cases is like it.
+test "putting the fatal bit right saves everyone, at the act and at nearly every other step" {
+  (number, level) = (u64(each(0..100)), each(Level.all))
+  var game = Game(mystery.deal(number, level, 3_000_000))
   _ = game.follow_trail()
   for remark in game.mystery.solve().remarks {
     bit = remark.bit else continue
+    testimony = remark.position + 1
     var trial = copy game
-    reply = trial.respond("suppose {remark.position + 1} bit {bit}")
-    is_spared = reply.count("alive\n") == 4
-    expect is_spared or (is_warned and remark.finding is not :guilty)
+    is_spared = trial.respond("suppose {testimony} bit {bit}").count("alive\n") == 4
+    if number == 38 and level is :hard and 12 <= testimony <= 15 {
+      expect not is_spared and remark.finding is not :guilty
+    } else {
+      expect is_spared
+    }
   }
 }
