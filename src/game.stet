@@ -48,10 +48,10 @@ pub type Game {
 }
   // The player hears only true testimony from the victim's slice, within the case's limit.
   claim @inquiry.allowed == @mystery.questions and @shown < @inquiry.heard.size
-  claim @inquiry.follows(@mystery.evening.recording.truth(), @mystery.murder)
+  claim @inquiry.follows(@mystery.crime.truth(), @mystery.crime.murder)
 
   // No reconstruction lies.
-  claim @reconstructions.are_true_of(@mystery.evening.recording.truth())
+  claim @reconstructions.are_true_of(@mystery.crime.truth())
 
   // Nothing changes the case, gives a question back, or costs more than one.
   claim every method {
@@ -73,7 +73,7 @@ pub fn Game.new(take mystery: Mystery) -> Game {
 
 pub fn Game.introduction(edit self) -> Text {
   claim @shown == 0
-    and result.starts_with(wording.testimony(@mystery.evening, @inquiry.heard[0], 0))
+    and result.starts_with(wording.testimony(@mystery.crime.evening, @inquiry.heard[0], 0))
 
   "{@show(0)}\nType a letter from the left, or why, to follow a lead. Type help for more.\n"
 }
@@ -82,7 +82,7 @@ pub fn Game.prompt(self) -> Text { "({@inquiry.questions_left()} left) > " }
 
 fn Game.show(edit self, position: Size) -> Text {
   @shown = position
-  wording.testimony(@mystery.evening, @inquiry.heard[position], position)
+  wording.testimony(@mystery.crime.evening, @inquiry.heard[position], position)
 }
 
 fn Game.position_of(self, number: Int) -> Size? {
@@ -120,7 +120,7 @@ spec fn Game.answer_to(self, command: Command) -> Int? {
 }
 
 fn Game.ask(edit self, position: Size, lead: Lead) -> Text {
-  match @inquiry.ask(@mystery.evening, position, lead) {
+  match @inquiry.ask(@mystery.crime.evening, position, lead) {
     :told(at) if @inquiry.questions_left() == 0 => "{@show(at)}\n{time_to_accuse}"
     :told(at) => @show(at)
     :told_before(at) => "You've heard this already, so it's free.\n\n{@show(at)}"
@@ -131,7 +131,7 @@ fn Game.ask(edit self, position: Size, lead: Lead) -> Text {
 
 // The detective reads the player's notes, and remarks on the last step of the trail that's in them.
 fn Game.hint(edit self) -> Text {
-  remarks = detective.review(@inquiry.heard, @mystery.cause)
+  remarks = detective.review(@inquiry.heard, @mystery.crime.cause)
   last = remarks[remarks.size - 1]
   if @hinted != last.position and not @inquiry.pay_for_hint() { return time_to_accuse }
   @hinted = last.position
@@ -168,7 +168,7 @@ spec fn Game.theory(self, command: Command) -> (Int, u8)? {
 fn Game.suppose(edit self, position: Size, change: Change) -> Text {
   told = @inquiry.heard[position]
   byte = change.apply(told.value)
-  answer = @reconstructions.suppose(@mystery.evening.recording, told, byte)
+  answer = @reconstructions.suppose(@mystery.crime.evening.recording, told, byte)
   left = @reconstructions.left()
   match answer {
     :acted(outcome) => wording.reenactment(position, byte, outcome, left)
@@ -180,13 +180,13 @@ fn Game.suppose(edit self, position: Size, change: Change) -> Text {
 }
 
 fn Game.verdict(self, accused: Suspect) -> Verdict {
-  claim (result is not :wrong) == (accused == @mystery.culprit)
+  claim (result is not :wrong) == (accused == @mystery.crime.culprit)
   claim if result is not :wrong {
-    (result is :proved) == any told in @inquiry.heard { told.time == @mystery.act }
+    (result is :proved) == any told in @inquiry.heard { told.time == @mystery.crime.act }
   }
 
-  if accused != @mystery.culprit { return :wrong }
-  if @inquiry.heard.any(told => told.time == @mystery.act) { :proved } else { :lucky_guess }
+  if accused != @mystery.crime.culprit { return :wrong }
+  if @inquiry.heard.any(told => told.time == @mystery.crime.act) { :proved } else { :lucky_guess }
 }
 
 fn announcement(verdict: Verdict, accused: Suspect) -> Text {
@@ -201,7 +201,7 @@ fn announcement(verdict: Verdict, accused: Suspect) -> Text {
 fn Game.accuse(edit self, accused: Suspect) -> Text {
   @is_over = true
   var denouement = ""
-  story.add_denouement(edit denouement, @mystery, @mystery.solve())
+  story.add_denouement(edit denouement, @mystery.crime, @mystery.solve())
   "{announcement(@verdict(accused), accused)}\n{denouement}"
 }
 
@@ -235,10 +235,12 @@ fn Game.obey(edit self, command: Command) -> Text {
   // instruction that its lead points to. No other costs anything.
   claim if command is :ask(number, lead) {
     if (old self).news(number, lead) is some(time) and left > 0 {
-      @inquiry.heard == old @inquiry.heard + [@mystery.evening.testimony(time)]
+      @inquiry.heard == old @inquiry.heard + [@mystery.crime.evening.testimony(time)]
         and @inquiry.questions_left() == left - 1
         and @shown == old @inquiry.heard.size
-        and result.starts_with(wording.testimony(@mystery.evening, @inquiry.heard[@shown], @shown))
+        and result.starts_with(
+          wording.testimony(@mystery.crime.evening, @inquiry.heard[@shown], @shown)
+        )
     } else {
       @inquiry == old @inquiry
     }
@@ -247,7 +249,7 @@ fn Game.obey(edit self, command: Command) -> Text {
   // A reply shows the testimony that answers the command and no other, and that's the one to be
   // questioned next. A reply that shows none doesn't move it. Giving up shows many, but is the end.
   claim if (old self).answer_to(command) is some(position) {
-    page = wording.testimony(@mystery.evening, @inquiry.heard[@shown], @shown)
+    page = wording.testimony(@mystery.crime.evening, @inquiry.heard[@shown], @shown)
     @shown == position and (result.starts_with(page) or result.ends_with(page))
   } else {
     @shown == old @shown
@@ -264,7 +266,7 @@ fn Game.obey(edit self, command: Command) -> Text {
   }
 
   claim if command is :hint and left > 0 {
-    @hinted == detective.review(@inquiry.heard, @mystery.cause).last()?.position
+    @hinted == detective.review(@inquiry.heard, @mystery.crime.cause).last()?.position
   }
 
   // Nothing else makes the game forget the last hint, so its repeat stays free.
@@ -315,9 +317,9 @@ fn Game.obey(edit self, command: Command) -> Text {
     :suppose(none) => "Try \"suppose 3 bit 7\" or \"suppose 3 left 0110 0011\".\n"
     :accuse(some(suspect)) => @accuse(suspect)
     :accuse(none) => "Name one of these, as in \"accuse butler\".\n{cast_list()}"
-    :code(some(suspect)) => listing.duties(@mystery.evening, suspect)
+    :code(some(suspect)) => listing.duties(@mystery.crime.evening, suspect)
     :code(none) => "Name one of these, as in \"code butler\".\n{cast_list()}"
-    :notes => wording.notebook(@mystery.evening, @inquiry.heard)
+    :notes => wording.notebook(@mystery.crime.evening, @inquiry.heard)
       + wording.reconstruction_notes(@inquiry.heard, @reconstructions.paid)
     :hint => @hint()
     :give_up => {

@@ -1,5 +1,5 @@
 import ./model
-import ./mystery { Level }
+import ./mystery { Crime, Level }
 
 fn new_game(number: u64, level: Level) -> Game { Game(mystery.deal(number, level, 2_000)) }
 
@@ -15,7 +15,7 @@ fn Game.follow_trail(edit self) -> Text {
 
 test "accusing the culprit wins, and accusing anyone else loses" (number: u64, accused: Suspect) {
   var game = new_game(number, :normal)
-  culprit = game.mystery.culprit
+  culprit = game.mystery.crime.culprit
   expect game.follow_trail().contains("] {culprit.title()}, at")
   reply = game.respond("accuse {accused.name}").replace("\n", " ")
   expect reply.contains("YOU WIN.") == (accused == culprit)
@@ -33,7 +33,7 @@ test "a witness can be accused by the name in their heading, or in the notes" (n
 
 test "a right accusation without the testimony is a lucky guess" {
   var game = new_game(1, :easy)
-  expect game.respond("accuse {game.mystery.culprit.name}")
+  expect game.respond("accuse {game.mystery.crime.culprit.name}")
     .replace("\n", " ")
     .contains("by a lucky guess")
 }
@@ -90,7 +90,7 @@ test "an easy case can be won by hints alone, and a repeated hint is free" (numb
     expect game.respond(words[words.size - 1].trim_suffix(".\"")).starts_with("[")
   }
 
-  expect game.inquiry.heard.last()?.time == game.mystery.act
+  expect game.inquiry.heard.last()?.time == game.mystery.crime.act
 }
 
 test "giving up ends the game with the solution" {
@@ -180,7 +180,7 @@ fn account_of_murder(take fresh: Game) -> Text {
   bit = (act.value ^ detective.honest_value(act)).trailing_zeros()
   target = cast.cell_name(act.target else panic("the act is a write"))
   culprit = act.witness else panic("the clock never slips")
-  when = wording.clock_time(fresh.mystery.evening, act.time)
+  when = wording.clock_time(fresh.mystery.crime.evening, act.time)
   spent = fresh.inquiry.allowed - fresh.inquiry.questions_left()
   paragraph(
     "The murderer is {culprit.title()}, who flipped bit {bit} of {target} at {when}. The fatal bit's trail from the body is {spent} questions long."
@@ -208,8 +208,8 @@ type Turn = other(Move) | suppose(number: u8?, Theory)
 fn spaced(byte: Int) -> Text { "{(byte / 16).to_radix(2, 4)} {(byte % 16).to_radix(2, 4)}" }
 
 // What the slow model makes of a reconstruction, as far as its last guest.
-fn modeled_page(case: Mystery, number: Int, time: Time, byte: Int) -> Text {
-  real = case.evening.recording
+fn modeled_page(crime: Crime, number: Int, time: Time, byte: Int) -> Text {
+  real = crime.evening.recording
   (program, memory) = (real.program, real.initial_memory)
   moments = model.run(program.code, program.entry, memory, real.slips(), supposed: (time, byte))
   var page = "Suppose that testimony {number} had left {spaced(byte)}.\n"
@@ -238,7 +238,7 @@ fn modeled_reply(game: Game, edit paid: List<(Int, Int)>, number: Int, supposed:
   }
 
   opening = if is_repeat { "You've seen this already, so it's free.\n\n" } else { "" }
-  page = modeled_page(game.mystery, number, told.time, byte)
+  page = modeled_page(game.mystery.crime, number, told.time, byte)
   "{opening}{page}\nReconstructions left: {3 - paid.size}\n"
 }
 

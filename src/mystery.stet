@@ -21,17 +21,22 @@ pub table Level | questions: Size | nearest: Size | farthest: Size | herrings: S
   hard          | 19              | 14            | 18             | 3
 }
 
-pub data Mystery {
+// What really happened.
+pub data Crime {
   evening: Evening,
-  questions: Size,
   cause: Cause,
   victim: Cell,
   murder: Time,  // the fatal write
   act: Time,     // the culprit's slip
   culprit: Suspect,
   herrings: List<Slip>,  // harmless slips, by other witnesses on the trail
-  slice_size: Size,
 }
+
+// The run that its evening is a record of.
+pub spec fn Crime.truth(self) -> Run { @evening.recording.truth() }
+
+// A crime, as it's put to the player.
+pub data Mystery { crime: Crime, questions: Size, slice_size: Size }
 
 // How the murder is to be done. The plot's last errand acts on one bit of one thing.
 pub type Method = poison | overrun | false_order
@@ -133,47 +138,53 @@ spec fn is_casualty(run: Run, size: Int, cell: Cell) -> Bool {
 // What the detective heard, and what he made of it.
 pub data Solution { inquiry: Inquiry, remarks: List<Remark> }
 
-pub fn Mystery.open_inquiry(self) -> Inquiry { Inquiry(@evening, @murder, @questions) }
+pub fn Mystery.open_inquiry(self) -> Inquiry { Inquiry(@crime.evening, @crime.murder, @questions) }
 
-pub fn Mystery.solve(self) -> Solution { solve(@evening, @murder, @questions, @cause) }
+// The detective's work on the case.
+pub fn Mystery.solve(self) -> Solution { @crime.investigate(@questions) }
 
-fn solve(evening: Evening, murder: Time, questions: Size, cause: Cause) -> Solution {
-  claim result.inquiry.follows(evening.recording.truth(), murder)
-    and result.inquiry.allowed == questions
+fn Crime.investigate(self, questions: Size) -> Solution {
+  claim result.inquiry.follows(@truth(), @murder) and result.inquiry.allowed == questions
   claim detective.are_about(result.remarks, result.inquiry.heard)
 
-  var inquiry = Inquiry(evening, murder, questions)
-  remarks = detective.investigate(edit inquiry, evening, cause)
+  var inquiry = Inquiry(@evening, @murder, questions)
+  remarks = detective.investigate(edit inquiry, @evening, @cause)
   Solution { inquiry, remarks }
 }
 
-fn Solution.names(self, act: Time, culprit: Suspect) -> Bool {
-  told = @inquiry.heard[detective.guilty_position(@remarks) else return false]
-  told.time == act and told.witness == culprit
+// The detective's work, if he names the culprit and the act within this many questions.
+pub fn Crime.solution_within(self, questions: Size) -> Solution? {
+  claim if result is not none { @truth().leads_back(@murder, @act, questions) }
+
+  // He pays for each link that he follows, so all that he hears is within reach.
+  solution = @investigate(questions)
+  prove every asked, told in solution.inquiry.heard {
+    @truth().leads_back(@murder, told.time, questions)
+  } by {
+    @truth().follows_chain(@murder, told.time, asked, questions)
+  }
+
+  guilty = solution.inquiry.heard[try detective.guilty_position(solution.remarks)]
+  if guilty.time == @act and guilty.witness == @culprit { solution } else { none }
 }
+
+pub fn Mystery.is_solvable(self) -> Bool { @crime.solution_within(@questions) is not none }
 
 // A run of a plot that had one victim, and that the detective solved.
-data Staging {
-  evening: Evening,
-  victim: Cell,
-  murder: Time,
-  act: Time,
-  culprit: Suspect,
-  solution: Solution,
-}
+data Staging { crime: Crime, solution: Solution }
 
-spec fn Staging.is_true_of(self, plot: Plot, herrings: [Slip], level: Level) -> Bool {
-  truth = @evening.recording.truth()
-  plot.household.is_played(truth, herrings + [plot.act])
-    and @evening.household == plot.household
-    and is_murder(@evening.recording, @victim, @murder)
-    and truth.commits(plot.act, @act)
-    and plot.household.is_duty_of(@culprit, plot.act.address)
-    and truth.leads_back(@murder, @act, level.questions)
+// Whether the crime is what came of this plot, and can be solved at this level.
+spec fn is_staged(crime: Crime, plot: Plot, level: Level) -> Bool {
+  plot.household.is_played(crime.truth(), crime.herrings + [plot.act])
+    and crime.evening.household == plot.household
+    and is_murder(crime)
+    and crime.truth().commits(plot.act, crime.act)
+    and plot.household.is_duty_of(crime.culprit, plot.act.address)
+    and crime.solution_within(level.questions) is not none
 }
 
 fn stage(plot: Plot, herrings: [Slip], level: Level) -> Staging? {
-  claim if result is some(staging) { staging.is_true_of(plot, herrings, level) }
+  claim if result is some(staging) { is_staged(staging.crime, plot, level) }
 
   evening = Evening(plot.household, herrings + [plot.act])
   [victim] = casualties(evening.recording) else return none
@@ -183,24 +194,16 @@ fn stage(plot: Plot, herrings: [Slip], level: Level) -> Staging? {
   murder = try evening.recording.last_write(victim)
   act = try evening.recording.time_of(plot.act)
   culprit = try plot.household.owner_of(plot.act.address)
-  solution = solve(evening, murder, level.questions, plot.cause)
-  if not solution.names(act, culprit) { return none }
-
-  spec truth = evening.recording.truth()
-  prove every asked, told in solution.inquiry.heard {
-    truth.leads_back(murder, told.time, level.questions)
-  } by {
-    truth.follows_chain(murder, told.time, asked, level.questions)
-  }
-
-  Staging { evening, victim, murder, act, culprit, solution }
+  crime = Crime { evening, cause: plot.cause, victim, murder, act, culprit, herrings }
+  solution = try crime.solution_within(level.questions)
+  Staging { crime, solution }
 }
 
 // Picks slips for innocent witnesses on the trail, one each, in bits other than the fatal one.
 fn pick_herrings(edit rng: Rng, staging: Staging, count: Size) -> List<Slip>? {
   Solution { inquiry, remarks } = staging.solution
   var herrings = List<Slip>(), has_slipped = [false; Suspect.all.size]
-  has_slipped[Int(staging.culprit)] = true
+  has_slipped[Int(staging.crime.culprit)] = true
   for remark in rng.sample(remarks[1..], remarks.size) {
     if herrings.size == count { break }
     told = inquiry.heard[remark.position]
@@ -208,7 +211,7 @@ fn pick_herrings(edit rng: Rng, staging: Staging, count: Size) -> List<Slip>? {
     if has_slipped[Int(witness)] { continue }
     has_slipped[Int(witness)] = true
     herrings.push(
-      trails.slip_at(staging.evening, told.time, Bit((fatal_bit + rng.between(1, 7)) % 8))
+      trails.slip_at(staging.crime.evening, told.time, Bit((fatal_bit + rng.between(1, 7)) % 8))
     )
   }
 
@@ -262,7 +265,7 @@ fn stage_with_herrings(edit rng: Rng, take plot: Plot, level: Level) -> Mystery?
     is_fair(mystery)
       and is_guilty(mystery)
       and has_no_accomplice(mystery)
-      and is_solvable(mystery)
+      and mystery.is_solvable()
       and mystery.questions == level.questions
   }
 
@@ -270,109 +273,85 @@ fn stage_with_herrings(edit rng: Rng, take plot: Plot, level: Level) -> Mystery?
   herrings = {
     alone = try stage(plot, [], level)
     picked = try pick_herrings(edit rng, alone, level.herrings)
-    if picked.is_empty() { return approve(alone, plot, picked, level) }
+    if picked.is_empty() { return approve(alone, plot, level) }
 
     // If the act is in a pastime, the next run will want the same arithmetic.
-    plot.household.checkpoints = alone.evening.recording.checkpoints
+    plot.household.checkpoints = alone.crime.evening.recording.checkpoints
     picked
   }
 
-  approve(try stage(plot, herrings, level), plot, herrings, level)
+  approve(try stage(plot, herrings, level), plot, level)
 }
 
 // Makes a case of a staging, if it passes the checks that every case must.
-fn approve(take staging: Staging, plot: Plot, herrings: [Slip], level: Level) -> Mystery? {
-  proved require staging.is_true_of(plot, herrings, level)
+fn approve(take staging: Staging, plot: Plot, level: Level) -> Mystery? {
+  proved require is_staged(staging.crime, plot, level)
   claim if result is some(mystery) {
     is_fair(mystery)
       and is_guilty(mystery)
       and has_no_accomplice(mystery)
-      and is_solvable(mystery)
+      and mystery.is_solvable()
       and mystery.questions == level.questions
   }
 
-  Staging { evening, victim, murder, act, culprit, solution } = take staging
+  Staging { crime, solution } = take staging
   remarks = solution.remarks
   is_as_planned = level.nearest <= remarks.size - 1 <= level.farthest
     and remarks.count(remark => remark.stray_bits != 0) == level.herrings
-    and herrings.all(herring => herring.address != plot.act.address)
-  if not is_as_planned or not are_harmless(herrings, plot, victim) { return none }
+    and crime.herrings.all(herring => herring.address != plot.act.address)
+  if not is_as_planned or not are_harmless(crime.herrings, plot, crime.victim) { return none }
 
-  spec truth = evening.recording.truth()
+  spec truth = crime.truth()
   proof {
-    truth.follows_chain(murder, act, level.questions, level.questions)
-    truth.slips_alone(herrings, plot.act, act)
-    prove acts_alone(truth, herrings, plot.act, victim) and are_some_of(herrings, herrings)
+    truth.follows_chain(crime.murder, crime.act, level.questions, level.questions)
+    truth.slips_alone(crime.herrings, plot.act, crime.act)
+    prove acts_alone(truth, crime.herrings, plot.act, crime.victim)
+      and are_some_of(crime.herrings, crime.herrings)
   }
 
-  slice = try extent.measure(evening.recording, murder, act)
-  mystery = Mystery {
-    evening,
-    questions: level.questions,
-    cause: plot.cause,
-    victim,
-    murder,
-    act,
-    culprit,
-    herrings,
-    slice_size: slice.size,
-  }
-
-  if is_solvable(mystery) { mystery } else { none }
-}
-
-// Whether the detective, starting from the fatal write, names the culprit's act in time.
-fn is_solvable(mystery: Mystery) -> Bool {
-  spec truth = mystery.evening.recording.truth()
-  claim if result {
-    truth.leads_back(mystery.murder, mystery.act, mystery.questions)
-  }
-
-  // He pays for each link that he follows, so all that he hears is within reach.
-  solution = mystery.solve()
-  prove every asked, told in solution.inquiry.heard {
-    truth.leads_back(mystery.murder, told.time, mystery.questions)
-  } by {
-    truth.follows_chain(mystery.murder, told.time, asked, mystery.questions)
-  }
-
-  solution.names(mystery.act, mystery.culprit)
+  slice = try extent.measure(crime.evening.recording, crime.murder, crime.act)
+  Mystery { crime, questions: level.questions, slice_size: slice.size }
 }
 
 // Whether the victim is the one guest who has changed, and `murder` is the last write to them.
-spec fn is_murder(recording: Journal, victim: Cell, murder: Time) -> Bool {
-  recording.truth().last_write(victim, recording.size) == murder and every cell: Cell {
-    is_casualty(recording.truth(), recording.size, cell) == (cell == victim)
+spec fn is_murder(crime: Crime) -> Bool {
+  size = crime.evening.recording.size
+  crime.truth().last_write(crime.victim, size) == crime.murder and every cell: Cell {
+    is_casualty(crime.truth(), size, cell) == (cell == crime.victim)
   }
 }
 
 // The act is in the victim's slice, and no more links from the fatal write than there are
 // questions. This takes nobody's word for it, not even the detective's.
 pub spec fn is_fair(mystery: Mystery) -> Bool {
-  truth = mystery.evening.recording.truth()
-  is_murder(mystery.evening.recording, mystery.victim, mystery.murder)
-    and truth.is_in_slice(mystery.murder, mystery.act)
-    and truth.leads_back(mystery.murder, mystery.act, mystery.questions)
-    and mystery.slice_size == truth.slice_size(mystery.murder, 0)
+  truth = mystery.crime.truth()
+  is_murder(mystery.crime)
+    and truth.is_in_slice(mystery.crime.murder, mystery.crime.act)
+    and truth.leads_back(mystery.crime.murder, mystery.crime.act, mystery.questions)
+    and mystery.slice_size == truth.slice_size(mystery.crime.murder, 0)
 }
 
 // The act is one of the culprit's instructions, and got one bit wrong. The same evening without
 // that slip, but with all the others, harms no guest.
 spec fn is_guilty(mystery: Mystery) -> Bool {
-  truth = mystery.evening.recording.truth()
+  truth = mystery.crime.truth()
   slip = truth.slips.last() else return false
-  truth.slips == mystery.herrings + [slip]
-    and truth.commits(slip, mystery.act)
-    and truth.value(mystery.act) == truth.honest_value(mystery.act) ^ mask(slip.bit)
-    and mystery.evening.household.is_played(truth, truth.slips)
-    and mystery.evening.household.is_duty_of(mystery.culprit, truth.address(mystery.act))
-    and spares_everyone(Run { ..truth, slips: mystery.herrings })
+  truth.slips == mystery.crime.herrings + [slip]
+    and truth.commits(slip, mystery.crime.act)
+    and truth.value(mystery.crime.act) == truth.honest_value(mystery.crime.act) ^ mask(slip.bit)
+    and mystery.crime.evening.household.is_played(truth, truth.slips)
+    and mystery.crime.evening.household.is_duty_of(
+      mystery.crime.culprit,
+      truth.address(mystery.crime.act),
+    )
+    and spares_everyone(Run { ..truth, slips: mystery.crime.herrings })
 }
 
 // No red herring has a hand in the death, or would have harmed anyone.
 spec fn has_no_accomplice(mystery: Mystery) -> Bool {
-  truth = mystery.evening.recording.truth()
-  truth.slips.last() is some(act) and acts_alone(truth, mystery.herrings, act, mystery.victim)
+  truth = mystery.crime.truth()
+  truth.slips.last() is some(act)
+    and acts_alone(truth, mystery.crime.herrings, act, mystery.crime.victim)
 }
 
 // Whichever of the herrings happen, the victim alone dies if the act does, and otherwise nobody.
@@ -416,7 +395,7 @@ spec fn spares_everyone(run: Run) -> Bool {
 // The same arguments always give the same case.
 pub fn deal(number: u64, level: Level, length: Length) -> Mystery {
   claim is_fair(result) and is_guilty(result) and has_no_accomplice(result)
-  claim is_solvable(result) and result.questions == level.questions
+  claim result.is_solvable() and result.questions == level.questions
 
   var rng = random.stream(number, Int(level))
   method = Method.all[rng.below(Method.all.size)]
@@ -433,16 +412,16 @@ pub fn deal(number: u64, level: Level, length: Length) -> Mystery {
 // The case that `deal` gives, but with this many questions, unless they're too few for its trail.
 pub fn deal_with_questions(number: u64, level: Level, length: Length, questions: Size) -> Mystery? {
   spec wanted = Mystery { ..deal(number, level, length), questions }
-  claim if result is some(mystery) { mystery == wanted } else { not is_solvable(wanted) }
+  claim if result is some(mystery) { mystery == wanted } else { not wanted.is_solvable() }
   claim if questions == level.questions { result == deal(number, level, length) }
 
   // However few the questions, nobody is given a case that can't be won.
   claim if result is some(mystery) {
-    is_solvable(mystery) and is_fair(mystery) and is_guilty(mystery) and has_no_accomplice(mystery)
+    mystery.is_solvable() and is_fair(mystery) and is_guilty(mystery) and has_no_accomplice(mystery)
   }
 
   usual = deal(number, level, length)
   if questions == usual.questions { return usual }
   mystery = Mystery { ..usual, questions }
-  if is_solvable(mystery) { mystery } else { none }
+  if mystery.is_solvable() { mystery } else { none }
 }

@@ -4,19 +4,19 @@ test "every case has one victim, and the detective finds the planted act" (
   number: u64,
   level: Level,
 ) {
-  mystery = deal(number, level, 2_000)
-  expect casualties(mystery.evening.recording) == [mystery.victim]
+  crime = deal(number, level, 2_000).crime
+  expect casualties(crime.evening.recording) == [crime.victim]
 
-  var inquiry = Inquiry(mystery.evening, mystery.murder, level.questions)
-  remarks = detective.investigate(edit inquiry, mystery.evening, mystery.cause)
+  var inquiry = Inquiry(crime.evening, crime.murder, level.questions)
+  remarks = detective.investigate(edit inquiry, crime.evening, crime.cause)
   expect detective.guilty_position(remarks) is some(position)
-    and inquiry.heard[position].time == mystery.act
+    and inquiry.heard[position].time == crime.act
   expect level.nearest <= inquiry.heard.size - 1 <= level.farthest
 }
 
 // Runs the case's program on the slow model, and returns the cells of the guests that it changes.
-fn model_casualties(mystery: Mystery, slips: [Slip]) -> List<Int> {
-  (program, memory) = (mystery.evening.recording.program, mystery.evening.household.memory)
+fn model_casualties(crime: Crime, slips: [Slip]) -> List<Int> {
+  (program, memory) = (crime.evening.recording.program, crime.evening.household.memory)
   moments = model.run(program.code, program.entry, memory, slips)
   [0x14, 0x15, 0x16, 0x17].filter(cell => {
     model.blamed_write(moments, moments.size, cell) is some(time)
@@ -27,43 +27,43 @@ fn model_casualties(mystery: Mystery, slips: [Slip]) -> List<Int> {
 // The slip that the detective finds.
 fn act_of(mystery: Mystery) -> Slip {
   bit = mystery.solve().remarks.last()?.bit else panic("the act is a write")
-  trails.slip_at(mystery.evening, mystery.act, bit)
+  trails.slip_at(mystery.crime.evening, mystery.crime.act, bit)
 }
 
 test "without the culprit's slip, the victim lives" (number: u64, level: Level) {
   mystery = deal(number, level, 2_000)
   Solution { inquiry, remarks } = mystery.solve()
-  act = act_of(mystery)
-  expect model_casualties(mystery, mystery.herrings).is_empty()
-  expect model_casualties(mystery, mystery.herrings + [act]) == [Int(mystery.victim)]
+  (crime, act) = (mystery.crime, act_of(mystery))
+  expect model_casualties(crime, crime.herrings).is_empty()
+  expect model_casualties(crime, crime.herrings + [act]) == [Int(crime.victim)]
 
   // Each red herring is met on the trail, and is a different person's.
   slipped = remarks
     .filter(remark => remark.stray_bits != 0)
     .filter_map(remark => inquiry.heard[remark.position].witness)
-  expect Set.of(slipped + [mystery.culprit]).size == level.herrings + 1
+  expect Set.of(slipped + [crime.culprit]).size == level.herrings + 1
 }
 
 // In the first plots that these try, two herrings undo each other. One alone would save the victim
 // in case 630, kill a guest in case 78, or have another guest die in case 19.
 test "no red herring has a hand in the death" {
   mystery = deal(each(u64(630), 78, 19), :hard, 2_000)
-  act = act_of(mystery)
-  for herring in mystery.herrings {
-    others = mystery.herrings.filter(other => other != herring)
-    expect model_casualties(mystery, others + [act]) == [Int(mystery.victim)]
-    expect model_casualties(mystery, [herring]).is_empty()
+  (crime, act) = (mystery.crime, act_of(mystery))
+  for herring in crime.herrings {
+    others = crime.herrings.filter(other => other != herring)
+    expect model_casualties(crime, others + [act]) == [Int(crime.victim)]
+    expect model_casualties(crime, [herring]).is_empty()
   }
 }
 
 test "a case with the wrong culprit, or too few questions, isn't solvable" {
   mystery = deal(1, :normal, 2_000)
-  needed = mystery.solve().remarks.size - 1
-  other = if mystery.culprit is :cook { Suspect.maid } else { :cook }
-  expect is_solvable(Mystery { ..mystery, questions: needed })
-  expect not is_solvable(Mystery { ..mystery, questions: needed - 1 })
-  expect not is_solvable(Mystery { ..mystery, culprit: other })
-  expect not is_solvable(Mystery { ..mystery, act: mystery.murder })
+  (crime, needed) = (mystery.crime, mystery.solve().remarks.size - 1)
+  other = if crime.culprit is :cook { Suspect.maid } else { :cook }
+  expect Mystery { ..mystery, questions: needed }.is_solvable()
+  expect not Mystery { ..mystery, questions: needed - 1 }.is_solvable()
+  expect not Mystery { ..mystery, crime: Crime { ..crime, culprit: other } }.is_solvable()
+  expect not Mystery { ..mystery, crime: Crime { ..crime, act: crime.murder } }.is_solvable()
 }
 
 test "a case takes any number of questions that's as long as its trail, and has the same solution" (
@@ -85,9 +85,9 @@ test "a case takes any number of questions that's as long as its trail, and has 
 test "anyone may be the culprit, and anyone the victim" {
   var culprits = Set<Suspect>(), victims = Set<Cell>()
   for number in 0..40 {
-    mystery = deal(u64(number), :easy, 2_000)
-    culprits.add(mystery.culprit)
-    victims.add(mystery.victim)
+    crime = deal(u64(number), :easy, 2_000).crime
+    culprits.add(crime.culprit)
+    victims.add(crime.victim)
   }
 
   expect culprits.size == 8 and victims.size == 4
@@ -95,14 +95,14 @@ test "anyone may be the culprit, and anyone the victim" {
 
 test "in a whole evening, only the culprit and the red herrings get anything wrong" {
   level = each(Level.all)
-  mystery = deal(1, level, 2_000)
+  crime = deal(1, level, 2_000).crime
   var wrong = List<Time>()
-  for time in 0..mystery.evening.recording.size {
-    told = mystery.evening.testimony(Time(time))
+  for time in 0..crime.evening.recording.size {
+    told = crime.evening.testimony(Time(time))
     if told.value != detective.honest_value(told) { wrong.push(told.time) }
   }
 
-  expect wrong.size == level.herrings + 1 and wrong[0] == mystery.act
+  expect wrong.size == level.herrings + 1 and wrong[0] == crime.act
 }
 
 test "the most interesting trails are the first of a stable sort" (interests: List<u8>) {
@@ -120,7 +120,8 @@ test "the most interesting trails are the first of a stable sort" (interests: Li
 // The culprit, the victim, the act, the fatal write and the size of its slice.
 fn facts(number: u64, level: Level, length: Length) -> (Suspect, Cell, Time, Time, Size) {
   mystery = deal(number, level, length)
-  (mystery.culprit, mystery.victim, mystery.act, mystery.murder, mystery.slice_size)
+  Crime { culprit, victim, act, murder, .. } = mystery.crime
+  (culprit, victim, act, murder, mystery.slice_size)
 }
 
 // These pin full-size cases as test/same_cases.sh does, but a change of wording leaves them alone.
@@ -151,7 +152,7 @@ test "for every method and distance, at least one household in ten has a fair ca
 
 test "an evening of any length has a case" (number: u64, level: Level, length: Length) {
   set_time_limit(120s)
-  size = deal(number, level, length).evening.recording.size
+  size = deal(number, level, length).crime.evening.recording.size
   expect length * 98 / 100 <= size <= length * 101 / 100 + 2_000
 }
 
@@ -159,7 +160,8 @@ test "an evening of any length has a case" (number: u64, level: Level, length: L
 // are those that overshoot most and least, at each end of the range.
 test "a short evening runs about 550 to 1,700 instructions over" {
   (level, length) = (each(Level.all), each(Length(2_304), 3_071, 99_839, 99_840))
-  excesses = List.filled_by(150, i => deal(u64(i), level, length).evening.recording.size - length)
+  excesses =
+    List.filled_by(150, i => deal(u64(i), level, length).crime.evening.recording.size - length)
   expect excesses.all(excess => 500 <= excess <= 1_850)
   expect excesses.count(excess => 550 <= excess <= 1_700) >= 140
 }

@@ -7,7 +7,7 @@ import ./detective
 import ./evening { Evening }
 import ./household { Household, Length }
 import ./machine { Slip }
-import ./mystery { Level, Method, Mystery, Plot, Solution }
+import ./mystery { Crime, Level, Method, Mystery, Plot, Solution }
 import ./plain_trails
 import ./slicing
 import ./trace { Time, Trace }
@@ -66,14 +66,8 @@ fn stage(plot: Plot, herrings: [Slip], level: Level) -> Mystery? {
   if act > murder or not slice[act] { return none }
 
   case = Mystery {
-    evening,
+    crime: Crime { evening, cause: plot.cause, victim, murder, act, culprit, herrings },
     questions: level.questions,
-    cause: plot.cause,
-    victim,
-    murder,
-    act,
-    culprit,
-    herrings,
     slice_size: slice.count(is_in => is_in),
   }
 
@@ -84,8 +78,8 @@ fn stage(plot: Plot, herrings: [Slip], level: Level) -> Mystery? {
 
 fn pick_herrings(edit rng: Rng, case: Mystery, count: Size) -> List<Slip>? {
   Solution { inquiry, remarks } = case.solve()
-  events = case.evening.recording.unfolded().events
-  var herrings = List<Slip>(), slipped = Set<Suspect>.of([case.culprit])
+  events = case.crime.evening.recording.unfolded().events
+  var herrings = List<Slip>(), slipped = Set<Suspect>.of([case.crime.culprit])
   for remark in rng.sample(remarks[1..], remarks.size) {
     if herrings.size == count { break }
     told = inquiry.heard[remark.position]
@@ -111,7 +105,9 @@ fn stage_with_herrings(edit rng: Rng, plot: Plot, level: Level) -> Mystery? {
     }
 
     if not casualties(machine.run(program, memory, kept)).is_empty() { return none }
-    if casualties(machine.run(program, memory, kept + [plot.act])) != [alone.victim] { return none }
+    if casualties(machine.run(program, memory, kept + [plot.act])) != [alone.crime.victim] {
+      return none
+    }
   }
 
   case = try stage(plot, herrings, level)
@@ -136,8 +132,8 @@ fn expect_same_case(number: u64, level: Level, length: Length) {
   (fast, plain) = (mystery.deal(number, level, length), deal(number, level, length))
 
   // The evenings may have different checkpoints.
-  expect Mystery { ..fast, evening: plain.evening } == plain
-  expect fast.evening.recording.unfolded() == plain.evening.recording.unfolded()
+  expect Mystery { ..fast, crime: Crime { ..fast.crime, evening: plain.crime.evening } } == plain
+  expect fast.crime.evening.recording.unfolded() == plain.crime.evening.recording.unfolded()
 }
 
 test "any case is the one that the plain way deals" (number: u64, level: Level) {

@@ -32,18 +32,18 @@ test "the fatal write, the act or a red herring may leave any byte" (
   which: u8,
   byte: u8,
 ) {
-  case = mystery.deal(number, level, 2_000)
-  real = case.evening.recording
+  crime = mystery.deal(number, level, 2_000).crime
+  real = crime.evening.recording
 
   // A slip that was planted but never happened might turn up in a longer evening.
-  times = real.slips().filter_map(slip => real.time_of(slip)) + [case.murder]
+  times = real.slips().filter_map(slip => real.time_of(slip)) + [crime.murder]
   expect times.size == real.slips().size + 1
   expect_as_modeled(real, times[which % times.size], byte)
 }
 
 test "so may the hall clock, or any line of a pastime" (number: u64, owner: Suspect, byte: u8) {
   var rng = random.new(number)
-  real = mystery.deal(number, :normal, 2_000).evening.recording
+  real = mystery.deal(number, :normal, 2_000).crime.evening.recording
   for cell in Belonging.all.map(belonging => owner.own(belonging)) + [cast.clock_hand] {
     times = writes_to(real, cell)
     expect_as_modeled(real, times[rng.below(times.size)], byte)
@@ -54,7 +54,7 @@ test "a stray finger may store the tally on a guest, the clock hand, a counter o
   number: u64,
 ) {
   var rng = random.new(number)
-  real = mystery.deal(number, :normal, 2_000).evening.recording
+  real = mystery.deal(number, :normal, 2_000).crime.evening.recording
   (cook, maid) = (Suspect.cook, Suspect.maid)
   times = writes_to(real, cook.own(:finger))
   for cell in [
@@ -72,21 +72,21 @@ test "nobody dies if the act is undone, and the victim still does if a red herri
   number: u64,
   level: Level,
 ) {
-  case = mystery.deal(number, level, 2_000)
-  real = case.evening.recording
+  crime = mystery.deal(number, level, 2_000).crime
+  real = crime.evening.recording
   for slip in real.slips() {
     time = real.time_of(slip) else panic("every slip happens")
-    outcome = act_out(real, time, case.evening.testimony(time).value ^ bytecode.mask(slip.bit))
+    outcome = act_out(real, time, crime.evening.testimony(time).value ^ bytecode.mask(slip.bit))
     expect outcome.fates.map(fate => fate.is_dead)
-      == cast.armchairs.map(cell => cell == case.victim and time != case.act)
+      == cast.armchairs.map(cell => cell == crime.victim and time != crime.act)
   }
 }
 
 test "three new reconstructions are paid for, and repeats and refusals are free" {
-  case = mystery.deal(1, :easy, 2_000)
-  real = case.evening.recording
-  (murder, act) = (case.evening.testimony(case.murder), case.evening.testimony(case.act))
-  call = case.evening.testimony(0)
+  crime = mystery.deal(1, :easy, 2_000).crime
+  real = crime.evening.recording
+  (murder, act) = (crime.evening.testimony(crime.murder), crime.evening.testimony(crime.act))
+  call = crime.evening.testimony(0)
   var reconstructions = Reconstructions()
   for flips in u8(1)..=3 {
     byte = murder.value ^ flips

@@ -3,7 +3,7 @@ import ./bytecode { has_bit }
 import ./cast { Suspect, cell_name }
 import ./detective { Remark }
 import ./evening { Testimony }
-import ./mystery { Mystery, Solution }
+import ./mystery { Crime, Mystery, Solution }
 import ./wording { add_paragraph, bits }
 
 const banner = """
@@ -35,9 +35,9 @@ table petty_secret(suspect: Suspect) -> Str {
   :gardener  => "He was hiding a stolen marrow."
 }
 
-fn coroners_finding(mystery: Mystery) -> Text {
-  victim = cell_name(mystery.victim)
-  match mystery.cause {
+fn coroners_finding(crime: Crime) -> Text {
+  victim = cell_name(crime.victim)
+  match crime.cause {
     :poisoned(bit) => "Poison. {victim} is refreshed every midnight, with what should be the very same value. Tonight bit {bit} of it was wrong. Find out where that bit came from."
     :misplaced => "A blow from a stray store. The shelf has places 0 to {cast.shelf_size - 1}, and the armchairs lie just past its end. Tonight bit {detective.overrun_bit} of the shelf mark was set. Find out where that bit came from."
     :misinformed => "Crushed. Somebody took the armchair for empty, and put something down on it. Never mind what it was. Find out why they did it, and which bit misled them."
@@ -45,15 +45,14 @@ fn coroners_finding(mystery: Mystery) -> Text {
 }
 
 pub fn add_opening(edit page: Text, mystery: Mystery, case_name: Str) {
-  recording = mystery.evening.recording
-  (before, after) =
-    (recording.initial_memory[mystery.victim], recording.final_value(mystery.victim))
-  discovery = "Midnight at Heapstead Hall. {cell_name(mystery.victim)} lies overwritten in the library, at 0x{mystery.victim.hex(2)}."
+  (recording, victim) = (mystery.crime.evening.recording, mystery.crime.victim)
+  (before, after) = (recording.initial_memory[victim], recording.final_value(victim))
+  discovery = "Midnight at Heapstead Hall. {cell_name(victim)} lies overwritten in the library, at 0x{victim.hex(2)}."
   records = "The household ran {recording.size.with_commas()} instructions this evening, and the death depends on {mystery.slice_size.with_commas()} of them. One of those is the murder: somebody flipped the fatal bit, and the rest passed it on. You have {mystery.questions} questions."
   page.add("{banner}\n   {case_name}\n\n")
   add_paragraph(edit page, discovery)
   page.add("\n    in life    {bits(before)}\n    in death   {bits(after)}\n\n")
-  add_paragraph(edit page, "The coroner: \"{coroners_finding(mystery)}\"")
+  add_paragraph(edit page, "The coroner: \"{coroners_finding(mystery.crime)}\"")
   page.add("\n")
   add_paragraph(edit page, records)
 }
@@ -98,7 +97,7 @@ pub fn add_detectives_words(edit page: Text, words: Str) {
 }
 
 // Clears the red herrings, and names the culprit.
-pub fn add_denouement(edit page: Text, mystery: Mystery, solution: Solution) {
+pub fn add_denouement(edit page: Text, crime: Crime, solution: Solution) {
   for remark in solution.remarks {
     if remark.stray_bits == 0 { continue }
     suspect = solution.inquiry.heard[remark.position].witness else panic("the clock never slips")
@@ -109,17 +108,17 @@ pub fn add_denouement(edit page: Text, mystery: Mystery, solution: Solution) {
     page.add("\n")
   }
 
-  act = mystery.evening.testimony(mystery.act)
+  act = crime.evening.testimony(crime.act)
   bit = solution.remarks.last()?.bit else panic("the trail ends at a write")
   target = cell_name(act.target else panic("the act is a write"))
-  when = wording.clock_time(mystery.evening, mystery.act)
+  when = wording.clock_time(crime.evening, crime.act)
   trail_length = (solution.remarks.size - 1).with_noun("question", "questions")
   add_paragraph(
     edit page,
-    "The murderer is {mystery.culprit.title()}, who flipped bit {bit} of {target} at {when}. The fatal bit's trail from the body is {trail_length} long.",
+    "The murderer is {crime.culprit.title()}, who flipped bit {bit} of {target} at {when}. The fatal bit's trail from the body is {trail_length} long.",
   )
   page.add("\n")
-  add_paragraph(edit page, "\"{motive(mystery.culprit)}\"", indent: 4)
+  add_paragraph(edit page, "\"{motive(crime.culprit)}\"", indent: 4)
 }
 
 // The whole case, as the detective solves it.
@@ -127,16 +126,16 @@ pub fn add_demonstration(edit page: Text, mystery: Mystery) {
   solution = mystery.solve()
   heard = solution.inquiry.heard
   for remark in solution.remarks {
-    wording.add_testimony(edit page, mystery.evening, heard[remark.position], remark.position)
+    wording.add_testimony(edit page, mystery.crime.evening, heard[remark.position], remark.position)
     page.add("\n")
     add_detectives_words(edit page, remark_text(heard, remark))
     page.add("\n({mystery.questions - remark.position} left) > ")
     if remark.next_lead() is some(next) {
       page.add("{wording.lead_key(next.lead)}\n\n")
     } else {
-      page.add("accuse {mystery.culprit.name}\n\n")
+      page.add("accuse {mystery.crime.culprit.name}\n\n")
     }
   }
 
-  add_denouement(edit page, mystery, solution)
+  add_denouement(edit page, mystery.crime, solution)
 }

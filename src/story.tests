@@ -33,12 +33,12 @@ test "the detective names the bits and the things that he means" {
 
 test "the coroner names the bit that's wrong in the body" (number: u64) {
   case = mystery.deal(number, :easy, 2_000)
-  recording = case.evening.recording
-  (before, after) = (recording.initial_memory[case.victim], recording.final_value(case.victim))
+  (recording, victim) = (case.crime.evening.recording, case.crime.victim)
+  (before, after) = (recording.initial_memory[victim], recording.final_value(victim))
   var page = ""
   add_opening(edit page, case, "")
   expect page.contains("in life    {bits(before)}\n    in death   {bits(after)}\n")
-  if case.cause is :poisoned(_) {
-    expect coroners_finding(case).contains("bit {(before ^ after).trailing_zeros()} of it")
+  if case.crime.cause is :poisoned(_) {
+    expect coroners_finding(case.crime).contains("bit {(before ^ after).trailing_zeros()} of it")
   }
 }

@@ -5,7 +5,7 @@ import /src/bytecode { Cell, cell_count }
 import /src/cast
 import /src/journal { Journal }
 import /src/machine
-import /src/mystery { Level, Mystery }
+import /src/mystery { Crime, Level, Mystery }
 import /src/slicing
 import /src/trace { Time, Trace }
 
@@ -33,11 +33,11 @@ fn times_to_compare(recording: Journal) -> List<Time> {
   times
 }
 
-fn compare_testimony(case: Mystery, plain: Trace) {
-  for time in times_to_compare(case.evening.recording) {
+fn compare_testimony(crime: Crime, plain: Trace) {
+  for time in times_to_compare(crime.evening.recording) {
     event = plain.events[time]
-    told = case.evening.testimony(time)
-    check(case.evening.recording.event(time) == event, "the event at {time}")
+    told = crime.evening.testimony(time)
+    check(crime.evening.recording.event(time) == event, "the event at {time}")
     for read in [told.first, told.second] {
       reading = read else continue
       check(reading.source == scan_back(plain, reading.cell, time), "a write blamed at {time}")
@@ -47,22 +47,22 @@ fn compare_testimony(case: Mystery, plain: Trace) {
 }
 
 fn compare(case: Mystery) {
-  recording = case.evening.recording
+  recording = case.crime.evening.recording
   plain = recording.unfolded()
   check(recording.size == plain.events.size, "the length")
-  compare_testimony(case, plain)
+  compare_testimony(case.crime, plain)
   for cell in 0..cell_count {
     check(recording.final_value(Cell(cell)) == plain.final_value(Cell(cell)), "cell {cell}")
   }
 
-  slice = slicing.backward_slice(plain, case.murder)
-  check(plain.last_write(case.victim) == case.murder, "the fatal write")
-  check(slice[case.act] and slice.count(is_in => is_in) == case.slice_size, "the slice")
+  slice = slicing.backward_slice(plain, case.crime.murder)
+  check(plain.last_write(case.crime.victim) == case.crime.murder, "the fatal write")
+  check(slice[case.crime.act] and slice.count(is_in => is_in) == case.slice_size, "the slice")
 }
 
-fn rerun_without_the_act(case: Mystery) {
-  household = case.evening.household
-  innocent = machine.run(household.program(), household.memory, case.herrings)
+fn rerun_without_the_act(crime: Crime) {
+  household = crime.evening.household
+  innocent = machine.run(household.program(), household.memory, crime.herrings)
   check(cast.armchairs.all(cell => innocent.final_value(cell) == household.memory[cell]), "a guest")
 }
 
@@ -80,9 +80,12 @@ fn main() -> u8 {
   for i, (level, number) in cases {
     case = mystery.deal(number, level, 3_000_000)
     {
-      check((case.evening.recording.entries.size > 2_000) == (i % 2 == 1), "the place of a slip")
+      check(
+        (case.crime.evening.recording.entries.size > 2_000) == (i % 2 == 1),
+        "the place of a slip",
+      )
       compare(case)
-      rerun_without_the_act(case)
+      rerun_without_the_act(case.crime)
     } catch e {
       Log.line("case {number}, {level.name}: {e.what} isn't as it should be")
       return 1
