@@ -261,13 +261,7 @@ fn are_harmless(herrings: [Slip], plot: Plot, victim: Cell) -> Bool {
 
 // Stages the plot alone, to find its trail, and then with red herrings along it.
 fn stage_with_herrings(edit rng: Rng, take plot: Plot, level: Level) -> Mystery? {
-  claim if result is some(mystery) {
-    is_fair(mystery)
-      and is_guilty(mystery)
-      and has_no_accomplice(mystery)
-      and mystery.is_solvable()
-      and mystery.questions == level.questions
-  }
+  claim if result is some(mystery) { is_fair(mystery) and mystery.questions == level.questions }
 
   // The block frees the first run's journal before the next is recorded.
   herrings = {
@@ -286,13 +280,7 @@ fn stage_with_herrings(edit rng: Rng, take plot: Plot, level: Level) -> Mystery?
 // Makes a case of a staging, if it passes the checks that every case must.
 fn approve(take staging: Staging, plot: Plot, level: Level) -> Mystery? {
   proved require is_staged(staging.crime, plot, level)
-  claim if result is some(mystery) {
-    is_fair(mystery)
-      and is_guilty(mystery)
-      and has_no_accomplice(mystery)
-      and mystery.is_solvable()
-      and mystery.questions == level.questions
-  }
+  claim if result is some(mystery) { is_fair(mystery) and mystery.questions == level.questions }
 
   Staging { crime, solution } = take staging
   remarks = solution.remarks
@@ -306,11 +294,21 @@ fn approve(take staging: Staging, plot: Plot, level: Level) -> Mystery? {
     truth.follows_chain(crime.murder, crime.act, level.questions, level.questions)
     truth.slips_alone(crime.herrings, plot.act, crime.act)
     prove acts_alone(truth, crime.herrings, plot.act, crime.victim)
-      and are_some_of(crime.herrings, crime.herrings)
   }
 
   slice = try extent.measure(crime.evening.recording, crime.murder, crime.act)
   Mystery { crime, questions: level.questions, slice_size: slice.size }
+}
+
+// All that's promised of a case. Only the last part takes the detective's word for anything.
+pub spec fn is_fair(mystery: Mystery) -> Bool {
+  crime = mystery.crime
+  is_murder(crime)
+    and is_within_reach(crime, mystery.questions)
+    and is_guilty(crime)
+    and has_no_accomplice(crime)
+    and mystery.slice_size == crime.truth().slice_size(crime.murder, 0)
+    and mystery.is_solvable()
 }
 
 // Whether the victim is the one guest who has changed, and `murder` is the last write to them.
@@ -322,36 +320,28 @@ spec fn is_murder(crime: Crime) -> Bool {
 }
 
 // The act is in the victim's slice, and no more links from the fatal write than there are
-// questions. This takes nobody's word for it, not even the detective's.
-pub spec fn is_fair(mystery: Mystery) -> Bool {
-  truth = mystery.crime.truth()
-  is_murder(mystery.crime)
-    and truth.is_in_slice(mystery.crime.murder, mystery.crime.act)
-    and truth.leads_back(mystery.crime.murder, mystery.crime.act, mystery.questions)
-    and mystery.slice_size == truth.slice_size(mystery.crime.murder, 0)
+// questions.
+spec fn is_within_reach(crime: Crime, questions: Size) -> Bool {
+  crime.truth().is_in_slice(crime.murder, crime.act)
+    and crime.truth().leads_back(crime.murder, crime.act, questions)
 }
 
-// The act is one of the culprit's instructions, and got one bit wrong. The same evening without
-// that slip, but with all the others, harms no guest.
-spec fn is_guilty(mystery: Mystery) -> Bool {
-  truth = mystery.crime.truth()
+// The act is one of the culprit's instructions, and got one bit wrong. It's the evening's only slip
+// besides the red herrings.
+spec fn is_guilty(crime: Crime) -> Bool {
+  truth = crime.truth()
   slip = truth.slips.last() else return false
-  truth.slips == mystery.crime.herrings + [slip]
-    and truth.commits(slip, mystery.crime.act)
-    and truth.value(mystery.crime.act) == truth.honest_value(mystery.crime.act) ^ mask(slip.bit)
-    and mystery.crime.evening.household.is_played(truth, truth.slips)
-    and mystery.crime.evening.household.is_duty_of(
-      mystery.crime.culprit,
-      truth.address(mystery.crime.act),
-    )
-    and spares_everyone(Run { ..truth, slips: mystery.crime.herrings })
+  truth.slips == crime.herrings + [slip]
+    and truth.commits(slip, crime.act)
+    and truth.value(crime.act) == truth.honest_value(crime.act) ^ mask(slip.bit)
+    and crime.evening.household.is_played(truth, truth.slips)
+    and crime.evening.household.is_duty_of(crime.culprit, truth.address(crime.act))
 }
 
 // No red herring has a hand in the death, or would have harmed anyone.
-spec fn has_no_accomplice(mystery: Mystery) -> Bool {
-  truth = mystery.crime.truth()
-  truth.slips.last() is some(act)
-    and acts_alone(truth, mystery.crime.herrings, act, mystery.crime.victim)
+spec fn has_no_accomplice(crime: Crime) -> Bool {
+  truth = crime.truth()
+  truth.slips.last() is some(act) and acts_alone(truth, crime.herrings, act, crime.victim)
 }
 
 // Whichever of the herrings happen, the victim alone dies if the act does, and otherwise nobody.
@@ -366,6 +356,7 @@ spec fn acts_alone(run: Run, herrings: [Slip], act: Slip, victim: Cell) -> Bool 
 
 // Whether `kept` is what's left of these slips once any number of them have been left out.
 spec fn are_some_of(kept: [Slip], slips: [Slip]) -> Bool {
+  // So `acts_alone` covers the real evening, and that evening with just its act left out.
   claim if kept == slips { result }
 
   last = slips.last() else return kept.size == 0
@@ -394,8 +385,7 @@ spec fn spares_everyone(run: Run) -> Bool {
 
 // The same arguments always give the same case.
 pub fn deal(number: u64, level: Level, length: Length) -> Mystery {
-  claim is_fair(result) and is_guilty(result) and has_no_accomplice(result)
-  claim result.is_solvable() and result.questions == level.questions
+  claim is_fair(result) and result.questions == level.questions
 
   var rng = random.stream(number, Int(level))
   method = Method.all[rng.below(Method.all.size)]
@@ -416,9 +406,7 @@ pub fn deal_with_questions(number: u64, level: Level, length: Length, questions:
   claim if questions == level.questions { result == deal(number, level, length) }
 
   // However few the questions, nobody is given a case that can't be won.
-  claim if result is some(mystery) {
-    mystery.is_solvable() and is_fair(mystery) and is_guilty(mystery) and has_no_accomplice(mystery)
-  }
+  claim if result is some(mystery) { is_fair(mystery) }
 
   usual = deal(number, level, length)
   if questions == usual.questions { return usual }
