@@ -1,7 +1,8 @@
+import ./dealing
 import ./model
 import ./mystery { Crime, Level }
 
-fn new_game(number: u64, level: Level) -> Game { Game(mystery.deal(number, level, 2_000)) }
+fn new_game(number: u64, level: Level) -> Game { Game(dealing.deal(number, level, 2_000)) }
 
 // Types the detective's questions, and returns the last reply.
 fn Game.follow_trail(edit self) -> Text {
@@ -161,7 +162,7 @@ test "a question with no number gets the same reply as with the number that's la
   questions: u8,
   moves: List<Move>,
 ) {
-  var game = Game(Mystery { ..mystery.deal(number, :easy, 2_000), questions: questions % 14 })
+  var game = Game(Mystery { ..dealing.deal(number, :easy, 2_000), questions: questions % 14 })
   var screen = game.introduction()
   for move in moves + moves {
     screen += game.make(move)
@@ -296,7 +297,7 @@ test "each suppose gets the model's reply, and the rest of the game goes as it w
 // since the change spreads. The help warns of that, and just one of these 300 cases is like it.
 test "putting the fatal bit right saves everyone, at the act and at nearly every other step" {
   (number, level) = (u64(each(0..100)), each(Level.all))
-  var game = Game(mystery.deal(number, level, 3_000_000))
+  var game = Game(dealing.deal(number, level, 3_000_000))
   _ = game.follow_trail()
   for remark in game.mystery.solve().remarks {
     bit = remark.bit else continue

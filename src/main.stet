@@ -1,6 +1,8 @@
 // Murder of a Byte: reads the command line, deals a case, and talks to the terminal.
 import cli
 import io
+import ./dealing
+import ./fairness
 import ./game { Game }
 import ./household { Length }
 import ./machine
@@ -49,10 +51,10 @@ fn play(take current: Game) {
 // random case is drawn from those that fit.
 fn choose_case(options: Options) -> (u64, Mystery)? {
   claim if result is some((number, case)) {
-    usual = mystery.deal(number, options.level, options.instructions)
+    usual = dealing.deal(number, options.level, options.instructions)
     case == Mystery { ..usual, questions: options.questions else usual.questions }
       and number == (options.number else number)
-      and mystery.is_fair(case)
+      and fairness.is_fair(case)
   }
 
   claim if options.questions is none or options.questions == options.level.questions {
@@ -65,7 +67,7 @@ fn choose_case(options: Options) -> (u64, Mystery)? {
   // Each length of trail is about as common as another, so a case that fits is soon drawn.
   loop {
     number = options.number else u64(Random.below(1_000_000))
-    dealt = mystery.deal_with_questions(number, options.level, options.instructions, questions)
+    dealt = dealing.deal_with_questions(number, options.level, options.instructions, questions)
     if dealt is some(case) { return (number, case) }
     if options.number is not none { return none }
   }

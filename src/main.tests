@@ -113,7 +113,7 @@ test "a reader that goes away ends the game with 141" with scenarios {
 // ---- The detective, and the ending ----
 
 test "the detective demonstrates any case" (number: u64, level: Level) with scenarios {
-  culprit = mystery.deal(number, level, 2_000).crime.culprit
+  culprit = dealing.deal(number, level, 2_000).crime.culprit
   with_tool(() => {
     screen = played("--watch --case {number} --level {level.name} --instructions 2000").screen
     expect screen.contains("> accuse {culprit.name}\n")

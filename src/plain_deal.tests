@@ -3,12 +3,14 @@
 import random { Rng }
 import ./bytecode { Bit, Cell, has_bit, mask }
 import ./cast { Suspect }
+import ./dealing
 import ./detective
 import ./evening { Evening }
 import ./household { Household, Length }
 import ./machine { Slip }
-import ./mystery { Crime, Level, Method, Mystery, Plot, Solution }
+import ./mystery { Crime, Level, Mystery, Solution }
 import ./plain_trails
+import ./plotting { Method, Plot }
 import ./slicing
 import ./trace { Time, Trace }
 import ./trails { Trail }
@@ -35,7 +37,7 @@ fn draft_plots(edit rng: Rng, length: Length, method: Method, distance: Int) -> 
 
   rng.shuffle(edit found)
   found.sort_by(trail => -trail.interest)
-  found.first_items(4).map(trail => mystery.make_plot(edit rng, rehearsal, method, trail))
+  found.first_items(4).map(trail => plotting.make_plot(edit rng, rehearsal, method, trail))
 }
 
 fn casualties(plain: Trace) -> List<Cell> {
@@ -129,7 +131,7 @@ fn deal(number: u64, level: Level, length: Length) -> Mystery {
 }
 
 fn expect_same_case(number: u64, level: Level, length: Length) {
-  (fast, plain) = (mystery.deal(number, level, length), deal(number, level, length))
+  (fast, plain) = (dealing.deal(number, level, length), deal(number, level, length))
 
   // The evenings may have different checkpoints.
   expect Mystery { ..fast, crime: Crime { ..fast.crime, evening: plain.crime.evening } } == plain

@@ -1,6 +1,7 @@
 import random
 import ./bytecode { Cell }
 import ./cast { Suspect }
+import ./dealing
 import ./model
 import ./mystery { Level }
 import ./pastime { Belonging }
@@ -32,7 +33,7 @@ test "the fatal write, the act or a red herring may leave any byte" (
   which: u8,
   byte: u8,
 ) {
-  crime = mystery.deal(number, level, 2_000).crime
+  crime = dealing.deal(number, level, 2_000).crime
   real = crime.evening.recording
 
   // A slip that was planted but never happened might turn up in a longer evening.
@@ -43,7 +44,7 @@ test "the fatal write, the act or a red herring may leave any byte" (
 
 test "so may the hall clock, or any line of a pastime" (number: u64, owner: Suspect, byte: u8) {
   var rng = random.new(number)
-  real = mystery.deal(number, :normal, 2_000).crime.evening.recording
+  real = dealing.deal(number, :normal, 2_000).crime.evening.recording
   for cell in Belonging.all.map(belonging => owner.own(belonging)) + [cast.clock_hand] {
     times = writes_to(real, cell)
     expect_as_modeled(real, times[rng.below(times.size)], byte)
@@ -54,7 +55,7 @@ test "a stray finger may store the tally on a guest, the clock hand, a counter o
   number: u64,
 ) {
   var rng = random.new(number)
-  real = mystery.deal(number, :normal, 2_000).crime.evening.recording
+  real = dealing.deal(number, :normal, 2_000).crime.evening.recording
   (cook, maid) = (Suspect.cook, Suspect.maid)
   times = writes_to(real, cook.own(:finger))
   for cell in [
@@ -72,7 +73,7 @@ test "nobody dies if the act is undone, and the victim still does if a red herri
   number: u64,
   level: Level,
 ) {
-  crime = mystery.deal(number, level, 2_000).crime
+  crime = dealing.deal(number, level, 2_000).crime
   real = crime.evening.recording
   for slip in real.slips() {
     time = real.time_of(slip) else panic("every slip happens")
@@ -83,7 +84,7 @@ test "nobody dies if the act is undone, and the victim still does if a red herri
 }
 
 test "three new reconstructions are paid for, and repeats and refusals are free" {
-  crime = mystery.deal(1, :easy, 2_000).crime
+  crime = dealing.deal(1, :easy, 2_000).crime
   real = crime.evening.recording
   (murder, act) = (crime.evening.testimony(crime.murder), crime.evening.testimony(crime.act))
   call = crime.evening.testimony(0)

@@ -1,4 +1,5 @@
 import ./bytecode { Binary }
+import ./dealing
 import ./detective { Carrier, Finding }
 import ./evening { Reading }
 
@@ -32,7 +33,7 @@ test "the detective names the bits and the things that he means" {
 }
 
 test "the coroner names the bit that's wrong in the body" (number: u64) {
-  case = mystery.deal(number, :easy, 2_000)
+  case = dealing.deal(number, :easy, 2_000)
   (recording, victim) = (case.crime.evening.recording, case.crime.victim)
   (before, after) = (recording.initial_memory[victim], recording.final_value(victim))
   var page = ""

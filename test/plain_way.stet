@@ -3,6 +3,7 @@
 import random
 import /src/bytecode { Cell, cell_count }
 import /src/cast
+import /src/dealing
 import /src/journal { Journal }
 import /src/machine
 import /src/mystery { Crime, Level, Mystery }
@@ -78,7 +79,7 @@ const cases: List<(Level, u64)> = [
 
 fn main() -> u8 {
   for i, (level, number) in cases {
-    case = mystery.deal(number, level, 3_000_000)
+    case = dealing.deal(number, level, 3_000_000)
     {
       check(
         (case.crime.evening.recording.entries.size > 2_000) == (i % 2 == 1),
