@@ -3,6 +3,8 @@
 
 pub const cell_count = 256
 
+pub type Memory = [u8; cell_count]
+
 // A place in memory.
 pub type Cell = u8
 
@@ -38,6 +40,10 @@ pub type Instruction =
   | jump(Address)
   | call(Address)
   | leave
+
+// The one way in which a run can go wrong: the instruction at `address` flips one bit of what it
+// writes, on one occasion. Occasion 0 is the first time that it runs.
+pub data Slip { address: Address, occasion: Size, bit: Bit }
 
 pub fn mask(bit: Bit) -> u8 { u8(1) << bit }
 

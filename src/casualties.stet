@@ -1,10 +1,9 @@
 // Finds out which guests die in an evening.
-import ./bytecode { Cell }
+import ./bytecode { Cell, Slip }
 import ./cast
 import ./fairness { is_casualty, kills_only, spares_everyone }
 import ./household { Household }
 import ./journal { Journal }
-import ./machine { Slip }
 import ./semantics { Run }
 
 // The guests who aren't what they were at six o'clock.

@@ -1,7 +1,7 @@
 // Reads what the player types.
 import ./bytecode { Bit }
 import ./cast { Suspect }
-import ./trace { Lead }
+import ./events { Lead }
 import ./wording
 
 // How a result might have been different.

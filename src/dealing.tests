@@ -1,12 +1,11 @@
-import ./bytecode { Cell }
+import ./bytecode { Cell, Slip }
 import ./cast { Suspect }
 import ./casualties
 import ./detective
+import ./events { Time }
 import ./inquiry { Inquiry }
-import ./machine { Slip }
 import ./model
 import ./mystery { Crime, Solution }
-import ./trace { Time }
 import ./trails
 
 test "every case has one victim, and the detective finds the planted act" (

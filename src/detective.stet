@@ -4,8 +4,8 @@
 import ./bytecode { Bit, Instruction, Operand, has_bit, mask }
 import ./cast
 import ./evening { Evening, Reading, Testimony }
+import ./events { Lead }
 import ./inquiry { Inquiry }
-import ./trace { Lead }
 
 // The coroner's finding.
 pub type Cause =

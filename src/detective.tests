@@ -1,7 +1,6 @@
 import random
-import ./bytecode { Binary }
+import ./bytecode { Binary, Slip }
 import ./household { Household }
-import ./machine { Slip }
 import ./plain_trails
 
 fn mixing(operation: Binary, a: u8, b: u8, value: u8) -> Testimony {

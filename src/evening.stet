@@ -1,11 +1,10 @@
 // A recorded evening, and what each of its instructions can testify to.
-import ./bytecode { Address, Cell, Instruction }
+import ./bytecode { Address, Cell, Instruction, Slip }
 import ./cast { Suspect }
+import ./events { Lead, Time }
 import ./household { Household }
 import ./journal { Journal }
-import ./machine { Slip }
 import ./semantics { Run }
-import ./trace { Lead, Time }
 
 pub type Evening { pub readonly household: Household, pub readonly recording: Journal }
 

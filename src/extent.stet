@@ -2,11 +2,11 @@
 part proofs/extent
 
 import ./bytecode { Cell, cell_count }
+import ./events { Time }
 import ./journal { Journal }
 import ./pastime { Line, Place, Session, cell_of, room_cells, stroke_length }
 import ./semantics { Run }
 import ./stirring { Checkpoints, Slot, tray_size }
-import ./trace { Time }
 
 // How many instructions are in a slice, and whether one that was asked about is among them.
 pub data Extent { size: Size, has_act: Bool }

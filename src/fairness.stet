@@ -1,7 +1,6 @@
 // What makes a case fair, for the claims to refer to. None of this is built.
-import ./bytecode { Cell, mask }
+import ./bytecode { Cell, Slip, mask }
 import ./cast
-import ./machine { Slip }
 import ./mystery { Crime, Mystery }
 import ./semantics { Run }
 

@@ -2,12 +2,12 @@
 import ./cast { Suspect }
 import ./commands { Change, Command, Supposition }
 import ./detective
+import ./events { Lead, Time }
 import ./inquiry { Inquiry }
 import ./listing
 import ./mystery { Mystery }
 import ./reconstruction { Reconstructions }
 import ./story
-import ./trace { Lead, Time }
 import ./wording { paragraph }
 
 const help = """

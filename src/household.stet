@@ -2,9 +2,8 @@
 // does a few chores with the household's things and then goes back to a long pastime.
 import random { Rng }
 import ./builder { Builder, Program, Routine }
-import ./bytecode { Address, Binary, Bit, Cell, Instruction, Operand, cell_count }
+import ./bytecode { Address, Binary, Bit, Cell, Instruction, Memory, Operand, Slip, cell_count }
 import ./cast { Suspect }
-import ./machine { Memory, Slip }
 import ./pastime
 import ./semantics { Run }
 import ./stirring { Checkpoints, LapSize, Stir }

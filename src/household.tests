@@ -1,3 +1,4 @@
+import ./machine
 import ./trace { Trace }
 
 fn run(household: Household) -> Trace { machine.run(household.program(), household.memory, []) }

@@ -1,7 +1,7 @@
 // The questioning: what has been heard so far, and how many questions are left.
 import ./evening { Evening, Testimony }
+import ./events { Lead, Time }
 import ./semantics { Run }
-import ./trace { Lead, Time }
 
 pub type Inquiry {
   pub readonly heard: List<Testimony>,  // The first is free.

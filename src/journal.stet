@@ -4,12 +4,13 @@
 part recording, proofs/journal
 
 import ./builder { Program }
-import ./bytecode { Address, Bit, Cell, Instruction, Operand, cell_count }
-import ./machine { Memory, Slip }
+import ./bytecode { Address, Bit, Cell, Instruction, Memory, Operand, Slip, cell_count }
+import ./events { Event, Lead, Step, Time, max_events }
+import ./machine
 import ./pastime { Belonging, Line, Pastime, Room, Session, cell_of, room_cells }
 import ./semantics { Run }
 import ./stirring { Checkpoints, Course, Slot, Stir, tray_size }
-import ./trace { Event, Lead, Step, Time, Trace, max_events }
+import ./trace { Trace }
 
 // An entry's place in the journal.
 pub type Position = u32 where it < max_events

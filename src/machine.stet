@@ -1,14 +1,9 @@
 // Runs a program, and records what each instruction did and what governed it.
 import ./builder { Program }
-import ./bytecode { Address, Bit, Cell, Operand, cell_count }
+import ./bytecode { Address, Cell, Memory, Operand, Slip }
+import ./events { Step, Time }
 import ./semantics { Run }
-import ./trace { Step, Time, Trace }
-
-pub type Memory = [u8; cell_count]
-
-// A misdeed: the instruction at `address` flips one bit of what it writes, on one occasion.
-// Occasion 0 is the first time that it runs.
-pub data Slip { address: Address, occasion: Size, bit: Bit }
+import ./trace { Trace }
 
 // A branch or a call, which governs all that runs until control reaches `end`. For a call that's
 // the return address, so the stack of scopes is also the call stack.

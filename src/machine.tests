@@ -1,4 +1,5 @@
 import ./builder { Builder }
+import ./bytecode { cell_count }
 import ./model
 import ./samples
 

@@ -1,7 +1,6 @@
 // A slow, plain version of the machine and its trace, which calls none of their code. It runs first
 // and finds each link afterwards, by scanning backwards. It never looks at a branch's `join`.
-import ./bytecode { Binary, Instruction, Operand, Unary }
-import ./machine { Slip }
+import ./bytecode { Binary, Instruction, Operand, Slip, Unary }
 
 // An executed instruction. `frame` is the time of the call that it ran inside.
 pub data Moment {

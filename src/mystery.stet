@@ -1,12 +1,11 @@
 // A case: its level, what really happened, and whether the detective can solve it.
-import ./bytecode { Cell }
+import ./bytecode { Cell, Slip }
 import ./cast { Suspect }
 import ./detective { Cause, Remark }
 import ./evening { Evening }
+import ./events { Time }
 import ./inquiry { Inquiry }
-import ./machine { Slip }
 import ./semantics { Run }
-import ./trace { Time }
 
 // The fatal bit's trail is from `nearest` to `farthest` questions long, though other leads may
 // reach the culprit sooner. An easy case has enough questions to take a hint at every step.

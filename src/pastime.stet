@@ -4,9 +4,9 @@
 part proofs/pastime
 
 import ./bytecode { Address, Cell, Instruction, cell_count }
+import ./events { Step, Time }
 import ./semantics { Run }
 import ./stirring { Checkpoints, Course, LapSize, Slot, Stir, tray_size }
-import ./trace { Step, Time }
 
 // A room has a tray, and then these.
 pub type Belonging = tally | finger | trinket | laps | strokes
@@ -101,7 +101,7 @@ pub spec fn Session.is_sound(self) -> Bool {
     and @first_lap + @laps <= @pastime.laps
     and @course.lap_size == @pastime.lap_size
     and @strokes_before % @pastime.lap_size == 0
-    and @lap_time(@laps) < trace.max_events
+    and @lap_time(@laps) < events.max_events
 }
 
 // Whether the run comes to this session's start with the room as the session has it, and no slip is

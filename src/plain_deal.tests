@@ -1,18 +1,19 @@
 // The plain way to deal a case. It searches with the plain search, and makes every check of every
 // staging against the plain trace.
 import random { Rng }
-import ./bytecode { Bit, Cell, has_bit, mask }
+import ./bytecode { Bit, Cell, Slip, has_bit, mask }
 import ./cast { Suspect }
 import ./dealing
 import ./detective
 import ./evening { Evening }
+import ./events { Time }
 import ./household { Household, Length }
-import ./machine { Slip }
+import ./machine
 import ./mystery { Crime, Level, Mystery, Solution }
 import ./plain_trails
 import ./plotting { Method, Plot }
 import ./slicing
-import ./trace { Time, Trace }
+import ./trace { Trace }
 import ./trails { Trail }
 
 fn draft_plots(edit rng: Rng, length: Length, method: Method, distance: Int) -> List<Plot> {

@@ -3,7 +3,7 @@
 import ./bytecode { Bit, Cell, has_bit, mask }
 import ./detective { Carrier, honest_value }
 import ./evening { Evening, Testimony }
-import ./trace { Lead }
+import ./events { Lead }
 import ./trails { Trail }
 
 // The testimony as it would be if the witness had read the opposite of this bit.

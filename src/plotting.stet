@@ -1,11 +1,10 @@
 // Drafts plots: rehearses an innocent evening, and picks a slip that should end in a murder.
 import random { Rng }
-import ./bytecode { Cell, mask }
+import ./bytecode { Cell, Slip, mask }
 import ./cast { Suspect }
 import ./detective { Cause }
 import ./evening { Evening }
 import ./household { Household, Length }
-import ./machine { Slip }
 import ./trails { Trail }
 
 // How the murder is to be done. The plot's last errand acts on one bit of one thing.

@@ -1,4 +1,4 @@
-import ./trace { Time }
+import ./events { Time }
 
 test "the most interesting trails are the first of a stable sort" (interests: List<u8>) {
   found = List.filled_by(interests.size, i => Trail {

@@ -1,9 +1,9 @@
 // Acts the evening out again, with one write changed, to see what becomes of the guests.
 import ./cast
 import ./evening { Testimony }
+import ./events { Time }
 import ./journal { Journal }
 import ./semantics { Run }
-import ./trace { Time }
 
 // How a guest ends the evening.
 pub data Fate { value: u8, is_dead: Bool }

@@ -1,10 +1,9 @@
 // Picks the innocent slips that go along a trail, and checks that they have no hand in the death.
 import random { Rng }
-import ./bytecode { Bit, Cell }
+import ./bytecode { Bit, Cell, Slip }
 import ./cast { Suspect }
 import ./casualties
 import ./fairness { acts_alone, are_some_of }
-import ./machine { Slip }
 import ./mystery { Crime, Solution }
 import ./plotting { Plot }
 import ./semantics { Run }

@@ -1,8 +1,7 @@
 // Random programs, with far more nesting and sharing of cells than a household has.
 import random { Rng }
 import ./builder { Builder, Program, Routine }
-import ./bytecode { Binary, Bit, Cell, Operand, Test, Unary, cell_count }
-import ./machine { Memory, Slip }
+import ./bytecode { Binary, Bit, Cell, Memory, Operand, Slip, Test, Unary, cell_count }
 import ./pastime { Room, cell_of, room_cells }
 import ./stirring { LapSize }
 

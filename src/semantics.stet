@@ -3,9 +3,8 @@
 part proofs/supposing
 
 import ./builder { Program }
-import ./bytecode { Address, Cell, Instruction, Operand }
-import ./machine { Memory, Slip }
-import ./trace { Event, Step }
+import ./bytecode { Address, Cell, Instruction, Memory, Operand, Slip }
+import ./events { Event, Step }
 
 // All that a run depends on.
 pub spec data Run { code: List<Instruction>, entry: Address, memory: Memory, slips: List<Slip> }

@@ -1,5 +1,6 @@
 // Dynamic backward slices.
-import ./trace { Event, Time, Trace }
+import ./events { Event, Time }
+import ./trace { Trace }
 
 // Returns a flag for each event up to `origin`, which is true if `origin` depends on it, directly
 // or through others. Links only point backwards, so one sweep finds them all.

@@ -1,11 +1,10 @@
 // Runs a plot for real, and makes a case of it only if it's fair.
 import random { Rng }
-import ./bytecode { mask }
+import ./bytecode { Slip, mask }
 import ./casualties
 import ./evening { Evening }
 import ./extent
 import ./fairness { acts_alone, is_fair, is_murder }
-import ./machine { Slip }
 import ./mystery { Crime, Level, Mystery, Solution }
 import ./plotting { Plot }
 import ./red_herrings

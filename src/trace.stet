@@ -1,37 +1,7 @@
 // The record of a run: an event for each executed instruction, linked to the earlier events that
 // it depended on.
-import ./bytecode { Address, Cell, cell_count }
-
-// A Time stops short of u32's limit, so that a `Time?` takes no more room than a u32.
-pub const max_events = (1 << 32) - 1
-
-// An event's position in the trace.
-pub type Time = u32 where it < max_events
-
-// What the machine saw an instruction do.
-pub data Step {
-  address: Address,
-  first_cell: Cell? = none,  // the cells that it read
-  second_cell: Cell? = none,
-  target: Cell? = none,    // the cell that it wrote
-  value: u8 = 0,           // what it wrote, or for a branch, 1 if the test held
-  governor: Time? = none,  // the branch or the call that it ran because of
-}
-
-// A step, and the writes that it read. A source is none if the cell hadn't been written yet.
-// This takes 24 bytes.
-pub data Event { step: Step, first_source: Time?, second_source: Time? }
-
-// The ways back from an event: to the write behind each read, and to its governor.
-pub type Lead = first | second | why
-
-pub inline fn Event.link(self, lead: Lead) -> Time? {
-  match lead {
-    :first => @first_source
-    :second => @second_source
-    :why => @step.governor
-  }
-}
+import ./bytecode { Cell, cell_count }
+import ./events { Event, Step, Time }
 
 pub type Trace {
   pub readonly initial_memory: [u8; cell_count],

@@ -1,11 +1,10 @@
 // Searches an innocent rehearsal of the evening for places to plant a slip. It only proposes them:
 // a slip has other effects too, so each one has to be tried in a real run.
-import ./bytecode { Bit, Cell, Instruction, Operand, mask }
+import ./bytecode { Bit, Cell, Instruction, Operand, Slip, mask }
 import ./evening { Evening }
+import ./events { Lead, Time }
 import ./journal { Entry, Journal }
-import ./machine { Slip }
 import ./pastime
-import ./trace { Lead, Time }
 
 // Flipping `act_bit` of what's written at `act` should flip `bit` of `thing` at the evening's end.
 pub data Trail { thing: Cell, bit: Bit, act: Time, act_bit: Bit, interest: Int }

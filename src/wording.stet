@@ -3,8 +3,8 @@
 import ./bytecode { Binary, Cell, Operand, Test, Unary }
 import ./cast { Suspect, cell_name }
 import ./evening { Evening, Reading, Testimony }
+import ./events { Lead, Time }
 import ./reconstruction { Outcome, Reconstruction }
-import ./trace { Lead, Time }
 
 const page_width = 76
 

@@ -1,9 +1,8 @@
 import random
 import unicode/wrapping
 import ./builder { Builder }
-import ./bytecode { Instruction }
+import ./bytecode { Instruction, Slip }
 import ./household { Household }
-import ./machine { Slip }
 
 // An evening that the cook ends with this instruction. The sherry is 1100 1010, and was written.
 // The trifle is 1010 0110, and was written. Cell 1 is 0000 0001, and has never been written.

@@ -4,11 +4,12 @@ import random
 import /src/bytecode { Cell, cell_count }
 import /src/cast
 import /src/dealing
+import /src/events { Time }
 import /src/journal { Journal }
 import /src/machine
 import /src/mystery { Crime, Level, Mystery }
 import /src/slicing
-import /src/trace { Time, Trace }
+import /src/trace { Trace }
 
 type Mismatch { what: Text }
 
