@@ -2,11 +2,11 @@ import random
 import ./builder { Builder }
 import ./cast
 import ./household { Household }
+import ./plain_slicing
 import ./samples { Sample }
-import ./slicing
 
 fn plain_measure(journal: Journal, origin: Time, act: Time) -> Extent {
-  slice = slicing.backward_slice(journal.unfolded(), origin)
+  slice = plain_slicing.backward_slice(journal.unfolded(), origin)
   Extent { size: slice.count(is_in => is_in), has_act: slice[act] }
 }
 

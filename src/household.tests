@@ -1,7 +1,9 @@
-import ./machine
-import ./trace { Trace }
+import ./plain_machine
+import ./plain_trace { Trace }
 
-fn run(household: Household) -> Trace { machine.run(household.program(), household.memory, []) }
+fn run(household: Household) -> Trace {
+  plain_machine.run(household.program(), household.memory, [])
+}
 
 test "everyone is busy, every thing is used, and nobody disturbs the library" (seed: u64) {
   var rng = random.new(seed)

@@ -1,7 +1,7 @@
 import random
 import ./cast
 import ./household { Household }
-import ./slicing
+import ./plain_slicing
 
 // An evening that ends with the maid copying a thing to the shelf, and the time of that write.
 fn quiet_evening() -> (Evening, Time) {
@@ -29,7 +29,7 @@ test "only news costs a question, and a hint costs one too" {
 
 test "no line of questioning leaves the slice" (questions: List<(u8, Lead)>) {
   (evening, start) = quiet_evening()
-  slice = slicing.backward_slice(evening.recording.unfolded(), start)
+  slice = plain_slicing.backward_slice(evening.recording.unfolded(), start)
   var inquiry = Inquiry(evening, start, 10)
   for (position, lead) in questions {
     _ = inquiry.ask(evening, position % inquiry.heard.size, lead)

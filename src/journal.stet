@@ -1,16 +1,16 @@
-// The trace of a run, in short form. Each instruction has an entry, but a whole session of a
+// The record of a run, in short form. Each instruction has an entry, but a whole session of a
 // pastime has just one, and its events are worked out when they're asked for. The plain form, which
-// has the same events, is in src/trace.stet.
-part recording, proofs/journal
+// has the same events, is in src/plain_trace.stet.
+part recorder, proofs/journal
 
 import ./builder { Program }
 import ./bytecode { Address, Bit, Cell, Instruction, Memory, Operand, Slip, cell_count }
 import ./events { Event, Lead, Step, Time, max_events }
-import ./machine
 import ./pastime { Belonging, Line, Pastime, Room, Session, cell_of, room_cells }
+import ./plain_machine
+import ./plain_trace { Trace }
 import ./semantics { Run }
 import ./stirring { Checkpoints, Course, Slot, Stir, tray_size }
-import ./trace { Trace }
 
 // An entry's place in the journal.
 pub type Position = u32 where it < max_events
@@ -51,28 +51,28 @@ pub type Journal {
   pub readonly checkpoints: Checkpoints,
   pub readonly size: Size,  // how many instructions ran
 
-  // These are as the machine left them.
-  misdeeds: List<Misdeed>,
+  // These are as the recorder left them.
+  countdowns: List<Countdown>,
   last_writes: [Link; cell_count],
   memory: [u8?; cell_count],
 }
   // It's a true record of the whole run.
-  claim truth_of(@program, @initial_memory, @misdeeds).lasts(@size)
+  claim truth_of(@program, @initial_memory, @countdowns).lasts(@size)
   claim Log { entries: @entries, sessions: @sessions }.covers(
-    truth_of(@program, @initial_memory, @misdeeds),
+    truth_of(@program, @initial_memory, @countdowns),
     @size,
   )
-  claim keep_time(@misdeeds, truth_of(@program, @initial_memory, @misdeeds), @size)
+  claim keep_time(@countdowns, truth_of(@program, @initial_memory, @countdowns), @size)
   claim every cell: Cell {
-    truth = truth_of(@program, @initial_memory, @misdeeds)
+    truth = truth_of(@program, @initial_memory, @countdowns)
     Log { entries: @entries, sessions: @sessions }.blames(truth, @last_writes[cell], cell, @size)
       and if @memory[cell] is some(value) { value == truth.held(cell, @size) }
   }
 
-spec fn truth_of(program: Program, initial_memory: Memory, misdeeds: [Misdeed]) -> Run {
+spec fn truth_of(program: Program, initial_memory: Memory, countdowns: [Countdown]) -> Run {
   opaque
 
-  Run.of(program, initial_memory, misdeeds.map(misdeed => misdeed.slip))
+  Run.of(program, initial_memory, countdowns.map(countdown => countdown.slip))
 }
 
 // The run that it's a record of.
@@ -82,19 +82,19 @@ pub spec fn Journal.truth(self) -> Run {
     and result.memory == @initial_memory
   claim result.lasts(@size)
 
-  truth_of(@program, @initial_memory, @misdeeds)
+  truth_of(@program, @initial_memory, @countdowns)
 }
 
 pub spec fn Journal.log(self) -> Log { Log { entries: @entries, sessions: @sessions } }
 
-pub fn Journal.slips(self) -> List<Slip> { @misdeeds.map(misdeed => misdeed.slip) }
+pub fn Journal.slips(self) -> List<Slip> { @countdowns.map(countdown => countdown.slip) }
 
 // The same run, made again by the plain machine. That takes 24 bytes for every instruction.
 pub fn Journal.unfolded(self) -> Trace {
   claim result.events.size == @size
   claim every now, event in result.events { @truth().has_event(now, event) }
 
-  machine.run(@program, @initial_memory, @slips())
+  plain_machine.run(@program, @initial_memory, @slips())
 }
 
 // The session that an entry stands for, or is in.
@@ -301,7 +301,7 @@ pub fn Journal.occasion_at(self, time: Time) -> Size {
 pub fn Journal.time_of(self, slip: Slip) -> Time? {
   claim if result is some(time) { time < @size and @truth().commits(slip, time) }
 
-  (try @misdeeds.first_where(misdeed => misdeed.slip == slip)).time
+  (try @countdowns.first_where(countdown => countdown.slip == slip)).time
 }
 
 // The slips that flip these bits on this occasion.

@@ -9,7 +9,7 @@ fn record(sample: Sample) -> Journal {
 
 fn expect_plain_trace(sample: Sample) {
   journal = record(sample)
-  plain = machine.run(sample.program, sample.memory, sample.slips)
+  plain = plain_machine.run(sample.program, sample.memory, sample.slips)
   expect journal.size == plain.events.size
   for time, event in plain.events {
     expect journal.event(Time(time)) == event

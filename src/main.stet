@@ -5,12 +5,12 @@ import ./dealing
 import ./fairness
 import ./game { Game }
 import ./household { Length }
-import ./machine
 import ./mystery { Level, Mystery }
+import ./plain_machine
 import ./story
 
 // The game never runs the plain machine, whose trace of the longest evening takes 1.2 GB.
-claim never uses machine.run
+claim never uses plain_machine.run
 
 const min_questions = 4
 const max_questions = 99

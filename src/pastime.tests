@@ -1,6 +1,6 @@
 import ./builder { Builder }
-import ./machine
-import ./trace { Trace }
+import ./plain_machine
+import ./plain_trace { Trace }
 
 const room: Room = 0x40
 
@@ -20,7 +20,7 @@ fn both_ways(start: Stir, laps: u8, lap_size: LapSize) -> (Trace, Session) {
     strokes_before: 0,
   }
 
-  (machine.run(program, memory, []), session)
+  (plain_machine.run(program, memory, []), session)
 }
 
 // Compares the session with the plain trace at one time.

@@ -8,12 +8,12 @@ import ./detective
 import ./evening { Evening }
 import ./events { Time }
 import ./household { Household, Length }
-import ./machine
 import ./mystery { Crime, Level, Mystery, Solution }
+import ./plain_machine
+import ./plain_slicing
+import ./plain_trace { Trace }
 import ./plain_trails
 import ./plotting { Method, Plot }
-import ./slicing
-import ./trace { Trace }
 import ./trails { Trail }
 
 fn draft_plots(edit rng: Rng, length: Length, method: Method, distance: Int) -> List<Plot> {
@@ -65,7 +65,7 @@ fn stage(plot: Plot, herrings: [Slip], level: Level) -> Mystery? {
 
   (murder, act) = (try plain.last_write(victim), try time_of(plain, plot.act))
   culprit = try plot.household.owner_of(plot.act.address)
-  slice = slicing.backward_slice(plain, murder)
+  slice = plain_slicing.backward_slice(plain, murder)
   if act > murder or not slice[act] { return none }
 
   case = Mystery {
@@ -107,8 +107,8 @@ fn stage_with_herrings(edit rng: Rng, plot: Plot, level: Level) -> Mystery? {
       if (choice >> i) % 2 == 1 { kept.push(herring) }
     }
 
-    if not casualties(machine.run(program, memory, kept)).is_empty() { return none }
-    if casualties(machine.run(program, memory, kept + [plot.act])) != [alone.crime.victim] {
+    if not casualties(plain_machine.run(program, memory, kept)).is_empty() { return none }
+    if casualties(plain_machine.run(program, memory, kept + [plot.act])) != [alone.crime.victim] {
       return none
     }
   }

@@ -6,10 +6,10 @@ import /src/cast
 import /src/dealing
 import /src/events { Time }
 import /src/journal { Journal }
-import /src/machine
 import /src/mystery { Crime, Level, Mystery }
-import /src/slicing
-import /src/trace { Trace }
+import /src/plain_machine
+import /src/plain_slicing
+import /src/plain_trace { Trace }
 
 type Mismatch { what: Text }
 
@@ -57,14 +57,14 @@ fn compare(case: Mystery) {
     check(recording.final_value(Cell(cell)) == plain.final_value(Cell(cell)), "cell {cell}")
   }
 
-  slice = slicing.backward_slice(plain, case.crime.murder)
+  slice = plain_slicing.backward_slice(plain, case.crime.murder)
   check(plain.last_write(case.crime.victim) == case.crime.murder, "the fatal write")
   check(slice[case.crime.act] and slice.count(is_in => is_in) == case.slice_size, "the slice")
 }
 
 fn rerun_without_the_act(crime: Crime) {
   household = crime.evening.household
-  innocent = machine.run(household.program(), household.memory, crime.herrings)
+  innocent = plain_machine.run(household.program(), household.memory, crime.herrings)
   check(cast.armchairs.all(cell => innocent.final_value(cell) == household.memory[cell]), "a guest")
 }
 

@@ -82,14 +82,14 @@ spec fn Log.covers(self, run: Run, now: Int) -> Bool {
 }
 
 // Whether each slip has as long to wait as it should, and says rightly when it happened.
-spec fn keep_time(misdeeds: [Misdeed], run: Run, now: Int) -> Bool {
-  misdeeds.size == run.slips.size and every i, misdeed in misdeeds {
+spec fn keep_time(countdowns: [Countdown], run: Run, now: Int) -> Bool {
+  countdowns.size == run.slips.size and every i, countdown in countdowns {
     slip = run.slips[i]
-    misdeed.slip == slip
+    countdown.slip == slip
       and (if run.may_slip(slip.address) {
-        misdeed.wait == slip.occasion - run.occasions(slip.address, now)
+        countdown.wait == slip.occasion - run.occasions(slip.address, now)
       })
-      and (if misdeed.time is some(time) { time < now and run.commits(slip, time) })
+      and (if countdown.time is some(time) { time < now and run.commits(slip, time) })
   }
 }
 
@@ -106,12 +106,12 @@ spec fn contents(memory: [u8?; cell_count], sessions: [Session], cell: Cell) -> 
 }
 
 // Whether the machine's memory is the run's.
-spec fn Machine.holds(self, now: Int) -> Bool {
+spec fn Recorder.holds(self, now: Int) -> Bool {
   every cell: Cell { contents(@memory, @sessions, cell) == @truth.held(cell, now) }
 }
 
 // Whether a cell that a pastime's latest session was the last to touch is as that left it.
-spec fn Machine.knows_latest(self, pastimes: [Pastime], position: Int, now: Int) -> Bool {
+spec fn Recorder.knows_latest(self, pastimes: [Pastime], position: Int, now: Int) -> Bool {
   @latest.size == pastimes.size and every which, found in @latest {
     if found is some(latest) {
       latest.position < position
@@ -192,11 +192,11 @@ proof fn grows(log: Log, run: Run, entry: Entry, session: Session?) {
 }
 
 // Whether the machine has yet to run anything.
-spec fn Machine.is_fresh(self, program: Program) -> Bool {
+spec fn Recorder.is_fresh(self, program: Program) -> Bool {
   @sessions.size == 0
     and @holds(0)
     and @knows_latest(program.pastimes, 0, 0)
-    and keep_time(@misdeeds, @truth, 0)
+    and keep_time(@countdowns, @truth, 0)
     and every cell: Cell { @last_writes[cell] == no_link }
 }
 

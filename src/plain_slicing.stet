@@ -1,6 +1,6 @@
-// Dynamic backward slices.
+// The plain way to find a dynamic backward slice, which src/extent.stet is tested against.
 import ./events { Event, Time }
-import ./trace { Trace }
+import ./plain_trace { Trace }
 
 // Returns a flag for each event up to `origin`, which is true if `origin` depends on it, directly
 // or through others. Links only point backwards, so one sweep finds them all.

@@ -1,9 +1,10 @@
-// Runs a program, and records what each instruction did and what governed it.
+// The plain way to run a program, one instruction at a time. The game never runs this: it's what
+// the recorder is tested against.
 import ./builder { Program }
 import ./bytecode { Address, Cell, Memory, Operand, Slip }
 import ./events { Step, Time }
+import ./plain_trace { Trace }
 import ./semantics { Run }
-import ./trace { Trace }
 
 // A branch or a call, which governs all that runs until control reaches `end`. For a call that's
 // the return address, so the stack of scopes is also the call stack.

@@ -1,5 +1,5 @@
-// The record of a run: an event for each executed instruction, linked to the earlier events that
-// it depended on.
+// The plain record of a run, with an event stored for each instruction. The game keeps a journal in
+// its place.
 import ./bytecode { Cell, cell_count }
 import ./events { Event, Step, Time }
 

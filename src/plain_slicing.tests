@@ -1,6 +1,6 @@
 import ./builder { Builder }
-import ./machine
 import ./model
+import ./plain_machine
 import ./samples
 
 test "a slice has the writes and branches that mattered, and no others" {
@@ -13,7 +13,7 @@ test "a slice has the writes and branches that mattered, and no others" {
     body.when(1, :has_bit(0), (edit arm) => arm.write(:unary(4, :keep, :cell(2))))
   })
 
-  recording = machine.run(code.finish(main), [0; 256], [])
+  recording = plain_machine.run(code.finish(main), [0; 256], [])
   expect backward_slice(recording, 5) == [false, true, true, false, true, true]
   expect backward_slice(recording, 0) == [true]
 }
@@ -32,5 +32,5 @@ test "any slice is the one that a search by slow scans finds" (seed: u64, positi
     if model.governor(program.code, moments, now) is some(time) { waiting.push(time) }
   }
 
-  expect backward_slice(machine.run(program, memory, slips), Time(origin)) == expected
+  expect backward_slice(plain_machine.run(program, memory, slips), Time(origin)) == expected
 }

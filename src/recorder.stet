@@ -1,5 +1,5 @@
-// The fast machine. It runs a program as src/machine.stet does, but passes over the laps of a
-// pastime in one go, and only does their arithmetic if something reads the result.
+// Runs a program and writes its journal. It does what src/plain_machine.stet does, but passes over
+// the laps of a pastime in one go, and only does their arithmetic if something reads the result.
 part of journal
 
 // A branch or a call, which governs all that runs until control reaches `end`.
@@ -9,19 +9,19 @@ data Scope { opener: Link, end: u32 }
 const outermost = Scope { opener: no_link, end: 1 << 16 }
 
 // A slip, and how many more times its instruction runs before it. That's negative once it's past.
-data Misdeed { slip: Slip, wait: Int, time: Time? = none }
+data Countdown { slip: Slip, wait: Int, time: Time? = none }
 
 // A pastime's latest session, and the entry that stands for it.
 data Latest { index: Size, position: Position }
 
-// What the machine knows about an address, beyond its instruction.
+// What the recorder knows about an address, beyond its instruction.
 data Note { may_slip: Bool = false, pastime: u16? = none }
 
-type Machine {
+type Recorder {
   // A cell is none if a session was the last to stir it.
   memory: [u8?; cell_count],
   last_writes: [Link; cell_count] = [no_link; cell_count],
-  misdeeds: List<Misdeed>,
+  countdowns: List<Countdown>,
   sessions: List<Session> = [],
   latest: List<Latest?>,
   checkpoints: Checkpoints,
@@ -30,20 +30,20 @@ type Machine {
 }
   claim every session in @sessions { session.is_sound() }
 
-fn Machine.new(
+fn Recorder.new(
   program: Program,
   initial: Memory,
   slips: [Slip],
   take checkpoints: Checkpoints,
-) -> Machine {
+) -> Recorder {
   claim result.truth == Run.of(program, initial, slips) and result.is_fresh(program)
 
   var memory: [u8?; cell_count] = [none; cell_count]
   for cell in 0..cell_count { memory[cell] = initial[cell] }
 
-  Machine {
+  Recorder {
     memory,
-    misdeeds: slips.map(slip => Misdeed { slip, wait: slip.occasion }),
+    countdowns: slips.map(slip => Countdown { slip, wait: slip.occasion }),
     latest: List.filled(program.pastimes.size, none),
     checkpoints,
     truth: proof_only(Run.of(program, initial, slips)),
@@ -51,70 +51,70 @@ fn Machine.new(
 }
 
 // Returns the bits that the instruction at this address flips this time.
-fn Machine.flips(edit self, address: Address, now: Time) -> u8 {
+fn Recorder.flips(edit self, address: Address, now: Time) -> u8 {
   spec truth = old @truth
-  proved require keep_time(@misdeeds, @truth, now) and @truth.address(now) == address
+  proved require keep_time(@countdowns, @truth, now) and @truth.address(now) == address
   proved require @truth.may_slip(address) and @truth.target(now) is not none
   claim result == semantics.flips(truth.slips, address, truth.occasions(address, now))
-  claim keep_time(@misdeeds, truth, now + 1)
-  claim identical(self, Machine { ..old self, misdeeds: @misdeeds })
+  claim keep_time(@countdowns, truth, now + 1)
+  claim identical(self, Recorder { ..old self, countdowns: @countdowns })
 
   var flips: u8 = 0
-  for edit misdeed in @misdeeds {
-    if misdeed.slip.address != address { continue }
-    if misdeed.wait == 0 {
-      flips ^= bytecode.mask(misdeed.slip.bit)
-      misdeed.time = now
+  for edit countdown in @countdowns {
+    if countdown.slip.address != address { continue }
+    if countdown.wait == 0 {
+      flips ^= bytecode.mask(countdown.slip.bit)
+      countdown.time = now
     }
 
-    misdeed.wait -= 1
+    countdown.wait -= 1
   }
 
   flips
 }
 
 // Passes over as many of these laps as come before any slip, and returns how many that is.
-fn Machine.laps_before_slip(edit self, pastime: Pastime, most: u8) -> u8 {
-  claim result <= most and @misdeeds.size == old @misdeeds.size
-  claim every i, was in old @misdeeds {
+fn Recorder.laps_before_slip(edit self, pastime: Pastime, most: u8) -> u8 {
+  claim result <= most and @countdowns.size == old @countdowns.size
+  claim every i, was in old @countdowns {
     runs = pastime.runs_per_lap(was.slip.address) * result
     not 0 <= was.wait < runs
-      and @misdeeds[i].wait == was.wait - runs
-      and @misdeeds[i].slip == was.slip
-      and @misdeeds[i].time == was.time
+      and @countdowns[i].wait == was.wait - runs
+      and @countdowns[i].slip == was.slip
+      and @countdowns[i].time == was.time
   }
 
-  claim identical(self, Machine { ..old self, misdeeds: @misdeeds })
+  claim identical(self, Recorder { ..old self, countdowns: @countdowns })
 
   var laps = most
-  for i, misdeed in @misdeeds {
-    invariant laps <= most and every earlier in @misdeeds[..i] {
+  for i, countdown in @countdowns {
+    invariant laps <= most and every earlier in @countdowns[..i] {
       not 0 <= earlier.wait < pastime.runs_per_lap(earlier.slip.address) * laps
     }
 
-    runs = pastime.runs_per_lap(misdeed.slip.address)
-    if runs > 0 and misdeed.wait >= 0 { laps = u8(min(Int(laps), misdeed.wait / runs)) }
+    runs = pastime.runs_per_lap(countdown.slip.address)
+    if runs > 0 and countdown.wait >= 0 { laps = u8(min(Int(laps), countdown.wait / runs)) }
   }
 
-  for edit misdeed in @misdeeds {
-    misdeed.wait -= pastime.runs_per_lap(misdeed.slip.address) * laps
+  for edit countdown in @countdowns {
+    countdown.wait -= pastime.runs_per_lap(countdown.slip.address) * laps
   }
 
   laps
 }
 
-inline fn Machine.read(edit self, cell: Cell) -> u8 {
+inline fn Recorder.read(edit self, cell: Cell) -> u8 {
   claim if contents(@memory, @sessions, cell) is some(value) { result == value }
-  claim identical(self, Machine { ..old self, checkpoints: @checkpoints })
+  claim identical(self, Recorder { ..old self, checkpoints: @checkpoints })
 
   @memory[cell] else @catch_up(cell)
 }
 
 // Works out what a session left in one of its room's cells. The checkpoint is before the last
 // stroke and not after it, since that's the stroke that a trail may lead into.
-fn Machine.catch_up(edit self, cell: Cell) -> u8 {
+fn Recorder.catch_up(edit self, cell: Cell) -> u8 {
   claim if left_by(@sessions, cell) is some(value) { result == value }
-  claim identical(self, Machine { ..old self, checkpoints: @checkpoints })
+  claim identical(self, Recorder { ..old self, checkpoints: @checkpoints })
 
   session = @sessions.last_where(session => session.pastime.has_cell(cell))
     else panic("only a session leaves a value out")
@@ -128,7 +128,7 @@ fn Machine.catch_up(edit self, cell: Cell) -> u8 {
 }
 
 // Whether the entry at this position was the last to write the room's tray and its tally.
-inline fn Machine.is_undisturbed(self, room: Room, position: Position) -> Bool {
+inline fn Recorder.is_undisturbed(self, room: Room, position: Position) -> Bool {
   claim if result {
     every cell in room..=cell_of(room, :tally) { @last_writes[cell] == position }
   }
@@ -138,7 +138,7 @@ inline fn Machine.is_undisturbed(self, room: Room, position: Position) -> Bool {
   differences == 0
 }
 
-fn Machine.new_course(edit self, pastime: Pastime) -> Course {
+fn Recorder.new_course(edit self, pastime: Pastime) -> Course {
   spec room = pastime.room
   claim result.lap_size == pastime.lap_size
   claim if contents(@memory, @sessions, cell_of(room, :tally)) is some(value) {
@@ -149,7 +149,7 @@ fn Machine.new_course(edit self, pastime: Pastime) -> Course {
     if contents(@memory, @sessions, room + slot) is some(value) { result.start.slot(slot) == value }
   }
 
-  claim identical(self, Machine { ..old self, checkpoints: @checkpoints })
+  claim identical(self, Recorder { ..old self, checkpoints: @checkpoints })
 
   var cells = [u8(0); tray_size + 1]
   for i in 0..cells.size {
@@ -164,7 +164,7 @@ fn Machine.new_course(edit self, pastime: Pastime) -> Course {
 }
 
 // Does some laps of pastime number `which`, as the session for the entry at this position.
-inline fn Machine.add_session(
+inline fn Recorder.add_session(
   edit self,
   pastimes: [Pastime],
   which: u16,
@@ -187,7 +187,7 @@ inline fn Machine.add_session(
       == if pastimes[which].has_cell(cell) { position } else { (old @last_writes)[cell] }
   }
 
-  claim @truth == truth and @misdeeds == old @misdeeds
+  claim @truth == truth and @countdowns == old @countdowns
 
   pastime = pastimes[which]
   room = pastime.room
@@ -219,7 +219,7 @@ inline fn Machine.add_session(
 }
 
 // Reads an operand, and returns its value, the value for its entry and its link.
-inline fn Machine.operand(edit self, operand: Operand) -> (u8, u8, Link) {
+inline fn Recorder.operand(edit self, operand: Operand) -> (u8, u8, Link) {
   match operand {
     :cell(cell) => {
       value = @read(cell)
@@ -246,7 +246,7 @@ fn notes_on(program: Program, slips: [Slip]) -> List<Note> {
 }
 
 // Runs the program, and returns its entries.
-fn Machine.run(edit self, program: Program, slips: [Slip]) -> List<Entry> {
+fn Recorder.run(edit self, program: Program, slips: [Slip]) -> List<Entry> {
   spec truth = old @truth
   proved require @truth.code == program.code
     and @truth.entry == program.entry
@@ -255,7 +255,7 @@ fn Machine.run(edit self, program: Program, slips: [Slip]) -> List<Entry> {
   claim @truth == truth
     and truth.lasts(@size)
     and @holds(@size)
-    and keep_time(@misdeeds, truth, @size)
+    and keep_time(@countdowns, truth, @size)
   claim Log { entries: result, sessions: @sessions }.covers(truth, @size)
   claim every cell: Cell {
     Log { entries: result, sessions: @sessions }.blames(truth, @last_writes[cell], cell, @size)
@@ -275,7 +275,7 @@ fn Machine.run(edit self, program: Program, slips: [Slip]) -> List<Entry> {
     invariant @truth == truth and position == entries.size and next == truth.address(now)
     invariant log.covers(truth, now) and every time in 0..Int(now) { not truth.is_last(time) }
     invariant @holds(now) and @knows_latest(program.pastimes, position, now)
-    invariant keep_time(@misdeeds, truth, now)
+    invariant keep_time(@countdowns, truth, now)
     invariant every cell: Cell { log.blames(truth, @last_writes[cell], cell, now) }
     invariant log.are_nested(truth, scopes + [scope])
     invariant truth.in_charge(log.opener(scope.opener), next) == truth.governor(now)
@@ -392,17 +392,17 @@ pub fn Journal.new(
 ) -> Journal {
   claim result.truth() == Run.of(program, initial_memory, slips)
 
-  var runner = Machine(program, initial_memory, slips, checkpoints)
-  entries = runner.run(program, slips)
+  var recorder = Recorder(program, initial_memory, slips, checkpoints)
+  entries = recorder.run(program, slips)
   Journal {
     program,
     initial_memory,
-    misdeeds: runner.misdeeds,
+    countdowns: recorder.countdowns,
     entries,
-    sessions: runner.sessions,
-    checkpoints: runner.checkpoints,
-    size: runner.size,
-    last_writes: runner.last_writes,
-    memory: runner.memory,
+    sessions: recorder.sessions,
+    checkpoints: recorder.checkpoints,
+    size: recorder.size,
+    last_writes: recorder.last_writes,
+    memory: recorder.memory,
   }
 }
