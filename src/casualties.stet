@@ -7,12 +7,12 @@ import ./journal { Journal }
 import ./semantics { Run }
 
 // The guests who aren't what they were at six o'clock.
-pub fn in_journal(recording: Journal) -> List<Cell> {
+pub fn in_journal(journal: Journal) -> List<Cell> {
   claim every cell: Cell {
-    result.has(cell) == is_casualty(recording.truth(), recording.size, cell)
+    result.has(cell) == is_casualty(journal.truth(), journal.size, cell)
   }
 
-  cast.armchairs.filter(cell => recording.final_value(cell) != recording.initial_memory[cell])
+  cast.armchairs.filter(cell => journal.final_value(cell) != journal.initial_memory[cell])
 }
 
 // The guests who die in an evening with only these slips.

@@ -13,7 +13,7 @@ test "every case has one victim, and the detective finds the planted act" (
   level: Level,
 ) {
   crime = deal(number, level, 2_000).crime
-  expect casualties.in_journal(crime.evening.recording) == [crime.victim]
+  expect casualties.in_journal(crime.evening.journal) == [crime.victim]
 
   var inquiry = Inquiry(crime.evening, crime.murder, level.questions)
   remarks = detective.investigate(edit inquiry, crime.evening, crime.cause)
@@ -24,7 +24,7 @@ test "every case has one victim, and the detective finds the planted act" (
 
 // Runs the case's program on the slow model, and returns the cells of the guests that it changes.
 fn model_casualties(crime: Crime, slips: [Slip]) -> List<Int> {
-  (program, memory) = (crime.evening.recording.program, crime.evening.household.memory)
+  (program, memory) = (crime.evening.journal.program, crime.evening.household.memory)
   moments = model.run(program.code, program.entry, memory, slips)
   [0x14, 0x15, 0x16, 0x17].filter(cell => {
     model.blamed_write(moments, moments.size, cell) is some(time)
@@ -95,7 +95,7 @@ test "in a whole evening, only the culprit and the red herrings get anything wro
   level = each(Level.all)
   crime = deal(1, level, 2_000).crime
   var wrong = List<Time>()
-  for time in 0..crime.evening.recording.size {
+  for time in 0..crime.evening.journal.size {
     told = crime.evening.testimony(Time(time))
     if told.value != detective.honest_value(told) { wrong.push(told.time) }
   }
@@ -138,7 +138,7 @@ test "for every method and distance, at least one household in ten has a fair ca
 
 test "an evening of any length has a case" (number: u64, level: Level, length: Length) {
   set_time_limit(120s)
-  size = deal(number, level, length).crime.evening.recording.size
+  size = deal(number, level, length).crime.evening.journal.size
   expect length * 98 / 100 <= size <= length * 101 / 100 + 2_000
 }
 
@@ -147,7 +147,7 @@ test "an evening of any length has a case" (number: u64, level: Level, length: L
 test "a short evening runs about 550 to 1,700 instructions over" {
   (level, length) = (each(Level.all), each(Length(2_304), 3_071, 99_839, 99_840))
   excesses =
-    List.filled_by(150, i => deal(u64(i), level, length).crime.evening.recording.size - length)
+    List.filled_by(150, i => deal(u64(i), level, length).crime.evening.journal.size - length)
   expect excesses.all(excess => 500 <= excess <= 1_850)
   expect excesses.count(excess => 550 <= excess <= 1_700) >= 140
 }

@@ -147,7 +147,7 @@ fn read_on(edit remarks: List<Remark>, heard: [Testimony]) {
 
 // Asks questions by the player's rules until he has the culprit or can't go on.
 pub fn investigate(edit inquiry: Inquiry, evening: Evening, cause: Cause) -> List<Remark> {
-  spec truth = evening.recording.truth()
+  spec truth = evening.journal.truth()
   spec start = (old inquiry.heard)[0].time
   proved require inquiry.follows(truth, start)
   claim inquiry.follows(truth, start) and inquiry.allowed == old inquiry.allowed

@@ -71,7 +71,7 @@ fn investigate_slip(allowed: Size) -> List<Remark> {
   })
 
   evening = Evening(household, [Slip { address, occasion: 0, bit: 0 }])
-  murder = evening.recording.last_write(cast.first_armchair) else panic("the slip leads to it")
+  murder = evening.journal.last_write(cast.first_armchair) else panic("the slip leads to it")
   var inquiry = Inquiry(evening, murder, allowed)
   investigate(edit inquiry, evening, :misinformed)
 }

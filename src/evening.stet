@@ -6,7 +6,7 @@ import ./household { Household }
 import ./journal { Journal }
 import ./semantics { Run }
 
-pub type Evening { pub readonly household: Household, pub readonly recording: Journal }
+pub type Evening { pub readonly household: Household, pub readonly journal: Journal }
 
 // A value that a witness read, and the write that's blamed for it.
 pub data Reading { cell: Cell, value: u8, source: Time? }
@@ -33,44 +33,44 @@ pub fn Testimony.link(self, lead: Lead) -> Time? {
 
 pub fn Evening.new(household: Household, slips: [Slip]) -> Evening {
   claim result.household == household
-  claim household.is_played(result.recording.truth(), slips)
+  claim household.is_played(result.journal.truth(), slips)
 
-  recording = Journal(household.program(), household.memory, slips, household.checkpoints)
-  Evening { household, recording }
+  journal = Journal(household.program(), household.memory, slips, household.checkpoints)
+  Evening { household, journal }
 }
 
-fn reading(recording: Journal, read: Cell?, source: Time?) -> Reading? {
+fn reading(journal: Journal, read: Cell?, source: Time?) -> Reading? {
   cell = try read
-  Reading { cell, value: recording.value_from(cell, source), source }
+  Reading { cell, value: journal.value_from(cell, source), source }
 }
 
 pub fn Evening.testimony(self, time: Time) -> Testimony {
-  require time < @recording.size
+  require time < @journal.size
   claim result.time == time
 
   // No witness lies.
-  claim result.is_true_of(@recording.truth())
-  claim result.witness == @household.owner_of(Address(@recording.truth().address(time)))
+  claim result.is_true_of(@journal.truth())
+  claim result.witness == @household.owner_of(Address(@journal.truth().address(time)))
 
-  claim every lead: Lead { result.link(lead) == @recording.event(time).link(lead) }
-  claim is_as_recorded(result.first, @recording, @recording.event(time).step.first_cell)
-  claim is_as_recorded(result.second, @recording, @recording.event(time).step.second_cell)
+  claim every lead: Lead { result.link(lead) == @journal.event(time).link(lead) }
+  claim is_as_recorded(result.first, @journal, @journal.event(time).step.first_cell)
+  claim is_as_recorded(result.second, @journal, @journal.event(time).step.second_cell)
 
-  event = @recording.event(time)
+  event = @journal.event(time)
   proof if event.step.first_cell is some(cell) {
-    semantics.blame_is_true(@recording.truth(), cell, time)
+    semantics.blame_is_true(@journal.truth(), cell, time)
   }
 
   proof if event.step.second_cell is some(cell) {
-    semantics.blame_is_true(@recording.truth(), cell, time)
+    semantics.blame_is_true(@journal.truth(), cell, time)
   }
 
   Testimony {
     time,
     witness: @household.owner_of(event.step.address),
-    instruction: @recording.program.code[event.step.address],
-    first: reading(@recording, event.step.first_cell, event.first_source),
-    second: reading(@recording, event.step.second_cell, event.second_source),
+    instruction: @journal.program.code[event.step.address],
+    first: reading(@journal, event.step.first_cell, event.first_source),
+    second: reading(@journal, event.step.second_cell, event.second_source),
     target: event.step.target,
     value: event.step.value,
     governor: event.step.governor,
@@ -95,7 +95,7 @@ spec fn is_truly_read(told: Reading?, run: Run, read: Cell?, now: Time) -> Bool 
 }
 
 // The witness names the cell that was read, and quotes the value that the blamed write left there.
-spec fn is_as_recorded(told: Reading?, recording: Journal, read: Cell?) -> Bool {
+spec fn is_as_recorded(told: Reading?, journal: Journal, read: Cell?) -> Bool {
   Reading { cell, value, source } = told else return read is none
-  read == cell and value == recording.value_from(cell, source)
+  read == cell and value == journal.value_from(cell, source)
 }

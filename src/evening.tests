@@ -5,8 +5,8 @@ test "a household's testimony agrees with the slow model" (seed: u64) {
   var rng = random.new(seed)
   household = Household(edit rng, 2_000)
   evening = Evening(household, [])
-  code = evening.recording.program.code
-  moments = model.run(code, evening.recording.program.entry, household.memory, [])
+  code = evening.journal.program.code
+  moments = model.run(code, evening.journal.program.entry, household.memory, [])
   for _ in 0..20 {
     now = rng.below(moments.size)
     told = evening.testimony(Time(now))
@@ -26,7 +26,7 @@ test "every witness blames the write that the plain trace does, and quotes what 
 ) {
   var rng = random.new(seed)
   evening = Evening(Household(edit rng, 2_000), [])
-  plain = evening.recording.unfolded()
+  plain = evening.journal.unfolded()
   for now, event in plain.events {
     told = evening.testimony(Time(now))
     for (reading, read, source) in [

@@ -17,7 +17,7 @@ pub spec fn is_fair(mystery: Mystery) -> Bool {
 
 // Whether the victim is the one guest who has changed, and `murder` is the last write to them.
 pub spec fn is_murder(crime: Crime) -> Bool {
-  size = crime.evening.recording.size
+  size = crime.evening.journal.size
   crime.truth().last_write(crime.victim, size) == crime.murder and every cell: Cell {
     is_casualty(crime.truth(), size, cell) == (cell == crime.victim)
   }

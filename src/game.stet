@@ -168,7 +168,7 @@ spec fn Game.theory(self, command: Command) -> (Int, u8)? {
 fn Game.suppose(edit self, position: Size, change: Change) -> Text {
   told = @inquiry.heard[position]
   byte = change.apply(told.value)
-  answer = @reconstructions.suppose(@mystery.crime.evening.recording, told, byte)
+  answer = @reconstructions.suppose(@mystery.crime.evening.journal, told, byte)
   left = @reconstructions.left()
   match answer {
     :acted(outcome) => wording.reenactment(position, byte, outcome, left)

@@ -210,7 +210,7 @@ fn spaced(byte: Int) -> Text { "{(byte / 16).to_radix(2, 4)} {(byte % 16).to_rad
 
 // What the slow model makes of a reconstruction, as far as its last guest.
 fn modeled_page(crime: Crime, number: Int, time: Time, byte: Int) -> Text {
-  real = crime.evening.recording
+  real = crime.evening.journal
   (program, memory) = (real.program, real.initial_memory)
   moments = model.run(program.code, program.entry, memory, real.slips(), supposed: (time, byte))
   var page = "Suppose that testimony {number} had left {spaced(byte)}.\n"

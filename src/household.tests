@@ -8,11 +8,11 @@ fn run(household: Household) -> Trace {
 test "everyone is busy, every thing is used, and nobody disturbs the library" (seed: u64) {
   var rng = random.new(seed)
   household = Household(edit rng, 2_000)
-  recording = run(household)
-  owners = Set.of(recording.events.filter_map(event => household.owner_of(event.step.address)))
+  trace = run(household)
+  owners = Set.of(trace.events.filter_map(event => household.owner_of(event.step.address)))
   expect owners.size == Suspect.all.size
-  expect cast.things().all(thing => recording.last_write(thing) is not none)
-  for cell in cast.shelf..cast.shelf_mark { expect recording.last_write(Cell(cell)) is none }
+  expect cast.things().all(thing => trace.last_write(thing) is not none)
+  for cell in cast.shelf..cast.shelf_mark { expect trace.last_write(Cell(cell)) is none }
 }
 
 test "an evening is about as long as was asked" {

@@ -31,9 +31,9 @@ pub type Answer =
   | out_of_questions
 
 pub fn Inquiry.new(evening: Evening, start: Time, allowed: Size) -> Inquiry {
-  require start < evening.recording.size
+  require start < evening.journal.size
   claim result.heard == [evening.testimony(start)] and result.questions_left() == allowed
-  claim result.allowed == allowed and result.follows(evening.recording.truth(), start)
+  claim result.allowed == allowed and result.follows(evening.journal.truth(), start)
 
   Inquiry { heard: [evening.testimony(start)], allowed, hints: 0 }
 }
@@ -44,7 +44,7 @@ pub fn Inquiry.questions_left(self) -> Int { @allowed - (@heard.size - 1) - @hin
 pub fn Inquiry.ask(edit self, evening: Evening, position: Size, lead: Lead) -> Answer {
   require position < @heard.size
   spec link = (old @heard)[position].link(lead)
-  spec truth = evening.recording.truth()
+  spec truth = evening.journal.truth()
   spec start = (old @heard)[0].time
 
   // A question reveals the one step that was asked about.

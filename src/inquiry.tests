@@ -12,7 +12,7 @@ fn quiet_evening() -> (Evening, Time) {
     (edit code) => code.write(:unary(cast.shelf, :keep, :cell(0x20))),
   )
   evening = Evening(household, [])
-  last = evening.recording.last_write(cast.shelf) else panic("the errand writes it")
+  last = evening.journal.last_write(cast.shelf) else panic("the errand writes it")
   (evening, last)
 }
 
@@ -29,7 +29,7 @@ test "only news costs a question, and a hint costs one too" {
 
 test "no line of questioning leaves the slice" (questions: List<(u8, Lead)>) {
   (evening, start) = quiet_evening()
-  slice = plain_slicing.backward_slice(evening.recording.unfolded(), start)
+  slice = plain_slicing.backward_slice(evening.journal.unfolded(), start)
   var inquiry = Inquiry(evening, start, 10)
   for (position, lead) in questions {
     _ = inquiry.ask(evening, position % inquiry.heard.size, lead)

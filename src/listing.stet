@@ -63,7 +63,7 @@ pub fn duties(evening: Evening, suspect: Suspect) -> Text {
     if job.owner != suspect { continue }
     page += "\n"
     for address in job.routine.start..job.routine.end {
-      instruction = evening.recording.program.code[address]
+      instruction = evening.journal.program.code[address]
       page += "  {label(address)}  {instruction_text(instruction)}"
       if instruction is :call(start) {
         page += " ({wording.witness_name(evening.household.owner_of(start))})"

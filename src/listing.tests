@@ -14,7 +14,7 @@ test "each instruction is listed under its owner, and nobody else" (seed: u64, s
   var rng = random.new(seed)
   evening = Evening(Household(edit rng, 2_000), [])
   page = duties(evening, suspect)
-  for address in 0..evening.recording.program.code.size {
+  for address in 0..evening.journal.program.code.size {
     is_theirs = evening.household.owner_of(Address(address)) == suspect
     expect page.contains("\n  {address.zero_pad(3)}  ") == is_theirs
   }

@@ -27,7 +27,7 @@ pub data Crime {
 }
 
 // The run that its evening is a record of.
-pub spec fn Crime.truth(self) -> Run { @evening.recording.truth() }
+pub spec fn Crime.truth(self) -> Run { @evening.journal.truth() }
 
 // A crime, as it's put to the player.
 pub data Mystery { crime: Crime, questions: Size, slice_size: Size }

@@ -24,12 +24,12 @@ fn both_ways(start: Stir, laps: u8, lap_size: LapSize) -> (Trace, Session) {
 }
 
 // Compares the session with the plain trace at one time.
-fn expect_same(recording: Trace, session: Session, now: Time) {
-  event = recording.events[now]
+fn expect_same(trace: Trace, session: Session, now: Time) {
+  event = trace.events[now]
   address = event.step.address
   expect session.step(now, Checkpoints()) == event.step
   expect session.runs_before(address, now)
-    == recording.events[..now].count(earlier => earlier.step.address == address)
+    == trace.events[..now].count(earlier => earlier.step.address == address)
   for (read, source) in [
     (event.step.first_cell, event.first_source),
     (event.step.second_cell, event.second_source),
@@ -42,18 +42,18 @@ fn expect_same(recording: Trace, session: Session, now: Time) {
 }
 
 test "every instruction of a session is as the plain machine's" (start: Stir, laps: u8, size: u8) {
-  (recording, session) = both_ways(start, 1 + laps % 3, 1 + size % 5)
+  (trace, session) = both_ways(start, 1 + laps % 3, 1 + size % 5)
 
   // The test that ends the laps, and the routine's `leave`, come after it.
-  expect session.end() == recording.events.size - 2
-  for now in session.start..session.end() { expect_same(recording, session, now) }
+  expect session.end() == trace.events.size - 2
+  for now in session.start..session.end() { expect_same(trace, session, now) }
   for cell in room - 1..room + room_cells + 1 {
-    expect session.write_before(cell, session.end(), Checkpoints()) == recording.last_write(cell)
+    expect session.write_before(cell, session.end(), Checkpoints()) == trace.last_write(cell)
   }
 }
 
 test "the counters may go up to 255" {
   (laps, lap_size) = each((u8(255), LapSize(1)), (u8(2), LapSize(255)))
-  (recording, session) = both_ways(Stir { tray: 0x0123_4567_89ab_cdef, tally: 7 }, laps, lap_size)
-  for now in session.end() - 30..session.end() { expect_same(recording, session, now) }
+  (trace, session) = both_ways(Stir { tray: 0x0123_4567_89ab_cdef, tally: 7 }, laps, lap_size)
+  for now in session.end() - 30..session.end() { expect_same(trace, session, now) }
 }

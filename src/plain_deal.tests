@@ -18,7 +18,7 @@ import ./trails { Trail }
 
 fn draft_plots(edit rng: Rng, length: Length, method: Method, distance: Int) -> List<Plot> {
   rehearsal = Evening(Household(edit rng, length), [])
-  plain = rehearsal.recording.unfolded()
+  plain = rehearsal.journal.unfolded()
   steps = if method is :poison { distance } else { distance - 1 }
   var found = List<Trail>()
   for thing in cast.things() {
@@ -58,7 +58,7 @@ fn time_of(plain: Trace, slip: Slip) -> Time? {
 
 fn stage(plot: Plot, herrings: [Slip], level: Level) -> Mystery? {
   evening = Evening(plot.household, herrings + [plot.act])
-  plain = evening.recording.unfolded()
+  plain = evening.journal.unfolded()
   [victim] = casualties(plain) else return none
   damage = plain.final_value(victim) ^ plain.initial_memory[victim]
   if plot.cause is :poisoned(bit) and damage != mask(bit) { return none }
@@ -81,7 +81,7 @@ fn stage(plot: Plot, herrings: [Slip], level: Level) -> Mystery? {
 
 fn pick_herrings(edit rng: Rng, case: Mystery, count: Size) -> List<Slip>? {
   Solution { inquiry, remarks } = case.solve()
-  events = case.crime.evening.recording.unfolded().events
+  events = case.crime.evening.journal.unfolded().events
   var herrings = List<Slip>(), slipped = Set<Suspect>.of([case.crime.culprit])
   for remark in rng.sample(remarks[1..], remarks.size) {
     if herrings.size == count { break }
@@ -136,7 +136,7 @@ fn expect_same_case(number: u64, level: Level, length: Length) {
 
   // The evenings may have different checkpoints.
   expect Mystery { ..fast, crime: Crime { ..fast.crime, evening: plain.crime.evening } } == plain
-  expect fast.crime.evening.recording.unfolded() == plain.crime.evening.recording.unfolded()
+  expect fast.crime.evening.journal.unfolded() == plain.crime.evening.journal.unfolded()
 }
 
 test "any case is the one that the plain way deals" (number: u64, level: Level) {

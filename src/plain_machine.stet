@@ -38,18 +38,18 @@ pub fn run(program: Program, initial_memory: Memory, slips: [Slip]) -> Trace {
   claim truth.lasts(result.events.size) and result.initial_memory == initial_memory
   claim every now, event in result.events { truth.has_event(now, event) }
 
-  var memory = initial_memory, recording = Trace(initial_memory)
+  var memory = initial_memory, trace = Trace(initial_memory)
   var occasions = List.filled(program.code.size, 0), scopes = List<Scope>(), next = program.entry
   loop {
-    spec now = recording.events.size
+    spec now = trace.events.size
 
     invariant next == truth.address(now)
     invariant every cell: Cell { memory[cell] == truth.held(cell, now) }
-    invariant every cell: Cell { recording.last_write(cell) == truth.last_write(cell, now) }
+    invariant every cell: Cell { trace.last_write(cell) == truth.last_write(cell, now) }
     invariant every at, count in occasions { count == truth.occasions(at, now) }
     invariant are_nested(truth, scopes)
       and truth.in_charge(innermost(scopes), next) == truth.governor(now)
-    invariant every time, event in recording.events { truth.has_event(time, event) }
+    invariant every time, event in trace.events { truth.has_event(time, event) }
 
     address = next
     next += 1
@@ -91,17 +91,17 @@ pub fn run(program: Program, initial_memory: Memory, slips: [Slip]) -> Trace {
       :branch(test, cell, otherwise, join) => {
         step.first_cell = cell
         if test.holds(memory[cell]) { step.value = 1 } else { next = otherwise }
-        scopes.push(Scope { opener: recording.now(), end: join })
+        scopes.push(Scope { opener: trace.now(), end: join })
       }
       :jump(destination) => next = destination
       :call(start) => {
-        scopes.push(Scope { opener: recording.now(), end: next })
+        scopes.push(Scope { opener: trace.now(), end: next })
         next = start
       }
       :leave => {
         caller = scopes.last() else {
-          recording.record(step)
-          return recording
+          trace.record(step)
+          return trace
         }
 
         next = caller.end
@@ -115,7 +115,7 @@ pub fn run(program: Program, initial_memory: Memory, slips: [Slip]) -> Trace {
 
     prove truth.has_deed(now, step)
     occasions[address] += 1
-    recording.record(step)
+    trace.record(step)
   }
 }
 

@@ -13,9 +13,9 @@ test "a slice has the writes and branches that mattered, and no others" {
     body.when(1, :has_bit(0), (edit arm) => arm.write(:unary(4, :keep, :cell(2))))
   })
 
-  recording = plain_machine.run(code.finish(main), [0; 256], [])
-  expect backward_slice(recording, 5) == [false, true, true, false, true, true]
-  expect backward_slice(recording, 0) == [true]
+  trace = plain_machine.run(code.finish(main), [0; 256], [])
+  expect backward_slice(trace, 5) == [false, true, true, false, true, true]
+  expect backward_slice(trace, 0) == [true]
 }
 
 test "any slice is the one that a search by slow scans finds" (seed: u64, position: u16) {

@@ -72,7 +72,7 @@ fn walk(
 pub fn leading_to(rehearsal: Evening, thing: Cell, bit: Bit, length: Int) -> List<Trail> {
   require length >= 1
 
-  last_write = rehearsal.recording.last_write(thing) else return []
+  last_write = rehearsal.journal.last_write(thing) else return []
   var trails = List<Trail>(), path: List<Testimony> = [rehearsal.testimony(last_write)]
   walk(rehearsal, edit path, bit, length, (steps, act_bit) => {
     trails.push(Trail {

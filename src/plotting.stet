@@ -46,7 +46,7 @@ pub fn make_plot(edit rng: Rng, rehearsal: Evening, method: Method, trail: Trail
   })
 
   if method is :poison {
-    household.memory[armchair] = rehearsal.recording.final_value(trail.thing)
+    household.memory[armchair] = rehearsal.journal.final_value(trail.thing)
   }
 
   cause: Cause = match method {
@@ -67,7 +67,7 @@ pub fn draft_plots(edit rng: Rng, length: Length, method: Method, distance: Int)
   steps = if method is :poison { distance } else { distance - 1 }
   var search = trails.Search(rehearsal), found = List<Trail>()
   for thing in cast.things() {
-    bits = usable_bits(method, rehearsal.recording.final_value(thing))
+    bits = usable_bits(method, rehearsal.journal.final_value(thing))
     search.add_trails(edit found, thing, bits, steps)
   }
 

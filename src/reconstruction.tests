@@ -34,7 +34,7 @@ test "the fatal write, the act or a red herring may leave any byte" (
   byte: u8,
 ) {
   crime = dealing.deal(number, level, 2_000).crime
-  real = crime.evening.recording
+  real = crime.evening.journal
 
   // A slip that was planted but never happened might turn up in a longer evening.
   times = real.slips().filter_map(slip => real.time_of(slip)) + [crime.murder]
@@ -44,7 +44,7 @@ test "the fatal write, the act or a red herring may leave any byte" (
 
 test "so may the hall clock, or any line of a pastime" (number: u64, owner: Suspect, byte: u8) {
   var rng = random.new(number)
-  real = dealing.deal(number, :normal, 2_000).crime.evening.recording
+  real = dealing.deal(number, :normal, 2_000).crime.evening.journal
   for cell in Belonging.all.map(belonging => owner.own(belonging)) + [cast.clock_hand] {
     times = writes_to(real, cell)
     expect_as_modeled(real, times[rng.below(times.size)], byte)
@@ -55,7 +55,7 @@ test "a stray finger may store the tally on a guest, the clock hand, a counter o
   number: u64,
 ) {
   var rng = random.new(number)
-  real = dealing.deal(number, :normal, 2_000).crime.evening.recording
+  real = dealing.deal(number, :normal, 2_000).crime.evening.journal
   (cook, maid) = (Suspect.cook, Suspect.maid)
   times = writes_to(real, cook.own(:finger))
   for cell in [
@@ -74,7 +74,7 @@ test "nobody dies if the act is undone, and the victim still does if a red herri
   level: Level,
 ) {
   crime = dealing.deal(number, level, 2_000).crime
-  real = crime.evening.recording
+  real = crime.evening.journal
   for slip in real.slips() {
     time = real.time_of(slip) else panic("every slip happens")
     outcome = act_out(real, time, crime.evening.testimony(time).value ^ bytecode.mask(slip.bit))
@@ -85,7 +85,7 @@ test "nobody dies if the act is undone, and the victim still does if a red herri
 
 test "three new reconstructions are paid for, and repeats and refusals are free" {
   crime = dealing.deal(1, :easy, 2_000).crime
-  real = crime.evening.recording
+  real = crime.evening.journal
   (murder, act) = (crime.evening.testimony(crime.murder), crime.evening.testimony(crime.act))
   call = crime.evening.testimony(0)
   var reconstructions = Reconstructions()

@@ -26,12 +26,12 @@ fn stage(plot: Plot, herrings: [Slip], level: Level) -> Staging? {
   claim if result is some(staging) { is_staged(staging.crime, plot, level) }
 
   evening = Evening(plot.household, herrings + [plot.act])
-  [victim] = casualties.in_journal(evening.recording) else return none
-  damage = evening.recording.final_value(victim) ^ evening.recording.initial_memory[victim]
+  [victim] = casualties.in_journal(evening.journal) else return none
+  damage = evening.journal.final_value(victim) ^ evening.journal.initial_memory[victim]
   if plot.cause is :poisoned(bit) and damage != mask(bit) { return none }
 
-  murder = try evening.recording.last_write(victim)
-  act = try evening.recording.time_of(plot.act)
+  murder = try evening.journal.last_write(victim)
+  act = try evening.journal.time_of(plot.act)
   culprit = try plot.household.owner_of(plot.act.address)
   crime = Crime { evening, cause: plot.cause, victim, murder, act, culprit, herrings }
   solution = try crime.solution_within(level.questions)
@@ -49,7 +49,7 @@ pub fn stage_with_herrings(edit rng: Rng, take plot: Plot, level: Level) -> Myst
     if picked.is_empty() { return approve(alone, plot, level) }
 
     // If the act is in a pastime, the next run will want the same arithmetic.
-    plot.household.checkpoints = alone.crime.evening.recording.checkpoints
+    plot.household.checkpoints = alone.crime.evening.journal.checkpoints
     picked
   }
 
@@ -77,6 +77,6 @@ fn approve(take staging: Staging, plot: Plot, level: Level) -> Mystery? {
     prove acts_alone(truth, crime.herrings, plot.act, crime.victim)
   }
 
-  slice = try extent.measure(crime.evening.recording, crime.murder, crime.act)
+  slice = try extent.measure(crime.evening.journal, crime.murder, crime.act)
   Mystery { crime, questions: level.questions, slice_size: slice.size }
 }

@@ -45,10 +45,10 @@ fn coroners_finding(crime: Crime) -> Text {
 }
 
 pub fn add_opening(edit page: Text, mystery: Mystery, case_name: Str) {
-  (recording, victim) = (mystery.crime.evening.recording, mystery.crime.victim)
-  (before, after) = (recording.initial_memory[victim], recording.final_value(victim))
+  (journal, victim) = (mystery.crime.evening.journal, mystery.crime.victim)
+  (before, after) = (journal.initial_memory[victim], journal.final_value(victim))
   discovery = "Midnight at Heapstead Hall. {cell_name(victim)} lies overwritten in the library, at 0x{victim.hex(2)}."
-  records = "The household ran {recording.size.with_commas()} instructions this evening, and the death depends on {mystery.slice_size.with_commas()} of them. One of those is the murder: somebody flipped the fatal bit, and the rest passed it on. You have {mystery.questions} questions."
+  records = "The household ran {journal.size.with_commas()} instructions this evening, and the death depends on {mystery.slice_size.with_commas()} of them. One of those is the murder: somebody flipped the fatal bit, and the rest passed it on. You have {mystery.questions} questions."
   page.add("{banner}\n   {case_name}\n\n")
   add_paragraph(edit page, discovery)
   page.add("\n    in life    {bits(before)}\n    in death   {bits(after)}\n\n")

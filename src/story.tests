@@ -34,8 +34,8 @@ test "the detective names the bits and the things that he means" {
 
 test "the coroner names the bit that's wrong in the body" (number: u64) {
   case = dealing.deal(number, :easy, 2_000)
-  (recording, victim) = (case.crime.evening.recording, case.crime.victim)
-  (before, after) = (recording.initial_memory[victim], recording.final_value(victim))
+  (journal, victim) = (case.crime.evening.journal, case.crime.victim)
+  (before, after) = (journal.initial_memory[victim], journal.final_value(victim))
   var page = ""
   add_opening(edit page, case, "")
   expect page.contains("in life    {bits(before)}\n    in death   {bits(after)}\n")

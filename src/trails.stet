@@ -96,21 +96,21 @@ data Site { witness: u8 = 0, is_on_path: Bool = false }
 // The far end of a path that's long enough.
 data Ending { act: Time, watched: Watched, interest: Int }
 
-pub type Search { recording: read Journal, sites: List<Site>, endings: List<Ending> = [] }
+pub type Search { journal: read Journal, sites: List<Site>, endings: List<Ending> = [] }
 
 pub fn Search.new(rehearsal: Evening) -> Search {
-  var sites = List.filled(rehearsal.recording.program.code.size, Site {})
+  var sites = List.filled(rehearsal.journal.program.code.size, Site {})
   for job in rehearsal.household.jobs {
     owner = job.owner else continue
     sites[job.routine.start..job.routine.end].fill(Site { witness: mask(Bit(Int(owner))) })
   }
 
-  Search { recording: rehearsal.recording, sites }
+  Search { journal: rehearsal.journal, sites }
 }
 
 // Adds this step to the path, and finds each way to go on for `left` more.
 fn Search.walk(edit self, entry: Entry, watched: Watched, left: Size, before: Sights) {
-  instruction = @recording.program.code[entry.address]
+  instruction = @journal.program.code[entry.address]
   site: Site = @sites[entry.address]
   sights = Sights {
     witnesses: before.witnesses | site.witness,
@@ -145,20 +145,20 @@ inline fn Search.follow(
 ) {
   if watched == 0 { return }
 
-  source = @recording.entries[entry.link(lead) else return]
+  source = @journal.entries[entry.link(lead) else return]
   if not source.is_session {
     @walk(source, watched, left, sights)
-  } else if not is_dead_end(@recording, entry, lead, source, left) {
-    time = @recording.event(entry.time).link(lead) else return
-    @walk(@recording.entry_at(time), watched, left, sights)
+  } else if not is_dead_end(@journal, entry, lead, source, left) {
+    time = @journal.event(entry.time).link(lead) else return
+    @walk(@journal.entry_at(time), watched, left, sights)
   }
 }
 
 // A session's last tally leads to its rotation, and then to a sum of two cells, which has no way
 // back.
-fn is_dead_end(recording: Journal, reader: Entry, lead: Lead, source: Entry, left: Size) -> Bool {
-  room = (recording.session_of(source) else return false).pastime.room
-  cells = recording.cells(reader)
+fn is_dead_end(journal: Journal, reader: Entry, lead: Lead, source: Entry, left: Size) -> Bool {
+  room = (journal.session_of(source) else return false).pastime.room
+  cells = journal.cells(reader)
   read = if lead is :first { cells.first } else { cells.second }
   left >= 2 and not reader.is_session and lead is not :why and read == pastime.cell_of(room, :tally)
 }
@@ -169,9 +169,9 @@ pub fn Search.add_trails(edit self, edit trails: List<Trail>, thing: Cell, bits:
   require length >= 1
 
   if bits == 0 { return }
-  last_write = @recording.last_write(thing) else return
+  last_write = @journal.last_write(thing) else return
   @endings.clear()
-  @walk(@recording.entry_at(last_write), among(0x8040_2010_0804_0201, bits), length - 1, Sights {})
+  @walk(@journal.entry_at(last_write), among(0x8040_2010_0804_0201, bits), length - 1, Sights {})
   for bit in 0..8 {
     for Ending { act, watched, interest } in @endings {
       act_mask = u8.wrap(watched >> (8 * bit))
@@ -189,6 +189,6 @@ pub fn Search.add_trails(edit self, edit trails: List<Trail>, thing: Cell, bits:
 
 // The slip that flips a bit of what was written at this time.
 pub fn slip_at(evening: Evening, time: Time, bit: Bit) -> Slip {
-  recording = evening.recording
-  Slip { address: recording.event(time).step.address, occasion: recording.occasion_at(time), bit }
+  journal = evening.journal
+  Slip { address: journal.event(time).step.address, occasion: journal.occasion_at(time), bit }
 }

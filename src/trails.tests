@@ -32,7 +32,7 @@ test "a slip at the start of a trail flips the bit at its end" {
   for trail in trails {
     slip = slip_at(rehearsal, trail.act, trail.act_bit)
     expect slip.occasion == 2 and slip.bit == 4
-    expect Evening(household, [slip]).recording.final_value(3) == 0b10_0000
+    expect Evening(household, [slip]).journal.final_value(3) == 0b10_0000
   }
 }
 

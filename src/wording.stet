@@ -45,7 +45,7 @@ pub table lead_key(lead: Lead) -> Str {
 
 // The evening runs from six o'clock until midnight, however many instructions it has.
 pub fn clock_time(evening: Evening, time: Time) -> Text {
-  minutes = Int(time) * 6 * 60 / evening.recording.size
+  minutes = Int(time) * 6 * 60 / evening.journal.size
   "{6 + minutes / 60}:{(minutes % 60).zero_pad(2)} pm"
 }
 

@@ -21,7 +21,7 @@ fn ending_with(slip_bit: u8?, ending: fn(edit Builder)) -> (Evening, Testimony) 
     household,
     if slip_bit is some(bit) { [Slip { address, occasion: 0, bit }] } else { [] },
   )
-  time = evening.recording.unfolded().events.find_where(event => event.step.address == address)
+  time = evening.journal.unfolded().events.find_where(event => event.step.address == address)
     else panic("it runs")
   (evening, evening.testimony(Time(time)))
 }
@@ -108,7 +108,7 @@ test "however long the notes are, each number has a space after it, and the time
 ) {
   var rng = random.new(seed)
   evening = Evening(Household(edit rng, 2_000), [])
-  heard = List.filled_by(101, _ => evening.testimony(Time(rng.below(evening.recording.size))))
+  heard = List.filled_by(101, _ => evening.testimony(Time(rng.below(evening.journal.size))))
   for count in [1, 9, 10, 99, 100, 101, rng.between(1, 101)] {
     page = notebook(evening, heard[..count])
     lines = page.lines()
@@ -145,7 +145,7 @@ test "the page shows each value beside its cell, with a key just where there's a
   var rng = random.new(seed)
   evening = Evening(Household(edit rng, 2_000), [])
   for _ in 0..30 {
-    told = evening.testimony(Time(rng.below(evening.recording.size)))
+    told = evening.testimony(Time(rng.below(evening.journal.size)))
     page = testimony(evening, told, 0)
     rows = page.lines().map(line => line.words().list().join(" "))
     expect rows[0].contains(witness_name(told.witness))

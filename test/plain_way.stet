@@ -23,9 +23,9 @@ fn scan_back(plain: Trace, cell: Cell, now: Time) -> Time? {
 }
 
 // Every instruction outside a session, and of each session, both ends and a stretch of the middle.
-fn times_to_compare(recording: Journal) -> List<Time> {
-  var times = recording.entries.map(entry => entry.time), rng = random.new(1)
-  for session in recording.sessions {
+fn times_to_compare(journal: Journal) -> List<Time> {
+  var times = journal.entries.map(entry => entry.time), rng = random.new(1)
+  for session in journal.sessions {
     last_start = Int(session.end()) - 16
     for start in [Int(session.start), rng.between(session.start, last_start), last_start] {
       for time in start..start + 16 { times.push(Time(time)) }
@@ -36,10 +36,10 @@ fn times_to_compare(recording: Journal) -> List<Time> {
 }
 
 fn compare_testimony(crime: Crime, plain: Trace) {
-  for time in times_to_compare(crime.evening.recording) {
+  for time in times_to_compare(crime.evening.journal) {
     event = plain.events[time]
     told = crime.evening.testimony(time)
-    check(crime.evening.recording.event(time) == event, "the event at {time}")
+    check(crime.evening.journal.event(time) == event, "the event at {time}")
     for read in [told.first, told.second] {
       reading = read else continue
       check(reading.source == scan_back(plain, reading.cell, time), "a write blamed at {time}")
@@ -49,12 +49,12 @@ fn compare_testimony(crime: Crime, plain: Trace) {
 }
 
 fn compare(case: Mystery) {
-  recording = case.crime.evening.recording
-  plain = recording.unfolded()
-  check(recording.size == plain.events.size, "the length")
+  journal = case.crime.evening.journal
+  plain = journal.unfolded()
+  check(journal.size == plain.events.size, "the length")
   compare_testimony(case.crime, plain)
   for cell in 0..cell_count {
-    check(recording.final_value(Cell(cell)) == plain.final_value(Cell(cell)), "cell {cell}")
+    check(journal.final_value(Cell(cell)) == plain.final_value(Cell(cell)), "cell {cell}")
   }
 
   slice = plain_slicing.backward_slice(plain, case.crime.murder)
@@ -83,7 +83,7 @@ fn main() -> u8 {
     case = dealing.deal(number, level, 3_000_000)
     {
       check(
-        (case.crime.evening.recording.entries.size > 2_000) == (i % 2 == 1),
+        (case.crime.evening.journal.entries.size > 2_000) == (i % 2 == 1),
         "the place of a slip",
       )
       compare(case)
