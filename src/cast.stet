@@ -44,9 +44,9 @@ pub fn things() -> List<Cell> { List.filled_by(thing_names.size, i => first_thin
 const first_room: Cell = 0x40
 const room_size = 16
 
-pub fn Suspect.tray(self) -> Room { Room(first_room + Int(self) * room_size) }
+pub fn Suspect.room(self) -> Room { Room(first_room + Int(self) * room_size) }
 
-pub fn Suspect.own(self, belonging: Belonging) -> Cell { pastime.cell_of(@tray(), belonging) }
+pub fn Suspect.own(self, belonging: Belonging) -> Cell { pastime.cell_of(@room(), belonging) }
 
 pub fn guest_at(cell: Cell) -> Str? { guests.get(Int(cell) - first_armchair) }
 
@@ -77,7 +77,7 @@ fn spell_name(cell: Cell) -> Text {
   if cell == clock_hand { return "the clock hand" }
   if thing_names.get(Int(cell) - first_thing) is some(name) { return "the {name}" }
   for suspect in Suspect.all {
-    offset = Int(cell) - suspect.tray()
+    offset = Int(cell) - suspect.room()
     if 0 <= offset < tray_size { return "the {suspect.name}'s tray[{offset}]" }
     if Belonging.all.get(offset - tray_size) is some(belonging) {
       return "the {suspect.name}'s {belonging.name}"

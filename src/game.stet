@@ -171,8 +171,8 @@ fn Game.suppose(edit self, position: Size, change: Change) -> Text {
   answer = @reconstructions.suppose(@mystery.crime.evening.journal, told, byte)
   left = @reconstructions.left()
   match answer {
-    :acted(outcome) => wording.reenactment(position, byte, outcome, left)
-    :seen_before(outcome) => "You've seen this already, so it's free.\n\n{wording.reenactment(position, byte, outcome, left)}"
+    :reconstructed(outcome) => wording.reconstruction(position, byte, outcome, left)
+    :seen_before(outcome) => "You've seen this already, so it's free.\n\n{wording.reconstruction(position, byte, outcome, left)}"
     :wrote_nothing => "Testimony {position + 1} wrote nothing.\n"
     :as_it_happened => "That's just what happened.\n"
     :none_left => "You have no reconstructions left.\n"
@@ -285,7 +285,9 @@ fn Game.obey(edit self, command: Command) -> Text {
   // A theory is answered with its own reconstruction, unless that would be a fourth.
   claim if (old self).theory(command) is some((position, byte)) {
     if @reconstructions.outcome_of(@inquiry.heard[position].time, byte) is some(outcome) {
-      result.ends_with(wording.reenactment(position, byte, outcome, 3 - @reconstructions.paid.size))
+      result.ends_with(
+        wording.reconstruction(position, byte, outcome, 3 - @reconstructions.paid.size)
+      )
     } else {
       paid.size == 3
     }

@@ -137,7 +137,7 @@ pub fn Household.new(edit rng: Rng, length: Length) -> Household {
     if chores.any(chore => uses_tally(chore, owner)) { tally_users.push(owner) }
     visits.push(draft.hire(owner, (edit code) => {
       for chore in chores { add_chore(edit code, chore) }
-      code.pastime(owner.tray(), laps, lap_size)
+      code.pastime(owner.room(), laps, lap_size)
     }))
   }
 
@@ -154,7 +154,7 @@ pub fn Household.new(edit rng: Rng, length: Length) -> Household {
   // chores.
   var checkpoints = Checkpoints()
   checkpoints.reach_all(
-    tally_users.map(owner => Stir.of(memory[owner.tray()..])),
+    tally_users.map(owner => Stir.of(memory[owner.room()..])),
     lap_size,
     List.filled_by(rounds - 1, round => Size((round + 1) * laps * lap_size - 1)),
   )

@@ -260,7 +260,7 @@ test "a doubtful accusation is asked for again, for free" with scenarios {
 const seen_already = "You've seen this already, so it's free.\n\n"
 
 // A reconstruction's reply. Each of `guests` is a value and a state.
-fn acted_out(number: Int, byte: Str, size: Str, guests: [Str; 4], left: Int) -> Text {
+fn reconstruction_page(number: Int, byte: Str, size: Str, guests: [Str; 4], left: Int) -> Text {
   """
     Suppose that testimony {number} had left {byte}.
     The household acts it out, in {size} instructions.
@@ -296,9 +296,9 @@ test "a theory can be tried out, and is in the notes and the help" with scenario
       "help",
     ]).replies
     expect replies[3..6] == [
-      acted_out(4, "1011 1111", "3,006,923", killed_in_case_7, 2),
-      acted_out(4, "0111 1111", "3,006,922", spared_in_case_7, 1),
-      acted_out(4, "1111 0000", "3,006,923", killed_in_case_7, 0),
+      reconstruction_page(4, "1011 1111", "3,006,923", killed_in_case_7, 2),
+      reconstruction_page(4, "0111 1111", "3,006,922", spared_in_case_7, 1),
+      reconstruction_page(4, "1111 0000", "3,006,923", killed_in_case_7, 0),
     ]
     expect replies[6].lines()[4..] == [
       "Had [4] left 1011 1111: Great-Aunt Ascii dead",
@@ -335,9 +335,9 @@ test "a red herring or the murder can be undone, and a repeat is free with none 
       "accuse gardener",
     ]).replies
     expect replies[10..17] == [
-      acted_out(6, "1111 1111", "3,006,923", killed_in_case_7, 2),
-      acted_out(6, "1111 0110", "3,006,922", spared_in_case_7, 1),
-      acted_out(11, "0110 0011", "3,006,920", spared_in_case_7, 0),
+      reconstruction_page(6, "1111 1111", "3,006,923", killed_in_case_7, 2),
+      reconstruction_page(6, "1111 0110", "3,006,922", spared_in_case_7, 1),
+      reconstruction_page(11, "0110 0011", "3,006,920", spared_in_case_7, 0),
       "You have no reconstructions left.\n",
       seen_already + replies[12],
       "Testimony 7 wrote nothing.\n",
@@ -378,7 +378,7 @@ test "a supposition that's refused is free, and none moves the next question" wi
     ]
 
     guests = ["1010 0010   alive", "1000 0000   alive", "0011 0100   alive", "1000 1011   alive"]
-    page = acted_out(1, "1000 0000", "3,006,886", guests, 2)
+    page = reconstruction_page(1, "1000 0000", "3,006,886", guests, 2)
     expect replies[12..15] == ["Testimony 4 wrote nothing.\n", page, seen_already + page]
     expect replies[15].starts_with("[5] The hall clock, at 11:29 pm (instruction 2,756,306)\n")
     expect replies[16].lines()[5..] == ["Had [1] left 1000 0000: nobody dead"]
@@ -392,9 +392,9 @@ test "another guest may die in the victim's place, and a repeated hint stays fre
     (lord, lady, sir, aunt) =
       ("0111 1110   alive", "0110 0011   alive", "0110 1001   alive", "1001 1011   alive")
     expect replies[2..6] == [
-      acted_out(2, "0000 0000", "3,007,090", [lord, lady, sir, aunt], 2),
-      acted_out(2, "0000 0101", "3,007,090", [lord, "0100 0100   dead", sir, aunt], 1),
-      acted_out(1, "0100 0101", "3,007,090", ["0100 0101   dead", lady, sir, aunt], 0),
+      reconstruction_page(2, "0000 0000", "3,007,090", [lord, lady, sir, aunt], 2),
+      reconstruction_page(2, "0000 0101", "3,007,090", [lord, "0100 0100   dead", sir, aunt], 1),
+      reconstruction_page(1, "0100 0101", "3,007,090", ["0100 0101   dead", lady, sir, aunt], 0),
       replies[1],
     ]
     expect replies[6].lines()[2..] == [
@@ -418,9 +418,9 @@ test "a finger that strays from its tray may kill a second guest" with scenarios
     (lord, lady, sir, aunt) =
       ("0100 0001   alive", "1011 0001   alive", "0001 1101   dead", "0000 0000   alive")
     expect replies[6..9] == [
-      acted_out(7, "1001 0101", "3,006,917", [lord, "1001 1101   dead", sir, aunt], 2),
-      acted_out(7, "1001 0110", "3,006,917", [lord, lady, "1001 1101   dead", aunt], 1),
-      acted_out(7, "0000 1011", "3,006,917", [lord, lady, sir, aunt], 0),
+      reconstruction_page(7, "1001 0101", "3,006,917", [lord, "1001 1101   dead", sir, aunt], 2),
+      reconstruction_page(7, "1001 0110", "3,006,917", [lord, lady, "1001 1101   dead", aunt], 1),
+      reconstruction_page(7, "0000 1011", "3,006,917", [lord, lady, sir, aunt], 0),
     ]
     expect replies[9].lines()[7..] == [
       "Had [7] left 1001 0101: Lady Nibble, Sir Little Endian dead",
@@ -441,8 +441,8 @@ test "reconstructions work when the questions are gone, and may shorten the even
     (lord, lady, aunt) = ("0101 1000   alive", "0101 0110   alive", "1101 1001   alive")
     expect replies[13..16] == [
       "You have no questions left. Read your notes, and then accuse someone.\n",
-      acted_out(5, "1000 1011", "2,793", [lord, lady, "0000 0000   dead", aunt], 2),
-      acted_out(2, "0000 0100", "3,047", [lord, lady, "0000 0100   dead", aunt], 1),
+      reconstruction_page(5, "1000 1011", "2,793", [lord, lady, "0000 0000   dead", aunt], 2),
+      reconstruction_page(2, "0000 0100", "3,047", [lord, lady, "0000 0100   dead", aunt], 1),
     ]
   })
 }

@@ -22,7 +22,7 @@ fn flips(slips: [Slip], address: Address, occasion: Int) -> u8 {
   bits
 }
 
-inline fn cell_of(operand: Operand) -> Cell? {
+inline fn cell_in(operand: Operand) -> Cell? {
   if operand is :cell(cell) { cell } else { none }
 }
 
@@ -65,13 +65,13 @@ pub fn run(program: Program, initial_memory: Memory, slips: [Slip]) -> Trace {
     var step = Step { address, governor: scopes.last()?.opener }
     match program.code[address] {
       :unary(target, operation, a) => {
-        step.first_cell = cell_of(a)
+        step.first_cell = cell_in(a)
         step.target = target
         step.value = operation.apply(value_of(a, memory))
       }
       :binary(target, operation, a, b) => {
         step.first_cell = a
-        step.second_cell = cell_of(b)
+        step.second_cell = cell_in(b)
         step.target = target
         step.value = operation.apply(memory[a], value_of(b, memory))
       }

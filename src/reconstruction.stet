@@ -1,4 +1,4 @@
-// Acts the evening out again, with one write changed, to see what becomes of the guests.
+// Reconstructs the evening, with one write changed, to see what becomes of the guests.
 import ./cast
 import ./evening { Testimony }
 import ./events { Time }
@@ -27,7 +27,7 @@ pub spec fn Outcome.follows_from(self, real: Run, time: Time, byte: u8) -> Bool 
 }
 
 // What would have come of the evening if the write at this time had left this byte.
-pub fn act_out(real: Journal, time: Time, byte: u8) -> Outcome {
+pub fn reconstruct(real: Journal, time: Time, byte: u8) -> Outcome {
   // A reconstruction never lies.
   claim if real.truth().target(time) is not none { result.follows_from(real.truth(), time, byte) }
 
@@ -61,7 +61,12 @@ pub spec fn Reconstructions.outcome_of(self, time: Time, byte: u8) -> Outcome? {
   (try @paid.first_where(seen => seen.time == time and seen.byte == byte)).outcome
 }
 
-pub type Answer = acted(Outcome) | seen_before(Outcome) | wrote_nothing | as_it_happened | none_left
+pub type Answer =
+  | reconstructed(Outcome)
+  | seen_before(Outcome)
+  | wrote_nothing
+  | as_it_happened
+  | none_left
 
 pub fn Reconstructions.new() -> Reconstructions { Reconstructions { paid: [] } }
 
@@ -81,7 +86,7 @@ pub fn Reconstructions.suppose(edit self, real: Journal, told: Testimony, byte: 
 
   if @left() == 0 { return :none_left }
 
-  outcome = act_out(real, told.time, byte)
+  outcome = reconstruct(real, told.time, byte)
   @paid.push(Reconstruction { time: told.time, byte, outcome })
-  :acted(outcome)
+  :reconstructed(outcome)
 }

@@ -10,7 +10,7 @@ import ./pastime { Belonging }
 fn expect_as_modeled(real: Journal, time: Time, byte: u8) {
   (program, memory) = (real.program, real.initial_memory)
   moments = model.run(program.code, program.entry, memory, real.slips(), supposed: (time, byte))
-  outcome = act_out(real, time, byte)
+  outcome = reconstruct(real, time, byte)
   expect outcome.size == moments.size and outcome.fates.size == 4
   for guest, fate in outcome.fates {
     value = model.final_value(moments, memory, 0x14 + guest)
@@ -63,9 +63,9 @@ test "a stray finger may store the tally on a guest, the clock hand, a counter o
     cast.clock_hand,
     cook.own(:laps),
     cook.own(:strokes),
-    maid.tray(),
+    maid.room(),
   ] {
-    expect_as_modeled(real, times[rng.below(times.size)], cell -% cook.tray())
+    expect_as_modeled(real, times[rng.below(times.size)], cell -% cook.room())
   }
 }
 
@@ -77,7 +77,7 @@ test "nobody dies if the act is undone, and the victim still does if a red herri
   real = crime.evening.journal
   for slip in real.slips() {
     time = real.time_of(slip) else panic("every slip happens")
-    outcome = act_out(real, time, crime.evening.testimony(time).value ^ bytecode.mask(slip.bit))
+    outcome = reconstruct(real, time, crime.evening.testimony(time).value ^ bytecode.mask(slip.bit))
     expect outcome.fates.map(fate => fate.is_dead)
       == cast.armchairs.map(cell => cell == crime.victim and time != crime.act)
   }
@@ -91,8 +91,8 @@ test "three new reconstructions are paid for, and repeats and refusals are free"
   var reconstructions = Reconstructions()
   for flips in u8(1)..=3 {
     byte = murder.value ^ flips
-    outcome = act_out(real, murder.time, byte)
-    expect reconstructions.suppose(real, murder, byte) == :acted(outcome)
+    outcome = reconstruct(real, murder.time, byte)
+    expect reconstructions.suppose(real, murder, byte) == :reconstructed(outcome)
     expect reconstructions.suppose(real, murder, byte) == :seen_before(outcome)
     expect reconstructions.suppose(real, murder, murder.value) == :as_it_happened
     expect reconstructions.suppose(real, call, call.value) == :wrote_nothing

@@ -69,7 +69,7 @@ test "a household's trails are the plain search's, in the same order" (seed: u64
 test "so are those that start in a pastime" (seed: u64) {
   var rng = random.new(seed)
   var household = Household(edit rng, 2_000)
-  cell = cast.Suspect.cook.tray() + Cell(rng.below(pastime.room_cells))
+  cell = cast.Suspect.cook.room() + Cell(rng.below(pastime.room_cells))
   household.add_last_errand(:maid, (edit code) => code.write(:unary(1, :mirror, :cell(cell))))
   for length in 1..7 {
     expect_plain_trails(Evening(household, []), [1, cell], 0xff, length)

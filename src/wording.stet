@@ -184,7 +184,7 @@ pub fn testimony(evening: Evening, told: Testimony, position: Size) -> Text {
 }
 
 // What came of supposing that the testimony at this position had left this byte.
-pub fn reenactment(position: Size, byte: u8, outcome: Outcome, left: Int) -> Text {
+pub fn reconstruction(position: Size, byte: u8, outcome: Outcome, left: Int) -> Text {
   var page = "Suppose that testimony {position + 1} had left {bits(byte)}.\n"
   page += "The household acts it out, in {outcome.size.with_commas()} instructions.\n\n"
   for guest, fate in outcome.fates {
