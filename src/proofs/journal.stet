@@ -105,7 +105,7 @@ spec fn contents(memory: [u8?; cell_count], sessions: [Session], cell: Cell) -> 
   if memory[cell] is none { left_by(sessions, cell) } else { memory[cell] }
 }
 
-// Whether the machine's memory is the run's.
+// Whether the recorder's memory is the run's.
 spec fn Recorder.holds(self, now: Int) -> Bool {
   every cell: Cell { contents(@memory, @sessions, cell) == @truth.held(cell, now) }
 }
@@ -191,7 +191,7 @@ proof fn grows(log: Log, run: Run, entry: Entry, session: Session?) {
   }
 }
 
-// Whether the machine has yet to run anything.
+// Whether the recorder has yet to run anything.
 spec fn Recorder.is_fresh(self, program: Program) -> Bool {
   @sessions.size == 0
     and @holds(0)
