@@ -143,12 +143,9 @@ fn Game.hint(edit self) -> Text {
     "I think that you know whom to accuse."
   }
 
-  var page = ""
-  story.add_detectives_words(
-    edit page,
-    "Look at testimony {number}. {story.remark_text(@inquiry.heard, last)} {advice}",
+  story.detectives_words(
+    "Look at testimony {number}. {story.remark_text(@inquiry.heard, last)} {advice}"
   )
-  page
 }
 
 // The position and the byte that a command supposes, if it would change a write that has been
@@ -200,8 +197,7 @@ fn announcement(verdict: Verdict, accused: Suspect) -> Text {
 
 fn Game.accuse(edit self, accused: Suspect) -> Text {
   @is_over = true
-  var denouement = ""
-  story.add_denouement(edit denouement, @mystery.crime, @mystery.solve())
+  denouement = story.denouement(@mystery.crime, @mystery.solve())
   "{announcement(@verdict(accused), accused)}\n{denouement}"
 }
 
@@ -216,7 +212,7 @@ fn cast_list() -> Text {
 pub fn Game.respond(edit self, line: Str) -> Text {
   require not @is_over
   claim if commands.parse(line) returns none { self == old self }
-  claim if commands.parse(line) returns none { wording.add_testimony never called }
+  claim if commands.parse(line) returns none { wording.testimony never called }
   claim before Game.obey(_, command) { commands.parse(line) == command and not Game.obey called }
   claim if commands.parse(line) returns some(_) { Game.obey called }
 
@@ -256,7 +252,7 @@ fn Game.obey(edit self, command: Command) -> Text {
   }
 
   claim if command is not :give_up {
-    wording.add_testimony.calls.size == Int((old self).answer_to(command) is not none)
+    wording.testimony.calls.size == Int((old self).answer_to(command) is not none)
   }
 
   // A hint reveals no testimony, and costs a question just when it moves on from the last one.
@@ -307,7 +303,7 @@ fn Game.obey(edit self, command: Command) -> Text {
     result.starts_with(announcement(@verdict(accused), accused))
   }
 
-  claim if command is not :accuse(some(_)) | :give_up { story.add_denouement never called }
+  claim if command is not :accuse(some(_)) | :give_up { story.denouement never called }
 
   match command {
     :ask(none, lead) => @ask(@shown, lead)
@@ -326,9 +322,7 @@ fn Game.obey(edit self, command: Command) -> Text {
     :hint => @hint()
     :give_up => {
       @is_over = true
-      var page = ""
-      story.add_demonstration(edit page, @mystery)
-      page
+      story.demonstration(@mystery)
     }
     :cast => cast_list()
     :help => help

@@ -82,20 +82,14 @@ fn refuse_questions(level: Level) -> u8 {
   )
 }
 
-// Enough for a hard case's demonstration.
-const usual_page_size = 12_000
-
 fn run(options: Options, number: u64, take case: Mystery) {
-  var page = ""
-  page.reserve(usual_page_size)
-  story.add_opening(edit page, case, "Case {number}, {options.level.name}")
+  opening = story.opening(case, "Case {number}, {options.level.name}")
   if options.watch {
-    page.add("\n")
-    story.add_demonstration(edit page, case)
+    io.write_stdout("{opening}\n{story.demonstration(case)}")
+  } else {
+    io.write_stdout(opening)
+    play(Game(case))
   }
-
-  io.write_stdout(page)
-  if not options.watch { play(Game(case)) }
 }
 
 fn report(e: io.Error) -> u8 {

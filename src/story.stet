@@ -4,7 +4,7 @@ import ./cast { Suspect, cell_name }
 import ./detective { Remark }
 import ./evening { Testimony }
 import ./mystery { Crime, Mystery, Solution }
-import ./wording { add_paragraph, bits }
+import ./wording { bits, paragraph }
 
 const banner = """
    .------------------------------------------.
@@ -44,17 +44,23 @@ fn coroners_finding(crime: Crime) -> Text {
   }
 }
 
-pub fn add_opening(edit page: Text, mystery: Mystery, case_name: Str) {
+pub fn opening(mystery: Mystery, case_name: Str) -> Text {
   (journal, victim) = (mystery.crime.evening.journal, mystery.crime.victim)
   (before, after) = (journal.initial_memory[victim], journal.final_value(victim))
   discovery = "Midnight at Heapstead Hall. {cell_name(victim)} lies overwritten in the library, at 0x{victim.hex(2)}."
   records = "The household ran {journal.size.with_commas()} instructions this evening, and the death depends on {mystery.slice_size.with_commas()} of them. One of those is the murder: somebody flipped the fatal bit, and the rest passed it on. You have {mystery.questions} questions."
-  page.add("{banner}\n   {case_name}\n\n")
-  add_paragraph(edit page, discovery)
-  page.add("\n    in life    {bits(before)}\n    in death   {bits(after)}\n\n")
-  add_paragraph(edit page, "The coroner: \"{coroners_finding(mystery.crime)}\"")
-  page.add("\n")
-  add_paragraph(edit page, records)
+  finding = "The coroner: \"{coroners_finding(mystery.crime)}\""
+  """
+    {banner}
+       {case_name}
+
+    {paragraph(discovery)}
+        in life    {bits(before)}
+        in death   {bits(after)}
+
+    {paragraph(finding)}
+    {paragraph(records)}
+    """
 }
 
 fn reasoning(told: Testimony, remark: Remark) -> Text {
@@ -92,20 +98,16 @@ pub fn remark_text(heard: [Testimony], remark: Remark) -> Text {
   "{text} Bit {remark.stray_bits.trailing_zeros()} is wrong, but it is not our bit. A red herring!"
 }
 
-pub fn add_detectives_words(edit page: Text, words: Str) {
-  add_paragraph(edit page, "Hercule Pointer: \"{words}\"")
-}
+pub fn detectives_words(words: Str) -> Text { paragraph("Hercule Pointer: \"{words}\"") }
 
 // Clears the red herrings, and names the culprit.
-pub fn add_denouement(edit page: Text, crime: Crime, solution: Solution) {
+pub fn denouement(crime: Crime, solution: Solution) -> Text {
+  var page = ""
   for remark in solution.remarks {
     if remark.stray_bits == 0 { continue }
     suspect = solution.inquiry.heard[remark.position].witness else panic("the clock never slips")
-    add_paragraph(
-      edit page,
-      "{suspect.full_name} got a bit wrong, but it harmed nobody. {petty_secret(suspect)}",
-    )
-    page.add("\n")
+    excuse = "{suspect.full_name} got a bit wrong, but it harmed nobody. {petty_secret(suspect)}"
+    page += "{paragraph(excuse)}\n"
   }
 
   act = crime.evening.testimony(crime.act)
@@ -113,29 +115,29 @@ pub fn add_denouement(edit page: Text, crime: Crime, solution: Solution) {
   target = cell_name(act.target else panic("the act is a write"))
   when = wording.clock_time(crime.evening, crime.act)
   trail_length = (solution.remarks.size - 1).with_noun("question", "questions")
-  add_paragraph(
-    edit page,
-    "The murderer is {crime.culprit.title()}, who flipped bit {bit} of {target} at {when}. The fatal bit's trail from the body is {trail_length} long.",
-  )
-  page.add("\n")
-  add_paragraph(edit page, "\"{motive(crime.culprit)}\"", indent: 4)
+  charge = "The murderer is {crime.culprit.title()}, who flipped bit {bit} of {target} at {when}. The fatal bit's trail from the body is {trail_length} long."
+  confession = "\"{motive(crime.culprit)}\""
+  "{page}{paragraph(charge)}\n{paragraph(confession, indent: 4)}"
 }
 
+// Enough for a hard case's demonstration.
+const usual_demonstration_size = 12_000
+
 // The whole case, as the detective solves it.
-pub fn add_demonstration(edit page: Text, mystery: Mystery) {
-  solution = mystery.solve()
+pub fn demonstration(mystery: Mystery) -> Text {
+  (crime, solution) = (mystery.crime, mystery.solve())
   heard = solution.inquiry.heard
+  var page = wording.blank_page(usual_demonstration_size)
   for remark in solution.remarks {
-    wording.add_testimony(edit page, mystery.crime.evening, heard[remark.position], remark.position)
-    page.add("\n")
-    add_detectives_words(edit page, remark_text(heard, remark))
-    page.add("\n({mystery.questions - remark.position} left) > ")
+    page += wording.testimony(crime.evening, heard[remark.position], remark.position)
+    page += "\n{detectives_words(remark_text(heard, remark))}"
+    page += "\n({mystery.questions - remark.position} left) > "
     if remark.next_lead() is some(next) {
-      page.add("{wording.lead_key(next.lead)}\n\n")
+      page += "{wording.lead_key(next.lead)}\n\n"
     } else {
-      page.add("accuse {mystery.crime.culprit.name}\n\n")
+      page += "accuse {crime.culprit.name}\n\n"
     }
   }
 
-  add_denouement(edit page, mystery.crime, solution)
+  page + denouement(crime, solution)
 }

@@ -36,8 +36,7 @@ test "the coroner names the bit that's wrong in the body" (number: u64) {
   case = dealing.deal(number, :easy, 2_000)
   (journal, victim) = (case.crime.evening.journal, case.crime.victim)
   (before, after) = (journal.initial_memory[victim], journal.final_value(victim))
-  var page = ""
-  add_opening(edit page, case, "")
+  page = opening(case, "")
   expect page.contains("in life    {bits(before)}\n    in death   {bits(after)}\n")
   if case.crime.cause is :poisoned(_) {
     expect coroners_finding(case.crime).contains("bit {(before ^ after).trailing_zeros()} of it")

@@ -1,5 +1,9 @@
 // Words a testimony. The guilty and the innocent say the same things: what they were meant to do,
 // what they read, and what they really left behind.
+//
+// Here and in the other modules of words, every public function returns its text. The private
+// `add_` functions write straight onto a testimony's page instead, because a text for each row made
+// a testimony about a quarter slower.
 import ./bytecode { Binary, Cell, Operand, Test, Unary }
 import ./cast { Suspect, cell_name }
 import ./evening { Evening, Reading, Testimony }
@@ -8,12 +12,20 @@ import ./reconstruction { Outcome, Reconstruction }
 
 const page_width = 76
 
+// Indents and padding are borrowed from this, where `repeat` and `pad_end` would allocate.
 const spaces = " ".repeat(page_width)
 
+// An empty text with room for this many bytes. That isn't a limit, but it saves growing by steps.
+pub fn blank_page(room: Size) -> Text {
+  var page = ""
+  page.reserve(room)
+  page
+}
+
 // Wraps the text, and ends each line with a newline. Its words have one space between them.
-pub fn add_paragraph(edit page: Text, text: Str, indent: Size = 0) {
+pub fn paragraph(text: Str, indent: Size = 0) -> Text {
   width = page_width - indent
-  var rest = text
+  var page = blank_page(text.size + page_width), rest = text
   while rest.size > width {
     // A word that's too long for a line has one to itself.
     end = rest.bytes[..=width].find_last(' ') else rest.find(' ') else break
@@ -22,19 +34,17 @@ pub fn add_paragraph(edit page: Text, text: Str, indent: Size = 0) {
   }
 
   page.add("{spaces[..indent]}{rest}\n")
-}
-
-pub fn paragraph(text: Str) -> Text {
-  var page = ""
-  add_paragraph(edit page, text)
   page
 }
 
-const nibbles = List.filled_by(16, value => value.to_radix(2, 4)).join("")
+// Every byte in binary, end to end. It's made at build time, so that `bits` needn't allocate.
+const all_bits =
+  List.filled_by(256, byte => "{(byte / 16).to_radix(2, 4)} {(byte % 16).to_radix(2, 4)}").join("")
 
-fn nibble(value: u8) -> Str { nibbles[4 * Int(value)..][..4] }
-
-pub fn bits(value: u8) -> Text { "{nibble(value >> 4)} {nibble(value & 15)}" }
+pub fn bits(value: u8) -> Str {
+  width = "0000 0000".size
+  all_bits[width * Int(value)..][..width]
+}
 
 // What the player types to follow a lead.
 pub table lead_key(lead: Lead) -> Str {
@@ -123,11 +133,11 @@ fn account(evening: Evening, told: Testimony) -> Text {
   "I was to {task}. Here is how I left {target}."
 }
 
+// The spaces that fill a column after this text.
 fn padding(text: Str, width: Size) -> Str { spaces[..max(width - text.size, 0)] }
 
 fn add_row(edit page: Text, key: Str, label: Str, value: u8, note: Str = "") {
-  page.add("    {key}{padding(key, 5)}{label}{padding(label, 25)}")
-  page.add("{nibble(value >> 4)} {nibble(value & 15)}{note}\n")
+  page.add("    {key}{padding(key, 5)}{label}{padding(label, 25)}{bits(value)}{note}\n")
 }
 
 fn add_reading(edit page: Text, lead: Lead, reading: Reading) {
@@ -161,8 +171,10 @@ fn add_exhibits(edit page: Text, told: Testimony) {
   if told.governor is not none { page.add("    why  ask what made them do it\n") }
 }
 
+const usual_testimony_size = 640
+
 // Testimonies are numbered from 1, in the order that they were heard.
-pub fn add_testimony(edit page: Text, evening: Evening, told: Testimony, position: Size) {
+pub fn testimony(evening: Evening, told: Testimony, position: Size) -> Text {
   name: Text = if told.witness is some(suspect) { suspect.title() } else { witness_name(none) }
   opening = if told.witness is some(suspect) {
     mannerisms(suspect)[told.time % 3]
@@ -170,16 +182,12 @@ pub fn add_testimony(edit page: Text, evening: Evening, told: Testimony, positio
     "Tick, tock."
   }
 
+  var page = blank_page(usual_testimony_size)
   page.add("[{position + 1}] {name}, at {clock_time(evening, told.time)}")
   page.add(" (instruction {Int(told.time).with_commas()})\n")
-  add_paragraph(edit page, "\"{opening} {account(evening, told)}\"", indent: 4)
+  page.add(paragraph("\"{opening} {account(evening, told)}\"", indent: 4))
   page.add("\n")
   add_exhibits(edit page, told)
-}
-
-pub fn testimony(evening: Evening, told: Testimony, position: Size) -> Text {
-  var page = ""
-  add_testimony(edit page, evening, told, position)
   page
 }
 

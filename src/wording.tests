@@ -130,9 +130,7 @@ test "a paragraph is wrapped as the library would wrap it" (
   text = sizes.map(size => "x".repeat(size)).join(" ")
   indent = 4 * Int(is_indented)
   lines = wrapping.at_spaces(text, F64(page_width - indent), word => F64(word.size))
-  var page = ""
-  add_paragraph(edit page, text, indent)
-  expect page == lines.map(line => "{" ".repeat(indent)}{line}\n").join("")
+  expect paragraph(text, indent) == lines.map(line => "{" ".repeat(indent)}{line}\n").join("")
 }
 
 test "bits are shown in two groups of four" (value: u8) {
