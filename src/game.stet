@@ -1,42 +1,16 @@
-// A game in progress. It takes the player's lines and returns the replies, and uses no ports.
+// A game in progress. It takes the player's lines and returns the replies, and uses no ports. Only
+// the one-line replies are worded here.
 import ./cast { Suspect }
 import ./commands { Change, Command, Supposition }
 import ./detective
 import ./events { Lead, Time }
+import ./help
 import ./inquiry { Inquiry }
 import ./listing
-import ./mystery { Mystery }
+import ./mystery { Mystery, Verdict }
 import ./reconstruction { Reconstructions }
 import ./story
-import ./wording { paragraph }
-
-const help = """
-  Each witness is one executed instruction, and tells the truth. Keep track of
-  the fatal bit as it moves, and ask about the value that brought it. If no
-  value did, ask why. The murderer's fatal bit doesn't follow from what they
-  read. Someone who got a different bit wrong is only a red herring.
-
-  These cost a question, unless you've heard the answer already:
-    a, b          who wrote that value?
-    why           which branch or call made you do it?
-    3a, 3why      the same, of testimony 3
-    hint          ask Hercule Pointer where the trail leads
-
-  These rerun the evening, and cost one of your three reconstructions:
-    suppose 3 bit 7             with that bit of testimony 3's result flipped
-    suppose 3 left 0110 0011    with that as its result
-  One change can spread, so even the right bit may not save the victim.
-
-  These are free:
-    3             read testimony 3 again
-    notes         list what you've heard, and the leads still open
-    cast          list the suspects
-    code NAME     read a suspect's bytecode
-    accuse NAME   end the case, rightly or wrongly
-    give up       have Hercule Pointer solve it
-    quit
-
-  """
+import ./wording
 
 pub type Game {
   mystery: Mystery,
@@ -58,8 +32,6 @@ pub type Game {
     @mystery == old @mystery
       and 0 <= (old @inquiry).questions_left() - @inquiry.questions_left() <= 1
   }
-
-type Verdict = proved | lucky_guess | wrong
 
 pub fn Game.new(take mystery: Mystery) -> Game {
   claim result.mystery == mystery
@@ -135,17 +107,7 @@ fn Game.hint(edit self) -> Text {
   last = remarks[remarks.size - 1]
   if @hinted != last.position and not @inquiry.pay_for_hint() { return time_to_accuse }
   @hinted = last.position
-
-  number = last.position + 1
-  advice = if last.next_lead() is some(next) {
-    "Ask {number}{wording.lead_key(next.lead)}."
-  } else {
-    "I think that you know whom to accuse."
-  }
-
-  story.detectives_words(
-    "Look at testimony {number}. {story.remark_text(@inquiry.heard, last)} {advice}"
-  )
+  story.hint(@inquiry.heard, last)
 }
 
 // The position and the byte that a command supposes, if it would change a write that has been
@@ -186,27 +148,10 @@ fn Game.verdict(self, accused: Suspect) -> Verdict {
   if @inquiry.heard.any(told => told.time == @mystery.crime.act) { :proved } else { :lucky_guess }
 }
 
-fn announcement(verdict: Verdict, accused: Suspect) -> Text {
-  name = accused.full_name
-  paragraph(match verdict {
-    :proved => "You read the testimony aloud, and {name} turns pale. YOU WIN."
-    :lucky_guess => "You have no proof, but {name} bolts for the door. YOU WIN, by a lucky guess."
-    :wrong => "{name} is led away, and is innocent. YOU LOSE."
-  })
-}
-
 fn Game.accuse(edit self, accused: Suspect) -> Text {
   @is_over = true
   denouement = story.denouement(@mystery.crime, @mystery.solve())
-  "{announcement(@verdict(accused), accused)}\n{denouement}"
-}
-
-fn cast_list() -> Text {
-  Suspect.all
-    .map(
-      suspect => "  {suspect.name.pad_end(11)}{suspect.full_name.pad_end(15)}fond of {suspect.pastime}\n"
-    )
-    .join("")
+  "{story.announcement(@verdict(accused), accused)}\n{denouement}"
 }
 
 pub fn Game.respond(edit self, line: Str) -> Text {
@@ -300,7 +245,7 @@ fn Game.obey(edit self, command: Command) -> Text {
   // An accusation is final, and is answered with its verdict. Only it and giving up spoil the case.
   claim @is_over == (command is :accuse(some(_)) | :give_up | :quit)
   claim if command is :accuse(some(accused)) {
-    result.starts_with(announcement(@verdict(accused), accused))
+    result.starts_with(story.announcement(@verdict(accused), accused))
   }
 
   claim if command is not :accuse(some(_)) | :give_up { story.denouement never called }
@@ -314,9 +259,9 @@ fn Game.obey(edit self, command: Command) -> Text {
       @suppose(@position_of(number) else return not_heard(number), change)
     :suppose(none) => "Try \"suppose 3 bit 7\" or \"suppose 3 left 0110 0011\".\n"
     :accuse(some(suspect)) => @accuse(suspect)
-    :accuse(none) => "Name one of these, as in \"accuse butler\".\n{cast_list()}"
+    :accuse(none) => help.name_wanted("accuse")
     :code(some(suspect)) => listing.duties(@mystery.crime.evening, suspect)
-    :code(none) => "Name one of these, as in \"code butler\".\n{cast_list()}"
+    :code(none) => help.name_wanted("code")
     :notes => wording.notebook(@mystery.crime.evening, @inquiry.heard)
       + wording.reconstruction_notes(@inquiry.heard, @reconstructions.paid)
     :hint => @hint()
@@ -324,8 +269,8 @@ fn Game.obey(edit self, command: Command) -> Text {
       @is_over = true
       story.demonstration(@mystery)
     }
-    :cast => cast_list()
-    :help => help
+    :cast => help.cast_list()
+    :help => help.guide
     :quit => {
       @is_over = true
       "The case stays open.\n"

@@ -99,14 +99,6 @@ test "giving up ends the game with the solution" {
   expect game.respond("give up").contains("The murderer is") and game.is_over
 }
 
-test "an announcement says WIN unless the verdict is wrong, and then it says LOSE" {
-  (verdict, accused) = (each(Verdict.all), each(Suspect.all))
-  text = announcement(verdict, accused).replace("\n", " ")
-  expect text.contains("YOU WIN") == (verdict is not :wrong)
-  expect text.contains("YOU LOSE") == (verdict is :wrong)
-  expect text.contains("lucky guess") == (verdict is :lucky_guess)
-}
-
 // What a drawn player may type. None of it ends the game.
 type Move = bare(Lead) | numbered(back: u8, Lead) | reread(back: u8) | hint | aside(u8)
 
@@ -183,7 +175,7 @@ fn account_of_murder(take fresh: Game) -> Text {
   culprit = act.witness else panic("the clock never slips")
   when = wording.clock_time(fresh.mystery.crime.evening, act.time)
   spent = fresh.inquiry.allowed - fresh.inquiry.questions_left()
-  paragraph(
+  wording.paragraph(
     "The murderer is {culprit.title()}, who flipped bit {bit} of {target} at {when}. The fatal bit's trail from the body is {spent} questions long."
   )
 }

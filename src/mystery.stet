@@ -32,6 +32,9 @@ pub spec fn Crime.truth(self) -> Run { @evening.journal.truth() }
 // A crime, as it's put to the player.
 pub data Mystery { crime: Crime, questions: Size, slice_size: Size }
 
+// What comes of an accusation.
+pub type Verdict = proved | lucky_guess | wrong
+
 // What the detective heard, and what he made of it.
 pub data Solution { inquiry: Inquiry, remarks: List<Remark> }
 

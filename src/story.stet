@@ -1,9 +1,10 @@
-// The story around the testimony: the body's discovery, the detective's remarks and the denouement.
+// The story around the testimony: the body's discovery, the detective's remarks, the verdict and
+// the denouement.
 import ./bytecode { has_bit }
 import ./cast { Suspect, cell_name }
 import ./detective { Remark }
 import ./evening { Testimony }
-import ./mystery { Crime, Mystery, Solution }
+import ./mystery { Crime, Mystery, Solution, Verdict }
 import ./wording { bits, paragraph }
 
 const banner = """
@@ -92,13 +93,34 @@ fn reasoning(told: Testimony, remark: Remark) -> Text {
 }
 
 // What the detective says about one step of the trail.
-pub fn remark_text(heard: [Testimony], remark: Remark) -> Text {
+fn remark_text(heard: [Testimony], remark: Remark) -> Text {
   text = reasoning(heard[remark.position], remark)
   if remark.stray_bits == 0 { return text }
   "{text} Bit {remark.stray_bits.trailing_zeros()} is wrong, but it is not our bit. A red herring!"
 }
 
-pub fn detectives_words(words: Str) -> Text { paragraph("Hercule Pointer: \"{words}\"") }
+fn detectives_words(words: Str) -> Text { paragraph("Hercule Pointer: \"{words}\"") }
+
+// His remark on a step of the trail, and what the player should do next.
+pub fn hint(heard: [Testimony], remark: Remark) -> Text {
+  number = remark.position + 1
+  advice = if remark.next_lead() is some(next) {
+    "Ask {number}{wording.lead_key(next.lead)}."
+  } else {
+    "I think that you know whom to accuse."
+  }
+
+  detectives_words("Look at testimony {number}. {remark_text(heard, remark)} {advice}")
+}
+
+pub fn announcement(verdict: Verdict, accused: Suspect) -> Text {
+  name = accused.full_name
+  paragraph(match verdict {
+    :proved => "You read the testimony aloud, and {name} turns pale. YOU WIN."
+    :lucky_guess => "You have no proof, but {name} bolts for the door. YOU WIN, by a lucky guess."
+    :wrong => "{name} is led away, and is innocent. YOU LOSE."
+  })
+}
 
 // Clears the red herrings, and names the culprit.
 pub fn denouement(crime: Crime, solution: Solution) -> Text {

@@ -42,3 +42,11 @@ test "the coroner names the bit that's wrong in the body" (number: u64) {
     expect coroners_finding(case.crime).contains("bit {(before ^ after).trailing_zeros()} of it")
   }
 }
+
+test "an announcement says WIN unless the verdict is wrong, and then it says LOSE" {
+  (verdict, accused) = (each(Verdict.all), each(Suspect.all))
+  text = announcement(verdict, accused).replace("\n", " ")
+  expect text.contains("YOU WIN") == (verdict is not :wrong)
+  expect text.contains("YOU LOSE") == (verdict is :wrong)
+  expect text.contains("lucky guess") == (verdict is :lucky_guess)
+}
