@@ -1,5 +1,8 @@
 // These tests run the real main on a simulated machine.
 import server/scenarios { becomes_true, run_command, start_command }
+import ./command_line { Questions }
+import ./dealing
+import ./mystery { Level }
 
 fn with_tool(scene: fn()) { scenarios.run(main, autostart: false, scene) }
 
