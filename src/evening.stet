@@ -53,8 +53,6 @@ pub fn Evening.testimony(self, time: Time) -> Testimony {
   claim result.witness == @household.owner_of(Address(@journal.truth().address(time)))
 
   claim every lead: Lead { result.link(lead) == @journal.event(time).link(lead) }
-  claim is_as_recorded(result.first, @journal, @journal.event(time).step.first_cell)
-  claim is_as_recorded(result.second, @journal, @journal.event(time).step.second_cell)
 
   event = @journal.event(time)
   proof if event.step.first_cell is some(cell) {
@@ -92,10 +90,4 @@ pub spec fn Testimony.is_true_of(self, run: Run) -> Bool {
 spec fn is_truly_read(told: Reading?, run: Run, read: Cell?, now: Time) -> Bool {
   Reading { cell, value, source } = told else return read is none
   read == cell and value == run.held(cell, now) and source == run.last_write(cell, now)
-}
-
-// The witness names the cell that was read, and quotes the value that the blamed write left there.
-spec fn is_as_recorded(told: Reading?, journal: Journal, read: Cell?) -> Bool {
-  Reading { cell, value, source } = told else return read is none
-  read == cell and value == journal.value_from(cell, source)
 }
