@@ -8,34 +8,24 @@ import ./pastime { Line, Place, Session, cell_of, room_cells, stroke_length }
 import ./semantics { Run }
 import ./stirring { Checkpoints, Slot, tray_size }
 
-// How many instructions are in a slice, and whether one that was asked about is among them.
-pub data Extent { size: Size, has_act: Bool }
-
 // For each cell, whether something later in the slice reads the value that it has now.
 type Wanted = [Bool; cell_count]
 
-// The slice of `origin`. Returns none if either instruction is in a session, or the slice enters a
-// session without wanting its tally. Only the plain trace could measure those, and it's too large.
-pub fn measure(journal: Journal, origin: Time, act: Time) -> Extent? {
-  require act <= origin < journal.size
-  claim if result is some(extent) {
-    extent.size == journal.truth().slice_size(origin, 0)
-      and extent.has_act == journal.truth().is_in_slice(origin, act)
-  }
+// How many instructions are in the slice of `origin`. Returns none if that's in a session, or the
+// slice enters one without wanting its tally. Only the plain trace could measure those, and it's
+// too large.
+pub fn measure(journal: Journal, origin: Time) -> Size? {
+  require origin < journal.size
+  claim if result is some(size) { size == journal.truth().slice_size(origin, 0) }
 
-  (last, act_position) = (journal.position_at(origin), journal.position_at(act))
+  last = journal.position_at(origin)
   if journal.entries[last].is_session { return none }
-  if journal.entries[act_position].is_session { return none }
 
   var marks = List.filled(Int(last) + 1, false), wanted: Wanted = [false; cell_count], size = 0
   marks[last] = true
 
   spec slice = Slicing { run: journal.truth(), origin }
-  proof {
-    journal.reads_entry(act_position)
-    journal.is_in_order(act_position)
-    slice.starts(journal, last, marks)
-  }
+  proof slice.starts(journal, last, marks)
 
   for position in reverse 0..marks.size {
     spec now = journal.log().end(position - 1)
@@ -43,7 +33,6 @@ pub fn measure(journal: Journal, origin: Time, act: Time) -> Extent? {
     invariant marks.size == last + 1 and slice.has_marks(journal, marks, position)
     invariant size == slice.size_from(now)
       and every cell: Cell { wanted[cell] == slice.wants(cell, now) }
-    invariant if act_position >= position { marks[act_position] == slice.has(act) }
 
     entry = journal.entries[position]
     spec marks_before = marks
@@ -84,7 +73,7 @@ pub fn measure(journal: Journal, origin: Time, act: Time) -> Extent? {
     proof slice.passes_mark(journal, marks_before, marks, position)
   }
 
-  Extent { size, has_act: marks[act_position] }
+  size
 }
 
 // Counts a session's part of the slice, given that its last tally is wanted, and leaves `wanted` as

@@ -5,15 +5,14 @@ import ./household { Household }
 import ./plain_slicing
 import ./samples { Sample }
 
-fn plain_measure(journal: Journal, origin: Time, act: Time) -> Extent {
-  slice = plain_slicing.backward_slice(journal.unfolded(), origin)
-  Extent { size: slice.count(is_in => is_in), has_act: slice[act] }
+fn plain_measure(journal: Journal, origin: Time) -> Size {
+  plain_slicing.backward_slice(journal.unfolded(), origin).count(is_in => is_in)
 }
 
 // Only a pastime can keep a slice from being measured.
-fn expect_plain_measure(journal: Journal, origin: Time, act: Time) {
-  if measure(journal, origin, act) is some(extent) {
-    expect extent == plain_measure(journal, origin, act)
+fn expect_plain_measure(journal: Journal, origin: Time) {
+  if measure(journal, origin) is some(size) {
+    expect size == plain_measure(journal, origin)
   } else {
     expect journal.sessions.any(session => session.start <= origin)
   }
@@ -29,13 +28,11 @@ test "any slice measures the same as the plain one" (seed: u64, has_pastimes: Bo
   journal = Journal(program, memory, slips, Checkpoints())
   var rng = random.new(seed)
   for _ in 0..20 {
-    origin = journal.entries[rng.below(journal.entries.size)].time
-    act = Time(rng.between(0, origin))
-    expect_plain_measure(journal, origin, act)
+    entry = journal.entries[rng.below(journal.entries.size)]
+    expect_plain_measure(journal, entry.time)
 
-    earlier = journal.entries[journal.position_at(act)].time
-    expect_plain_measure(journal, origin, earlier)
-    expect_plain_measure(journal, act, act)
+    // This one may be inside a session.
+    expect_plain_measure(journal, Time(rng.between(0, entry.time)))
   }
 }
 
@@ -53,7 +50,7 @@ test "the sweep counts a session rightly, whatever else is read after it" (seed:
   for edit byte in memory { byte = u8(rng.below(256)) }
   journal = Journal(code.finish(main), memory, [], Checkpoints())
   origin = journal.last_write(1) else panic("it's written")
-  expect measure(journal, origin, 0) == plain_measure(journal, origin, 0)
+  expect measure(journal, origin) == plain_measure(journal, origin)
 }
 
 test "a household's things are measured without the plain trace" (seed: u64) {
@@ -62,6 +59,6 @@ test "a household's things are measured without the plain trace" (seed: u64) {
   journal = Journal(household.program(), household.memory, [], Checkpoints())
   for thing in rng.sample(cast.things(), 4) {
     origin = journal.last_write(thing) else panic("every thing is used")
-    expect measure(journal, origin, 0) == plain_measure(journal, origin, 0)
+    expect measure(journal, origin) == plain_measure(journal, origin)
   }
 }

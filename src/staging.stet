@@ -77,6 +77,6 @@ fn approve(take staging: Staging, plot: Plot, level: Level) -> Mystery? {
     prove acts_alone(truth, crime.herrings, plot.act, crime.victim)
   }
 
-  slice = try extent.measure(crime.evening.journal, crime.murder, crime.act)
-  Mystery { crime, questions: level.questions, slice_size: slice.size }
+  slice_size = try extent.measure(crime.evening.journal, crime.murder)
+  Mystery { crime, questions: level.questions, slice_size }
 }
