@@ -1,3 +1,4 @@
+import ./journal { Journal }
 import ./plain_machine
 import ./plain_trace { Trace }
 
@@ -23,9 +24,16 @@ test "an evening is about as long as was asked" {
 
 test "the longest evening's counters fit in a byte" {
   var rng = random.new(1)
-  expect Household(edit rng, 49_000_000)
-    .program().code
-    .has(:unary(cast.clock_hand, :keep, :constant(0)))
+  household = Household(edit rng, 49_000_000)
+  journal = Journal(household.program(), household.memory, [], household.checkpoints)
+  expect 48_500_000 <= journal.size <= 49_500_000 and journal.final_value(cast.clock_hand) == 12
+
+  // A counter that had wrapped would have fallen short. There are 12 rounds of 8 pastimes.
+  for suspect in Suspect.all {
+    laps = Int(journal.final_value(suspect.own(:laps)))
+    strokes = Int(journal.final_value(suspect.own(:strokes)))
+    expect 48_500_000 <= 12 * 8 * laps * strokes * pastime.stroke_length <= 49_000_000
+  }
 }
 
 test "a last errand comes after the rest of the evening" {
