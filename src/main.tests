@@ -2,6 +2,7 @@
 import server/scenarios { becomes_true, run_command, start_command }
 import ./command_line { Questions }
 import ./dealing
+import ./help
 import ./mystery { Level }
 
 fn with_tool(scene: fn()) { scenarios.run(main, autostart: false, scene) }
@@ -60,6 +61,89 @@ const ending_of_case_547 = """
 
   """
 
+// ---- A whole game ----
+
+test "the case in README.md goes as it's shown there" with scenarios {
+  with_tool(() => {
+    Transcript { screen, replies, prompts } =
+      played("--case 3 --level easy", ["why", "a", "b", "b", "b", "hint", "accuse butler"])
+    expect screen.starts_with("""
+       .------------------------------------------.
+       |     M U R D E R   O F   A   B Y T E      |
+       |   [0] [1] [1] [0]   [1] [X] [0] [1]      |
+       '------------------------------------------'
+         Case 3, easy
+
+      Midnight at Heapstead Hall. Lord Octet lies overwritten in the library, at
+      0x14.
+
+          in life    1010 0001
+          in death   0000 0000
+
+      The coroner: "Crushed. Somebody took the armchair for empty, and put
+      something down on it. Never mind what it was. Find out why they did it, and
+      which bit misled them."
+
+      The household ran 3,006,912 instructions this evening, and the death depends
+      on 219,307 of them. One of those is the murder: somebody flipped the fatal
+      bit, and the rest passed it on. You have 13 questions.
+
+      [1] Colonel Panic, at 11:59 pm (instruction 3,006,909)
+          "Confounded impertinence! I was to copy the inkwell. Here is how I left
+          Lord Octet."
+
+                                   bit  7654 3210
+          a    the inkwell              0000 0000
+          =    Lord Octet               0000 0000
+          why  ask what made them do it
+
+      Type a letter from the left, or why, to follow a lead. Type help for more.
+
+      """)
+    expect replies[2] == """
+      [4] Polly Nomial, the maid, at 11:18 pm (instruction 2,662,364)
+          "Ooh, is there a body? I was to BLEND the marmalade, where my stencil
+          has a 1, with the teapot, where it has a 0. Here is how I left the
+          snuffbox."
+
+                                   bit  7654 3210
+          a    the marmalade            0001 0000
+          b    the teapot               1010 0000
+               the stencil              0110 1001
+          =    the snuffbox             1000 0000
+          why  ask what made them do it
+
+      """
+    expect replies[4] == """
+      [6] Jumpworth, the butler, at 10:41 pm (instruction 2,349,152)
+          "Very good, Inspector. I was to SHIFT the gravy left by 1, and fill the
+          gap from the top of the decanter. Here is how I left the marmalade."
+
+                                   bit  7654 3210
+          a    the gravy                0001 0000
+          b    the decanter             0010 1000
+          =    the marmalade            1010 0000
+          why  ask what made them do it
+
+      """
+    expect replies[5] == """
+      Hercule Pointer: "Look at testimony 6. By this very account, bit 7 of the
+      marmalade should be 0. Yet it is 1! I think that you know whom to accuse."
+
+      """
+    expect replies[6] == """
+      You read the testimony aloud, and Jumpworth turns pale. YOU WIN.
+
+      The murderer is Jumpworth, the butler, who flipped bit 7 of the marmalade at
+      10:41 pm. The fatal bit's trail from the body is 5 questions long.
+
+          "Thirty years of service, and never once a return value."
+
+      """
+    expect prompts == [13, 12, 11, 10, 9, 8, 7]
+  })
+}
+
 // ---- The command line ----
 
 test "a bad option is refused by name" with scenarios {
@@ -75,13 +159,25 @@ test "a bad option is refused by name" with scenarios {
   with_tool(() => { expect refusal("{name} {value}").contains(name) })
 }
 
-test "the help lists each option on a line of its own" with scenarios {
+test "a length that's out of range is told the range" with scenarios {
   with_tool(() => {
-    result = run_command("--help")
-    expect result.exit_code == 0 and result.stdout.starts_with("usage: murder [options]\n")
-    for option in ["--case N", "--level NAME", "--questions N", "--instructions N", "--watch"] {
-      expect result.stdout.contains("\n  {option}  ")
-    }
+    expect refusal("--instructions 1999").contains("2000 to 49000000")
+  })
+}
+
+test "the help lists each option on a line of its own, with its range" with scenarios {
+  with_tool(() => {
+    expect played("--help").screen == """
+      usage: murder [options]
+      Murder of a Byte, a whodunnit for people who enjoy debugging.
+        --case N          which case to open, or else one at random
+        --level NAME      how long the trail is (one of easy, normal, hard) (normal by default)
+        --questions N     how many questions you get, in place of the level's (too few for the case's trail are refused) (4 to 99)
+        --instructions N  about how long the evening is (2000 to 49000000) (3000000 by default)
+        --watch           watch the detective solve the case
+        -h, --help
+
+      """
   })
 }
 
@@ -105,6 +201,34 @@ test "the end of the input leaves the case open, and spoils nothing" with scenar
   })
 }
 
+test "lines may end in CR LF, and nothing is read after an exit" with scenarios {
+  with_tool(() => {
+    lines = ["cast", "code", "code nobody", "", "?", "01 WHY", "exit", "why", ""]
+    replies = played("--case 1 --instructions 2304", [lines.join("\r\n")]).replies
+    expect replies[0] == """
+        butler     Jumpworth      fond of polishing the spoons
+        cook       Mrs Carry      fond of shelling peas
+        maid       Polly Nomial   fond of folding napkins
+        colonel    Colonel Panic  fond of refighting old campaigns
+        vicar      Reverend Void  fond of renumbering the hymns
+        doctor     Dr Checksum    fond of counting pills
+        governess  Miss Parity    fond of marking sums
+        gardener   Old Stackpole  fond of pruning binary trees
+
+      """
+
+    name_wanted = "Name one of these, as in \"code butler\".\n{replies[0]}"
+    expect replies[1..] == [
+      name_wanted,
+      name_wanted,
+      "I don't follow, Inspector. Type help for a list.\n",
+      help.guide,
+      "[2] The hall clock, at 11:59 pm (instruction 3,704)\n    \"Tick, tock. I sent for Colonel Panic.\"\n\n",
+      "The case stays open.\n",
+    ]
+  })
+}
+
 test "a reader that goes away ends the game with 141" with scenarios {
   with_tool(() => {
     process = start_command(small_case)
@@ -123,6 +247,38 @@ test "the detective demonstrates any case" (number: u64, level: Level) with scen
     expect screen.contains("The murderer is {culprit.title()},")
     expect screen.count("got a bit wrong") == level.herrings
     expect screen.lines().all(line => line.size <= 80)
+  })
+}
+
+test "the detective follows a trail into a pastime" with scenarios {
+  with_tool(() => {
+    expect played("--case 137 --level easy --watch").screen.ends_with("""
+      Hercule Pointer: "We want bit 1 of the ledger, and that came from bit 7 of
+      the gardener's tally."
+
+      (9 left) > b
+
+      [6] Old Stackpole, the gardener, at 10:37 pm (instruction 2,317,846)
+          "Forty years I've been here. I was to ROTATE the gardener's tally left
+          by 3. Here is how I left the gardener's tally."
+
+                                   bit  7654 3210
+          a    the gardener's tally     1110 0110
+          =    the gardener's tally     1011 0111
+          why  ask what made them do it
+
+      Hercule Pointer: "By this very account, bit 7 of the gardener's tally should
+      be 0. Yet it is 1!"
+
+      (8 left) > accuse gardener
+
+      The murderer is Old Stackpole, the gardener, who flipped bit 7 of the
+      gardener's tally at 10:37 pm. The fatal bit's trail from the body is 5
+      questions long.
+
+          "They was going to sell my heap to the garbage collector."
+
+      """)
   })
 }
 
@@ -186,6 +342,43 @@ test "a hint follows the trail from the body, even after a short cut to the murd
       "You read the testimony aloud, and Jumpworth turns pale. YOU WIN.\n\n{ending_of_case_547}",
     ]
     expect prompts == [4, 3, 2]
+  })
+}
+
+test "a value that nobody wrote has no lead to follow" with scenarios {
+  with_tool(() => {
+    lines = ["a", "a", "b", "a", "a", "b", "a", "notes"]
+    Transcript { replies, prompts, .. } =
+      played("--case 148 --level hard --instructions 2000", lines)
+    expect replies[4].contains("the butler's tray[1]     1000 1011   untouched since six o'clock\n")
+    expect replies[5] == "Testimony 6 has no lead \"b\".\n" and prompts[5..7] == [14, 14]
+    expect replies[7] == """
+      [1]  11:59 pm  Reverend Void  wrote Lady Nibble            a:2 why:?
+      [2]  11:41 pm  Dr Checksum    wrote the lantern            a:3 b:? why:?
+      [3]  11:37 pm  Jumpworth      wrote the decanter           a:? b:4 why:?
+      [4]  11:09 pm  Jumpworth      wrote the butler's tally     a:5 why:?
+      [5]  11:09 pm  Jumpworth      wrote the butler's tally     a:6 b:? why:?
+      [6]  11:09 pm  Jumpworth      wrote the butler's trinket   a:7 why:?
+      [7]  11:08 pm  Jumpworth      wrote the butler's finger    a:? why:?
+
+      """
+  })
+}
+
+test "asking why leads back to the start of the evening, and no further" with scenarios {
+  with_tool(() => {
+    options = "--case 18446744073709551615 --level easy --instructions 2000 --questions 16"
+    replies = played(options, ["a\na{"\nwhy".repeat(15)}", "hint", "notes", "quit"]).replies
+    time_to_accuse = "You have no questions left. Read your notes, and then accuse someone.\n"
+    expect replies[15..18] == [
+      "[17] The hall clock, at 6:00 pm (instruction 0)\n    \"Tick, tock. I began the evening.\"\n\n\n{time_to_accuse}",
+      "Testimony 17 has no lead \"why\".\n",
+      time_to_accuse,
+    ]
+    expect replies[18].lines()[15..] == [
+      "[16]  6:00 pm  The hall clock tested the clock hand        a:? why:17",
+      "[17]  6:00 pm  The hall clock made a call                 ",
+    ]
   })
 }
 
@@ -566,16 +759,6 @@ const out_of_range = "murder: --questions must be 4 to 99 (see --help)\n"
 
 fn too_few(enough: Int) -> Text {
   "murder: --questions is too few to follow the trail, but {enough} are enough for any case at this level, with no hint or wrong turn (see --help)\n"
-}
-
-test "the help gives the range of questions, and says that too few are refused" with scenarios {
-  with_tool(() => {
-    expect run_command("--help").stdout
-      .lines()
-      .has(
-        "  --questions N     how many questions you get, in place of the level's (too few for the case's trail are refused) (4 to 99)"
-      )
-  })
 }
 
 test "every number of questions from 4 to 99 is accepted for some case" with scenarios {
