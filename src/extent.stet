@@ -30,6 +30,7 @@ pub fn measure(journal: Journal, origin: Time) -> Size? {
   for position in reverse 0..marks.size {
     spec now = journal.log().end(position - 1)
 
+    // Of the entries to come, just the origin and the governors of the slice so far are marked.
     invariant marks.size == last + 1 and slice.has_marks(journal, marks, position)
     invariant size == slice.size_from(now)
       and every cell: Cell { wanted[cell] == slice.wants(cell, now) }

@@ -74,7 +74,6 @@ fn approve(take staging: Staging, plot: Plot, level: Level) -> Mystery? {
   proof {
     truth.follows_chain(crime.murder, crime.act, level.questions, level.questions)
     truth.slips_alone(crime.herrings, plot.act, crime.act)
-    prove acts_alone(truth, crime.herrings, plot.act, crime.victim)
   }
 
   slice_size = try extent.measure(crime.evening.journal, crime.murder)
